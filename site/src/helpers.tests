@@ -1,0 +1,41 @@
+import ./slot { Slot }
+import ./stow { Container, Stow }
+
+pub fn at(code: Str) -> Slot {
+  Slot.read(code) catch _ { panic("that isn't a slot") }
+}
+
+// Each box is a slot and the call at which it comes off.
+pub fn stow_of(boxes: [(Str, Size)]) -> Stow {
+  Stow(boxes.map(((code, call)) => container_at(at(code), call)))
+}
+
+fn container_at(slot: Slot, call: Size) -> Container {
+  Container { number: slot.code(), feet: if slot.is_forty_foot() { 40 } else { 20 }, slot, call }
+}
+
+pub fn in_order(ids: Set<Size>) -> List<Size> { ids.keys().sorted() }
+
+// A box on a ship so small that generated ones often touch. Its three lowest levels are the hold.
+pub data SmallBox { bay: SmallBay, row: SmallRow, level: SmallLevel, call: SmallCall }
+pub type SmallBay = Int where 1 <= it <= 7
+pub type SmallRow = Int where 0 <= it <= 1
+pub type SmallLevel = Int where 0 <= it <= 5
+pub type SmallCall = Int where 0 <= it <= 2
+
+pub fn SmallBox.slot(self) -> Slot {
+  Slot { bay: @bay, row: @row, tier: [2, 4, 6, 82, 84, 86][@level] }
+}
+
+// The odd bays that it fills, worked out without the code under test.
+pub fn SmallBox.odd_bays(self) -> List<Int> {
+  if @bay % 2 == 0 { [@bay - 1, @bay + 1] } else { [@bay] }
+}
+
+pub fn SmallBox.is_in_line_with(self, other: SmallBox) -> Bool {
+  @row == other.row and @odd_bays().any(bay => other.odd_bays().has(bay))
+}
+
+pub fn small_stow(boxes: [SmallBox]) -> Stow {
+  Stow(boxes.map(box => container_at(box.slot(), box.call)))
+}

@@ -1,0 +1,101 @@
+// The containers aboard, indexed by stack. Elsewhere, a container is known by its place in the
+// list.
+import ./slot { Slot }
+
+// `call` says where it comes off: 0 is this port, 1 is the next, and so on.
+pub data Container { number: Text, feet: Int, slot: Slot, call: Size }
+
+// An odd bay and a row.
+type Stack = (Int, Int)
+
+pub type Stow { pub readonly containers: List<Container>, stacks: Map<Stack, Set<Size>> }
+  claim every _, members in @stacks {
+    every id in members { id < @containers.size }
+  }
+  claim every id, container in @containers { is_filed(@stacks, id, container.slot) }
+
+spec fn is_filed(stacks: Map<Stack, Set<Size>>, id: Size, slot: Slot) -> Bool {
+  stacks.get((slot.fore_bay(), slot.row)) is some(fore)
+    and fore.has(id)
+    and stacks.get((slot.aft_bay(), slot.row)) is some(aft)
+    and aft.has(id)
+}
+
+pub fn Stow.new(take containers: List<Container>) -> Stow {
+  claim result.containers == containers
+
+  var stacks = Map<Stack, Set<Size>>()
+  for id, container in containers {
+    slot = container.slot
+    stacks.get_or_insert((slot.fore_bay(), slot.row), Set()).add(id)
+    stacks.get_or_insert((slot.aft_bay(), slot.row), Set()).add(id)
+  }
+
+  Stow { containers, stacks }
+}
+
+pub fn Stow.size(self) -> Size { @containers.size }
+
+pub fn Stow.slot(self, id: Size) -> Slot {
+  require id < @size()
+
+  @containers[id].slot
+}
+
+// Every container that shares a stack with the slot, in the hold or on deck.
+pub fn Stow.stacked_with(self, slot: Slot) -> Set<Size> {
+  claim every id in result { id < @size() }
+  claim every id in 0..@size() { result.has(id) == @slot(id).shares_stack(slot) }
+
+  var found = Set<Size>()
+  if @stacks.get((slot.fore_bay(), slot.row)) is some(fore) { found.add_all(fore) }
+  if @stacks.get((slot.aft_bay(), slot.row)) is some(aft) { found.add_all(aft) }
+  prove every id in 0..@size() {
+    if @slot(id).shares_stack(slot) { found.has(id) }
+  } by {
+    shared_stack_is_at_an_end(@slot(id), slot)
+    prove is_filed(@stacks, id, @slot(id))
+  }
+
+  found.filter(id => @slot(id).shares_stack(slot))
+}
+
+// So it's enough to look in the stacks at a slot's two ends.
+proof fn shared_stack_is_at_an_end(a: Slot, b: Slot) {
+  claim if a.shares_stack(b) {
+    a.row == b.row
+      and (a.fore_bay() == b.fore_bay()
+        or a.fore_bay() == b.aft_bay()
+        or a.aft_bay() == b.fore_bay()
+        or a.aft_bay() == b.aft_bay())
+  }
+}
+
+// Every container that takes up any of the slot.
+pub fn Stow.occupants(self, slot: Slot) -> Set<Size> {
+  claim every id in result { id < @size() }
+  claim every id in 0..@size() { result.has(id) == @slot(id).overlaps(slot) }
+
+  @stacked_with(slot).filter(id => @slot(id).tier == slot.tier)
+}
+
+// The other containers that are booked into any of this one's space.
+pub fn Stow.clashes(self, id: Size) -> Set<Size> {
+  require id < @size()
+  claim every other in result { other < @size() }
+  claim every other in 0..@size() {
+    result.has(other) == (other != id and @slot(other).overlaps(@slot(id)))
+  }
+
+  var found = @occupants(@slot(id))
+  found.swap_remove(id)
+  found
+}
+
+// No overlap goes unreported, whichever of the two containers is asked about.
+pub proof fn shared_space_is_reported(stow: Stow, a: Size, b: Size, odd_bay: Int) {
+  require a < stow.size() and b < stow.size() and a != b
+  require stow.slot(a).row == stow.slot(b).row and stow.slot(a).tier == stow.slot(b).tier
+  require stow.slot(a).occupies(odd_bay) and stow.slot(b).occupies(odd_bay)
+  claim stow.clashes(a).has(b) and stow.clashes(b).has(a)
+}
