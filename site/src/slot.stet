@@ -69,6 +69,12 @@ pub spec fn Slot.occupies(self, odd_bay: Int) -> Bool {
   if @bay % 2 == 1 { odd_bay == @bay } else { odd_bay == @bay - 1 or odd_bay == @bay + 1 }
 }
 
+pub fn Slot.fills(self, odd_bay: Int) -> Bool {
+  claim result == @occupies(odd_bay)
+
+  odd_bay == @fore_bay() or odd_bay == @aft_bay()
+}
+
 // Whether the two slots have some of the ship's floor in common, whatever their tiers.
 pub fn Slot.shares_stack(self, other: Slot) -> Bool {
   claim result
