@@ -42,6 +42,12 @@ pub fn Stow.slot(self, id: Size) -> Slot {
   @containers[id].slot
 }
 
+pub fn Stow.call(self, id: Size) -> Size {
+  require id < @size()
+
+  @containers[id].call
+}
+
 // Every container that shares a stack with the slot, in the hold or on deck.
 pub fn Stow.stacked_with(self, slot: Slot) -> Set<Size> {
   claim every id in result { id < @size() }
