@@ -2,8 +2,16 @@
 // list.
 import ./slot { Slot }
 
-// `call` says where it comes off: 0 is this port, 1 is the next, and so on.
-pub data Container { number: Text, feet: Int, slot: Slot, call: Size }
+pub data Container {
+  number: Text,
+  feet: Int,
+  slot: Slot,
+  // Where it comes off: 0 is this port, 1 is the next, and so on.
+  call: Size,
+  // The port as the list spells it, and the line that it's on.
+  destination: Text = "",
+  line: Size = 0,
+}
 
 // An odd bay and a row.
 type Stack = (Int, Int)

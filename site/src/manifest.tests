@@ -1,0 +1,118 @@
+const heading = "Ports: Singapore, Port Klang, Colombo\n"
+
+fn summary(text: Str) -> List<Text> {
+  Manifest.read(text).containers.map(box => "{box.number} {box.feet} {box.slot.code()} {box.call}")
+}
+
+fn ports_of(text: Str) -> Text {
+  Manifest.read(text).route.ports.map(stop => stop.name).join("|")
+}
+
+fn reasons(lines: Str) -> List<Reason> {
+  Manifest.read(heading + lines).skipped.map(skipped => skipped.reason)
+}
+
+test "a list gives its ship, its ports and its containers" {
+  text = """
+    Ship: Kota Test
+    Ports: Singapore, Port Klang, Colombo
+    # A comment, and then a blank line.
+
+    Container, Length, Slot, Destination
+    AAAU1, 40, 020182, Colombo
+    BBBU2, 20, 050002, singapore
+    """
+  manifest = Manifest.read(text)
+  expect manifest.ship == "Kota Test" and manifest.skipped == [] and manifest.deck_tier == 82
+  expect summary(text) == ["AAAU1 40 020182 2", "BBBU2 20 050002 0"]
+  expect manifest.containers.map(box => box.line) == [6, 7]
+}
+
+test "cells may be separated by commas, semicolons, tabs or spaces" {
+  line = each(
+    "A,40,020182,Port Klang",
+    "A;40';020182;Port Klang",
+    "A\t40 ft\t020182\tPort Klang\t",
+    "A  40HC 020182   Port Klang",
+    `"A","40","020182","Port Klang"`,
+    `A, 40", 020182, Port Klang`,
+    "A,40,020182,Port Klang,fragile; keep dry",
+  )
+  expect summary(heading + line) == ["A 40 020182 1"]
+}
+
+test "the port order may be written in several ways" {
+  line = each(
+    "Ports: SGSIN, LKCMB",
+    "Port order: SGSIN > LKCMB",
+    "ROTATION: SGSIN LKCMB",
+    "Ports,SGSIN,LKCMB,",
+    "ports:\tSGSIN\tLKCMB",
+    "SGSIN -> LKCMB",
+    "SGSIN;LKCMB",
+    `"Ports: SGSIN → LKCMB",,,`,
+    "\u{feff}Ports: SGSIN, LKCMB",
+  )
+  expect ports_of(line) == "SGSIN|LKCMB"
+}
+
+expect ports_of("Ports: Singapore > Port Klang > Nhava Sheva > Le Havre")
+  == "Singapore|Port Klang|Nhava Sheva|Le Havre"
+
+expect ports_of(`"Ports: Singapore, Colombo",,,`) == "Singapore|Colombo"
+
+test "a list without a port order is refused" {
+  text = each("", "Ports:", "A,40,020182,Colombo", "Container,Length,Slot,Port", "Stowage list")
+  expect Manifest.read(text) fails NoPortOrder {}
+}
+
+test "a line of column names may put the columns in any order" {
+  expect summary(heading + "Port,POD,Weight,Slot,Size,Container\nBusan,Colombo,9,020182,45,A")
+    == ["A 45 020182 2"]
+}
+
+test "lines may end in LF, CR LF or CR" {
+  text = "Ports: Singapore\n,,,\nA,20,010102,Singapore".replace("\n", each("\n", "\r\n", "\r"))
+  manifest = Manifest.read(text)
+  expect manifest.containers.map(box => box.line) == [3] and manifest.skipped == []
+}
+
+test "a slot that lost its leading zero in a spreadsheet gets it back" {
+  text = heading + "A,40,20182,Colombo\nB,40,100182,Colombo"
+  expect summary(text) == ["A 40 020182 2", "B 40 100182 2"]
+  expect Manifest.read(text).padded_count == 1
+}
+
+test "a container for an unknown port stays aboard past the last one" {
+  expect summary(heading + "A,40,020182,Busan\nB,40,020184,") == ["A 40 020182 3", "B 40 020184 3"]
+}
+
+expect reasons("A,40,020182") == [:too_few_cells]
+expect reasons(",40,020182,Colombo") == [:no_number]
+expect reasons("A,30,020182,Colombo") == [:bad_length("30")]
+expect reasons("A,400,020182,Colombo") == [:bad_length("400")]
+
+// This ISO code is a forty-footer's, so it mustn't be read as 45 feet.
+expect reasons("A,45G1,020182,Colombo") == [:bad_length("45G1")]
+expect reasons("A,40,020183,Colombo") == [:bad_slot("020183", :odd_tier)]
+expect reasons("A,40,14028x,Colombo") == [:bad_slot("14028x", :not_six_digits)]
+expect reasons("A,40,020180,Colombo") == [:below_deck_tier(80, 82)]
+expect reasons("Deck tier: 80\nA,40,020180,Colombo") == []
+expect reasons("Deck tier: 81\nDeck tier: 12") == [:bad_deck_tier, :bad_deck_tier]
+expect reasons("A\nPorts: Busan") == [:too_few_cells, :second_port_order]
+
+test "no container's line is lost: it's read as written, or it's reported" (
+  boxes: List<(Slot, Bool)>,
+) {
+  lines = boxes.map(((slot, is_long)) => "A,{if is_long { 40 } else { 20 }},{slot.code()},Colombo")
+  manifest = Manifest.read(heading + lines.join("\n"))
+  expect manifest.containers.size + manifest.skipped.size == boxes.size
+  for box in manifest.containers { expect (box.slot, box.feet == 40) == boxes[box.line - 2] }
+  for skipped in manifest.skipped { expect 70 <= boxes[skipped.line - 2].0.tier < 82 }
+}
+
+test "no text makes the reader panic" (text: Text) {
+  _ = Manifest.read(heading + text)
+  _ = Manifest.read(text) catch _ { return }
+  _ = Manifest.read("Ports: Singapore, {text}")
+}
