@@ -1,3 +1,5 @@
+import ./manifest { Manifest }
+import ./plan { Plan }
 import ./slot { Slot }
 import ./stow { Container, Stow }
 
@@ -39,3 +41,10 @@ pub fn SmallBox.is_in_line_with(self, other: SmallBox) -> Bool {
 pub fn small_stow(boxes: [SmallBox]) -> Stow {
   Stow(boxes.map(box => container_at(box.slot(), box.call)))
 }
+
+// A plan for these lines, on a ship that calls at Singapore, Colombo and Jeddah.
+pub fn plan_of(lines: [Str]) -> Plan {
+  Plan(Manifest.read(list_of(lines)) catch _ { panic("the list has its ports") })
+}
+
+pub fn list_of(lines: [Str]) -> Text { "Ports: Singapore, Colombo, Jeddah\n{lines.join("\n")}" }

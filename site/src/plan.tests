@@ -1,0 +1,33 @@
+import ./helpers { plan_of }
+
+// These figures were worked out by a separate program, which compares every pair of containers.
+test "the sample's figures at each port" {
+  plan = sample()
+  expect plan.stow.size() == 421 and plan.manifest.skipped == []
+  expect plan.calls.map(call => call.digs.size) == [60, 58, 114, 94, 95]
+  expect plan.calls.map(call => call.buried_count()) == [9, 0, 4, 3, 0]
+  expect plan.calls.map(call => call.extra_moves.size) == [6, 0, 4, 1, 0]
+  expect plan.unsupported_count() == 3 and plan.double_booked_count() == 2
+}
+
+test "each kind of fault is put down to the right container" {
+  plan = plan_of([
+    "A,40,020182,Colombo", "B,20,030182,Colombo", "C,40,060184,Colombo", "D,40,090182,Colombo",
+    "E,20,140182,Colombo", "F,45,180182,Busan", "a,40,220182,Jeddah", "G,20,250182,Jeddah",
+  ])
+  expected: List<List<Fault>> = [
+    [:double_booked(1, 1)], [:double_booked(0, 1)], [:unsupported(:floating)], [:wrong_bay],
+    [:wrong_bay], [:unknown_port], [:repeated_number(0)], [],
+  ]
+  expect plan.faults == expected
+}
+
+test "a box for an unknown port has to be reloaded" {
+  call = plan_of(["A,40,020182,Singapore", "B,40,020184,Busan"]).calls[0]
+  expect call.is_buried(0) and call.extra_moves.keys() == [1] and call.blocked_by(1) == [0]
+}
+
+test "a box under another for the same port isn't buried" {
+  call = plan_of(["A,40,020182,Singapore", "B,40,020184,Singapore"]).calls[0]
+  expect not call.is_buried(0) and call.buried_count() == 0
+}
