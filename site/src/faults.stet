@@ -32,7 +32,7 @@ fn placing_faults(stow: Stow, id: Size, deck_tier: Tier) -> List<Fault> {
 
   var faults = List<Fault>()
   others = stow.clashes(id).into_list()
-  if others.first() is some(other) { faults.push(:double_booked(other, others.size)) }
+  if others.min() is some(other) { faults.push(:double_booked(other, others.size)) }
   support = support_of(stow, id, deck_tier)
   if support != :firm { faults.push(:unsupported(support)) }
   container = stow.containers[id]

@@ -1,0 +1,131 @@
+// The sentences in which the page explains codes, faults and lines that it can't read.
+import ./faults { Fault }
+import ./lifts { Dig }
+import ./manifest { Reason }
+import ./plan { Plan }
+import ./slot { Bay, Row, Slot, SlotError, Tier }
+import ./support { Support }
+
+pub fn ordinal(number: Int) -> Text {
+  is_teen = number % 100 is 11..=13
+  suffix = match number % 10 {
+    1 if not is_teen => "st"
+    2 if not is_teen => "nd"
+    3 if not is_teen => "rd"
+    else => "th"
+  }
+
+  "{number}{suffix}"
+}
+
+pub fn boxes(count: Int) -> Text { count.with_noun("box", "boxes") }
+
+pub fn bay_meaning(bay: Bay) -> Text {
+  if bay % 2 == 1 {
+    return "Odd, so twenty feet long: the {ordinal((bay + 1) / 2)} from the bow."
+  }
+
+  "Even, so forty feet long: it takes up bays {(bay - 1).zero_pad(2)} and {(bay + 1).zero_pad(2)}."
+}
+
+pub fn row_meaning(row: Row) -> Text {
+  if row == 0 { return "On the ship's centerline." }
+  if row % 2 == 0 {
+    return "Even, so to port (left): the {ordinal(row / 2)} from the middle."
+  }
+
+  "Odd, so to starboard (right): the {ordinal((row + 1) / 2)} from the middle."
+}
+
+pub fn tier_meaning(slot: Slot, deck_tier: Tier) -> Text {
+  if not slot.is_on_deck() {
+    return "In the hold: the {ordinal(slot.tier / 2)} from the bottom."
+  }
+
+  if slot.tier < deck_tier {
+    return "Not on this ship, whose deck starts at tier {deck_tier}."
+  }
+
+  "On deck: the {ordinal((slot.tier - deck_tier) / 2 + 1)} above the hatch cover."
+}
+
+pub table slot_error(error: SlotError) -> Str {
+  :not_six_digits => "A slot has six digits: two each for its bay, row and tier."
+  :no_bay_zero    => "Bays start at 01."
+  :no_tier_zero   => "Tiers start at 02."
+  :odd_tier       => "Tiers go up in twos, so they're always even."
+}
+
+pub fn skip_reason(reason: Reason) -> Text {
+  match reason {
+    :too_few_cells => "It needs a container, a length, a slot and a destination."
+    :no_number => "The container has no number."
+    :bad_length(length) => "“{length}” isn't a length of 20, 40 or 45 feet."
+    :bad_slot(code, error) => "“{code}” isn't a slot. {slot_error(error)}"
+    :below_deck_tier(tier, deck_tier) => "The deck starts at tier {deck_tier}. If this ship's starts lower, add a line such as “Deck tier: {tier}”."
+    :bad_deck_tier => "The deck tier has to be an even number from 70 to 98."
+    :second_port_order => "The list already has a port order."
+  }
+}
+
+// Sums up what stands between a container and the quay.
+pub fn dig_summary(dig: Dig) -> Text {
+  if dig.lifts.is_empty() { return "Nothing is above it, so it comes straight off." }
+  lifts = "{boxes(dig.lifts.size)} must be lifted first"
+  match dig.reload_count {
+    0 => "{lifts}, and none needs reloading."
+    1 => "{lifts}, and 1 needs reloading."
+    else => "{lifts}, and {dig.reload_count} need reloading."
+  }
+}
+
+pub table fault_title(fault: Fault) -> Str {
+  :double_booked(_, _) => "Double-booked"
+  :unsupported(_)      => "Unsupported"
+  :wrong_bay           => "Wrong bay"
+  :unknown_port        => "Unknown port"
+  :repeated_number(_)  => "Listed twice"
+}
+
+pub fn fault_detail(plan: Plan, id: Size, fault: Fault) -> Text {
+  container = plan.stow.containers[id]
+  match fault {
+    :double_booked(other, count) => clash_detail(plan, container.slot, other, count)
+    :unsupported(support) => support_detail(container.slot, support)
+    :wrong_bay => wrong_bay_detail(container.feet, container.slot)
+    :unknown_port if container.destination.is_empty() =>
+      "It has no destination, so it's taken to stay aboard."
+    :unknown_port =>
+      "“{container.destination}” isn't in the port order, so it's taken to stay aboard."
+    :repeated_number(other) => "The same number is also in slot {plan.stow.slot(other).code()}."
+  }
+}
+
+fn clash_detail(plan: Plan, slot: Slot, other_id: Size, count: Size) -> Text {
+  other = plan.stow.containers[other_id]
+  more = if count > 1 { " It overlaps {count - 1} more as well." } else { "" }
+  if other.slot == slot {
+    return "{other.number} is listed in the very same slot.{more}"
+  }
+
+  shared = max(slot.fore_bay(), other.slot.fore_bay())
+  "It and {other.number}, in slot {other.slot.code()}, both take up bay {shared.zero_pad(2)}.{more}"
+}
+
+fn support_detail(slot: Slot, support: Support) -> Text {
+  below = (slot.tier - 2).zero_pad(2)
+  match support {
+    :firm => panic("a firm footing isn't a fault")
+    :floating => "Nothing is listed under it, in tier {below}."
+    :overhanging(bay) => "One end hangs in the air: bay {bay.zero_pad(2)} is empty in tier {below}."
+    :mid_roof => "An end rests on the middle of a forty-footer, which has no corner posts there."
+  }
+}
+
+fn wrong_bay_detail(feet: Int, slot: Slot) -> Text {
+  if slot.is_forty_foot() {
+    "A {feet}-foot box belongs in an odd bay. It's drawn and counted in both halves of this even one."
+  } else {
+    "A {feet}-foot box belongs in an even bay. It's drawn and counted in this odd one alone."
+  }
+}
