@@ -1,0 +1,65 @@
+// A container as it's drawn inside an <svg>, and the key to its marks.
+import ./look { Look }
+
+pub const box_height = 36
+
+// `note` is the small print under the port's code.
+pub view BoxShape(look: Look, width: Int, note: Str = "") {
+  <g class="box" data-color={look.color} data-stage={look.stage.name} class.faulty={look.has_fault}>
+    <rect class="body" x="1.5" y="1.5" width={width - 3} height={box_height - 3} rx="3"/>
+    if look.is_extra_move {
+      <rect class="stripes" x="1.5" y="1.5" width={width - 3} height={box_height - 3} rx="3"/>
+    }
+    <text class="code" x={width / 2} y="18">{look.code}</text>
+    <text class="note" x={width / 2} y="28">{note}</text>
+    if look.is_buried { <path class="buried" d="M1.5 16V4.5q0-3 3-3H16z"/> }
+    if look.has_fault {
+      <g class="fault" transform="translate({width - 7} 7)">
+        <circle r="6"/>
+        <path d="M0-3v3.2M0 2.9v.1"/>
+      </g>
+    }
+  </g>
+}
+
+const plain = Look {
+  color: none,
+  code: "",
+  stage: :staying,
+  is_buried: false,
+  is_extra_move: false,
+  has_fault: false,
+}
+
+// `color` is that of the port where the ship is.
+pub view Legend(color: Int?) {
+  <ul class="legend" aria-label="Key">
+    <Sample look={Look { ..plain, color, stage: :leaving }} label="Coming off"/>
+    <Sample look={Look { ..plain, color, stage: :leaving, is_buried: true }} label="Buried"/>
+    <Sample look={plain} label="Stays aboard"/>
+    <Sample look={Look { ..plain, is_extra_move: true }} label="Lift and reload"/>
+    <Sample look={Look { ..plain, has_fault: true }} label="Problem"/>
+  </ul>
+}
+
+view Sample(look: Look, label: Str) {
+  <li>
+    <svg viewBox="0 0 40 {box_height}" aria-hidden="true"><BoxShape look={look} width={40}/></svg>
+    {label}
+  </li>
+}
+
+// Every drawing on the page refers to this one pattern.
+pub view Patterns() {
+  <svg class="patterns" aria-hidden="true">
+    <pattern
+      id="stripes"
+      width="7"
+      height="7"
+      patternUnits="userSpaceOnUse"
+      patternTransform="rotate(45)"
+    >
+      <rect width="2.5" height="7"/>
+    </pattern>
+  </svg>
+}

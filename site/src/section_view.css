@@ -1,0 +1,19 @@
+.sections { display: flex; justify-content: center; gap: 0.5rem 1rem; margin-bottom: 0.6rem; }
+.sections figure { flex: 1; min-width: 0; margin: 0; }
+.sections figcaption { text-align: center; color: var(--muted-foreground); font-size: 0.85rem; }
+.sections figcaption b { color: var(--foreground); }
+.section { display: block; width: 100%; user-select: none; }
+
+.axis { fill: var(--muted-foreground); font: 11px var(--font-digits); text-anchor: middle; }
+.hull { fill: var(--hull); }
+.hold { fill: var(--card); }
+.hatch { fill: var(--hatch); }
+.vacant { fill: transparent; stroke: var(--border); stroke-dasharray: 3 3; }
+
+@media (width < 1500px) {
+  .sections.broad { display: block; }
+}
+
+@media (width < 640px) {
+  .sections { display: block; }
+}

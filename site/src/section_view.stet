@@ -1,0 +1,131 @@
+// The cross sections of the chosen bay, as they're seen from astern.
+import icons { Icon }
+import ./box_view { BoxShape, Legend, box_height }
+import ./desk
+import ./frame { Frame }
+import ./look { color_of, look_of }
+import ./slot { Bay, Slot, Tier }
+
+const box_width = 40
+
+// Room for the numbers of the rows and tiers, and for the hull.
+const margin = 26
+const hatch_gap = 12
+
+pub view BayPanel() {
+  <section class="panel" aria-label="Cross sections">
+    <header>
+      <h2>{desk.group.name()}</h2>
+      <p class="muted">"Seen from astern, with port on the left"</p>
+      <button
+        class="icon"
+        aria-label="Previous bay"
+        disabled={desk.group_index == 0}
+        on.click={desk.show_group(desk.group_index - 1)}
+      >
+        <Icon name={icons.chevron_left}/>
+      </button>
+      <button
+        class="icon"
+        aria-label="Next bay"
+        disabled={desk.group_index + 1 == desk.frame.groups.size}
+        on.click={desk.show_group(desk.group_index + 1)}
+      >
+        <Icon name={icons.chevron_right}/>
+      </button>
+    </header>
+    <div class="sections" class.broad={desk.frame.rows.size > 14}>
+      for half, bay in desk.group.bays key half {
+        <figure>
+          <Section bay={bay}/>
+          <figcaption>
+            <b>"Bay {bay.zero_pad(2)}"</b>
+            if desk.group.bays.size == 2 {
+              if half == 0 { " forward half" } else { " aft half" }
+            }
+          </figcaption>
+        </figure>
+      }
+    </div>
+    <Legend color={color_of(desk.plan, desk.call.index)}/>
+  </section>
+}
+
+fn left_of(frame: Frame, row: Int) -> Int { margin + frame.column(row) * box_width }
+
+fn top_of(frame: Frame, tier: Tier) -> Int {
+  level = frame.level(tier)
+  margin + level * box_height + (if level < frame.deck_height { 0 } else { hatch_gap })
+}
+
+view Section(bay: Bay) {
+  live width = desk.frame.rows.size * box_width + 2 * margin
+  live height = desk.frame.tiers.size * box_height + hatch_gap + 2 * margin
+
+  <svg
+    class="section"
+    viewBox="0 0 {@width} {@height}"
+    style.max-height="{max(@height, 380)}px"
+    role="img"
+    aria-label="Cross section of bay {bay.zero_pad(2)}"
+  >
+    <Hull width={@width} height={@height}/>
+    for row in desk.frame.rows {
+      <text class="axis row-number" x={left_of(desk.frame, row) + box_width / 2} y={margin - 7}>
+        {row.zero_pad(2)}
+      </text>
+    }
+    for tier in desk.frame.tiers {
+      <text class="axis tier-number" x="8" y={top_of(desk.frame, tier) + 22}>
+        {tier.zero_pad(2)}
+      </text>
+    }
+    for place in desk.frame.places_in(bay) key (place.row, place.tier) { <Cell place={place}/> }
+  </svg>
+}
+
+view Hull(width: Int, height: Int) {
+  deck = margin + desk.frame.deck_height * box_height + 2
+  hold_left = left_of(desk.frame, desk.frame.hold_rows[0]) - 2
+  hold_width = desk.frame.hold_rows.size * box_width + 4
+  (left, right, keel) = (margin - 8, width - margin + 8, height - 8)
+
+  <path
+    class="hull"
+    d="M{left} {deck + 4}V{keel - 30}q0 30 30 30H{right - 30}q30 0 30-30V{deck + 4}z"
+  />
+  <rect
+    class="hold"
+    x={hold_left}
+    y={deck}
+    width={hold_width}
+    height={height - margin - deck + 2}
+    rx="3"
+  />
+  <rect
+    class="hatch"
+    x={hold_left - 3}
+    y={deck - 1}
+    width={hold_width + 6}
+    height={hatch_gap - 4}
+    rx="2"
+  />
+}
+
+view Cell(place: Slot) {
+  live occupants = desk.plan.stow.occupants(place).into_list().sorted()
+
+  <g
+    class="cell"
+    data-slot={place.code()}
+    transform="translate({left_of(desk.frame, place.row)} {top_of(desk.frame, place.tier)})"
+  >
+    if @occupants.first() is some(id) {
+      feet = desk.plan.stow.containers[id].feet
+      note = if @occupants.size > 1 { "{@occupants.size} boxes" } else { "{feet}′" }
+      <BoxShape look={look_of(desk.plan, desk.call, id)} width={box_width} note={note}/>
+    } else {
+      <rect class="vacant" x="2" y="2" width={box_width - 4} height={box_height - 4} rx="3"/>
+    }
+  </g>
+}
