@@ -41,19 +41,40 @@ html, body { background: var(--paper); }
 [data-color="6"] { --hue: 0; }
 [data-color="7"] { --hue: 280; }
 
+.page { display: block; min-height: 100dvh; padding: 0; border: 0; border-radius: 0; }
+.page.dropping::after {
+  content: "Drop the list to read it";
+  position: fixed;
+  inset: 0;
+  z-index: 10;
+  display: grid;
+  place-items: center;
+  background: color-mix(in srgb, var(--navy) 85%, transparent);
+  color: white;
+  font-size: 2rem;
+  font-weight: 700;
+  outline: 3px dashed white;
+  outline-offset: -1.5rem;
+  pointer-events: none;
+}
+
 .masthead {
   display: flex;
+  flex-wrap: wrap;
   align-items: center;
-  gap: 0.75rem;
+  gap: 0.4rem 0.75rem;
   padding: 0.6rem 1.25rem;
   background: var(--navy);
   color: white;
 }
 .masthead > svg { flex: none; width: 1.6rem; height: 1.6rem; color: oklch(0.76 0.165 60); }
 .masthead h1 { margin: 0; font-size: 1.1rem; white-space: nowrap; }
-.masthead .ship { flex: 1; margin: 0; color: #b9cbdb; }
+.masthead .ship { display: flex; flex: auto; flex-wrap: wrap; gap: 0 0.6rem; margin: 0; color: #b9cbdb; }
+.masthead .ship b:empty { display: none; }
+.masthead .actions { display: flex; flex-wrap: wrap; align-items: center; gap: 0.3rem; }
+.masthead .hint { margin-inline-end: 0.5rem; color: #b9cbdb; font-size: 0.85rem; font-style: italic; }
 
-main { max-width: 110rem; margin: 0 auto; padding: 0.9rem 1.25rem 2rem; }
+main { display: grid; grid-template-columns: minmax(0, 1fr); gap: 0.75rem; max-width: 110rem; margin: 0 auto; padding: 0.9rem 1.25rem 2rem; }
 
 .panel {
   min-width: 0;

@@ -1,18 +1,53 @@
 import icons { Icon }
+import uploads
+import widgets/dialog
+import widgets/toasts
 import ./box_view { Patterns }
 import ./desk
+import ./editor_view { Editor, ReadingNotices }
+import ./intake
 import ./section_view { BayPanel }
 
 view Page() {
-  <div class="page">
-    <header class="masthead">
-      <Icon name={icons.ship}/>
-      <h1>"Stowage List Reader"</h1>
-      <p class="ship">{desk.plan.manifest.ship}</p>
-    </header>
+  <uploads.DropZone class="page" on.files={intake.open_files(value)}>
+    <Masthead/>
     <main>
+      <ReadingNotices/>
       <BayPanel/>
     </main>
-    <Patterns/>
-  </div>
+  </uploads.DropZone>
+  if intake.editing is some(initial) { <Editor key={initial} initial={initial}/> }
+  <Patterns/>
+  <dialog.ConfirmDialog/>
+  <toasts.ToastList/>
+}
+
+view Masthead() {
+  live stow = desk.plan.stow
+
+  <header class="masthead dark">
+    <Icon name={icons.ship}/>
+    <h1>"Stowage List Reader"</h1>
+    <p class="ship">
+      <b>{desk.plan.manifest.ship}</b>
+      <span>{@stow.size().with_noun("container", "containers")}</span>
+    </p>
+    <div class="actions">
+      if desk.is_sample { <span class="hint">"Drop your own list anywhere"</span> }
+      <button class="ghost" on.click={intake.open_editor(desk.list)}>
+        <Icon name={icons.pencil}/>"Edit list"
+      </button>
+      <button class="ghost" on.click={intake.open_editor("")}>
+        <Icon name={icons.clipboard_paste}/>"Paste a list"
+      </button>
+      <uploads.FileButton
+        class="primary"
+        accept=".csv,.tsv,.txt"
+        multiple={false}
+        on.files={intake.open_files(value)}
+      >
+        <Icon name={icons.folder_open}/>"Open a list"
+      </uploads.FileButton>
+    </div>
+  </header>
 }

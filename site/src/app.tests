@@ -1,17 +1,98 @@
-import test_tabs { css, open_tab }
+import test_tabs { BrowserTab, css, open_tab, role }
+import ./helpers { drop_list, list_of, open_with }
 
 with test_tabs
 
-test "a cross section has port on the left, and the deck above the hold" {
+const two_boxes = ["A,40,020182,Singapore", "B,40,020184,Colombo"]
+
+fn cargo(tab: BrowserTab) -> Text { tab.texts(css(".ship span")).join("") }
+
+test "a dropped list takes the sample's place, and is still there after a reload" {
   tab = open_tab("/")
-  expect tab.texts(css("figure:first-child .row-number")).join(" ") == "08 06 04 02 00 01 03 05 07"
-  expect tab.texts(css("figure:first-child .tier-number")).join(" ") == "90 88 86 84 82 08 06 04 02"
+  expect cargo(tab) == "421 containers" and tab.is_visible("Drop your own list anywhere")
+  drop_list(tab, "Ship: Kota Test\n{list_of(two_boxes)}")
+  tab.reload()
+  expect cargo(tab) == "2 containers" and tab.is_visible("Kota Test")
+  expect not tab.is_visible("Drop your own list anywhere")
 }
 
-test "the buttons go from bay to bay, and stop at the ends" {
+test "Undo brings back the list before the latest one" {
+  tab = open_with(two_boxes)
+  drop_list(tab, list_of(two_boxes[..1]), name: "other.csv")
+  expect cargo(tab) == "1 container"
+  tab.click("Undo")
+  expect cargo(tab) == "2 containers"
+}
+
+test "Undo leaves alone a list that another tab has opened since" {
+  tab = open_with(two_boxes)
+  other = open_tab("/")
+  drop_list(other, list_of(two_boxes[..1]), name: "other.csv")
+  tab.click("Undo")
+  expect cargo(tab) == "1 container" and cargo(other) == "1 container"
+}
+
+test "a list is shown even if the browser can't save it" {
   tab = open_tab("/")
-  expect tab.is_disabled("Previous bay")
-  for _ in 0..7 { tab.click("Next bay") }
-  expect tab.texts(css("figcaption")) == ["Bay 29 forward half", "Bay 31 aft half"]
-  expect tab.is_disabled("Next bay")
+  tab.set_storage_full(true)
+  drop_list(tab, list_of(two_boxes))
+  expect cargo(tab) == "2 containers"
+}
+
+test "a file with no port order opens in the editor, where one can be added" {
+  tab = open_tab("/")
+  drop_list(tab, two_boxes.join("\n"))
+  expect tab.is_visible("The list needs a port order at its top.")
+  expect tab.is_disabled("Read this list") and tab.value("List") == two_boxes.join("\n")
+  tab.type("List", list_of(two_boxes))
+  expect tab.is_visible("2 containers and 3 ports")
+  tab.click("Read this list")
+  expect cargo(tab) == "2 containers" and tab.count(role(:dialog)) == 0
+}
+
+test "a workbook is turned away, and the list stays" {
+  tab = open_with(two_boxes)
+  drop_list(tab, "PK\u{3}\u{4}\u{0}\u{0}", name: "stow.xlsx")
+  expect tab.is_visible("stow.xlsx isn't a list in plain text. Save it as CSV, and try again.")
+  expect cargo(tab) == "2 containers"
+}
+
+test "lines that can't be read are named until they're corrected" {
+  tab = open_with(["A,40,020182,Singapore", "B,40,020183,Colombo"])
+  expect tab.is_visible("The drawings and counts leave out 1 line that couldn't be read.")
+  expect tab.texts(css(".unread li"))
+    == ["Line 3: “020183” isn't a slot. Tiers go up in twos, so they're always even."]
+  tab.click("Correct the list")
+  tab.type("List", list_of(two_boxes))
+  tab.click("Read this list")
+  expect tab.count(css(".notice")) == 0 and cargo(tab) == "2 containers"
+}
+
+test "the editor asks before it throws changes away" {
+  tab = open_with(two_boxes)
+  tab.click("Edit list")
+  tab.click("Cancel")
+  expect tab.count(css("dialog")) == 0
+
+  tab.click("Paste a list")
+  tab.type("List", "Ports: Singapore")
+  expect tab.is_disabled("Read this list")
+  tab.click("Cancel")
+  tab.click("Keep editing")
+  expect tab.value("List") == "Ports: Singapore"
+  tab.click("Cancel")
+  tab.click("Discard")
+  expect tab.count(css("dialog")) == 0 and cargo(tab) == "2 containers"
+}
+
+test "the page says what it has assumed" {
+  tab = open_tab("/")
+  drop_list(tab, "Ports: Busan, Singapore\nA,40,20182,Busan")
+  expect tab.texts(css(".notice")) == [
+    "A leading zero was added to 1 slot with only five digits, since spreadsheets drop it.",
+    "The ship has already left Busan. Any boxes for there stay aboard until it comes round again.",
+  ]
+  drop_list(tab, "Ports: Colombo, Jeddah\nA,40,020182,Jeddah", name: "other.csv")
+  expect tab.texts(css(".notice"))
+    == ["Singapore isn't in the port order, so the ship is taken to be at Colombo."]
 }

@@ -1,0 +1,80 @@
+// Bringing a list in: from a file, or through the editor.
+import widgets/dialog
+import widgets/toasts
+import ./desk
+import ./manifest { Manifest }
+
+// That's several times the list of the largest ship afloat.
+const max_file_bytes = 4_000_000
+
+// What the editor was opened with, for as long as it's open.
+pub var editing: Text? = none
+
+pub action open_files(files: List<File>) {
+  restart if running
+
+  [file] = files else {
+    if files.size > 1 { toasts.show("Drop one list at a time.", kind: :warning) }
+    return
+  }
+
+  name = Files.name(file)
+  text = await text_of(file) else {
+    toasts.show("{name} isn't a list in plain text. Save it as CSV, and try again.", kind: :error)
+    return
+  }
+
+  // The editor says what's missing from a list, and is the place to add it.
+  if is_usable(text) { replace_list(text, "Opened {name}.") } else { @editing = text }
+}
+
+// A spreadsheet's CSV may not be UTF-8, which only costs a port's name its accents.
+fn text_of(file: File) -> Text? {
+  if Files.size(file) > max_file_bytes { return none }
+  bytes = try await Files.read_bytes(file)
+  if bytes.has(0) { none } else { bytes.utf8_lossy() }
+}
+
+fn is_usable(text: Str) -> Bool {
+  manifest = Manifest.read(text) catch _ { return false }
+  not manifest.containers.is_empty()
+}
+
+pub action replace_list(text: Text, news: Text) {
+  restart if running
+
+  previous = copy desk.list
+  desk.load(text)
+  if not await toasts.show_with_button(news, "Undo") { return }
+
+  // Another tab may have opened a list since, which isn't ours to undo.
+  if desk.list == text {
+    desk.load(previous)
+  } else {
+    toasts.show("The list has changed again since then.")
+  }
+}
+
+pub fn open_editor(text: Str) { @editing = Text(text) }
+
+pub fn save_draft(draft: Str) {
+  if not is_usable(draft) { return }
+  @editing = none
+  if draft != desk.list { replace_list(draft, "The list has been updated.") }
+}
+
+pub action abandon_draft(draft: Text) {
+  skip if running
+
+  is_changed = draft != @editing
+  if is_changed
+      and not await dialog.confirm(
+        "Discard your changes?",
+        accept: "Discard",
+        decline: "Keep editing",
+      ) {
+    return
+  }
+
+  @editing = none
+}

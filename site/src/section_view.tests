@@ -1,0 +1,40 @@
+import test_tabs { css, open_tab }
+import ./helpers { cell, open_with }
+
+with test_tabs
+
+test "a forty-footer is drawn in both of its odd bays, and a twenty-footer in one" {
+  tab = open_with(["A,40,020182,Colombo", "B,20,030202,Jeddah"])
+  expect tab.count(css(".cell .box")) == 3
+  expect tab.texts(css("{cell("010182")} text")) == ["COL", "40′"]
+  expect tab.texts(css("{cell("030182")} text")) == ["COL", "40′"]
+  expect tab.texts(css("{cell("030202")} text")) == ["JED", "20′"]
+  expect tab.attribute(css(cell("030202")), "transform") == "translate(26 218)"
+  expect tab.attribute(css(cell("030182")), "transform") == "translate(66 98)"
+}
+
+test "buried boxes, extra moves and problems each have their mark" {
+  tab = open_with([
+    "A,20,010182,Singapore", "B,20,010184,Colombo", "C,20,010186,Singapore", "D,20,010284,Jeddah",
+    "E,20,030182,Jeddah", "F,20,030182,Jeddah",
+  ])
+  expect tab.count(css(".cell .buried")) == 1 and tab.count(css("{cell("010182")} .buried")) == 1
+  expect tab.count(css(".cell .stripes")) == 1 and tab.count(css("{cell("010184")} .stripes")) == 1
+  expect tab.count(css(".cell .fault")) == 2 and tab.count(css("{cell("010284")} .fault")) == 1
+  expect tab.count(css(".cell [data-stage=leaving]")) == 2
+  expect tab.texts(css("{cell("030182")} .note")) == ["2 boxes"]
+}
+
+test "a cross section has port on the left, and the deck above the hold" {
+  tab = open_tab("/")
+  expect tab.texts(css("figure:first-child .row-number")).join(" ") == "08 06 04 02 00 01 03 05 07"
+  expect tab.texts(css("figure:first-child .tier-number")).join(" ") == "90 88 86 84 82 08 06 04 02"
+}
+
+test "the buttons go from bay to bay, and stop at the ends" {
+  tab = open_tab("/")
+  expect tab.is_disabled("Previous bay")
+  for _ in 0..7 { tab.click("Next bay") }
+  expect tab.texts(css("figcaption")) == ["Bay 29 forward half", "Bay 31 aft half"]
+  expect tab.is_disabled("Next bay")
+}
