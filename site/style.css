@@ -86,3 +86,19 @@ main { display: grid; grid-template-columns: minmax(0, 1fr); gap: 0.75rem; max-w
 .panel > header { display: flex; align-items: center; gap: 0.4rem; }
 .panel > header h2 { margin: 0 0.4rem 0 0; font-size: 1.1rem; white-space: nowrap; }
 .panel > header p { flex: 1; margin: 0; font-size: 0.85rem; }
+
+.workspace { display: grid; grid-template-columns: minmax(0, 1fr) 25rem; gap: 0.75rem; align-items: start; }
+
+.digits { font-family: var(--font-digits); }
+.port-tag {
+  padding: 0.05rem 0.45rem;
+  border-radius: 0.3rem;
+  background: var(--paint);
+  color: var(--paint-text);
+  font-size: 0.8rem;
+  font-weight: 600;
+}
+
+@media (width < 1000px) {
+  .workspace { grid-template-columns: minmax(0, 1fr); }
+}

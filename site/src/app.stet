@@ -5,6 +5,7 @@ import widgets/toasts
 import ./box_view { Patterns }
 import ./desk
 import ./editor_view { Editor, ReadingNotices }
+import ./inspector_view { Inspector }
 import ./intake
 import ./section_view { BayPanel }
 
@@ -13,7 +14,10 @@ view Page() {
     <Masthead/>
     <main>
       <ReadingNotices/>
-      <BayPanel/>
+      <div class="workspace">
+        <BayPanel/>
+        <Inspector/>
+      </div>
     </main>
   </uploads.DropZone>
   if intake.editing is some(initial) { <Editor key={initial} initial={initial}/> }

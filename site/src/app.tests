@@ -1,5 +1,6 @@
 import test_tabs { BrowserTab, css, open_tab, role }
-import ./helpers { drop_list, list_of, open_with }
+import ./helpers { list_of }
+import ./steps { drop_list, open_with }
 
 with test_tabs
 

@@ -7,6 +7,10 @@
 .faulty .body { stroke: var(--fault); stroke-width: 2.5; }
 .fault circle { fill: var(--fault); }
 .fault path { stroke: white; stroke-width: 2; stroke-linecap: round; }
+.lift circle { fill: var(--foreground); }
+.box .lift text { fill: var(--card); font-size: 13px; font-weight: 700; }
+.ring { fill: none; stroke: var(--foreground); stroke-width: 3; pointer-events: none; }
+.ring .halo { stroke: var(--card); stroke-width: 6; }
 
 .patterns { position: absolute; width: 0; height: 0; }
 .patterns rect { fill: var(--foreground); opacity: 0.22; }

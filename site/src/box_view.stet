@@ -3,15 +3,23 @@ import ./look { Look }
 
 pub const box_height = 36
 
-// `note` is the small print under the port's code.
-pub view BoxShape(look: Look, width: Int, note: Str = "") {
+// `note` is the small print under the port's code. `lift` is its turn, if it's over the selected
+// box.
+pub view BoxShape(look: Look, width: Int, note: Str = "", lift: Int? = none) {
   <g class="box" data-color={look.color} data-stage={look.stage.name} class.faulty={look.has_fault}>
     <rect class="body" x="1.5" y="1.5" width={width - 3} height={box_height - 3} rx="3"/>
     if look.is_extra_move {
       <rect class="stripes" x="1.5" y="1.5" width={width - 3} height={box_height - 3} rx="3"/>
     }
-    <text class="code" x={width / 2} y="18">{look.code}</text>
-    <text class="note" x={width / 2} y="28">{note}</text>
+    if lift is some(turn) {
+      <g class="lift" transform="translate({width / 2} {box_height / 2})">
+        <circle r="10"/>
+        <text y="4.5">{turn}</text>
+      </g>
+    } else {
+      <text class="code" x={width / 2} y="18">{look.code}</text>
+      <text class="note" x={width / 2} y="28">{note}</text>
+    }
     if look.is_buried { <path class="buried" d="M1.5 16V4.5q0-3 3-3H16z"/> }
     if look.has_fault {
       <g class="fault" transform="translate({width - 7} 7)">
@@ -19,6 +27,14 @@ pub view BoxShape(look: Look, width: Int, note: Str = "") {
         <path d="M0-3v3.2M0 2.9v.1"/>
       </g>
     }
+  </g>
+}
+
+// Goes round the selected box or slot. It's drawn last, so that no neighbor covers it.
+pub view Ring(x: Int, y: Int, width: Int) {
+  <g class="ring" transform="translate({x} {y})">
+    <rect class="halo" x="-1" y="-1" width={width + 2} height={box_height + 2} rx="5"/>
+    <rect x="-1" y="-1" width={width + 2} height={box_height + 2} rx="5"/>
   </g>
 }
 
@@ -39,12 +55,15 @@ pub view Legend(color: Int?) {
     <Sample look={plain} label="Stays aboard"/>
     <Sample look={Look { ..plain, is_extra_move: true }} label="Lift and reload"/>
     <Sample look={Look { ..plain, has_fault: true }} label="Problem"/>
+    <Sample look={plain} lift={1} label="Order of lifts"/>
   </ul>
 }
 
-view Sample(look: Look, label: Str) {
+view Sample(look: Look, label: Str, lift: Int? = none) {
   <li>
-    <svg viewBox="0 0 40 {box_height}" aria-hidden="true"><BoxShape look={look} width={40}/></svg>
+    <svg viewBox="0 0 40 {box_height}" aria-hidden="true">
+      <BoxShape look={look} width={40} lift={lift}/>
+    </svg>
     {label}
   </li>
 }

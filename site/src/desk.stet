@@ -2,8 +2,10 @@
 import json { Json }
 import storage
 import ./frame { Frame }
+import ./lifts { Dig }
 import ./manifest { Manifest }
 import ./plan { Plan, sample, sample_list }
+import ./selection { Selection, hardest_to_reach, of_container }
 
 // The list is kept just as it was written. With none, the page shows the sample.
 data Saved { list: Text? = none }
@@ -11,15 +13,21 @@ Saved is Json
 
 live saved = storage.slot("stowage", Saved {}, on.outside_change: start_afresh())
 
-// The number of the bay group that's drawn.
-var chosen_bay: Int? = none
+var chosen: Selection? = none
+
+// The bay group that's drawn, if the planner has moved away from the selection's.
+var chosen_group: Size? = none
 
 pub live list: Text = @saved.value.list else sample_list
 pub live is_sample = @list == sample_list
 pub live plan = plan_for(@list)
 pub live frame = Frame(@plan.stow.containers, @plan.manifest.deck_tier)
 pub live call = @plan.calls[0]
-pub live group_index = @frame.groups.find_where(group => group.number() == @chosen_bay) else 0
+pub live selected = @chosen else hardest_to_reach(@plan, @call)
+
+// What it takes to reach the selected container, if it comes off at this port.
+pub live dig: Dig? = if @selected.id is some(id) { @call.digs.get(id) } else { none }
+pub live group_index = @chosen_group else @frame.nearest_group(@selected.slot)
 pub live group = @frame.groups[@group_index]
 
 // Only a list that can be read is saved, but the browser's storage can be changed by hand.
@@ -32,8 +40,22 @@ pub fn load(list: Str) {
   start_afresh()
 }
 
-fn start_afresh() { @chosen_bay = none }
+fn start_afresh() { (@chosen, @chosen_group) = (none, none) }
 
 pub fn show_group(index: Int) {
-  if @frame.groups.get(index) is some(group) { @chosen_bay = group.number() }
+  if 0 <= index < @frame.groups.size { @chosen_group = index }
+}
+
+// The drawing stays where it is if the selection is in it, even in part.
+pub fn select(selection: Selection) {
+  is_in_view = @group.bays.any(bay => selection.slot.fills(bay))
+  @chosen_group = if is_in_view { some(@group_index) } else { none }
+  @chosen = selection
+}
+
+pub fn select_container(id: Size) { select(of_container(@plan.stow, id)) }
+
+// When a box is lifted on the way to the selected one, counting from 1.
+pub fn turn_of(id: Size) -> Int? {
+  if @dig is some(dig) and dig.lifts.find(id) is some(index) { index + 1 } else { none }
 }

@@ -80,6 +80,10 @@ pub fn BayGroup.name(self) -> Text { "Bay {@number().zero_pad(2)}" }
 // A slot that straddles two groups belongs to the forward one.
 pub fn BayGroup.holds(self, slot: Slot) -> Bool { @bays.has(slot.fore_bay()) }
 
+pub fn Frame.nearest_group(self, slot: Slot) -> Size {
+  @groups.find_where(group => group.holds(slot)) else @groups.size - 1
+}
+
 pub fn Frame.has_place_for(self, slot: Slot) -> Bool {
   rows = if slot.is_on_deck() { @rows } else { @hold_rows }
   rows.has(slot.row) and @tiers.has(slot.tier) and @groups.any(group => group.holds(slot))
@@ -100,4 +104,12 @@ pub fn Frame.places_in(self, bay: Bay) -> List<Slot> {
   @tiers
     .flat_map(tier => @rows.map(row => Slot { bay, row, tier }))
     .filter(slot => @has_place_for(slot))
+}
+
+// The place next to this one in its cross section. Right and down are positive.
+pub fn Frame.beside(self, place: Slot, right: Int, down: Int) -> Slot? {
+  row = try @rows.get((try @rows.find(place.row)) + right)
+  tier = try @tiers.get((try @tiers.find(place.tier)) + down)
+  next = Slot { bay: place.bay, row, tier }
+  if @has_place_for(next) { next } else { none }
 }

@@ -1,4 +1,3 @@
-import test_tabs { BrowserTab, css, open_tab }
 import ./manifest { Manifest }
 import ./plan { Plan }
 import ./slot { Slot }
@@ -49,18 +48,3 @@ pub fn plan_of(lines: [Str]) -> Plan {
 }
 
 pub fn list_of(lines: [Str]) -> Text { "Ports: Singapore, Colombo, Jeddah\n{lines.join("\n")}" }
-
-pub fn drop_list(tab: BrowserTab, text: Str, name: Str = "list.csv") {
-  tab.add_file(name, "text/csv", text.bytes)
-  tab.drop_files(css("main"), [name])
-}
-
-// Opens the page, and drops in a list of these lines.
-pub fn open_with(lines: [Str]) -> BrowserTab {
-  tab = open_tab("/")
-  drop_list(tab, list_of(lines))
-  tab
-}
-
-// The selector of a place in a cross section.
-pub fn cell(code: Str) -> Text { "[data-slot='{code}']" }

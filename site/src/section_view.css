@@ -2,7 +2,10 @@
 .sections figure { flex: 1; min-width: 0; margin: 0; }
 .sections figcaption { text-align: center; color: var(--muted-foreground); font-size: 0.85rem; }
 .sections figcaption b { color: var(--foreground); }
-.section { display: block; width: 100%; user-select: none; }
+.section { display: block; width: 100%; user-select: none; border-radius: 0.5rem; }
+.cell { cursor: pointer; }
+.cell:hover { opacity: 0.75; }
+.cell:hover .vacant { stroke: var(--foreground); }
 
 .axis { fill: var(--muted-foreground); font: 11px var(--font-digits); text-anchor: middle; }
 .hull { fill: var(--hull); }

@@ -1,9 +1,10 @@
 // The cross sections of the chosen bay, as they're seen from astern.
 import icons { Icon }
-import ./box_view { BoxShape, Legend, box_height }
+import ./box_view { BoxShape, Legend, Ring, box_height }
 import ./desk
 import ./frame { Frame }
 import ./look { color_of, look_of }
+import ./selection { of_place }
 import ./slot { Bay, Slot, Tier }
 
 const box_width = 40
@@ -62,12 +63,25 @@ view Section(bay: Bay) {
   live width = desk.frame.rows.size * box_width + 2 * margin
   live height = desk.frame.tiers.size * box_height + hatch_gap + 2 * margin
 
+  // Where the selection's row and tier are in this section.
+  live cursor = Slot { ..desk.selected.slot, bay }
+
+  fn move(right: Int, down: Int) {
+    start = if desk.frame.has_place_for(@cursor) { @cursor } else { desk.frame.places_in(bay)[0] }
+    desk.select(of_place(desk.plan.stow, desk.frame.beside(start, right, down) else start))
+  }
+
   <svg
     class="section"
     viewBox="0 0 {@width} {@height}"
     style.max-height="{max(@height, 380)}px"
-    role="img"
-    aria-label="Cross section of bay {bay.zero_pad(2)}"
+    role="application"
+    aria-label="Cross section of bay {bay.zero_pad(2)}. The arrow keys select a slot."
+    tabindex="0"
+    on.keydown.left.prevent={move(-1, 0)}
+    on.keydown.right.prevent={move(1, 0)}
+    on.keydown.up.prevent={move(0, -1)}
+    on.keydown.down.prevent={move(0, 1)}
   >
     <Hull width={@width} height={@height}/>
     for row in desk.frame.rows {
@@ -81,6 +95,13 @@ view Section(bay: Bay) {
       </text>
     }
     for place in desk.frame.places_in(bay) key (place.row, place.tier) { <Cell place={place}/> }
+    if desk.selected.slot.fills(bay) and desk.frame.has_place_for(@cursor) {
+      <Ring
+        x={left_of(desk.frame, @cursor.row)}
+        y={top_of(desk.frame, @cursor.tier)}
+        width={box_width}
+      />
+    }
   </svg>
 }
 
@@ -115,15 +136,24 @@ view Hull(width: Int, height: Int) {
 view Cell(place: Slot) {
   live occupants = desk.plan.stow.occupants(place).into_list().sorted()
 
+  // Of two boxes in one place, the one that matters to the selection is drawn.
+  live shown = @occupants.min_by(id => (id != desk.selected.id, desk.turn_of(id) is none))
+
   <g
     class="cell"
     data-slot={place.code()}
     transform="translate({left_of(desk.frame, place.row)} {top_of(desk.frame, place.tier)})"
+    on.click={desk.select(of_place(desk.plan.stow, place))}
   >
-    if @occupants.first() is some(id) {
+    if @shown is some(id) {
       feet = desk.plan.stow.containers[id].feet
       note = if @occupants.size > 1 { "{@occupants.size} boxes" } else { "{feet}′" }
-      <BoxShape look={look_of(desk.plan, desk.call, id)} width={box_width} note={note}/>
+      <BoxShape
+        look={look_of(desk.plan, desk.call, id)}
+        width={box_width}
+        note={note}
+        lift={desk.turn_of(id)}
+      />
     } else {
       <rect class="vacant" x="2" y="2" width={box_width - 4} height={box_height - 4} rx="3"/>
     }

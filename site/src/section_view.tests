@@ -1,5 +1,5 @@
 import test_tabs { css, open_tab }
-import ./helpers { cell, open_with }
+import ./steps { cell, open_with }
 
 with test_tabs
 
@@ -33,6 +33,7 @@ test "a cross section has port on the left, and the deck above the hold" {
 
 test "the buttons go from bay to bay, and stop at the ends" {
   tab = open_tab("/")
+  for _ in 0..3 { tab.click("Previous bay") }
   expect tab.is_disabled("Previous bay")
   for _ in 0..7 { tab.click("Next bay") }
   expect tab.texts(css("figcaption")) == ["Bay 29 forward half", "Bay 31 aft half"]

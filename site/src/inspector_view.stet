@@ -1,0 +1,119 @@
+// Explains the selected slot: its code, what's in it, and what has to move for that to come off.
+import ./desk
+import ./lifts { Dig }
+import ./slot { Slot }
+import ./tags_view { ContainerLink, PortTag }
+import ./wording { boxes }
+
+pub view Inspector() {
+  <aside class="panel inspector" id="inspector" aria-label="Selected slot">
+    <Decoded slot={desk.selected.slot}/>
+    if desk.selected.id is some(id) {
+      <ContainerCard id={id}/>
+    } else {
+      <p class="vacancy">"No container is listed in this slot."</p>
+    }
+  </aside>
+}
+
+view Decoded(slot: Slot) {
+  <h2 class="sr-only" aria-live="polite">"Slot {slot.code()}"</h2>
+  <dl class="decoded">
+    <Pair name="Bay" digits={slot.bay} meaning={wording.bay_meaning(slot.bay)}/>
+    <Pair name="Row" digits={slot.row} meaning={wording.row_meaning(slot.row)}/>
+    <Pair
+      name="Tier"
+      digits={slot.tier}
+      meaning={wording.tier_meaning(slot, desk.plan.manifest.deck_tier)}
+    />
+  </dl>
+}
+
+view Pair(name: Str, digits: Int, meaning: Str) {
+  <div>
+    <dt><small>"{name} "</small><b class="digits">{digits.zero_pad(2)}</b></dt>
+    <dd>{meaning}</dd>
+  </div>
+}
+
+view ContainerCard(id: Size) {
+  container = desk.plan.stow.containers[id]
+
+  <section class="container">
+    <header>
+      <h3 class="digits">{container.number}</h3>
+      <span class="muted">"{container.feet} ft"</span>
+      <PortTag id={id}/>
+    </header>
+    if container.slot != desk.selected.slot {
+      <p class="muted listed">
+        "It's listed as {container.slot.code()}, which overlaps this slot."
+      </p>
+    }
+    for index, fault in desk.plan.faults[id] key index {
+      <p class="fault">
+        <b>"{wording.fault_title(fault)}. "</b> {wording.fault_detail(desk.plan, id, fault)}
+      </p>
+    }
+    <Roommates id={id}/>
+    if desk.dig is some(dig) { <Lifts dig={dig}/> } else { <NotLeaving id={id}/> }
+  </section>
+}
+
+view Roommates(id: Size) {
+  others = desk.plan.stow.occupants(desk.selected.slot).into_list().filter(other => other != id)
+
+  if others.is_empty() { return }
+  <p class="roommates">
+    "Also in this slot:"
+    for other in others.sorted() { <ContainerLink id={other}/> }
+  </p>
+}
+
+view Lifts(dig: Dig) {
+  <p class="verdict">
+    <b>
+      if dig.reload_count > 0 { "Buried. " } else { "Comes off at {desk.call.place.name}. " }
+    </b>
+    {wording.dig_summary(dig)}
+  </p>
+  <ol class="lifts">
+    for index, id in dig.lifts key id {
+      <li>
+        <span class="turn">{index + 1}</span>
+        <ContainerLink id={id}/>
+        if desk.call.extra_moves.has(id) {
+          <b class="fate">"Reload"</b>
+        } else {
+          <span class="fate muted">"Comes off"</span>
+        }
+        <small>
+          <span class="digits">{desk.plan.stow.slot(id).code()}</span> <PortTag id={id}/>
+        </small>
+      </li>
+    }
+  </ol>
+}
+
+view NotLeaving(id: Size) {
+  here = desk.call.place.name
+
+  if desk.call.extra_moves.has(id) {
+    blocked = desk.call.blocked_by(id)
+    <p class="verdict">
+      <b>"One extra move. "</b>
+      "It's in the way of {boxes(blocked.size)} for {here}, so it's lifted off once and reloaded."
+    </p>
+    <ul class="blocked">
+      for target in blocked {
+        <li>
+          <ContainerLink id={target}/> <small class="digits">
+            {desk.plan.stow.slot(target).code()}
+          </small>
+        </li>
+      }
+    </ul>
+  } else {
+    <p class="verdict"><b>"Stays aboard. "</b> "It's in nobody's way at {here}."</p>
+  }
+}

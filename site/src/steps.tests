@@ -1,0 +1,18 @@
+// Steps that the page tests share.
+import test_tabs { BrowserTab, css, open_tab }
+import ./helpers { list_of }
+
+pub fn drop_list(tab: BrowserTab, text: Str, name: Str = "list.csv") {
+  tab.add_file(name, "text/csv", text.bytes)
+  tab.drop_files(css("main"), [name])
+}
+
+// Opens the page, and drops in a list of these lines.
+pub fn open_with(lines: [Str]) -> BrowserTab {
+  tab = open_tab("/")
+  drop_list(tab, list_of(lines))
+  tab
+}
+
+// The selector of a place in a cross section.
+pub fn cell(code: Str) -> Text { "[data-slot='{code}']" }
