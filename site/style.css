@@ -88,6 +88,19 @@ main { display: grid; grid-template-columns: minmax(0, 1fr); gap: 0.75rem; max-w
 .panel > header p { flex: 1; margin: 0; font-size: 0.85rem; }
 
 .workspace { display: grid; grid-template-columns: minmax(0, 1fr) 25rem; gap: 0.75rem; align-items: start; }
+.workspace > * { grid-column: 1; }
+.voyage { display: grid; grid-template-columns: minmax(0, 1fr); gap: 0.5rem; }
+
+/* Beside the drawings, the inspector stays in view while the lists scroll. */
+@media screen and (width >= 1000px) {
+  .workspace > aside {
+    position: sticky;
+    top: 0.75rem;
+    grid-area: 1 / 2 / span 3;
+    max-height: calc(100dvh - 1.5rem);
+    overflow-y: auto;
+  }
+}
 
 .digits { font-family: var(--font-digits); }
 .port-tag {

@@ -8,6 +8,7 @@ import ./editor_view { Editor, ReadingNotices }
 import ./inspector_view { Inspector }
 import ./intake
 import ./section_view { BayPanel }
+import ./voyage_view { Figures, Ports }
 
 view Page() {
   <uploads.DropZone class="page" on.files={intake.open_files(value)}>
@@ -15,6 +16,10 @@ view Page() {
     <main>
       <ReadingNotices/>
       <div class="workspace">
+        <section class="panel voyage" aria-label="Voyage">
+          <Ports/>
+          <Figures/>
+        </section>
         <BayPanel/>
         <Inspector/>
       </div>

@@ -13,6 +13,8 @@ Saved is Json
 
 live saved = storage.slot("stowage", Saved {}, on.outside_change: start_afresh())
 
+// The port whose work is shown. The ship is at the first.
+var call_index: Size = 0
 var chosen: Selection? = none
 
 // The bay group that's drawn, if the planner has moved away from the selection's.
@@ -22,7 +24,7 @@ pub live list: Text = @saved.value.list else sample_list
 pub live is_sample = @list == sample_list
 pub live plan = plan_for(@list)
 pub live frame = Frame(@plan.stow.containers, @plan.manifest.deck_tier)
-pub live call = @plan.calls[0]
+pub live call = @plan.calls[@call_index]
 pub live selected = @chosen else hardest_to_reach(@plan, @call)
 
 // What it takes to reach the selected container, if it comes off at this port.
@@ -40,7 +42,17 @@ pub fn load(list: Str) {
   start_afresh()
 }
 
-fn start_afresh() { (@chosen, @chosen_group) = (none, none) }
+fn start_afresh() { (@call_index, @chosen, @chosen_group) = (0, none, none) }
+
+pub fn go_to_call(index: Size) {
+  if index != @call_index { (@call_index, @chosen, @chosen_group) = (index, none, none) }
+}
+
+// Goes on to the port where a container comes off, and keeps it selected.
+pub fn follow_to_its_port(id: Size) {
+  @call_index = @plan.stow.call(id)
+  select_container(id)
+}
 
 pub fn show_group(index: Int) {
   if 0 <= index < @frame.groups.size { @chosen_group = index }

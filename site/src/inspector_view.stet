@@ -98,7 +98,9 @@ view Lifts(dig: Dig) {
 view NotLeaving(id: Size) {
   here = desk.call.place.name
 
-  if desk.call.extra_moves.has(id) {
+  if desk.plan.stow.call(id) < desk.call.index {
+    <p class="verdict"><b>"Gone. "</b> "It comes off before the ship reaches {here}."</p>
+  } else if desk.call.extra_moves.has(id) {
     blocked = desk.call.blocked_by(id)
     <p class="verdict">
       <b>"One extra move. "</b>
@@ -115,5 +117,13 @@ view NotLeaving(id: Size) {
     </ul>
   } else {
     <p class="verdict"><b>"Stays aboard. "</b> "It's in nobody's way at {here}."</p>
+  }
+  if desk.plan.calls.get(desk.plan.stow.call(id)) is some(own) {
+    <p class="outlook">
+      if own.is_buried(id) { "At {own.place.name} it's buried under later cargo. " }
+      <button class="link" on.click={desk.follow_to_its_port(id)}>
+        "See it at {own.place.name}"
+      </button>
+    </p>
   }
 }

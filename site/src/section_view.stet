@@ -141,6 +141,7 @@ view Cell(place: Slot) {
 
   <g
     class="cell"
+    role="presentation"
     data-slot={place.code()}
     transform="translate({left_of(desk.frame, place.row)} {top_of(desk.frame, place.tier)})"
     on.click={desk.select(of_place(desk.plan.stow, place))}

@@ -1,0 +1,53 @@
+// The ship's ports, and the figures for the chosen one.
+import ./desk
+import ./look { color_of, stage_at }
+
+pub view Ports() {
+  <div class="ports" role="group" aria-label="Port order">
+    for call in desk.plan.calls key call.index {
+      <button
+        class="plain"
+        aria-label="At {call.place.name}"
+        aria-pressed={call.index == desk.call.index}
+        data-color={color_of(desk.plan, call.index)}
+        data-stage={stage_at(call.index, desk.call.index).name}
+        on.click={desk.go_to_call(call.index)}
+      >
+        <span class="code">{call.place.code}</span>
+        <b>{call.place.name}</b>
+        <small>
+          "{call.digs.size.with_commas()} off" if call.index == 0 { ", now" }
+        </small>
+      </button>
+    }
+  </div>
+  if desk.call.index > 0 {
+    <p class="ahead">
+      "Looking ahead to {desk.call.place.name}, if nothing new is loaded and each reloaded box goes back in its slot."
+    </p>
+  }
+}
+
+pub view Figures() {
+  (call, plan) = (desk.call, desk.plan)
+
+  <dl class="figures">
+    <Figure count={call.digs.size} name="Coming off" hint="at {call.place.name}"/>
+    <Figure count={call.buried_count()} name="Buried" hint="under later cargo"/>
+    <Figure count={call.extra_moves.size} name="Extra moves" hint="to lift and reload"/>
+    <Figure count={plan.unsupported_count()} name="Unsupported" hint="on arrival" is_fault={true}/>
+    <Figure
+      count={plan.double_booked_count()}
+      name="Double-booked"
+      hint="on arrival"
+      is_fault={true}
+    />
+  </dl>
+}
+
+view Figure(count: Int, name: Str, hint: Str, is_fault: Bool = false) {
+  <div class.alarming={is_fault and count > 0}>
+    <dt>{name} <small>" {hint}"</small></dt>
+    <dd>{count.with_commas()}</dd>
+  </div>
+}
