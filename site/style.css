@@ -9,6 +9,7 @@
   --hull: light-dark(#27415a, #3b566f);
   --hatch: light-dark(#8798a8, #7f93a6);
   --fault: light-dark(#d3102f, #f43f5e);
+  --buried: #101a26;
 }
 
 html, body { background: var(--paper); }

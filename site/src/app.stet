@@ -7,6 +7,7 @@ import ./desk
 import ./editor_view { Editor, ReadingNotices }
 import ./inspector_view { Inspector }
 import ./intake
+import ./profile_view { Profile }
 import ./section_view { BayPanel }
 import ./voyage_view { Figures, Ports }
 
@@ -18,6 +19,7 @@ view Page() {
       <div class="workspace">
         <section class="panel voyage" aria-label="Voyage">
           <Ports/>
+          <Profile/>
           <Figures/>
         </section>
         <BayPanel/>

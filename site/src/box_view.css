@@ -3,7 +3,7 @@
 .code { font-size: 11.5px; font-weight: 700; }
 .note { font-size: 8.5px; }
 .stripes { fill: url(#stripes); stroke: var(--foreground); stroke-width: 1.5; }
-.buried { fill: #101a26; }
+.buried { fill: var(--buried); }
 .faulty .body { stroke: var(--fault); stroke-width: 2.5; }
 .fault circle { fill: var(--fault); }
 .fault path { stroke: white; stroke-width: 2; stroke-linecap: round; }

@@ -21,12 +21,14 @@ pub view BoxShape(look: Look, width: Int, note: Str = "", lift: Int? = none) {
       <text class="note" x={width / 2} y="28">{note}</text>
     }
     if look.is_buried { <path class="buried" d="M1.5 16V4.5q0-3 3-3H16z"/> }
-    if look.has_fault {
-      <g class="fault" transform="translate({width - 7} 7)">
-        <circle r="6"/>
-        <path d="M0-3v3.2M0 2.9v.1"/>
-      </g>
-    }
+    if look.has_fault { <FaultMark x={width - 5} y={5}/> }
+  </g>
+}
+
+pub view FaultMark(x: Int, y: Int) {
+  <g class="fault" transform="translate({x} {y})">
+    <circle r="6"/>
+    <path d="M0-3v3.2M0 2.9v.1"/>
   </g>
 }
 
