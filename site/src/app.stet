@@ -8,6 +8,7 @@ import ./editor_view { Editor, ReadingNotices }
 import ./inspector_view { Inspector }
 import ./intake
 import ./profile_view { Profile }
+import ./reports_view { Reports }
 import ./section_view { BayPanel }
 import ./voyage_view { Figures, Ports }
 
@@ -24,6 +25,7 @@ view Page() {
         </section>
         <BayPanel/>
         <Inspector/>
+        <Reports/>
       </div>
     </main>
   </uploads.DropZone>

@@ -1,12 +1,14 @@
 // Explains the selected slot: its code, what's in it, and what has to move for that to come off.
 import ./desk
 import ./lifts { Dig }
+import ./search_view { Finder }
 import ./slot { Slot }
 import ./tags_view { ContainerLink, PortTag }
 import ./wording { boxes }
 
 pub view Inspector() {
   <aside class="panel inspector" id="inspector" aria-label="Selected slot">
+    <Finder/>
     <Decoded slot={desk.selected.slot}/>
     if desk.selected.id is some(id) {
       <ContainerCard id={id}/>

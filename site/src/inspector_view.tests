@@ -36,7 +36,7 @@ test "a container under boxes for the same port isn't buried" {
   tab = open_with(["A,40,020182,Singapore", "B,40,020184,Singapore"])
   expect verdict(tab)
     == "Comes off at Singapore. 1 box must be lifted first, and none needs reloading."
-  tab.click("B")
+  tab.click(css(".lifts button"))
   expect verdict(tab) == "Comes off at Singapore. Nothing is above it, so it comes straight off."
 }
 

@@ -40,13 +40,14 @@
 .figures {
   display: grid;
   grid-template-columns: repeat(auto-fit, minmax(9.5rem, 1fr));
-  gap: 0.5rem 0;
+  gap: 0;
   margin: 0;
-  padding-top: 0.7rem;
+  padding-top: 0.4rem;
   border-top: 1px solid var(--border);
 }
-.figures > div { display: flex; align-items: center; gap: 0.6rem; padding-inline-start: 0.5rem; }
-.figures dd { order: -1; margin: 0; color: inherit; font-size: 1.9rem; font-weight: 700; line-height: 1; }
-.figures dt { color: inherit; font-size: 0.9rem; font-weight: 600; line-height: 1.2; }
+.figures button { display: flex; align-items: center; gap: 0.6rem; padding: 0.3rem 0.5rem; border-radius: 0.5rem; text-align: start; }
+.figures button:hover { background: var(--muted); }
+.figures span { font-size: 0.9rem; font-weight: 600; line-height: 1.2; }
 .figures small { display: block; color: var(--muted-foreground); font-weight: 400; }
-.alarming dd { color: var(--fault); }
+.count { font-size: 1.9rem; font-weight: 700; line-height: 1; }
+.alarming .count { color: var(--fault); }

@@ -1,6 +1,7 @@
 // The ship's ports, and the figures for the chosen one.
 import ./desk
 import ./look { color_of, stage_at }
+import ./reports_view { Report, open_report }
 
 pub view Ports() {
   <div class="ports" role="group" aria-label="Port order">
@@ -31,23 +32,48 @@ pub view Ports() {
 pub view Figures() {
   (call, plan) = (desk.call, desk.plan)
 
-  <dl class="figures">
-    <Figure count={call.digs.size} name="Coming off" hint="at {call.place.name}"/>
-    <Figure count={call.buried_count()} name="Buried" hint="under later cargo"/>
-    <Figure count={call.extra_moves.size} name="Extra moves" hint="to lift and reload"/>
-    <Figure count={plan.unsupported_count()} name="Unsupported" hint="on arrival" is_fault={true}/>
+  <div class="figures">
+    <Figure
+      count={call.digs.size}
+      name="Coming off"
+      hint="at {call.place.name}"
+      report={:discharges}
+    />
+    <Figure
+      count={call.buried_count()}
+      name="Buried"
+      hint="under later cargo"
+      report={:discharges}
+    />
+    <Figure
+      count={call.extra_moves.size}
+      name="Extra moves"
+      hint="to lift and reload"
+      report={:extra_moves}
+    />
+    <Figure
+      count={plan.unsupported_count()}
+      name="Unsupported"
+      hint="on arrival"
+      report={:problems}
+    />
     <Figure
       count={plan.double_booked_count()}
       name="Double-booked"
       hint="on arrival"
-      is_fault={true}
+      report={:problems}
     />
-  </dl>
+  </div>
 }
 
-view Figure(count: Int, name: Str, hint: Str, is_fault: Bool = false) {
-  <div class.alarming={is_fault and count > 0}>
-    <dt>{name} <small>" {hint}"</small></dt>
-    <dd>{count.with_commas()}</dd>
-  </div>
+// Each figure leads to the list of the boxes that it counts.
+view Figure(count: Int, name: Str, hint: Str, report: Report) {
+  <button
+    class="plain"
+    class.alarming={report is :problems and count > 0}
+    on.click={open_report(report)}
+  >
+    <b class="count">{count.with_commas()}</b>
+    <span>" {name} " <small>{hint}</small></span>
+  </button>
 }

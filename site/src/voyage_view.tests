@@ -5,7 +5,7 @@ import ./steps { cell, drop_list, open_with }
 with test_tabs
 
 // Coming off, buried, extra moves, unsupported and double-booked.
-fn figures(tab: BrowserTab) -> Text { tab.texts(css(".figures dd")).join(" ") }
+fn figures(tab: BrowserTab) -> Text { tab.texts(css(".figures .count")).join(" ") }
 
 test "the sample's figures follow the chosen port" {
   tab = open_tab("/")

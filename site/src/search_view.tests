@@ -1,0 +1,48 @@
+import test_tabs { BrowserTab, css, role }
+import ./steps { open_with }
+
+with test_tabs
+
+const field = "Find a slot or a container"
+const cargo = ["MRLU1,40,020182,Singapore", "KTAU2,20,050182,Colombo", "KTAU3,20,070182,Jeddah"]
+
+// The slot's digits, and the container that's explained.
+fn look_up(tab: BrowserTab, typed: Str) -> Text {
+  tab.type(field, typed)
+  tab.press("enter")
+  tab.texts(css(".decoded b, .container h3")).join(" ")
+}
+
+test "a code is explained whatever is in its slot" {
+  tab = open_with(cargo)
+  expect look_up(tab, "07-01-82") == "07 01 82 KTAU3"
+  expect tab.texts(css("figcaption b")) == ["Bay 05", "Bay 07"]
+
+  expect look_up(tab, "030182") == "03 01 82 MRLU1"
+  expect tab.is_visible("It's listed as 020182, which overlaps this slot.")
+
+  expect look_up(tab, "060182") == "06 01 82 KTAU2"
+  expect tab.texts(css(".roommates button")) == ["KTAU3"]
+
+  expect look_up(tab, "989798") == "98 97 98"
+  expect tab.is_visible("No container is listed in this slot.")
+    and tab.count(css(".section .ring")) == 0
+}
+
+test "a container is found by any part of its number" {
+  tab = open_with(cargo)
+  tab.type(field, "ktau")
+  expect tab.texts(role(:option)).filter(text => text.starts_with("KTAU"))
+    == ["KTAU2 050182 Colombo", "KTAU3 070182 Jeddah"]
+  expect look_up(tab, "au 3") == "07 01 82 KTAU3"
+}
+
+test "what isn't a code is told why not, and the selection stays" {
+  tab = open_with(cargo)
+  expect look_up(tab, "140283") == "02 01 82 MRLU1"
+  expect tab.is_visible("Tiers go up in twos, so they're always even.")
+  tab.type(field, "1402")
+  expect tab.is_visible("A slot has six digits: two each for its bay, row and tier.")
+  tab.type(field, "zzz")
+  expect tab.is_visible("No container has that in its number.")
+}
