@@ -1,5 +1,5 @@
 .inspector { display: grid; gap: 0.75rem; font-size: 0.9rem; overflow-wrap: anywhere; }
-.inspector p { margin: 0; }
+.inspector p { margin: 0; text-wrap: wrap; }
 
 .decoded { display: grid; grid-template-columns: repeat(3, 1fr); gap: 0 0.3rem; margin: 0; }
 .decoded dt {
@@ -21,10 +21,11 @@
 .fault { padding: 0.45rem 0.65rem; border-radius: 0.4rem; background: color-mix(in srgb, var(--fault) 11%, var(--card)); }
 .roommates { display: flex; flex-wrap: wrap; gap: 0 0.6rem; }
 
+.beside-stack { display: grid; grid-template-columns: 7.5rem minmax(0, 1fr); gap: 0.9rem; align-items: start; }
 .lifts, .blocked { display: grid; gap: 0.4rem; margin: 0; padding: 0; list-style: none; }
-.lifts:empty { display: none; }
+.blocked:not(:empty) { margin-bottom: 0.75rem; }
 .lifts li, .blocked li { margin: 0; }
-.blocked li { display: flex; gap: 0.75rem; }
+.blocked li { display: flex; flex-wrap: wrap; align-items: baseline; gap: 0 0.75rem; }
 .lifts li { display: grid; grid-template-columns: auto 1fr auto; gap: 0 0.5rem; align-items: center; justify-items: start; }
 .lifts small { display: flex; grid-column: 2 / -1; align-items: center; gap: 0.5rem; }
 .fate { font-size: 0.8rem; white-space: nowrap; }

@@ -3,8 +3,9 @@ import ./desk
 import ./lifts { Dig }
 import ./search_view { Finder }
 import ./slot { Slot }
+import ./stack_view { StackSide }
 import ./tags_view { ContainerLink, PortTag }
-import ./wording { boxes }
+import ./wording
 
 pub view Inspector() {
   <aside class="panel inspector" id="inspector" aria-label="Selected slot">
@@ -58,7 +59,12 @@ view ContainerCard(id: Size) {
       </p>
     }
     <Roommates id={id}/>
-    if desk.dig is some(dig) { <Lifts dig={dig}/> } else { <NotLeaving id={id}/> }
+    <Verdict id={id}/>
+    <div class="beside-stack">
+      // A new key stops any lifts that are being played.
+      <StackSide key={(id, desk.call.index, desk.list)} id={id}/>
+      if desk.dig is some(dig) { <Lifts dig={dig}/> } else { <NotLeaving id={id}/> }
+    </div>
   </section>
 }
 
@@ -72,13 +78,13 @@ view Roommates(id: Size) {
   </p>
 }
 
+view Verdict(id: Size) {
+  (title, detail) = wording.verdict(desk.plan, desk.call, id)
+
+  <p class="verdict"><b>"{title}. "</b> {detail}</p>
+}
+
 view Lifts(dig: Dig) {
-  <p class="verdict">
-    <b>
-      if dig.reload_count > 0 { "Buried. " } else { "Comes off at {desk.call.place.name}. " }
-    </b>
-    {wording.dig_summary(dig)}
-  </p>
   <ol class="lifts">
     for index, id in dig.lifts key id {
       <li>
@@ -98,34 +104,22 @@ view Lifts(dig: Dig) {
 }
 
 view NotLeaving(id: Size) {
-  here = desk.call.place.name
-
-  if desk.plan.stow.call(id) < desk.call.index {
-    <p class="verdict"><b>"Gone. "</b> "It comes off before the ship reaches {here}."</p>
-  } else if desk.call.extra_moves.has(id) {
-    blocked = desk.call.blocked_by(id)
-    <p class="verdict">
-      <b>"One extra move. "</b>
-      "It's in the way of {boxes(blocked.size)} for {here}, so it's lifted off once and reloaded."
-    </p>
-    <ul class="blocked">
-      for target in blocked {
+  <div>
+    <ul class="blocked" aria-label="Boxes that it blocks">
+      for target in desk.call.blocked_by(id) {
         <li>
-          <ContainerLink id={target}/> <small class="digits">
-            {desk.plan.stow.slot(target).code()}
-          </small>
+          <ContainerLink id={target}/>
+          <small class="digits">{desk.plan.stow.slot(target).code()}</small>
         </li>
       }
     </ul>
-  } else {
-    <p class="verdict"><b>"Stays aboard. "</b> "It's in nobody's way at {here}."</p>
-  }
-  if desk.plan.calls.get(desk.plan.stow.call(id)) is some(own) {
-    <p class="outlook">
-      if own.is_buried(id) { "At {own.place.name} it's buried under later cargo. " }
-      <button class="link" on.click={desk.follow_to_its_port(id)}>
-        "See it at {own.place.name}"
-      </button>
-    </p>
-  }
+    if desk.plan.calls.get(desk.plan.stow.call(id)) is some(own) {
+      <p class="outlook">
+        if own.is_buried(id) { "At {own.place.name} it's buried under later cargo. " }
+        <button class="link" on.click={desk.follow_to_its_port(id)}>
+          "See it at {own.place.name}"
+        </button>
+      </p>
+    }
+  </div>
 }

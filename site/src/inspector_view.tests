@@ -65,13 +65,13 @@ test "both boxes in a double-booked slot can be reached" {
   tab.click(css(cell("030182")))
   expect verdict(tab) == "Stays aboard. It's in nobody's way at Singapore."
   tab.click("B")
-  expect tab.texts(css(".inspector .fault"))
+  expect tab.texts(css(".inspector p.fault"))
     == ["Double-booked. It and A, in slot 020182, both take up bay 03."]
 }
 
 test "the arrow keys move the selection, and stop at the edge" {
   tab = open_with(stack)
-  tab.focus(css("figure:first-child .section"))
+  tab.focus(css(".sections figure:first-child .section"))
   var visited = List<Text>()
   for key in ["down", "up", "left", "left", "up", "up", "right"] {
     tab.press(key)

@@ -11,5 +11,5 @@ test "the side view sums up each bay, and a click opens its cross sections" {
   expect tab.attribute("Bay 02: 1 off, 1 buried, 0 with problems", "aria-pressed") == "true"
   expect tab.count(css(".profile .buried")) == 1 and tab.count(css(".profile .fault")) == 1
   tab.click("Bay 10: 2 off, 0 buried, 1 with problems")
-  expect tab.texts(css("figcaption b")) == ["Bay 09", "Bay 11"]
+  expect tab.texts(css(".sections figcaption b")) == ["Bay 09", "Bay 11"]
 }

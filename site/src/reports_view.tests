@@ -37,7 +37,7 @@ test "the sample's problems are explained, and a row shows its container" {
   expect column_of(tab, 4).contains("|Nothing is listed under it, in tier 84.|")
   tab.click(css("tbody tr:last-child button"))
   expect tab.texts(css(".decoded b")) == ["29", "03", "84"]
-  expect tab.texts(css("figcaption b")) == ["Bay 29", "Bay 31"]
+  expect tab.texts(css(".sections figcaption b")) == ["Bay 29", "Bay 31"]
 }
 
 test "a search of one list doesn't hide the rows of the next" {

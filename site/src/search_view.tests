@@ -16,7 +16,7 @@ fn look_up(tab: BrowserTab, typed: Str) -> Text {
 test "a code is explained whatever is in its slot" {
   tab = open_with(cargo)
   expect look_up(tab, "07-01-82") == "07 01 82 KTAU3"
-  expect tab.texts(css("figcaption b")) == ["Bay 05", "Bay 07"]
+  expect tab.texts(css(".sections figcaption b")) == ["Bay 05", "Bay 07"]
 
   expect look_up(tab, "030182") == "03 01 82 MRLU1"
   expect tab.is_visible("It's listed as 020182, which overlaps this slot.")

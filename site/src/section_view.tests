@@ -27,8 +27,10 @@ test "buried boxes, extra moves and problems each have their mark" {
 
 test "a cross section has port on the left, and the deck above the hold" {
   tab = open_tab("/")
-  expect tab.texts(css("figure:first-child .row-number")).join(" ") == "08 06 04 02 00 01 03 05 07"
-  expect tab.texts(css("figure:first-child .tier-number")).join(" ") == "90 88 86 84 82 08 06 04 02"
+  expect tab.texts(css(".sections figure:first-child .row-number")).join(" ")
+    == "08 06 04 02 00 01 03 05 07"
+  expect tab.texts(css(".sections figure:first-child .tier-number")).join(" ")
+    == "90 88 86 84 82 08 06 04 02"
 }
 
 test "the buttons go from bay to bay, and stop at the ends" {
@@ -36,6 +38,6 @@ test "the buttons go from bay to bay, and stop at the ends" {
   for _ in 0..3 { tab.click("Previous bay") }
   expect tab.is_disabled("Previous bay")
   for _ in 0..7 { tab.click("Next bay") }
-  expect tab.texts(css("figcaption")) == ["Bay 29 forward half", "Bay 31 aft half"]
+  expect tab.texts(css(".sections figcaption")) == ["Bay 29 forward half", "Bay 31 aft half"]
   expect tab.is_disabled("Next bay")
 }

@@ -2,7 +2,7 @@
 import ./faults { Fault }
 import ./lifts { Dig }
 import ./manifest { Reason }
-import ./plan { Plan }
+import ./plan { Call, Plan }
 import ./slot { Bay, Row, Slot, SlotError, Tier }
 import ./support { Support }
 
@@ -18,7 +18,7 @@ pub fn ordinal(number: Int) -> Text {
   "{number}{suffix}"
 }
 
-pub fn boxes(count: Int) -> Text { count.with_noun("box", "boxes") }
+fn boxes(count: Int) -> Text { count.with_noun("box", "boxes") }
 
 pub fn bay_meaning(bay: Bay) -> Text {
   if bay % 2 == 1 {
@@ -68,8 +68,25 @@ pub fn skip_reason(reason: Reason) -> Text {
   }
 }
 
-// Sums up what stands between a container and the quay.
-pub fn dig_summary(dig: Dig) -> Text {
+// What happens to a container at a port, as a title and a sentence.
+pub fn verdict(plan: Plan, call: Call, id: Size) -> (Text, Text) {
+  here = call.place.name
+  if call.digs.get(id) is some(dig) {
+    (if call.is_buried(id) { "Buried" } else { "Comes off at {here}" }, dig_summary(dig))
+  } else if plan.stow.call(id) < call.index {
+    ("Gone", "It comes off before the ship reaches {here}.")
+  } else if call.extra_moves.has(id) {
+    blocked = boxes(call.blocked_by(id).size)
+    (
+      "One extra move",
+      "It's in the way of {blocked} for {here}, so it's lifted off once and reloaded.",
+    )
+  } else {
+    ("Stays aboard", "It's in nobody's way at {here}.")
+  }
+}
+
+fn dig_summary(dig: Dig) -> Text {
   if dig.lifts.is_empty() { return "Nothing is above it, so it comes straight off." }
   lifts = "{boxes(dig.lifts.size)} must be lifted first"
   match dig.reload_count {

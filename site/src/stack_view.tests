@@ -1,0 +1,41 @@
+import test_tabs { BrowserTab, css, wait }
+import ./steps { cell, open_with }
+
+with test_tabs
+
+const cargo = [
+  "A,20,010104,Singapore", "B,40,020106,Colombo", "C,20,030182,Singapore", "D,20,010102,Jeddah",
+  "E,20,030102,Jeddah", "F,20,030104,Jeddah", "G,40,020282,Jeddah", "H,40,060182,Jeddah",
+]
+
+fn lifted(tab: BrowserTab) -> List<Text> { tab.texts(css(".lifted text")).sorted() }
+
+test "the side view has the container's own row, with each box at its bay and tier" {
+  tab = open_with(cargo)
+  expect tab.texts(css(".stack-side svg > text")).join(" ") == "82 06 04 02 01 03"
+  expect tab.count(css(".hoist")) == 6
+  expect tab.texts(css(".hoist [transform='translate(66 4)'] text")) == ["1"]
+  expect tab.texts(css(".hoist [transform='translate(20 50)'] text")) == ["2"]
+  expect tab.attribute(css(".stack-side .ring"), "transform") == "translate(20 86)"
+}
+
+test "the lifts play from the top down, and then the stack is put back" {
+  tab = open_with(cargo)
+  tab.click("Play the lifts")
+  expect lifted(tab) == ["1"]
+  wait(700ms)
+  expect lifted(tab) == ["1", "2"]
+  wait(700ms)
+  expect lifted(tab) == ["1", "2", "20′", "SIN"]
+  wait(2s)
+  expect lifted(tab) == []
+}
+
+test "choosing another box stops the lifts" {
+  tab = open_with(cargo)
+  tab.click("Play the lifts")
+  tab.click(css(cell("030182")))
+  expect lifted(tab) == []
+  wait(700ms)
+  expect lifted(tab) == [] and not tab.is_visible("Play the lifts")
+}
