@@ -7,6 +7,9 @@ import ./stow { Container }
 
 const usual_deck_tier = 82
 
+// A slot that was filled down a whole spreadsheet would take minutes to check, box against box.
+pub const most_in_one_slot = 10
+
 pub data Manifest {
   ship: Text,
   route: Route,
@@ -26,6 +29,7 @@ pub type Reason =
   | bad_length(Text)
   | bad_slot(Text, SlotError)
   | below_deck_tier(Tier, deck_tier: Tier)
+  | crowded(Slot)
   | bad_deck_tier
   | second_port_order
 
@@ -56,13 +60,13 @@ pub fn Manifest.read(text: Str) -> Manifest {
     padded_count: 0,
   }
 
-  var columns = Columns {}
+  var columns = Columns {}, listed_in = Map<Slot, Int>()
   for (line, content) in heading.rest {
     cells = cells_of(content)
     if named_columns(cells) is some(named) {
       columns = named
     } else {
-      manifest.add(line, cells, columns) catch reason {
+      manifest.add(line, cells, columns, edit listed_in) catch reason {
         manifest.skipped.push(Skipped { line, reason })
       }
     }
@@ -159,7 +163,13 @@ fn column_named(names: [Text], choices: [Str]) -> Size? {
 }
 
 // A container whose destination isn't on the route is given a call after the last one.
-fn Manifest.add(edit self, line: Size, cells: [Text], columns: Columns) fails Reason {
+fn Manifest.add(
+  edit self,
+  line: Size,
+  cells: [Text],
+  columns: Columns,
+  edit listed_in: Map<Slot, Int>,
+) fails Reason {
   number = cells.get(columns.number) else fail Reason.too_few_cells
   length = cells.get(columns.length) else fail Reason.too_few_cells
   code = cells.get(columns.slot) else fail Reason.too_few_cells
@@ -175,6 +185,9 @@ fn Manifest.add(edit self, line: Size, cells: [Text], columns: Columns) fails Re
     fail Reason.below_deck_tier(slot.tier, @deck_tier)
   }
 
+  edit count = listed_in.get_or_insert(slot, 0)
+  if count == most_in_one_slot { fail Reason.crowded(slot) }
+  count += 1
   if is_short { @padded_count += 1 }
   call = @route.call_for(destination) else @route.ports.size
   @containers.push(Container { number, feet, slot, call, destination, line })

@@ -108,7 +108,10 @@ test "no container's line is lost: it's read as written, or it's reported" (
   manifest = Manifest.read(heading + lines.join("\n"))
   expect manifest.containers.size + manifest.skipped.size == boxes.size
   for box in manifest.containers { expect (box.slot, box.feet == 40) == boxes[box.line - 2] }
-  for skipped in manifest.skipped { expect 70 <= boxes[skipped.line - 2].0.tier < 82 }
+  for skipped in manifest.skipped {
+    slot = boxes[skipped.line - 2].0
+    expect 70 <= slot.tier < 82 or boxes[..skipped.line - 2].count(box => box.0 == slot) >= 10
+  }
 }
 
 test "no text makes the reader panic" (text: Text) {

@@ -1,7 +1,7 @@
 // The sentences in which the page explains codes, faults and lines that it can't read.
 import ./faults { Fault }
 import ./lifts { Dig }
-import ./manifest { Reason }
+import ./manifest { Reason, most_in_one_slot }
 import ./plan { Call, Plan }
 import ./slot { Bay, Row, Slot, SlotError, Tier }
 import ./support { Support }
@@ -63,6 +63,7 @@ pub fn skip_reason(reason: Reason) -> Text {
     :bad_length(length) => "“{length}” isn't a length of 20, 40 or 45 feet."
     :bad_slot(code, error) => "“{code}” isn't a slot. {slot_error(error)}"
     :below_deck_tier(tier, deck_tier) => "The deck starts at tier {deck_tier}. If this ship's starts lower, add a line such as “Deck tier: {tier}”."
+    :crowded(slot) => "Slot {slot.code()} is already booked {most_in_one_slot} times over."
     :bad_deck_tier => "The deck tier has to be an even number from 70 to 98."
     :second_port_order => "The list already has a port order."
   }
