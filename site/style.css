@@ -6,7 +6,7 @@
   --font-digits: ui-monospace, "SF Mono", Menlo, Consolas, "Liberation Mono", monospace;
   --navy: #10263b;
   --paper: light-dark(#eef2f5, #0b1219);
-  --hull: light-dark(#27415a, #3b566f);
+  --hull: light-dark(#27415a, #2a3d50);
   --hatch: light-dark(#8798a8, #7f93a6);
   --fault: light-dark(#d3102f, #f43f5e);
   --buried: #101a26;
@@ -18,8 +18,8 @@ html, body { background: var(--paper); }
 [data-stage] {
   --hue: 250;
   --chroma: 0.1;
-  --paint: light-dark(oklch(0.9 calc(0.055 * var(--chroma)) var(--hue)), oklch(0.39 calc(0.055 * var(--chroma)) var(--hue)));
-  --paint-edge: light-dark(oklch(0.76 calc(0.08 * var(--chroma)) var(--hue)), oklch(0.52 calc(0.08 * var(--chroma)) var(--hue)));
+  --paint: light-dark(oklch(0.9 calc(0.055 * var(--chroma)) var(--hue)), oklch(0.43 calc(0.065 * var(--chroma)) var(--hue)));
+  --paint-edge: light-dark(oklch(0.76 calc(0.08 * var(--chroma)) var(--hue)), oklch(0.58 calc(0.08 * var(--chroma)) var(--hue)));
   --paint-text: light-dark(oklch(0.34 calc(0.07 * var(--chroma)) var(--hue)), oklch(0.92 calc(0.04 * var(--chroma)) var(--hue)));
 }
 [data-stage="leaving"] {
@@ -88,7 +88,7 @@ main { display: grid; grid-template-columns: minmax(0, 1fr); gap: 0.75rem; max-w
 .panel > header h2 { margin: 0 0.4rem 0 0; font-size: 1.1rem; white-space: nowrap; }
 .panel > header p { flex: 1; margin: 0; font-size: 0.85rem; }
 
-.workspace { display: grid; grid-template-columns: minmax(0, 1fr) 25rem; gap: 0.75rem; align-items: start; }
+.workspace { display: grid; grid-template-columns: minmax(0, 1fr) clamp(23rem, 28vw, 25rem); gap: 0.75rem; align-items: start; }
 .workspace > * { grid-column: 1; }
 .voyage { display: grid; grid-template-columns: minmax(0, 1fr); gap: 0.5rem; }
 
@@ -115,4 +115,14 @@ main { display: grid; grid-template-columns: minmax(0, 1fr); gap: 0.75rem; max-w
 
 @media (width < 1000px) {
   .workspace { grid-template-columns: minmax(0, 1fr); }
+}
+
+@media (width < 640px) {
+  main { padding: 0.5rem; }
+  .panel { padding: 0.7rem; }
+  .masthead { padding: 0.6rem 0.75rem; }
+  .masthead .ship { width: 100%; font-size: 0.85rem; }
+  .masthead .hint { display: none; }
+  .masthead .actions { flex: auto; justify-content: space-between; gap: 0; }
+  .masthead .actions button { padding-inline: 0.55rem; }
 }

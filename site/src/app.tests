@@ -97,3 +97,18 @@ test "the page says what it has assumed" {
   expect tab.texts(css(".notice"))
     == ["Singapore isn't in the port order, so the ship is taken to be at Colombo."]
 }
+
+test "the page fits a phone" {
+  tab = open_tab("/")
+  tab.resize(390, 800)
+  for name in ["Coming off", "Extra moves", "Problems"] {
+    tab.click(role(:tab, name))
+    expect not tab.overflows_horizontally(css("html"))
+  }
+}
+
+test "nothing that someone does at random breaks the page" {
+  set_time_limit(120s)
+  tab = open_with(two_boxes + ["C,20,030184,Busan", "C,40,050106,Singapore", "D,40"])
+  tab.run_random_steps(60)
+}

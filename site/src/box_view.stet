@@ -20,7 +20,7 @@ pub view BoxShape(look: Look, width: Int, note: Str = "", lift: Int? = none) {
       <text class="code" x={width / 2} y="18">{look.code}</text>
       <text class="note" x={width / 2} y="28">{note}</text>
     }
-    if look.is_buried { <path class="buried" d="M1.5 16V4.5q0-3 3-3H16z"/> }
+    if look.is_buried { <path class="buried" d="M3.5 3.5h10l-10 10z"/> }
     if look.has_fault { <FaultMark x={width - 5} y={5}/> }
   </g>
 }

@@ -65,6 +65,11 @@ view ContainerCard(id: Size) {
       <StackSide key={(id, desk.call.index, desk.list)} id={id}/>
       if desk.dig is some(dig) { <Lifts dig={dig}/> } else { <NotLeaving id={id}/> }
     </div>
+    if desk.dig is not none and not container.slot.is_on_deck() {
+      <small class="muted">
+        "The hatch cover has to come off too. Boxes that it carries in other rows aren't counted."
+      </small>
+    }
   </section>
 }
 

@@ -1,5 +1,5 @@
 .profile { overflow-x: auto; }
-.profile svg { display: block; width: 100%; min-width: 44rem; max-height: 12rem; user-select: none; }
+.profile svg { display: block; width: 100%; min-width: 36rem; max-height: 12rem; user-select: none; }
 
 .hull { fill: var(--hull); }
 .house { fill: light-dark(#dbe3ea, #93a5b6); stroke: var(--hull); stroke-linejoin: round; }

@@ -128,7 +128,7 @@ view Marks(profile: GroupProfile, middle: Int) {
       transform="translate({middle - shift - 6} 6)"
     >
       <rect width="12" height="12" rx="1.5"/>
-      <path d="M0 0h8L0 8z"/>
+      <path d="M1.5 1.5h7l-7 7z"/>
     </g>
   }
   if has_faults { <FaultMark x={middle + shift} y={12}/> }

@@ -45,8 +45,11 @@ pub view Reports() {
 
 view Discharges() {
   live columns = [
-    column("container", "Container"), column("slot", "Slot"), column("feet", "Feet"),
-    column("above", "Lift first"), column("reloads", "Need reloading"),
+    column("container", "Container"),
+    column("slot", "Slot", cell_class: "card-top"),
+    column("feet", "Feet", cell_class: "wide-only"),
+    column("above", "Lift first"),
+    column("reloads", "Need reloading"),
   ]
   live rows = reports.discharges(desk.plan, desk.call)
   live table = data_table.table(@rows, row => "{row.id}", @columns, default_sort: "-reloads,-above")
@@ -58,7 +61,9 @@ view Discharges() {
     view cell(row, field) {
       match field {
         "container" => <RowLink id={row.id}/>
-        "reloads" if row.reloads > 0 => <span class="badge warning">"Buried: {row.reloads}"</span>
+        "reloads" if row.reloads > 0 => <span>
+          <span class="badge warning">"Buried"</span> " {row.reloads}"
+        </span>
         else => "{@table.cell_text(row, field)}"
       }
     }
@@ -70,8 +75,11 @@ view Discharges() {
 
 view ExtraMoves() {
   live columns = [
-    column("container", "Container"), column("slot", "Slot"), column("feet", "Feet"),
-    column("destination", "Destination"), column("blocks", "Boxes it blocks"),
+    column("container", "Container"),
+    column("slot", "Slot", cell_class: "card-top"),
+    column("feet", "Feet", cell_class: "wide-only"),
+    column("destination", "Destination"),
+    column("blocks", "Boxes it blocks"),
   ]
   live rows = reports.extra_moves(desk.plan, desk.call)
   live table = data_table.table(@rows, row => "{row.id}", @columns)
@@ -100,7 +108,7 @@ view ExtraMoves() {
 view Problems() {
   live columns = [
     column("container", "Container"),
-    column("slot", "Slot"),
+    column("slot", "Slot", cell_class: "card-top"),
     column("kind", "Problem", filter: true),
     column("detail", "Why", sortable: false, cell_class: "wrap"),
   ]

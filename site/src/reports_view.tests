@@ -17,7 +17,7 @@ test "each container coming off is listed with its lifts, the most buried first"
   tab = open_with(cargo)
   expect column_of(tab, 1) == "A|B|E|D" and column_of(tab, 2) == "010182|030182|050282|020186"
   expect column_of(tab, 3) == "20|20|20|40"
-  expect column_of(tab, 4) == "2|2|1|0" and column_of(tab, 5) == "Buried: 1|Buried: 1|Buried: 1|0"
+  expect column_of(tab, 4) == "2|2|1|0" and column_of(tab, 5) == "Buried 1|Buried 1|Buried 1|0"
 }
 
 test "each extra move is listed once, with how many boxes it blocks" {

@@ -13,8 +13,11 @@
 .hatch { fill: var(--hatch); }
 .vacant { fill: transparent; stroke: var(--border); stroke-dasharray: 3 3; }
 
-@media (width < 1500px) {
+/* A broad ship's boxes would be too small to read side by side. */
+@media (width < 1800px) {
   .sections.broad { display: block; }
+  .sections.broad figure { overflow-x: auto; }
+  .sections.broad .section { min-width: 40rem; }
 }
 
 @media (width < 640px) {

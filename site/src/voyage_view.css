@@ -38,16 +38,27 @@
 .ahead { margin: 0.5rem 0 0; color: var(--muted-foreground); font-size: 0.85rem; }
 
 .figures {
-  display: grid;
-  grid-template-columns: repeat(auto-fit, minmax(9.5rem, 1fr));
-  gap: 0;
+  display: flex;
+  flex-wrap: wrap;
   margin: 0;
   padding-top: 0.4rem;
   border-top: 1px solid var(--border);
 }
-.figures button { display: flex; align-items: center; gap: 0.6rem; padding: 0.3rem 0.5rem; border-radius: 0.5rem; text-align: start; }
+.figures button { display: flex; flex: 1 0 auto; justify-content: start; width: auto; min-width: 9.5rem; align-items: center; gap: 0.6rem; padding: 0.3rem 0.5rem; border-radius: 0.5rem; text-align: start; }
 .figures button:hover { background: var(--muted); }
 .figures span { font-size: 0.9rem; font-weight: 600; line-height: 1.2; }
 .figures small { display: block; color: var(--muted-foreground); font-weight: 400; }
 .count { font-size: 1.9rem; font-weight: 700; line-height: 1; }
 .alarming .count { color: var(--fault); }
+
+@media (width < 1250px) {
+  .ports button { padding-inline: 0.4rem; font-size: 0.8rem; }
+  .ports button:not(:last-child)::after { content: none; }
+  .figures button { gap: 0.4rem; min-width: 0; padding-inline: 0.3rem; }
+  .figures span { font-size: 0.8rem; }
+  .count { font-size: 1.5rem; }
+}
+
+@media (width < 640px) {
+  .figures { display: grid; grid-template-columns: 1fr 1fr; }
+}

@@ -47,7 +47,7 @@ pub view Figures() {
     />
     <Figure
       count={call.extra_moves.size}
-      name="Extra moves"
+      name={if call.extra_moves.size == 1 { "Extra move" } else { "Extra moves" }}
       hint="to lift and reload"
       report={:extra_moves}
     />
