@@ -112,3 +112,20 @@ test "nothing that someone does at random breaks the page" {
   tab = open_with(two_boxes + ["C,20,030184,Busan", "C,40,050106,Singapore", "D,40"])
   tab.run_random_steps(60)
 }
+
+test "a file can be chosen with the button, even if its lines end in CR" {
+  tab = open_tab("/")
+  tab.add_file("old.csv", "text/csv", "Ports: Singapore\rA,40,020182,Singapore\rB".bytes)
+  tab.type(css("input[type=file]"), "old.csv")
+  expect cargo(tab) == "1 container"
+  tab.click("Correct the list")
+  expect tab.value("List") == "Ports: Singapore\nA,40,020182,Singapore\nB"
+}
+
+test "the sample can be brought back" {
+  tab = open_with(two_boxes)
+  tab.click("Paste a list")
+  tab.click("Fill in the sample")
+  tab.click("Read this list")
+  expect cargo(tab) == "421 containers" and tab.is_visible("Drop your own list anywhere")
+}

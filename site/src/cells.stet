@@ -1,6 +1,11 @@
-// Splits a line of a list into cells, whether it came from a spreadsheet or was typed.
+// Splits a list into lines and cells, whether it came from a spreadsheet or was typed.
 import csv
 import unicode
+
+// Some spreadsheets end their lines with a bare CR.
+pub fn lines_of(text: Str) -> List<Text> {
+  text.replace("\r\n", "\n").replace("\r", "\n").lines().map(line => Text(line))
+}
 
 // Each line has its own separator, since the port order is often typed above a pasted table.
 pub fn cells_of(line: Str) -> List<Text> {

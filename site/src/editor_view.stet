@@ -1,6 +1,7 @@
 // The dialog in which a list is pasted or corrected, and the notices about how it was read.
 import extra/code_view { CodeField, Mark }
 import widgets/dialog
+import ./cells { lines_of }
 import ./desk
 import ./intake
 import ./manifest { Manifest, Skipped }
@@ -52,8 +53,8 @@ fn try_reading(text: Str) -> Manifest? {
 }
 
 fn marks_for(text: Str, skipped: [Skipped]) -> List<Mark> {
-  lines = text.lines()
-  skipped.map(bad => Mark { line: bad.line, start: 0, end: lines.get(bad.line - 1)?.size else 0 })
+  lines = lines_of(text)
+  skipped.map(bad => Mark { line: bad.line, start: 0, end: lines[bad.line - 1].size })
 }
 
 view SkippedLines(skipped: [Skipped]) {

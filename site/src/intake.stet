@@ -1,6 +1,7 @@
 // Bringing a list in: from a file, or through the editor.
 import widgets/dialog
 import widgets/toasts
+import ./cells { lines_of }
 import ./desk
 import ./manifest { Manifest }
 
@@ -19,6 +20,11 @@ pub action open_files(files: List<File>) {
   }
 
   name = Files.name(file)
+  if Files.size(file) > max_file_bytes {
+    toasts.show("{name} is too large to be a stowage list.", kind: :error)
+    return
+  }
+
   text = await text_of(file) else {
     toasts.show("{name} isn't a list in plain text. Save it as CSV, and try again.", kind: :error)
     return
@@ -30,9 +36,8 @@ pub action open_files(files: List<File>) {
 
 // A spreadsheet's CSV may not be UTF-8, which only costs a port's name its accents.
 fn text_of(file: File) -> Text? {
-  if Files.size(file) > max_file_bytes { return none }
   bytes = try await Files.read_bytes(file)
-  if bytes.has(0) { none } else { bytes.utf8_lossy() }
+  if bytes.has(0) { none } else { lines_of(bytes.utf8_lossy()).join("\n") }
 }
 
 fn is_usable(text: Str) -> Bool {

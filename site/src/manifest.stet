@@ -1,6 +1,6 @@
 // Reads a stowage list: a few heading lines, and then a line for each container.
 import unicode
-import ./cells { cells_of, labeled }
+import ./cells { cells_of, labeled, lines_of }
 import ./route { Route, is_locode }
 import ./slot { Slot, SlotError, Tier, lowest_deck_tier }
 import ./stow { Container }
@@ -78,9 +78,9 @@ pub fn Manifest.read(text: Str) -> Manifest {
 
 fn read_heading(text: Str) -> Heading {
   var heading = Heading {}
-  for index, content in text.replace("\r\n", "\n").replace("\r", "\n").lines() {
+  for index, content in lines_of(text) {
     (label, values) = labeled(content)
-    if (label.is_empty() and values.is_empty()) or label.starts_with("#") { continue }
+    if (label.is_empty() and values.is_empty()) or content.starts_with("# ") { continue }
     line = index + 1
     match label {
       "ship" | "vessel" => heading.ship = values.join(", ")

@@ -71,6 +71,11 @@ test "a line of column names may put the columns in any order" {
     == ["A 45 020182 2"]
 }
 
+test "a column of line numbers isn't taken for comments" {
+  expect summary(heading + "#,Container,Length,Slot,Port\n#1,A,40,020182,Colombo")
+    == ["A 40 020182 2"]
+}
+
 test "lines may end in LF, CR LF or CR" {
   text = "Ports: Singapore\n,,,\nA,20,010102,Singapore".replace("\n", each("\n", "\r\n", "\r"))
   manifest = Manifest.read(text)
