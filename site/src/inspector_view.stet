@@ -58,6 +58,9 @@ view ContainerCard(id: Size) {
         <b>"{wording.fault_title(fault)}. "</b> {wording.fault_detail(desk.plan, id, fault)}
       </p>
     }
+    if not desk.plan.faults[id].is_empty() {
+      <small class="muted">"It's on line {container.line} of the list."</small>
+    }
     <Roommates id={id}/>
     <Verdict id={id}/>
     <div class="beside-stack">

@@ -67,6 +67,7 @@ test "both boxes in a double-booked slot can be reached" {
   tab.click("B")
   expect tab.texts(css(".inspector p.fault"))
     == ["Double-booked. It and A, in slot 020182, both take up bay 03."]
+  expect tab.is_visible("It's on line 3 of the list.")
 }
 
 test "the arrow keys move the selection, and stop at the edge" {
