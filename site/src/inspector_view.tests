@@ -26,6 +26,7 @@ test "a buried container's lifts are listed and drawn in order" {
   expect verdict(tab) == "Buried. 2 boxes must be lifted first, and 1 needs reloading."
   expect tab.texts(css(".lifts button")) == ["D", "C"]
   expect tab.texts(css(".lifts .fate")) == ["Comes off", "Reload"]
+  expect tab.texts(css(".lifts small .digits")) == ["030182", "020104"]
   expect tab.texts(css(".lifts .port-tag")) == ["Singapore", "Colombo"]
   expect tab.texts(css("{cell("030182")} .lift text")) == ["1"]
   expect tab.texts(css("{cell("010104")} .lift text")) == ["2"]

@@ -41,3 +41,17 @@ test "the buttons go from bay to bay, and stop at the ends" {
   expect tab.texts(css(".sections figcaption")) == ["Bay 29 forward half", "Bay 31 aft half"]
   expect tab.is_disabled("Next bay")
 }
+
+test "a box has the color of its port's button, and none if its port is unknown" {
+  tab = open_with(["A,20,010182,Singapore", "B,20,010282,Jeddah", "C,20,010102,Busan"])
+  expect tab.attribute(css("{cell("010182")} .box"), "data-color") == "0"
+  expect tab.attribute(css("{cell("010282")} .box"), "data-color") == "2"
+  expect tab.attribute("At Jeddah", "data-color") == "2"
+  expect tab.count(css("{cell("010102")} .box:not([data-color])")) == 1
+}
+
+test "the ring goes round the selected box" {
+  tab = open_with(["A,20,010102,Singapore", "B,20,030282,Jeddah"])
+  tab.click(css(cell("030282")))
+  expect tab.attribute(css(".sections figure:last-child .ring"), "transform") == "translate(26 98)"
+}
