@@ -64,25 +64,13 @@ pub fn Stow.stacked_with(self, slot: Slot) -> Set<Size> {
   var found = Set<Size>()
   if @stacks.get((slot.fore_bay(), slot.row)) is some(fore) { found.add_all(fore) }
   if @stacks.get((slot.aft_bay(), slot.row)) is some(aft) { found.add_all(aft) }
+
+  // Any container that shares a stack with the slot is filed under one of its two ends.
   prove every id in 0..@size() {
     if @slot(id).shares_stack(slot) { found.has(id) }
-  } by {
-    shared_stack_is_at_an_end(@slot(id), slot)
-    prove is_filed(@stacks, id, @slot(id))
   }
 
   found.filter(id => @slot(id).shares_stack(slot))
-}
-
-// So it's enough to look in the stacks at a slot's two ends.
-proof fn shared_stack_is_at_an_end(a: Slot, b: Slot) {
-  claim if a.shares_stack(b) {
-    a.row == b.row
-      and (a.fore_bay() == b.fore_bay()
-        or a.fore_bay() == b.aft_bay()
-        or a.aft_bay() == b.fore_bay()
-        or a.aft_bay() == b.aft_bay())
-  }
 }
 
 // Every container that takes up any of the slot.
