@@ -17,6 +17,7 @@ The page opens on a made-up ship. Drop your own list anywhere, or open or paste 
     Ports: Singapore, Port Klang, Colombo
     Container, Length, Slot, Destination
     KTAU9355541, 20, 130202, Singapore
+    PDRU3689735, 20, 150202, Singapore
     KTAU5126315, 40, 140204, Colombo
 
 Only the ports and the containers are needed. Cells may be separated by commas, semicolons, tabs or spaces, and a line of column names may put them in any order. A line that starts with `# ` is a comment.
