@@ -12,6 +12,9 @@ import ./reports_view { Reports }
 import ./section_view { BayPanel }
 import ./voyage_view { Figures, Ports }
 
+// The list never leaves the browser: nothing on the page sends a request or loads an address.
+claim never uses network
+
 view Page() {
   <uploads.DropZone class="page" on.files={intake.open_files(value)}>
     <Masthead/>
