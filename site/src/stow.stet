@@ -94,6 +94,10 @@ pub fn Stow.clashes(self, id: Size) -> Set<Size> {
   found
 }
 
+pub spec fn Stow.is_double_booked(self, id: Int) -> Bool {
+  0 <= id < @size() and any other in 0..@size() { other != id and @slot(other).overlaps(@slot(id)) }
+}
+
 // No overlap goes unreported, whichever of the two containers is asked about.
 pub proof fn shared_space_is_reported(stow: Stow, a: Size, b: Size, odd_bay: Int) {
   require a < stow.size() and b < stow.size() and a != b

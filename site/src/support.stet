@@ -43,6 +43,11 @@ pub fn support_of(stow: Stow, id: Size, deck_tier: Tier) -> Support {
   }
 }
 
+// It's not on the hold's floor or the hatch cover, and an end of it has no other box's end below.
+pub spec fn is_unsupported(stow: Stow, slot: Slot, deck_tier: Tier) -> Bool {
+  slot.tier != 2 and slot.tier != deck_tier and not has_posts_under(stow, slot)
+}
+
 spec fn is_one_tier_down(lower: Slot, upper: Slot) -> Bool {
   lower.row == upper.row and lower.tier == upper.tier - 2
 }
