@@ -4,20 +4,65 @@ import unicode
 // `code` is the few letters that fit on a drawn box.
 pub data Port { name: Text, code: Text }
 
-// The first port is where the ship is now. `passed` names those that were listed before it.
+// The first port is where the ship is now. `passed` names those that were listed before it. A
+// port's place in `ports` is its call.
 pub type Route { pub readonly ports: List<Port>, pub readonly passed: List<Text>, keys: List<Text> }
+  claim @keys.size == @ports.size
+  claim every call, key in @keys { key == key_for(@ports[call].name) }
+  // No port has two calls.
+  claim every later in 0..@ports.size {
+    every earlier in 0..later { not is_same_port(@ports[earlier].name, @ports[later].name) }
+  }
+
+// Two names are for the same port if they differ only in case, or both mean Singapore.
+pub spec fn is_same_port(a: Str, b: Str) -> Bool {
+  unicode.name_key(a) == unicode.name_key(b) or (means_singapore(a) and means_singapore(b))
+}
+
+spec fn means_singapore(name: Str) -> Bool {
+  unicode.name_key(name) is "singapore" | "sgsin" | "sg sin" | "sin"
+}
+
+// The listed ports from Singapore on, and then those before it.
+spec fn sailing_order(names: [Text]) -> [Text] {
+  here = names.find_where(name => means_singapore(name)) else 0
+  names[here..] + names[..here]
+}
+
+// A port counts at its first call.
+spec fn first_calls(names: [Text]) -> [Text] {
+  last = names.last() else return []
+  earlier = first_calls(names[..names.size - 1])
+  if earlier.any(name => is_same_port(name, last)) { earlier } else { earlier + [last] }
+}
 
 // The ship is at Singapore if that's listed, and otherwise at the first port. A liner sails a loop,
-// so the ports before Singapore come round again at the end. A port counts at its first call.
+// so the ports before Singapore come round again at the end.
 pub fn Route.new(names: [Text]) -> Route {
+  claim result.names() == first_calls(sailing_order(names))
+
+  // No listed port is lost, and Singapore's boxes are never taken for a later port's.
+  claim every name in names { result.calls_at(name) }
+  claim if names.any(name => means_singapore(name)) { result.starts_at_singapore() }
+
   here = names.find_where(name => is_singapore(name)) else 0
   var route = Route { ports: [], passed: names[..here], keys: [] }
-  for name in names[here..] { route.add(name) }
-  for name in names[..here] { route.add(name) }
+  sailing = names[here..] + names[..here]
+  for at, name in sailing {
+    invariant route.names() == first_calls(sailing[..at])
+    invariant every done in sailing[..at] { route.calls_at(done) }
+    invariant if at > 0 { route.ports.size > 0 and route.ports[0].name == sailing[0] }
+
+    route.add(name)
+  }
+
   route
 }
 
 fn Route.add(edit self, name: Str) {
+  claim @names()
+    == if (old self).calls_at(name) { (old self).names() } else { (old self).names() + [name] }
+
   if @call_for(name) is not none { return }
   letters = code_for(name)
   is_taken = @ports.any(other => other.code == letters)
@@ -26,8 +71,36 @@ fn Route.add(edit self, name: Str) {
   @keys.push(key_for(name))
 }
 
+pub spec fn Route.names(self) -> [Text] { @ports.map(stop => stop.name) }
+
+pub spec fn Route.calls_at(self, destination: Str) -> Bool {
+  @names().any(name => is_same_port(name, destination))
+}
+
+// Whether a box for this destination comes off at this call. If the ship doesn't go there, its call
+// is the one after the last.
+pub spec fn Route.is_call_for(self, call: Size, destination: Str) -> Bool {
+  if call < @ports.size {
+    is_same_port(@ports[call].name, destination)
+  } else {
+    call == @ports.size and not @calls_at(destination)
+  }
+}
+
 // Gives none for a destination that the ship doesn't call at.
-pub fn Route.call_for(self, destination: Str) -> Size? { @keys.find(key_for(destination)) }
+pub fn Route.call_for(self, destination: Str) -> Size? {
+  claim (result is none) == not @calls_at(destination)
+  claim if result is some(call) { call < @ports.size and @is_call_for(call, destination) }
+
+  @keys.find(key_for(destination))
+}
+
+// Two boxes get the same call just when they're for the same port, or neither port is on the route.
+pub proof fn same_call_is_same_port(route: Route, a: Str, a_call: Size, b: Str, b_call: Size) {
+  require route.is_call_for(a_call, a) and route.is_call_for(b_call, b)
+  claim (a_call == b_call)
+    == (is_same_port(a, b) or (not route.calls_at(a) and not route.calls_at(b)))
+}
 
 pub fn Route.starts_at_singapore(self) -> Bool {
   @ports.first() is some(first) and is_singapore(first.name)

@@ -27,3 +27,27 @@ test "each port has a short code of its own" {
   route = Route(["Singapore", "Port Said", "Saigon", "NLRTM", "Le Havre", "Göteborg"])
   expect route.ports.map(stop => stop.code) == ["SIN", "SAI", "SA3", "RTM", "LEH", "GÖT"]
 }
+
+table Spelling | text: Str   | place: Int {
+  singapore    | "Singapore" | 0
+  locode       | "sgsin"     | 0
+  colombo      | "Colombo"   | 1
+  shouted      | " COLOMBO " | 1
+  busan        | "Busan"     | 2
+  accented     | "Göteborg"  | 3
+  capitals     | "GÖTEBORG"  | 3
+}
+
+test "the calls are those of a ship that sails the loop from Singapore" (listed: List<Spelling>) {
+  start = listed.find_where(spelling => spelling.place == 0) else 0
+  var visited = List<Int>()
+  for step in 0..listed.size {
+    place = listed[(start + step) % listed.size].place
+    if not visited.has(place) { visited.push(place) }
+  }
+
+  route = Route(listed.map(spelling => Text(spelling.text)))
+  for spelling in Spelling.all {
+    expect route.call_for(spelling.text) == visited.find(spelling.place)
+  }
+}
