@@ -35,6 +35,12 @@ fn spaced_cells(line: Str) -> List<Text> {
   cells
 }
 
+// Whether the line's first cell has a colon, as in "Ship: Kota Test".
+pub fn has_colon_label(line: Str) -> Bool {
+  (label, rest) = line.cut(':')
+  rest is not none and separator_of(label) is none
+}
+
 // A line such as "Ports: Singapore, Colombo" is a label and its values. A spreadsheet may put the
 // label in a cell of its own. The label is given in lower case.
 pub fn labeled(line: Str) -> (Text, List<Text>) {

@@ -1,8 +1,8 @@
 // Reads a stowage list: a few heading lines, and then a line for each container.
-import unicode
-import ./cells { cells_of, labeled, lines_of }
-import ./route { Route, is_locode }
-import ./slot { Slot, SlotError, Tier, lowest_deck_tier }
+import ./cells { lines_of }
+import ./line { Columns, Line, read_feet, unlabeled_ports }
+import ./route { Route }
+import ./slot { Slot, SlotError, Tier }
 import ./stow { Container }
 
 const usual_deck_tier = 82
@@ -35,131 +35,70 @@ pub type Reason =
 
 pub type NoPortOrder {}
 
-// Where each field is among a line's cells.
-data Columns { number: Size = 0, length: Size = 1, slot: Size = 2, destination: Size = 3 }
-
-// What the heading lines say. `rest` has the other lines, each with its number.
-data Heading {
-  ship: Text = "",
-  ports: List<Text> = [],
-  deck_tier: Tier = usual_deck_tier,
-  skipped: List<Skipped> = [],
-  rest: List<(Size, Text)> = [],
-}
+// The ports as they're listed, and the index of the line that they're on.
+data PortOrder { at: Size, names: List<Text> }
 
 pub fn Manifest.read(text: Str) -> Manifest {
-  heading = read_heading(text)
-  if heading.ports.is_empty() { fail NoPortOrder {} }
-
+  contents = lines_of(text)
+  lines = contents.map(content => Line.read(content))
+  order = port_order(contents, lines) else fail NoPortOrder {}
   var manifest = Manifest {
-    ship: heading.ship,
-    route: Route(heading.ports),
-    deck_tier: heading.deck_tier,
+    ship: ship_name(lines),
+    route: Route(order.names),
+    deck_tier: deck_tier_in(lines),
     containers: [],
-    skipped: heading.skipped,
+    skipped: [],
     padded_count: 0,
   }
 
   var columns = Columns {}, listed_in = Map<Slot, Int>()
-  for (line, content) in heading.rest {
-    cells = cells_of(content)
-    if named_columns(cells) is some(named) {
-      columns = named
-    } else {
-      manifest.add(line, cells, columns, edit listed_in) catch reason {
+  for index, kind in lines {
+    line = index + 1
+    match kind {
+      :cargo(cells) if index != order.at => manifest.add(
+        line,
+        cells,
+        columns,
+        edit listed_in,
+      ) catch reason {
         manifest.skipped.push(Skipped { line, reason })
       }
+      :columns(named) => columns = named
+      :ports(_) if index > order.at =>
+        manifest.skipped.push(Skipped { line, reason: :second_port_order })
+      :deck_tier(none) => manifest.skipped.push(Skipped { line, reason: :bad_deck_tier })
+      else => {}
     }
   }
 
-  manifest.skipped.sort_by(skipped => skipped.line)
   manifest
 }
 
-fn read_heading(text: Str) -> Heading {
-  var heading = Heading {}
-  for index, content in lines_of(text) {
-    (label, values) = labeled(content)
-    if (label.is_empty() and values.is_empty()) or content.starts_with("# ") { continue }
-    line = index + 1
-    match label {
-      "ship" | "vessel" => heading.ship = values.join(", ")
-      "ports" | "port order" | "rotation" => heading.set_ports(line, values)
-      "deck tier" => heading.set_deck_tier(line, values)
-      else => heading.rest.push((line, content))
-    }
+// The port order needs no label if it comes before the column names and the containers.
+fn port_order(contents: [Text], lines: [Line]) -> PortOrder? {
+  for at, line in lines {
+    if line is :ports(names) and not names.is_empty() { return PortOrder { at, names } }
   }
 
-  if heading.ports.is_empty() { heading.take_unlabeled_ports() }
-  heading
+  at = try lines.find_where(line => line is :cargo(_) | :columns(_))
+  if lines[at] is :columns(_) { return none }
+  PortOrder { at, names: try unlabeled_ports(contents[at]) }
 }
 
-fn Heading.set_ports(edit self, line: Size, values: [Text]) {
-  if @ports.is_empty() {
-    @ports = port_names(values)
-  } else {
-    @skipped.push(Skipped { line, reason: :second_port_order })
-  }
-}
-
-fn Heading.set_deck_tier(edit self, line: Size, values: [Text]) {
-  if values is [value]
-      and value.to_int() is some(number)
-      and number >= lowest_deck_tier
-      and Tier.of(number) is some(tier) {
-    @deck_tier = tier
-  } else {
-    @skipped.push(Skipped { line, reason: :bad_deck_tier })
-  }
-}
-
-// The port order needs no label if it comes first, and is plainly a list of names.
-fn Heading.take_unlabeled_ports(edit self) {
-  (_, content) = copy (@rest.first() else return)
-  if content.bytes.any(byte => byte.is_digit() or byte == ':') { return }
-  if named_columns(cells_of(content)) is not none { return }
-  names = port_names(labeled("ports: {content}").1)
-  if names.size < 2 { return }
-  @ports = names
-  _ = @rest.remove(0)
-}
-
-// Arrows may separate the ports too, and so may spaces if the ports are all UN/LOCODEs.
-fn port_names(values: [Text]) -> List<Text> {
-  var names = List<Text>()
-  for value in values {
-    for part in value.replace("->", ",").replace("→", ",").replace(">", ",").split(',') {
-      if part.words().all(word => is_locode(word)) {
-        for code in part.words() { names.push(code) }
-      } else {
-        names.push(unicode.trim(part))
-      }
-    }
+fn ship_name(lines: [Line]) -> Text {
+  for line in reverse lines {
+    if line is :ship(name) { return name }
   }
 
-  names
+  ""
 }
 
-// Gives none unless the line names all four columns.
-fn named_columns(cells: [Text]) -> Columns? {
-  names = cells.map(cell => cell.lower_ascii())
-  Columns {
-    number: try column_named(names, [
-      "container", "container number", "container no", "number", "box", "id",
-    ]),
-    length: try column_named(names, ["length", "size", "feet", "ft"]),
-    slot: try column_named(names, ["slot", "position", "stowage", "cell"]),
-    destination: try column_named(names, ["destination", "pod", "discharge port", "port"]),
-  }
-}
-
-// The likeliest name is looked for first, since a sheet may have both a "Port" and a "Destination".
-fn column_named(names: [Text], choices: [Str]) -> Size? {
-  for choice in choices {
-    if names.find_where(name => name == choice) is some(column) { return column }
+fn deck_tier_in(lines: [Line]) -> Tier {
+  for line in reverse lines {
+    if line is :deck_tier(some(tier)) { return tier }
   }
 
-  none
+  usual_deck_tier
 }
 
 // A container whose destination isn't on the route is given a call after the last one.
@@ -191,10 +130,4 @@ fn Manifest.add(
   if is_short { @padded_count += 1 }
   call = @route.call_for(destination) else @route.ports.size
   @containers.push(Container { number, feet, slot, call, destination, line })
-}
-
-// Reads 20, 40', 40 ft or 40HC. A 45-footer stands in a forty-foot slot.
-fn read_feet(length: Str) -> Int? {
-  if length.size < 2 or length.bytes[2..].any(byte => byte.is_digit()) { return none }
-  [20, 40, 45].first_where(feet => length.starts_with("{feet}"))
 }

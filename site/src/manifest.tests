@@ -106,6 +106,48 @@ expect reasons("Deck tier: 80\nA,40,020180,Colombo") == []
 expect reasons("Deck tier: 81\nDeck tier: 12") == [:bad_deck_tier, :bad_deck_tier]
 expect reasons("A\nPorts: Busan") == [:too_few_cells, :second_port_order]
 
+test "a container's line isn't taken for a heading, whatever its number" {
+  number = each("Vessel", "SHIP", "Ports", "Rotation", "Port order", "Deck tier", "Ship: X", ":")
+  line = "{number},40,020184,Colombo".replace(",", each(",", ";", "\t"))
+  text = each("Ship: Kota\n{heading}{line}", "{line}\nShip: Kota\n{heading}")
+  manifest = Manifest.read(text)
+  expect summary(text) == ["{number} 40 020184 2"] and manifest.skipped == []
+  expect manifest.ship == "Kota" and ports_of(text) == "Singapore|Port Klang|Colombo"
+}
+
+// Nor is one with a mistake in it.
+expect reasons("Vessel,40,020183,Colombo") == [:bad_slot("020183", :odd_tier)]
+expect reasons("Vessel,40,0201x4,Colombo") == [:bad_slot("0201x4", :not_six_digits)]
+expect reasons("Vessel,30,020184,Colombo,12:00") == [:bad_length("30")]
+expect reasons("Vessel,40,020184") == [:too_few_cells]
+
+test "a ship's name may have a number in it" {
+  (line, name) = each(
+    ("Vessel,Kota Test,012E", "Kota Test, 012E"),
+    ("Vessel: Kota Test 02501 W", "Kota Test 02501 W"),
+    ("Ship: Kota Test, 270108", "Kota Test, 270108"),
+    ("Ship: Express 40", "Express 40"),
+  )
+  manifest = Manifest.read("{line}\n{heading}")
+  expect manifest.ship == name and manifest.skipped == []
+}
+
+test "a sheet's first column may be its vessel" {
+  text = heading + "Vessel,Container,Length,Slot,POD\nVessel,A,40,020182,Colombo"
+  expect summary(text) == ["A 40 020182 2"] and Manifest.read(text).ship == ""
+}
+
+test "of two names or two deck tiers, the last counts" {
+  manifest = Manifest.read("Ship: A\nDeck tier: 80\n{heading}Ship: B\nDeck tier: 72\nDeck tier: 9")
+  expect manifest.ship == "B" and manifest.deck_tier == 72
+}
+
+test "an empty label may stand over the port order" {
+  text = "Ports:\nSingapore, Colombo\nA,40,020182,Colombo\nJeddah, Busan"
+  expect ports_of(text) == "Singapore|Colombo"
+  expect Manifest.read(text).skipped == [Skipped { line: 4, reason: :too_few_cells }]
+}
+
 test "no container's line is lost: it's read as written, or it's reported" (
   boxes: List<(Slot, Bool)>,
 ) {

@@ -1,0 +1,105 @@
+// What one line of a list is, judged by that line alone.
+import unicode
+import ./cells { cells_of, has_colon_label, labeled }
+import ./route { is_locode }
+import ./slot { Tier, lowest_deck_tier }
+
+pub type Line =
+  | remark  // A comment, or a line with nothing on it.
+  | ship(Text)
+  | ports(List<Text>)
+  | deck_tier(Tier?)  // It's none if that isn't a tier on deck.
+  | columns(Columns)
+  | cargo(cells: List<Text>)  // Any other line is meant for a container.
+
+// Where each field is among a line's cells.
+pub data Columns { number: Size = 0, length: Size = 1, slot: Size = 2, destination: Size = 3 }
+
+pub fn Line.read(content: Str) -> Line {
+  if content.starts_with("# ") or content.chars.all(is_filler) { return :remark }
+
+  // A container's number may be any word, even one of the labels below.
+  cells = cells_of(content)
+  has_length = cells.any(cell => read_feet(cell) is not none)
+  has_slot = cells.any(cell => is_like_a_slot(cell))
+  if has_length and has_slot { return :cargo(cells) }
+  if named_columns(cells) is some(columns) { return :columns(columns) }
+  if (has_length or has_slot) and not has_colon_label(content) { return :cargo(cells) }
+
+  (label, values) = labeled(content)
+  match label {
+    "ship" | "vessel" => :ship(values.join(", "))
+    "ports" | "port order" | "rotation" => :ports(port_names(values))
+    "deck tier" => :deck_tier(read_deck_tier(values))
+    else => :cargo(cells)
+  }
+}
+
+// A spreadsheet's empty row still has its separators, and may have quotes or a byte order mark.
+fn is_filler(letter: Char) -> Bool {
+  letter.is_space() or letter is ',' | ';' | ':' | '"' | '\u{feff}'
+}
+
+fn is_like_a_slot(cell: Str) -> Bool {
+  cell.size is 5 | 6 and cell.bytes.all(byte => byte.is_digit())
+}
+
+fn read_deck_tier(values: [Text]) -> Tier? {
+  [value] = values else return none
+  number = try value.to_int()
+  if number >= lowest_deck_tier { Tier.of(number) } else { none }
+}
+
+// The ports on a line that has no label, if it's plainly a list of names.
+pub fn unlabeled_ports(content: Str) -> List<Text>? {
+  if content.has(':') or cells_of(content).any(cell => cell.bytes.any(byte => byte.is_digit())) {
+    return none
+  }
+
+  names = port_names(labeled("ports: {content}").1)
+  if names.size < 2 { none } else { names }
+}
+
+// Arrows may separate the ports too, and so may spaces if the ports are all UN/LOCODEs.
+fn port_names(values: [Text]) -> List<Text> {
+  var names = List<Text>()
+  for value in values {
+    for part in value.replace("->", ",").replace("→", ",").replace(">", ",").split(',') {
+      if part.words().all(word => is_locode(word)) {
+        for code in part.words() { names.push(code) }
+      } else {
+        names.push(unicode.trim(part))
+      }
+    }
+  }
+
+  names
+}
+
+// Gives none unless the line names all four columns.
+fn named_columns(cells: [Text]) -> Columns? {
+  names = cells.map(cell => cell.lower_ascii())
+  Columns {
+    number: try column_named(names, [
+      "container", "container number", "container no", "number", "box", "id",
+    ]),
+    length: try column_named(names, ["length", "size", "feet", "ft"]),
+    slot: try column_named(names, ["slot", "position", "stowage", "cell"]),
+    destination: try column_named(names, ["destination", "pod", "discharge port", "port"]),
+  }
+}
+
+// The likeliest name is looked for first, since a sheet may have both a "Port" and a "Destination".
+fn column_named(names: [Text], choices: [Str]) -> Size? {
+  for choice in choices {
+    if names.find_where(name => name == choice) is some(column) { return column }
+  }
+
+  none
+}
+
+// Reads 20, 40', 40 ft or 40HC. A 45-footer stands in a forty-foot slot.
+pub fn read_feet(length: Str) -> Int? {
+  if length.size < 2 or length.bytes[2..].any(byte => byte.is_digit()) { return none }
+  [20, 40, 45].first_where(feet => length.starts_with("{feet}"))
+}
