@@ -60,20 +60,13 @@ pub fn unlabeled_ports(content: Str) -> List<Text>? {
   if names.size < 2 { none } else { names }
 }
 
-// Arrows may separate the ports too, and so may spaces if the ports are all UN/LOCODEs.
+// Arrows may separate the ports too, and so may spaces if the ports are all UN/LOCODEs. One name
+// can't tell that, since NHAVA SHEVA looks like two of them.
 fn port_names(values: [Text]) -> List<Text> {
-  var names = List<Text>()
-  for value in values {
-    for part in value.replace("->", ",").replace("→", ",").replace(">", ",").split(',') {
-      if part.words().all(word => is_locode(word)) {
-        for code in part.words() { names.push(code) }
-      } else {
-        names.push(unicode.trim(part))
-      }
-    }
-  }
-
-  names
+  listed = values.join(",").replace("->", ",").replace("→", ",").replace(">", ",")
+  spaced = listed.replace(",", " ")
+  if spaced.words().all(word => is_locode(word)) { return spaced.words().map(code => Text(code)) }
+  listed.split(',').map(part => Text(unicode.trim(part))).filter(name => not name.is_empty())
 }
 
 // Gives none unless the line names all four columns.

@@ -59,6 +59,12 @@ test "the port order may be written in several ways" {
 expect ports_of("Ports: Singapore > Port Klang > Nhava Sheva > Le Havre")
   == "Singapore|Port Klang|Nhava Sheva|Le Havre"
 
+expect ports_of("Ports: SINGAPORE, NHAVA SHEVA, JEDDAH") == "SINGAPORE|NHAVA SHEVA|JEDDAH"
+expect ports_of("Ports: SGSIN LKCMB, NLRTM") == "SGSIN|LKCMB|NLRTM"
+
+// A port with no name would take the boxes that have no destination.
+expect ports_of("Ports: Singapore >\u{a0}> Colombo") == "Singapore|Colombo"
+
 expect ports_of(`"Ports: Singapore, Colombo",,,`) == "Singapore|Colombo"
 
 test "a list without a port order is refused" {
