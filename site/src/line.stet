@@ -1,6 +1,6 @@
 // What one line of a list is, judged by that line alone.
 import unicode
-import ./cells { cells_of, has_colon_label, labeled }
+import ./cells { cells_of, has_colon_label, labeled, lines_of }
 import ./route { is_locode }
 import ./slot { Tier, lowest_deck_tier }
 
@@ -15,7 +15,41 @@ pub type Line =
 // Where each field is among a line's cells.
 pub data Columns { number: Size = 0, length: Size = 1, slot: Size = 2, destination: Size = 3 }
 
-pub fn Line.read(content: Str) -> Line {
+pub fn read_lines(text: Str) -> List<Line> {
+  spec contents = lines_of(text)
+  claim result.size == contents.size
+  claim every index, line in result { is_reading_of(line, contents[index]) }
+
+  lines_of(text).map(content => Line.read(content))
+}
+
+// Only a comment or an empty line is a remark, and only a line that says so is a heading.
+pub spec fn is_reading_of(line: Line, content: Str) -> Bool {
+  if is_remark(content) { return line is :remark }
+  if has_length_and_slot(cells_of(content)) and line is not :cargo(_) { return false }
+  match line {
+    :remark => false
+    :cargo(cells) => cells == cells_of(content)
+    :ship(_) => labeled(content).0 is "ship" | "vessel"
+    :ports(_) => labeled(content).0 is "ports" | "port order" | "rotation"
+    :deck_tier(_) => labeled(content).0 == "deck tier"
+    :columns(columns) => named_columns(cells_of(content)) == columns
+  }
+}
+
+pub spec fn is_remark(content: Str) -> Bool {
+  content.starts_with("# ") or content.chars.all(is_filler)
+}
+
+// Every container's line has these, whichever columns they're in.
+pub spec fn has_length_and_slot(cells: [Text]) -> Bool {
+  cells.any(cell => read_feet(cell) is not none)
+    and cells.any(cell => 5 <= cell.size <= 6 and cell.bytes.all(byte => byte is '0'..='9'))
+}
+
+fn Line.read(content: Str) -> Line {
+  claim is_reading_of(result, content)
+
   if content.starts_with("# ") or content.chars.all(is_filler) { return :remark }
 
   // A container's number may be any word, even one of the labels below.
@@ -52,6 +86,10 @@ fn read_deck_tier(values: [Text]) -> Tier? {
 
 // The ports on a line that has no label, if it's plainly a list of names.
 pub fn unlabeled_ports(content: Str) -> List<Text>? {
+  claim if result is some(names) {
+    names.size >= 2 and not has_length_and_slot(cells_of(content))
+  }
+
   if content.has(':') or cells_of(content).any(cell => cell.bytes.any(byte => byte.is_digit())) {
     return none
   }
@@ -93,6 +131,8 @@ fn column_named(names: [Text], choices: [Str]) -> Size? {
 
 // Reads 20, 40', 40 ft or 40HC. A 45-footer stands in a forty-foot slot.
 pub fn read_feet(length: Str) -> Int? {
+  claim if result is some(feet) { feet is 20 | 40 | 45 and length.starts_with("{feet}") }
+
   if length.size < 2 or length.bytes[2..].any(byte => byte.is_digit()) { return none }
   [20, 40, 45].first_where(feet => length.starts_with("{feet}"))
 }

@@ -1,6 +1,9 @@
 // Reads a stowage list: a few heading lines, and then a line for each container.
-import ./cells { lines_of }
-import ./line { Columns, Line, read_feet, unlabeled_ports }
+import ./cells { cells_of, lines_of }
+import ./line {
+  Columns, Line, has_length_and_slot, is_reading_of, is_remark, read_feet, read_lines,
+  unlabeled_ports,
+}
 import ./route { Route }
 import ./slot { Slot, SlotError, Tier }
 import ./stow { Container }
@@ -10,16 +13,18 @@ const usual_deck_tier = 82
 // A slot that was filled down a whole spreadsheet would take minutes to check, box against box.
 pub const most_in_one_slot = 10
 
-pub data Manifest {
-  ship: Text,
-  route: Route,
+pub type Manifest {
+  pub readonly ship: Text,
+  pub readonly route: Route,
   // The tier that stands on the hatch covers.
-  deck_tier: Tier,
-  containers: List<Container>,
-  skipped: List<Skipped>,
+  pub readonly deck_tier: Tier,
+  pub readonly containers: List<Container>,
+  pub readonly skipped: List<Skipped>,
   // How many slots had five digits, as they do once a spreadsheet has dropped the leading zero.
-  padded_count: Int,
+  pub readonly padded_count: Int,
 }
+  // Each container has the call of the port that it's for.
+  claim every container in @containers { @route.is_call_for(container.call, container.destination) }
 
 pub data Skipped { line: Size, reason: Reason }
 
@@ -39,43 +44,110 @@ pub type NoPortOrder {}
 data PortOrder { at: Size, names: List<Text> }
 
 pub fn Manifest.read(text: Str) -> Manifest {
-  contents = lines_of(text)
-  lines = contents.map(content => Line.read(content))
-  order = port_order(contents, lines) else fail NoPortOrder {}
+  spec contents = lines_of(text)
+  spec lines = read_lines(text)
+  spec order = port_order(contents, lines)
+  claim fails == (order is none)
+  claim if succeeds and order is some(listed) {
+    result.route.names() == Route(listed.names).names()
+  }
+
+  // Each line is one container or is reported once, unless it's a remark or a heading.
+  claim if succeeds and order is some(listed) {
+    every index in 0..lines.size {
+      result.times_listed(index + 1) == Int(not is_remark_or_heading(lines, index, listed.at))
+    }
+  }
+
+  // No box goes without notice: a line with a length and a slot is never taken for a heading.
+  claim if succeeds {
+    every index, content in contents {
+      if has_length_and_slot(cells_of(content)) and not is_remark(content) {
+        result.times_listed(index + 1) == 1
+      }
+    }
+  }
+
+  kinds = read_lines(text)
+  found = port_order(lines_of(text), kinds) else fail NoPortOrder {}
   var manifest = Manifest {
-    ship: ship_name(lines),
-    route: Route(order.names),
-    deck_tier: deck_tier_in(lines),
+    ship: ship_name(kinds),
+    route: Route(found.names),
+    deck_tier: deck_tier_in(kinds),
     containers: [],
     skipped: [],
     padded_count: 0,
   }
 
+  manifest.add_lines(kinds, found.at)
+  manifest
+}
+
+// How many containers and reports there are for the line with this number.
+spec fn Manifest.times_listed(self, line: Int) -> Int {
+  @containers.count(container => container.line == line) + @skipped.count(bad => bad.line == line)
+}
+
+spec fn is_remark_or_heading(lines: [Line], index: Int, order_at: Int) -> Bool {
+  0 <= index < lines.size and match lines[index] {
+    :remark | :ship(_) | :columns(_) => true
+    :ports(_) => index <= order_at
+    :deck_tier(tier) => tier is not none
+    :cargo(_) => index == order_at
+  }
+}
+
+fn Manifest.add_lines(edit self, lines: [Line], order_at: Size) {
+  proved require @containers.is_empty() and @skipped.is_empty()
+  claim identical(@route, old @route) and @deck_tier == old @deck_tier
+  claim every index in 0..lines.size {
+    @times_listed(index + 1) == Int(not is_remark_or_heading(lines, index, order_at))
+  }
+
   var columns = Columns {}, listed_in = Map<Slot, Int>()
   for index, kind in lines {
+    invariant identical(@route, old @route) and @deck_tier == old @deck_tier
+    invariant every other in 0..lines.size {
+      @times_listed(other + 1)
+        == Int(other < index and not is_remark_or_heading(lines, other, order_at))
+    }
+
     line = index + 1
     match kind {
-      :cargo(cells) if index != order.at => manifest.add(
+      :cargo(cells) if index != order_at => @add(
         line,
         cells,
         columns,
         edit listed_in,
       ) catch reason {
-        manifest.skipped.push(Skipped { line, reason })
+        @skipped.push(Skipped { line, reason })
       }
       :columns(named) => columns = named
-      :ports(_) if index > order.at =>
-        manifest.skipped.push(Skipped { line, reason: :second_port_order })
-      :deck_tier(none) => manifest.skipped.push(Skipped { line, reason: :bad_deck_tier })
+      :ports(_) if index > order_at => @skipped.push(Skipped { line, reason: :second_port_order })
+      :deck_tier(none) => @skipped.push(Skipped { line, reason: :bad_deck_tier })
       else => {}
     }
   }
-
-  manifest
 }
 
 // The port order needs no label if it comes before the column names and the containers.
 fn port_order(contents: [Text], lines: [Line]) -> PortOrder? {
+  require contents.size == lines.size
+  claim if result is some(order) {
+    order.at < lines.size and not order.names.is_empty() and match lines[order.at] {
+      :ports(names) => names == order.names
+      :cargo(_) => not has_length_and_slot(cells_of(contents[order.at]))
+      else => false
+    }
+  }
+
+  // No other line's ports are passed over for it.
+  claim every at, line in lines {
+    if line is :ports(names) and not names.is_empty() {
+      result is some(order) and order.at <= at and lines[order.at] is :ports(_)
+    }
+  }
+
   for at, line in lines {
     if line is :ports(names) and not names.is_empty() { return PortOrder { at, names } }
   }
@@ -109,6 +181,14 @@ fn Manifest.add(
   columns: Columns,
   edit listed_in: Map<Slot, Int>,
 ) fails Reason {
+  claim identical(@route, old @route) and @deck_tier == old @deck_tier and @skipped == old @skipped
+  claim if fails { @containers == old @containers }
+  claim if succeeds {
+    @containers.last() is some(added)
+      and added.line == line
+      and @containers == old @containers + [added]
+  }
+
   number = cells.get(columns.number) else fail Reason.too_few_cells
   length = cells.get(columns.length) else fail Reason.too_few_cells
   code = cells.get(columns.slot) else fail Reason.too_few_cells
