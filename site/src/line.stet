@@ -131,7 +131,12 @@ fn column_named(names: [Text], choices: [Str]) -> Size? {
 
 // Reads 20, 40', 40 ft or 40HC. A 45-footer stands in a forty-foot slot.
 pub fn read_feet(length: Str) -> Int? {
-  claim if result is some(feet) { feet is 20 | 40 | 45 and length.starts_with("{feet}") }
+  claim every feet in [20, 40, 45] {
+    (result == feet)
+      == (length.starts_with("{feet}") and not length.bytes[2..].any(byte => byte is '0'..='9'))
+  }
+
+  claim result is none | some(20 | 40 | 45)
 
   if length.size < 2 or length.bytes[2..].any(byte => byte.is_digit()) { return none }
   [20, 40, 45].first_where(feet => length.starts_with("{feet}"))

@@ -5,7 +5,7 @@ import ./line {
   unlabeled_ports,
 }
 import ./route { Route }
-import ./slot { Slot, SlotError, Tier }
+import ./slot { Slot, SlotError, Tier, is_slot_code }
 import ./stow { Container }
 
 const usual_deck_tier = 82
@@ -68,6 +68,12 @@ pub fn Manifest.read(text: Str) -> Manifest {
     }
   }
 
+  // Each container is as its line has it, and no line is turned away without cause.
+  claim if succeeds { result.is_true_to(lines) }
+
+  // The deck starts where the last line about it says, or else at tier 82.
+  claim if succeeds { result.deck_tier == stated_deck_tier(lines) }
+
   kinds = read_lines(text)
   found = port_order(lines_of(text), kinds) else fail NoPortOrder {}
   var manifest = Manifest {
@@ -97,6 +103,61 @@ spec fn is_remark_or_heading(lines: [Line], index: Int, order_at: Int) -> Bool {
   }
 }
 
+spec fn Manifest.is_true_to(self, lines: [Line]) -> Bool {
+  (every container in @containers { is_from_its_line(container, lines) })
+    and every bad in @skipped { @has_cause_to_skip(lines, bad.line - 1) }
+}
+
+spec fn is_from_its_line(container: Container, lines: [Line]) -> Bool {
+  lines.get(container.line - 1) is some(:cargo(cells))
+    and is_as_written(container, cells, columns_before(lines, container.line - 1))
+}
+
+spec fn is_as_written(container: Container, cells: [Text], columns: Columns) -> Bool {
+  cells.get(columns.number) == container.number
+    and cells.get(columns.destination) == container.destination
+    and cells.get(columns.length) is some(length)
+    and read_feet(length) == container.feet
+    and cells.get(columns.slot) is some(code)
+    and slot_in(code) == container.slot
+}
+
+// A line that has all that a container needs is only left out once its slot has ten others.
+spec fn Manifest.has_cause_to_skip(self, lines: [Line], index: Int) -> Bool {
+  0 <= index < lines.size
+    and if lines[index] is :cargo(cells)
+        and slot_if_valid(cells, columns_before(lines, index), @deck_tier) is some(slot) {
+          @containers.count(container => container.slot == slot) >= 10
+        } else {
+          true
+        }
+}
+
+spec fn slot_if_valid(cells: [Text], columns: Columns, deck_tier: Tier) -> Slot? {
+  if (try cells.get(columns.number)).is_empty() or cells.get(columns.destination) is none {
+    return none
+  }
+
+  if read_feet(try cells.get(columns.length)) is none { return none }
+  slot = try slot_in(try cells.get(columns.slot))
+  if 70 <= slot.tier < deck_tier { none } else { slot }
+}
+
+spec fn columns_before(lines: [Line], index: Int) -> Columns {
+  decreases max(index, 0)
+
+  if not (0 < index <= lines.size) {
+    return Columns { number: 0, length: 1, slot: 2, destination: 3 }
+  }
+
+  if lines[index - 1] is :columns(named) { named } else { columns_before(lines, index - 1) }
+}
+
+spec fn stated_deck_tier(lines: [Line]) -> Tier {
+  last = lines.last() else return 82
+  if last is :deck_tier(some(tier)) { tier } else { stated_deck_tier(lines[..lines.size - 1]) }
+}
+
 fn Manifest.add_lines(edit self, lines: [Line], order_at: Size) {
   proved require @containers.is_empty() and @skipped.is_empty()
   claim identical(@route, old @route) and @deck_tier == old @deck_tier
@@ -104,8 +165,12 @@ fn Manifest.add_lines(edit self, lines: [Line], order_at: Size) {
     @times_listed(index + 1) == Int(not is_remark_or_heading(lines, index, order_at))
   }
 
+  claim @is_true_to(lines)
+
   var columns = Columns {}, listed_in = Map<Slot, Int>()
   for index, kind in lines {
+    invariant columns == columns_before(lines, index) and is_tally_of(listed_in, @containers)
+    invariant @is_true_to(lines)
     invariant identical(@route, old @route) and @deck_tier == old @deck_tier
     invariant every other in 0..lines.size {
       @times_listed(other + 1)
@@ -166,7 +231,11 @@ fn ship_name(lines: [Line]) -> Text {
 }
 
 fn deck_tier_in(lines: [Line]) -> Tier {
-  for line in reverse lines {
+  claim result == stated_deck_tier(lines)
+
+  for at, line in reverse lines {
+    invariant stated_deck_tier(lines[..at]) == stated_deck_tier(lines)
+
     if line is :deck_tier(some(tier)) { return tier }
   }
 
@@ -181,11 +250,18 @@ fn Manifest.add(
   columns: Columns,
   edit listed_in: Map<Slot, Int>,
 ) fails Reason {
+  proved require is_tally_of(listed_in, @containers)
+  claim is_tally_of(listed_in, @containers)
+  claim if fails and slot_if_valid(cells, columns, @deck_tier) is some(slot) {
+    @containers.count(container => container.slot == slot) >= 10
+  }
+
   claim identical(@route, old @route) and @deck_tier == old @deck_tier and @skipped == old @skipped
   claim if fails { @containers == old @containers }
   claim if succeeds {
     @containers.last() is some(added)
       and added.line == line
+      and is_as_written(added, cells, columns)
       and @containers == old @containers + [added]
   }
 
@@ -195,11 +271,7 @@ fn Manifest.add(
   destination = cells.get(columns.destination) else fail Reason.too_few_cells
   if number.is_empty() { fail Reason.no_number }
   feet = read_feet(length) else fail Reason.bad_length(length)
-  is_short = code.size == 5
-  slot = Slot.read(if is_short { "0{code}" } else { code }) catch error {
-    fail Reason.bad_slot(code, if is_short { :not_six_digits } else { error })
-  }
-
+  slot = read_slot(code) catch error { fail Reason.bad_slot(code, error) }
   if slot.is_on_deck() and slot.tier < @deck_tier {
     fail Reason.below_deck_tier(slot.tier, @deck_tier)
   }
@@ -207,7 +279,27 @@ fn Manifest.add(
   edit count = listed_in.get_or_insert(slot, 0)
   if count == most_in_one_slot { fail Reason.crowded(slot) }
   count += 1
-  if is_short { @padded_count += 1 }
+  if code.size == 5 { @padded_count += 1 }
   call = @route.call_for(destination) else @route.ports.size
   @containers.push(Container { number, feet, slot, call, destination, line })
+}
+
+spec fn is_tally_of(listed_in: Map<Slot, Int>, containers: [Container]) -> Bool {
+  every slot: Slot {
+    (listed_in.get(slot) else 0) == containers.count(container => container.slot == slot)
+  }
+}
+
+// A spreadsheet drops the leading zero of a slot in the first nine bays.
+fn read_slot(code: Str) -> Slot fails SlotError {
+  spec whole = if code.size == 5 { "0".bytes + code.bytes } else { code.bytes }
+  claim succeeds == is_slot_code(whole)
+  claim if succeeds { result.has_code(whole) }
+
+  if code.size != 5 { return Slot.read(code) }
+  Slot.read("0{code}") catch _ { fail SlotError.not_six_digits }
+}
+
+fn slot_in(code: Str) -> Slot? {
+  read_slot(code) catch _ { return none }
 }

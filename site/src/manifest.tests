@@ -167,6 +167,44 @@ test "no container's line is lost: it's read as written, or it's reported" (
   }
 }
 
+// A line of each kind, and what becomes of it after the port order.
+type Fate = box | reported | passed_over
+
+table Sample  | text: Str                   | fate: Fate {
+  plain       | "A,40,020182,Colombo"       | :box
+  spaced      | "B 20 10102 Port Klang"     | :box
+  quoted      | `"C";"45";"060102";"Busan"` | :box
+  vessel      | "Vessel,40,020184,Colombo"  | :box
+  bad_slot    | "Ship\t40\t020183\tColombo" | :reported
+  open_quote  | `"D,40`                     | :reported
+  prose       | "Checked by the mate"       | :reported
+  ports_again | "Rotation: Busan, Jeddah"   | :reported
+  bad_deck    | "Deck tier: low"            | :reported
+  deck        | "Deck tier,82"              | :passed_over
+  ship        | "Vessel: Kota Test"         | :passed_over
+  columns     | "Box,Size,Slot,POD,20ft"    | :passed_over
+  comment     | "# E,40,020186,Colombo"     | :passed_over
+  empty       | ""                          | :passed_over
+  empty_row   | `"", ,""`                   | :passed_over
+}
+
+test "each line has its own fate, whatever is around it" (samples: List<Sample>) {
+  ending = each("\n", "\r\n", "\r")
+  manifest = Manifest.read(heading + samples.map(sample => sample.text).join(ending))
+  var boxes = List<Size>(), reported = List<Size>()
+  for index, sample in samples {
+    is_crowded = samples[..index].count(other => other == sample) >= 10
+    match sample.fate {
+      :box if not is_crowded => boxes.push(index + 2)
+      :box | :reported => reported.push(index + 2)
+      :passed_over => {}
+    }
+  }
+
+  expect manifest.containers.map(box => box.line) == boxes
+  expect manifest.skipped.map(skipped => skipped.line) == reported
+}
+
 test "no text makes the reader panic" (text: Text) {
   _ = Manifest.read(heading + text)
   _ = Manifest.read(text) catch _ { return }

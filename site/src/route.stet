@@ -43,7 +43,9 @@ pub fn Route.new(names: [Text]) -> Route {
 
   // No listed port is lost, and Singapore's boxes are never taken for a later port's.
   claim every name in names { result.calls_at(name) }
-  claim if names.any(name => means_singapore(name)) { result.starts_at_singapore() }
+  claim if names.any(name => means_singapore(name)) {
+    result.ports.first() is some(first) and means_singapore(first.name)
+  }
 
   here = names.find_where(name => is_singapore(name)) else 0
   var route = Route { ports: [], passed: names[..here], keys: [] }
@@ -103,6 +105,8 @@ pub proof fn same_call_is_same_port(route: Route, a: Str, a_call: Size, b: Str, 
 }
 
 pub fn Route.starts_at_singapore(self) -> Bool {
+  claim result == (@ports.size > 0 and means_singapore(@ports[0].name))
+
   @ports.first() is some(first) and is_singapore(first.name)
 }
 

@@ -20,11 +20,7 @@ pub type SlotError = not_six_digits | no_bay_zero | no_tier_zero | odd_tier
 
 pub fn Slot.read(code: Str) -> Slot {
   claim succeeds == is_slot_code(code)
-  claim if succeeds {
-    result.bay == pair_at(code, 0)
-      and result.row == pair_at(code, 2)
-      and result.tier == pair_at(code, 4)
-  }
+  claim if succeeds { result.has_code(code) }
 
   if code.size != 6 or not code.bytes.all(byte => byte.is_digit()) { fail SlotError.not_six_digits }
   bay = Bay.of(two_digits(code[0], code[1])) else fail SlotError.no_bay_zero
@@ -37,17 +33,28 @@ pub fn Slot.read(code: Str) -> Slot {
 
 fn two_digits(tens: u8, ones: u8) -> Int { (Int(tens) - 48) * 10 + Int(ones) - 48 }
 
-spec fn pair_at(code: Str, at: Int) -> Int { 10 * (code[at] - '0') + (code[at + 1] - '0') }
+pub spec fn Slot.has_code(self, code: [u8]) -> Bool {
+  is_slot_code(code)
+    and @bay == pair_at(code, 0)
+    and @row == pair_at(code, 2)
+    and @tier == pair_at(code, 4)
+}
 
-spec fn is_slot_code(code: Str) -> Bool {
+spec fn pair_at(code: [u8], at: Int) -> Int { 10 * (code[at] - '0') + (code[at + 1] - '0') }
+
+pub spec fn is_slot_code(code: [u8]) -> Bool {
   code.size == 6
-    and code.bytes.all(byte => byte is '0'..='9')
+    and code.all(byte => byte is '0'..='9')
     and pair_at(code, 0) > 0
     and pair_at(code, 4) > 0
     and pair_at(code, 4) % 2 == 0
 }
 
-pub fn Slot.code(self) -> Text { "{@bay.zero_pad(2)}{@row.zero_pad(2)}{@tier.zero_pad(2)}" }
+pub fn Slot.code(self) -> Text {
+  claim @has_code(result)
+
+  "{@bay.zero_pad(2)}{@row.zero_pad(2)}{@tier.zero_pad(2)}"
+}
 
 pub fn Slot.is_forty_foot(self) -> Bool { @bay % 2 == 0 }
 
@@ -55,11 +62,15 @@ pub fn Slot.is_on_deck(self) -> Bool { @tier >= lowest_deck_tier }
 
 // The odd bay that the slot's forward end is in.
 pub fn Slot.fore_bay(self) -> Bay {
+  claim @occupies(result) and every bay in 1..result { not @occupies(bay) }
+
   if @is_forty_foot() { @bay - 1 } else { @bay }
 }
 
 // The odd bay that the slot's after end is in.
 pub fn Slot.aft_bay(self) -> Bay {
+  claim @occupies(result) and every bay in result + 1..=99 { not @occupies(bay) }
+
   if @is_forty_foot() { @bay + 1 } else { @bay }
 }
 
