@@ -8,31 +8,42 @@ pub data Dig { target: Size, lifts: List<Size>, reload_count: Int }
 // `lifts` is in an order that a crane can follow, from the top down.
 pub fn dig_for(stow: Stow, target: Size, call: Size) -> Dig {
   require target < stow.size()
-  claim result.target == target
-  claim every id in result.lifts { id < stow.size() }
+  claim result.target == target and is_dig_at(stow, result, call)
 
-  // A box is lifted if it's still aboard, and is over the target or over another that's lifted.
-  claim every id in 0..stow.size() {
-    result.lifts.has(id)
-      == (stow.call(id) >= call and any lower in 0..stow.size() {
-        (lower == target or result.lifts.has(lower)) and stow.slot(id).is_over(stow.slot(lower))
-      })
-  }
-
-  // No box is lifted twice, or from under one that's yet to be lifted.
-  claim every later in 0..result.lifts.size {
-    every earlier in 0..later {
-      result.lifts[later] != result.lifts[earlier]
-        and not stow.slot(result.lifts[later]).is_over(stow.slot(result.lifts[earlier]))
-    }
-  }
-
-  claim result.reload_count == result.lifts.count(id => stow.call(id) != call)
-
-  var lifts = in_the_way(stow, Set.of([target]), call).into_list()
+  found = in_the_way(stow, Set.of([target]), call)
+  var lifts = found.keys()
   lifts.sort_by(id => (-stow.slot(id).tier, stow.slot(id).bay))
+  prove every id: Size { lifts.has(id) == found.has(id) }
+  prove are_lifts_for(stow, target, call, lifts)
+  prove is_in_crane_order(stow, lifts)
   reload_count = lifts.count(id => stow.call(id) > call)
   Dig { target, lifts, reload_count }
+}
+
+pub spec fn is_dig_at(stow: Stow, dig: Dig, call: Size) -> Bool {
+  are_lifts_for(stow, dig.target, call, dig.lifts)
+    and is_in_crane_order(stow, dig.lifts)
+    and dig.reload_count == dig.lifts.count(id => stow.call(id) != call)
+}
+
+// A box is lifted if it's still aboard, and is over the target or over another that's lifted.
+spec fn are_lifts_for(stow: Stow, target: Size, call: Size, lifts: [Size]) -> Bool {
+  target < stow.size() and (every id in lifts { id < stow.size() }) and every id in 0..stow.size() {
+    lifts.has(id)
+      == (stow.call(id) >= call and any lower in 0..stow.size() {
+        (lower == target or lifts.has(lower)) and stow.slot(id).is_over(stow.slot(lower))
+      })
+  }
+}
+
+// No box is lifted twice, or from under one that's yet to be lifted.
+spec fn is_in_crane_order(stow: Stow, lifts: [Size]) -> Bool {
+  (every id in lifts { id < stow.size() }) and every later in 0..lifts.size {
+    every earlier in 0..later {
+      lifts[later] != lifts[earlier]
+        and not stow.slot(lifts[later]).is_over(stow.slot(lifts[earlier]))
+    }
+  }
 }
 
 pub fn leaving_at(stow: Stow, call: Size) -> Set<Size> {
@@ -50,18 +61,69 @@ pub fn leaving_at(stow: Stow, call: Size) -> Set<Size> {
 // The boxes that have to be lifted off at a port and then reloaded. It's a set, so a box that
 // blocks several others is one extra move.
 pub fn extra_moves(stow: Stow, call: Size) -> Set<Size> {
-  claim every id in result { id < stow.size() }
-  claim every id in 0..stow.size() {
-    result.has(id)
-      == (stow.call(id) > call and any lower in 0..stow.size() {
-        (stow.call(lower) == call or result.has(lower)) and stow.slot(id).is_over(stow.slot(lower))
-      })
-  }
+  claim are_extra_moves(stow, result, call)
 
   // A box is never put back aboard at the port that it's for.
   claim every id in result { stow.call(id) != call }
 
   in_the_way(stow, leaving_at(stow, call), call).filter(id => stow.call(id) > call)
+}
+
+pub spec fn are_extra_moves(stow: Stow, moves: Set<Size>, call: Size) -> Bool {
+  (every id in moves { id < stow.size() }) and every id in 0..stow.size() {
+    moves.has(id)
+      == (stow.call(id) > call and any lower in 0..stow.size() {
+        (stow.call(lower) == call or moves.has(lower)) and stow.slot(id).is_over(stow.slot(lower))
+      })
+  }
+}
+
+// A container's lifts and its port's extra moves are found separately. These two lemmas say that
+// they agree, each by following the boxes down to one that's leaving.
+pub proof fn lift_is_reloaded_or_leaves(
+  stow: Stow,
+  dig: Dig,
+  moves: Set<Size>,
+  call: Size,
+  id: Size,
+) {
+  require is_dig_at(stow, dig, call) and stow.call(dig.target) == call
+  require are_extra_moves(stow, moves, call)
+  require id < stow.size() and dig.lifts.has(id)
+  decreases stow.slot(id).tier
+  claim moves.has(id) == (stow.call(id) != call)
+
+  prove every lower in dig.lifts {
+    if stow.slot(id).is_over(stow.slot(lower)) { moves.has(lower) == (stow.call(lower) != call) }
+  } by {
+    lift_is_reloaded_or_leaves(stow, dig, moves, call, lower)
+  }
+}
+
+pub proof fn extra_move_is_a_lift(
+  stow: Stow,
+  digs: Map<Size, Dig>,
+  moves: Set<Size>,
+  call: Size,
+  id: Size,
+) {
+  require every target in 0..stow.size() {
+    if stow.call(target) == call { digs.has(target) }
+  }
+
+  require every target, dig in digs { dig.target == target and is_dig_at(stow, dig, call) }
+  require are_extra_moves(stow, moves, call)
+  require id < stow.size() and moves.has(id)
+  decreases stow.slot(id).tier
+  claim any _, dig in digs { dig.lifts.has(id) }
+
+  prove every lower in moves {
+    if stow.slot(id).is_over(stow.slot(lower)) {
+      any _, dig in digs { dig.lifts.has(lower) }
+    }
+  } by {
+    extra_move_is_a_lift(stow, digs, moves, call, lower)
+  }
 }
 
 // The boxes over the targets, and those over these in turn. A forty-footer brings in a second

@@ -1,6 +1,9 @@
 // All that the page knows about one list, worked out once.
-import ./faults { Fault, find_faults }
-import ./lifts { Dig, dig_for, extra_moves, leaving_at }
+import ./faults { Fault, are_faults_of, find_faults }
+import ./lifts {
+  Dig, are_extra_moves, is_dig_at, lift_is_reloaded_or_leaves, extra_move_is_a_lift, dig_for,
+  extra_moves, leaving_at,
+}
 import ./manifest { Manifest }
 import ./route { Port }
 import ./slot { Slot }
@@ -8,13 +11,55 @@ import ./stow { Stow }
 
 pub const sample_list: Str = embed "sample.csv"
 
-pub data Plan { manifest: Manifest, stow: Stow, faults: List<List<Fault>>, calls: List<Call> }
+// The page can only get a Plan from this file, so these claims hold of whichever one it shows.
+pub type Plan {
+  pub readonly manifest: Manifest,
+  pub readonly stow: Stow,
+  pub readonly faults: List<List<Fault>>,
+  pub readonly calls: List<Call>,
+}
+  claim @stow.containers == @manifest.containers
+  claim @faults.size == @stow.size()
+  claim every id, faults in @faults { are_faults_of(faults, @manifest, @stow, id) }
+  // There's a call for each port, in the route's order.
+  claim @calls.size == @manifest.route.ports.size
+  claim every index, call in @calls {
+    call.index == index and call.place == @manifest.route.ports[index] and call.is_work_on(@stow)
+  }
 
 // The work at one port. `digs` has each container that comes off there, in the order of their
 // slots.
-pub data Call { index: Size, place: Port, digs: Map<Size, Dig>, extra_moves: Set<Size> }
+pub type Call {
+  pub readonly index: Size,
+  pub readonly place: Port,
+  pub readonly digs: Map<Size, Dig>,
+  pub readonly extra_moves: Set<Size>,
+}
+  // A container's count of reloads is how many of its lifts are marked as extra moves.
+  claim every _, dig in @digs {
+    dig.reload_count == dig.lifts.count(id => @extra_moves.has(id))
+  }
+  // Any other lift comes off here, and nothing that comes off here is reloaded.
+  claim every _, dig in @digs {
+    every id in dig.lifts { @extra_moves.has(id) or @digs.has(id) }
+  }
+  claim every id in @extra_moves { not @digs.has(id) }
+  // The total has no move that isn't among some container's lifts.
+  claim every id in @extra_moves {
+    any _, dig in @digs { dig.lifts.has(id) }
+  }
+
+pub spec fn Call.is_work_on(self, stow: Stow) -> Bool {
+  (every id in 0..stow.size() { @digs.has(id) == (stow.call(id) == @index) })
+    and (every id, dig in @digs {
+      id < stow.size() and dig.target == id and is_dig_at(stow, dig, @index)
+    })
+    and are_extra_moves(stow, @extra_moves, @index)
+}
 
 pub fn Plan.new(take manifest: Manifest) -> Plan {
+  claim identical(result.manifest, manifest)
+
   stow = Stow(manifest.containers)
   faults = find_faults(manifest, stow)
   ports = manifest.route.ports
@@ -27,12 +72,44 @@ pub fn sample() -> Plan {
 }
 
 fn work_at(stow: Stow, index: Size, place: Port) -> Call {
-  leaving = in_slot_order(stow, leaving_at(stow, index).into_list())
-  digs = Map.of(leaving, id => (id, dig_for(stow, id, index)))
-  Call { index, place, digs, extra_moves: extra_moves(stow, index) }
+  claim result.index == index and result.place == place and result.is_work_on(stow)
+
+  digs = digs_at(stow, index)
+  moves = extra_moves(stow, index)
+  prove every _, dig in digs {
+    every id in dig.lifts { moves.has(id) == (stow.call(id) != index) }
+  } by {
+    lift_is_reloaded_or_leaves(stow, dig, moves, index, id)
+  }
+
+  prove every id in moves {
+    any _, dig in digs { dig.lifts.has(id) }
+  } by {
+    extra_move_is_a_lift(stow, digs, moves, index, id)
+  }
+
+  Call { index, place, digs, extra_moves: moves }
+}
+
+fn digs_at(stow: Stow, call: Size) -> Map<Size, Dig> {
+  claim every id in 0..stow.size() { result.has(id) == (stow.call(id) == call) }
+  claim every id, dig in result {
+    id < stow.size() and dig.target == id and is_dig_at(stow, dig, call)
+  }
+
+  leaving = in_slot_order(stow, leaving_at(stow, call).into_list())
+  prove every id: Size {
+    leaving.has(id) == (id < stow.size() and stow.call(id) == call)
+  }
+
+  var digs = Map<Size, Dig>()
+  for id in leaving { digs[id] = dig_for(stow, id, call) }
+  digs
 }
 
 pub fn in_slot_order(stow: Stow, ids: [Size]) -> List<Size> {
+  claim is_permutation(result, ids)
+
   ids.sorted_by(id => (sort_key(stow.slot(id)), id))
 }
 
