@@ -49,6 +49,7 @@ spec fn is_in_crane_order(stow: Stow, lifts: [Size]) -> Bool {
 pub fn leaving_at(stow: Stow, call: Size) -> Set<Size> {
   claim every id in result { id < stow.size() }
   claim every id in 0..stow.size() { result.has(id) == (stow.call(id) == call) }
+  claim result.size == stow.containers.count(container => container.call == call)
 
   var leaving = Set<Size>()
   for id, container in stow.containers {

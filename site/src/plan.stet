@@ -5,9 +5,10 @@ import ./lifts {
   extra_moves, leaving_at,
 }
 import ./manifest { Manifest }
-import ./route { Port }
+import ./route { Port, is_same_port }
 import ./slot { Slot }
 import ./stow { Stow }
+import ./support { is_unsupported }
 
 pub const sample_list: Str = embed "sample.csv"
 
@@ -54,6 +55,7 @@ pub spec fn Call.is_work_on(self, stow: Stow) -> Bool {
     and (every id, dig in @digs {
       id < stow.size() and dig.target == id and is_dig_at(stow, dig, @index)
     })
+    and @digs.size == stow.containers.count(container => container.call == @index)
     and are_extra_moves(stow, @extra_moves, @index)
 }
 
@@ -92,6 +94,7 @@ fn work_at(stow: Stow, index: Size, place: Port) -> Call {
 }
 
 fn digs_at(stow: Stow, call: Size) -> Map<Size, Dig> {
+  claim result.size == stow.containers.count(container => container.call == call)
   claim every id in 0..stow.size() { result.has(id) == (stow.call(id) == call) }
   claim every id, dig in result {
     id < stow.size() and dig.target == id and is_dig_at(stow, dig, call)
@@ -102,8 +105,16 @@ fn digs_at(stow: Stow, call: Size) -> Map<Size, Dig> {
     leaving.has(id) == (id < stow.size() and stow.call(id) == call)
   }
 
+  prove leaving.all_distinct(id => id)
   var digs = Map<Size, Dig>()
-  for id in leaving { digs[id] = dig_for(stow, id, call) }
+  for at, id in leaving {
+    invariant digs.size == at
+    invariant every other: Size { digs.has(other) == leaving[..at].has(other) }
+    invariant every other, dig in digs { dig.target == other and is_dig_at(stow, dig, call) }
+
+    digs[id] = dig_for(stow, id, call)
+  }
+
   digs
 }
 
@@ -117,13 +128,22 @@ fn sort_key(slot: Slot) -> (Int, Int, Int) { (slot.bay, slot.row, slot.tier) }
 
 // A container is buried if it comes off here, and is under cargo for a later port.
 pub fn Call.is_buried(self, id: Size) -> Bool {
+  claim result == (@digs.get(id) is some(dig) and any lift in dig.lifts { @extra_moves.has(lift) })
+
   @digs.get(id) is some(dig) and dig.reload_count > 0
 }
 
-pub fn Call.buried_count(self) -> Int { @digs.count((_, dig) => dig.reload_count > 0) }
+pub fn Call.buried_count(self) -> Int {
+  claim result == @digs.keys().count(id => @is_buried(id))
+
+  @digs.count((_, dig) => dig.reload_count > 0)
+}
 
 // The containers coming off here that this one is in the way of.
 pub fn Call.blocked_by(self, id: Size) -> List<Size> {
+  claim result
+    == @digs.keys().filter(target => @digs.get(target) is some(dig) and dig.lifts.has(id))
+
   var blocked = List<Size>()
   for target, dig in @digs {
     if dig.lifts.has(id) { blocked.push(target) }
@@ -133,16 +153,75 @@ pub fn Call.blocked_by(self, id: Size) -> List<Size> {
 }
 
 pub fn Plan.unsupported_count(self) -> Int {
+  claim result
+    == @stow.containers.count(box => is_unsupported(@stow, box.slot, @manifest.deck_tier))
+
   @faults.count(faults => faults.any(fault => fault is :unsupported(_)))
 }
 
 pub fn Plan.double_booked_count(self) -> Int {
+  claim result == range_list(0, @stow.size()).count(id => @stow.is_double_booked(id))
+
   @faults.count(faults => faults.any(fault => fault is :double_booked(_, _)))
 }
 
 // The port's name as the port order spells it, if it's there.
 pub fn Plan.destination(self, id: Size) -> Text {
+  require id < @stow.size()
+  spec listed = @stow.containers[id].destination
+  claim listed.is_empty() or is_same_port(result, listed)
+
   container = @stow.containers[id]
   if @calls.get(container.call) is some(call) { return call.place.name }
   if container.destination.is_empty() { "no port" } else { container.destination }
+}
+
+// A box comes off at the port that the list names for it, and is never reloaded there.
+pub proof fn comes_off_at_its_own_port(plan: Plan, index: Size, id: Size) {
+  require index < plan.calls.size and id < plan.stow.size()
+
+  spec call = plan.calls[index]
+  spec is_for_here = is_same_port(call.place.name, plan.stow.containers[id].destination)
+  claim call.digs.has(id) == is_for_here
+  claim if is_for_here { not call.extra_moves.has(id) }
+}
+
+// However the list spells their port, one box never counts as a reload for another that leaves
+// with it.
+pub proof fn same_port_is_never_reloaded(plan: Plan, index: Size, target: Size, other: Size) {
+  require index < plan.calls.size and target < plan.stow.size() and other < plan.stow.size()
+
+  spec (call, boxes) = (plan.calls[index], plan.stow.containers)
+  claim if call.digs.has(target)
+      and is_same_port(boxes[target].destination, boxes[other].destination) {
+    call.digs.has(other) and not call.extra_moves.has(other)
+  }
+}
+
+// No box goes unnoticed under one that isn't for this port or an earlier one.
+pub proof fn later_cargo_buries(plan: Plan, index: Size, lower: Size, upper: Size) {
+  require index < plan.calls.size and lower < plan.stow.size() and upper < plan.stow.size()
+
+  spec (call, boxes) = (plan.calls[index], plan.stow.containers)
+
+  require is_same_port(call.place.name, boxes[lower].destination)
+  require every reached in 0..=index {
+    not is_same_port(plan.calls[reached].place.name, boxes[upper].destination)
+  }
+
+  require boxes[upper].slot.is_over(boxes[lower].slot)
+
+  claim call.is_buried(lower) and call.extra_moves.has(upper)
+
+  comes_off_at_its_own_port(plan, index, lower)
+  prove call.is_work_on(plan.stow)
+  prove plan.manifest.route.is_call_for(boxes[upper].call, boxes[upper].destination)
+  prove if boxes[upper].call <= index {
+    is_same_port(plan.calls[boxes[upper].call].place.name, boxes[upper].destination)
+  }
+
+  prove plan.stow.call(upper) > index and plan.stow.call(lower) == index
+  prove plan.stow.slot(upper).is_over(plan.stow.slot(lower))
+  prove call.extra_moves.has(upper)
+  prove call.digs.get(lower) is some(dig) and dig.lifts.has(upper)
 }
