@@ -20,6 +20,11 @@ pub data GroupProfile {
 type Soonest = (Size, Bool)
 
 pub fn profile_of(plan: Plan, frame: Frame, call: Call) -> List<GroupProfile> {
+  claim result.size == frame.groups.size
+  claim every at, profile in result {
+    has_counts_for(profile, at, plan, frame, call, plan.stow.size())
+  }
+
   soonest = soonest_aboard(plan, call.index)
   var profiles = frame.groups.map(group => GroupProfile {
     group,
@@ -30,6 +35,9 @@ pub fn profile_of(plan: Plan, frame: Frame, call: Call) -> List<GroupProfile> {
   })
 
   for id, container in plan.stow.containers {
+    invariant profiles.size == frame.groups.size
+    invariant every at, counted in profiles { has_counts_for(counted, at, plan, frame, call, id) }
+
     edit profile = profiles[frame.nearest_group(container.slot)]
     if container.call == call.index { profile.leaving_count += 1 }
     if call.is_buried(id) { profile.buried_count += 1 }
@@ -37,6 +45,28 @@ pub fn profile_of(plan: Plan, frame: Frame, call: Call) -> List<GroupProfile> {
   }
 
   profiles
+}
+
+// The profile counts those of the first `size` containers that are in the group at `at`.
+spec fn has_counts_for(
+  profile: GroupProfile,
+  at: Int,
+  plan: Plan,
+  frame: Frame,
+  call: Call,
+  size: Int,
+) -> Bool {
+  ids = range_list(0, size)
+  profile.leaving_count
+      == ids.count(id => is_in_group(plan, frame, id, at) and plan.stow.call(id) == call.index)
+    and profile.buried_count
+      == ids.count(id => is_in_group(plan, frame, id, at) and call.is_buried(id))
+    and profile.faulty_count
+      == ids.count(id => is_in_group(plan, frame, id, at) and plan.faults[id].size > 0)
+}
+
+spec fn is_in_group(plan: Plan, frame: Frame, id: Int, at: Int) -> Bool {
+  0 <= id < plan.stow.size() and frame.nearest_group(plan.stow.slot(id)) == at
 }
 
 fn soonest_aboard(plan: Plan, call: Size) -> Map<(Int, Int), Soonest> {

@@ -1,5 +1,7 @@
 // The rows of the page's three tables.
 import fields
+import ./faults { Fault }
+import ./lifts { Dig }
 import ./plan { Call, Plan, in_slot_order }
 import ./wording { fault_detail, fault_title }
 
@@ -21,6 +23,15 @@ pub data Problem { id: Size, container: Text, slot: Text, kind: Text, detail: Te
 pub Problem is fields.Fields
 
 pub fn discharges(plan: Plan, call: Call) -> List<Discharge> {
+  claim result.map(row => row.id) == call.digs.keys()
+  claim every row in result {
+    names_its_container(plan, row.id, row.container, row.slot)
+      and row.feet == plan.stow.containers[row.id].feet
+      and call.digs.get(row.id) is some(dig)
+      and row.above == dig.lifts.size
+      and row.reloads == dig.reload_count
+  }
+
   call.digs.map((id, dig) => {
     container = plan.stow.containers[id]
     Discharge {
@@ -35,11 +46,15 @@ pub fn discharges(plan: Plan, call: Call) -> List<Discharge> {
 }
 
 pub fn extra_moves(plan: Plan, call: Call) -> List<ExtraMove> {
-  var blocks = List.filled(plan.stow.size(), 0)
-  for _, dig in call.digs {
-    for id in dig.lifts { blocks[id] += 1 }
+  claim is_permutation(result.map(row => row.id), call.extra_moves.keys())
+  claim every row in result {
+    names_its_container(plan, row.id, row.container, row.slot)
+      and row.feet == plan.stow.containers[row.id].feet
+      and row.destination == plan.destination(row.id)
+      and row.blocks == call.digs.values().sum(dig => dig.lifts.count_of(row.id))
   }
 
+  blocks = times_lifted(plan.stow.size(), call.digs.values())
   in_slot_order(plan.stow, call.extra_moves.keys()).map(id => {
     container = plan.stow.containers[id]
     ExtraMove {
@@ -53,10 +68,44 @@ pub fn extra_moves(plan: Plan, call: Call) -> List<ExtraMove> {
   })
 }
 
+// For each container, how many of the digs lift it.
+fn times_lifted(container_count: Size, digs: [Dig]) -> List<Int> {
+  claim result.size == container_count
+  claim every id in 0..container_count { result[id] == digs.sum(dig => dig.lifts.count_of(id)) }
+
+  var times = List.filled(container_count, 0)
+  for at, dig in digs {
+    invariant times.size == container_count
+    invariant every id in 0..container_count {
+      times[id] == digs[..at].sum(done => done.lifts.count_of(id))
+    }
+
+    for turn, lift in dig.lifts {
+      invariant times.size == container_count
+      invariant every id in 0..container_count {
+        times[id]
+          == digs[..at].sum(done => done.lifts.count_of(id)) + dig.lifts[..turn].count_of(id)
+      }
+
+      times[lift] += 1
+    }
+  }
+
+  times
+}
+
 pub fn problems(plan: Plan) -> List<Problem> {
+  claim result.map(row => (row.id, row.kind)) == fault_list(plan, plan.stow.size())
+  claim every row in result { names_its_container(plan, row.id, row.container, row.slot) }
+
   var rows = List<Problem>()
   for id, container in plan.stow.containers {
-    for fault in plan.faults[id] {
+    invariant rows.map(row => (row.id, row.kind)) == fault_list(plan, id)
+
+    for at, fault in plan.faults[id] {
+      invariant rows.map(row => (row.id, row.kind))
+        == fault_list(plan, id) + titled(id, plan.faults[id][..at])
+
       rows.push(Problem {
         id,
         container: container.number,
@@ -68,4 +117,18 @@ pub fn problems(plan: Plan) -> List<Problem> {
   }
 
   rows
+}
+
+spec fn names_its_container(plan: Plan, id: Size, number: Str, code: Str) -> Bool {
+  plan.stow.containers.get(id) is some(own) and own.number == number and own.slot.has_code(code)
+}
+
+// Each fault of the first `count` containers, in order.
+spec fn fault_list(plan: Plan, count: Size) -> [(Size, Text)] {
+  if not (0 < count <= plan.faults.size) { return [] }
+  fault_list(plan, count - 1) + titled(count - 1, plan.faults[count - 1])
+}
+
+spec fn titled(id: Size, faults: [Fault]) -> [(Size, Text)] {
+  faults.map(fault => (id, Text(fault_title(fault))))
 }
