@@ -1,8 +1,7 @@
 // Reads a stowage list: a few heading lines, and then a line for each container.
 import ./cells { cells_of, lines_of }
 import ./line {
-  Columns, Line, has_length_and_slot, is_reading_of, is_remark, read_feet, read_lines,
-  unlabeled_ports,
+  Columns, Line, has_length_and_slot, is_remark, read_feet, read_lines, unlabeled_ports,
 }
 import ./route { Route }
 import ./slot { Slot, SlotError, Tier, is_slot_code }
@@ -25,6 +24,8 @@ pub type Manifest {
 }
   // Each container has the call of the port that it's for.
   claim every container in @containers { @route.is_call_for(container.call, container.destination) }
+  // None is on deck below the deck's first tier, where the drawings have no place for it.
+  claim every container in @containers { not (70 <= container.slot.tier < @deck_tier) }
 
 pub data Skipped { line: Size, reason: Reason }
 
@@ -89,75 +90,6 @@ pub fn Manifest.read(text: Str) -> Manifest {
   manifest
 }
 
-// How many containers and reports there are for the line with this number.
-spec fn Manifest.times_listed(self, line: Int) -> Int {
-  @containers.count(container => container.line == line) + @skipped.count(bad => bad.line == line)
-}
-
-spec fn is_remark_or_heading(lines: [Line], index: Int, order_at: Int) -> Bool {
-  0 <= index < lines.size and match lines[index] {
-    :remark | :ship(_) | :columns(_) => true
-    :ports(_) => index <= order_at
-    :deck_tier(tier) => tier is not none
-    :cargo(_) => index == order_at
-  }
-}
-
-spec fn Manifest.is_true_to(self, lines: [Line]) -> Bool {
-  (every container in @containers { is_from_its_line(container, lines) })
-    and every bad in @skipped { @has_cause_to_skip(lines, bad.line - 1) }
-}
-
-spec fn is_from_its_line(container: Container, lines: [Line]) -> Bool {
-  lines.get(container.line - 1) is some(:cargo(cells))
-    and is_as_written(container, cells, columns_before(lines, container.line - 1))
-}
-
-spec fn is_as_written(container: Container, cells: [Text], columns: Columns) -> Bool {
-  cells.get(columns.number) == container.number
-    and cells.get(columns.destination) == container.destination
-    and cells.get(columns.length) is some(length)
-    and read_feet(length) == container.feet
-    and cells.get(columns.slot) is some(code)
-    and slot_in(code) == container.slot
-}
-
-// A line that has all that a container needs is only left out once its slot has ten others.
-spec fn Manifest.has_cause_to_skip(self, lines: [Line], index: Int) -> Bool {
-  0 <= index < lines.size
-    and if lines[index] is :cargo(cells)
-        and slot_if_valid(cells, columns_before(lines, index), @deck_tier) is some(slot) {
-          @containers.count(container => container.slot == slot) >= 10
-        } else {
-          true
-        }
-}
-
-spec fn slot_if_valid(cells: [Text], columns: Columns, deck_tier: Tier) -> Slot? {
-  if (try cells.get(columns.number)).is_empty() or cells.get(columns.destination) is none {
-    return none
-  }
-
-  if read_feet(try cells.get(columns.length)) is none { return none }
-  slot = try slot_in(try cells.get(columns.slot))
-  if 70 <= slot.tier < deck_tier { none } else { slot }
-}
-
-spec fn columns_before(lines: [Line], index: Int) -> Columns {
-  decreases max(index, 0)
-
-  if not (0 < index <= lines.size) {
-    return Columns { number: 0, length: 1, slot: 2, destination: 3 }
-  }
-
-  if lines[index - 1] is :columns(named) { named } else { columns_before(lines, index - 1) }
-}
-
-spec fn stated_deck_tier(lines: [Line]) -> Tier {
-  last = lines.last() else return 82
-  if last is :deck_tier(some(tier)) { tier } else { stated_deck_tier(lines[..lines.size - 1]) }
-}
-
 fn Manifest.add_lines(edit self, lines: [Line], order_at: Size) {
   proved require @containers.is_empty() and @skipped.is_empty()
   claim identical(@route, old @route) and @deck_tier == old @deck_tier
@@ -179,13 +111,10 @@ fn Manifest.add_lines(edit self, lines: [Line], order_at: Size) {
 
     line = index + 1
     match kind {
-      :cargo(cells) if index != order_at => @add(
-        line,
-        cells,
-        columns,
-        edit listed_in,
-      ) catch reason {
-        @skipped.push(Skipped { line, reason })
+      :cargo(cells) if index != order_at => {
+        @add(line, cells, columns, edit listed_in) catch reason {
+          @skipped.push(Skipped { line, reason })
+        }
       }
       :columns(named) => columns = named
       :ports(_) if index > order_at => @skipped.push(Skipped { line, reason: :second_port_order })
@@ -284,12 +213,6 @@ fn Manifest.add(
   @containers.push(Container { number, feet, slot, call, destination, line })
 }
 
-spec fn is_tally_of(listed_in: Map<Slot, Int>, containers: [Container]) -> Bool {
-  every slot: Slot {
-    (listed_in.get(slot) else 0) == containers.count(container => container.slot == slot)
-  }
-}
-
 // A spreadsheet drops the leading zero of a slot in the first nine bays.
 fn read_slot(code: Str) -> Slot fails SlotError {
   spec whole = if code.size == 5 { "0".bytes + code.bytes } else { code.bytes }
@@ -298,6 +221,80 @@ fn read_slot(code: Str) -> Slot fails SlotError {
 
   if code.size != 5 { return Slot.read(code) }
   Slot.read("0{code}") catch _ { fail SlotError.not_six_digits }
+}
+
+// The rest of this file is the terms that the claims are written in.
+
+// How many containers and reports there are for the line with this number.
+spec fn Manifest.times_listed(self, line: Int) -> Int {
+  @containers.count(container => container.line == line) + @skipped.count(bad => bad.line == line)
+}
+
+spec fn is_remark_or_heading(lines: [Line], index: Int, order_at: Int) -> Bool {
+  0 <= index < lines.size and match lines[index] {
+    :remark | :ship(_) | :columns(_) => true
+    :ports(_) => index <= order_at
+    :deck_tier(tier) => tier is not none
+    :cargo(_) => index == order_at
+  }
+}
+
+spec fn Manifest.is_true_to(self, lines: [Line]) -> Bool {
+  (every container in @containers { is_from_its_line(container, lines) })
+    and every bad in @skipped { @has_cause_to_skip(lines, bad.line - 1) }
+}
+
+spec fn is_from_its_line(container: Container, lines: [Line]) -> Bool {
+  lines.get(container.line - 1) is some(:cargo(cells))
+    and is_as_written(container, cells, columns_before(lines, container.line - 1))
+}
+
+spec fn is_as_written(container: Container, cells: [Text], columns: Columns) -> Bool {
+  cells.get(columns.number) == container.number
+    and cells.get(columns.destination) == container.destination
+    and cells.get(columns.length) is some(length)
+    and read_feet(length) == container.feet
+    and cells.get(columns.slot) is some(code)
+    and slot_in(code) == container.slot
+}
+
+// A line that has all that a container needs is only left out once its slot has ten others.
+spec fn Manifest.has_cause_to_skip(self, lines: [Line], index: Int) -> Bool {
+  if not (0 <= index < lines.size) { return false }
+  :cargo(cells) = lines[index] else return true
+  slot = slot_if_valid(cells, columns_before(lines, index), @deck_tier) else return true
+  @containers.count(container => container.slot == slot) >= 10
+}
+
+spec fn slot_if_valid(cells: [Text], columns: Columns, deck_tier: Tier) -> Slot? {
+  if (try cells.get(columns.number)).is_empty() or cells.get(columns.destination) is none {
+    return none
+  }
+
+  if read_feet(try cells.get(columns.length)) is none { return none }
+  slot = try slot_in(try cells.get(columns.slot))
+  if 70 <= slot.tier < deck_tier { none } else { slot }
+}
+
+spec fn columns_before(lines: [Line], index: Int) -> Columns {
+  decreases max(index, 0)
+
+  if not (0 < index <= lines.size) {
+    return Columns { number: 0, length: 1, slot: 2, destination: 3 }
+  }
+
+  if lines[index - 1] is :columns(named) { named } else { columns_before(lines, index - 1) }
+}
+
+spec fn stated_deck_tier(lines: [Line]) -> Tier {
+  last = lines.last() else return 82
+  if last is :deck_tier(some(tier)) { tier } else { stated_deck_tier(lines[..lines.size - 1]) }
+}
+
+spec fn is_tally_of(listed_in: Map<Slot, Int>, containers: [Container]) -> Bool {
+  every slot: Slot {
+    (listed_in.get(slot) else 0) == containers.count(container => container.slot == slot)
+  }
 }
 
 fn slot_in(code: Str) -> Slot? {

@@ -110,6 +110,9 @@ expect reasons("A,40,14028x,Colombo") == [:bad_slot("14028x", :not_six_digits)]
 expect reasons("A,40,020180,Colombo") == [:below_deck_tier(80, 82)]
 expect reasons("Deck tier: 80\nA,40,020180,Colombo") == []
 expect reasons("Deck tier: 81\nDeck tier: 12") == [:bad_deck_tier, :bad_deck_tier]
+expect reasons("Deck tier: 80, 82") == [:bad_deck_tier]
+expect reasons("A,40,20183,Colombo") == [:bad_slot("20183", :not_six_digits)]
+expect reasons("Slot,Size,POD,Box\n020182,40,Colombo") == [:too_few_cells]
 expect reasons("A\nPorts: Busan") == [:too_few_cells, :second_port_order]
 
 test "a container's line isn't taken for a heading, whatever its number" {
