@@ -129,3 +129,44 @@ test "the sample can be brought back" {
   tab.click("Read this list")
   expect cargo(tab) == "421 containers" and tab.is_visible("Drop your own list anywhere")
 }
+
+test "a container that's numbered like a label is counted, and the ship keeps its name" {
+  tab = open_with(["Ship: Kota Test", "A,40,020182,Singapore", "Vessel,40,020184,Colombo"])
+  expect tab.texts(css(".ship b")) == ["Kota Test"] and cargo(tab) == "2 containers"
+  expect tab.texts(css(".figures .count")) == ["1", "1", "1", "0", "0"]
+}
+
+test "every line that's left out is counted, and the first five say why" {
+  tab = open_with([
+    "A,40,020182,Singapore", ",40,020184,Colombo", "C,30,020184,Colombo", "D,40,020180,Colombo",
+    "Deck tier: 9", "Ports: Busan", "E,40", "F,40",
+  ])
+  expect tab.is_visible("The drawings and counts leave out 7 lines that couldn't be read.")
+  expect tab.texts(css(".unread li")) == [
+    "Line 3: The container has no number.",
+    "Line 4: “30” isn't a length of 20, 40 or 45 feet.",
+    "Line 5: The deck starts at tier 82. If this ship's starts lower, add a line such as “Deck tier: 80”.",
+    "Line 6: The deck tier has to be an even number from 70 to 98.",
+    "Line 7: The list already has a port order.",
+    "And 2 more.",
+  ]
+}
+
+test "two files at once, or one that's too large, leave the list as it was" {
+  tab = open_with(two_boxes)
+  tab.add_file("other.csv", "text/csv", list_of(two_boxes[..1]).bytes)
+  tab.drop_files(css("main"), ["other.csv", "list.csv"])
+  expect tab.is_visible("Drop one list at a time.") and cargo(tab) == "2 containers"
+  drop_list(tab, list_of([two_boxes[0], "# {"x".repeat(4_000_000)}"]), name: "huge.csv")
+  expect tab.is_visible("huge.csv is too large to be a stowage list.")
+  expect cargo(tab) == "2 containers"
+}
+
+test "a saved list that was changed by hand doesn't break the page" {
+  (saved, shown) =
+    each((`{"list":"no ports"}`, "421 containers"), (`{"list":"Ports: Singapore"}`, "0 containers"))
+  tab = open_tab("/")
+  tab.store(:local, "stowage", saved)
+  tab.reload()
+  expect cargo(tab) == shown
+}

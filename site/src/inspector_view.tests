@@ -89,3 +89,21 @@ test "a selection doesn't outlive its list, even if another tab replaces that" {
   drop_list(open_tab("/"), list_of(["A,40,060182,Singapore"]))
   expect code(tab) == "060182"
 }
+
+test "the Reload marks add up to each container's count, and together to the port's total" {
+  tab = open_with([
+    "A,20,010182,colombo", "B,20,030182,COLOMBO", "C,40,020184,Jeddah", "D,40,020186,Colombo",
+    "E,40,020188,Singapore", "F,40,020190,Busan",
+  ])
+  tab.click("At Colombo")
+  expect tab.texts(css(".figures .count")) == ["3", "3", "2", "0", "0"]
+
+  tab.click(css(cell(each("010182", "030182"))))
+  expect verdict(tab) == "Buried. 3 boxes must be lifted first, and 2 need reloading."
+  expect tab.texts(css(".lifts button")) == ["F", "D", "C"]
+  expect tab.texts(css(".lifts .fate")) == ["Reload", "Comes off", "Reload"]
+
+  tab.click(css(cell("010186")))
+  expect verdict(tab) == "Buried. 1 box must be lifted first, and 1 needs reloading."
+  expect tab.texts(css(".lifts .fate")) == ["Reload"]
+}

@@ -31,3 +31,8 @@ test "a box under another for the same port isn't buried" {
   call = plan_of(["A,40,020182,Singapore", "B,40,020184,Singapore"]).calls[0]
   expect not call.is_buried(0) and call.buried_count() == 0
 }
+
+test "a box is labeled with its port as the port order spells it, if it's there" {
+  plan = plan_of(["A,20,010102,sgsin", "B,20,010202,Busan", "C,20,010302,"])
+  expect [0, 1, 2].map(id => plan.destination(id)) == ["Singapore", "Busan", "no port"]
+}
