@@ -162,9 +162,7 @@ fn ship_name(lines: [Line]) -> Text {
 fn deck_tier_in(lines: [Line]) -> Tier {
   claim result == stated_deck_tier(lines)
 
-  for at, line in reverse lines {
-    invariant stated_deck_tier(lines[..at]) == stated_deck_tier(lines)
-
+  for line in reverse lines {
     if line is :deck_tier(some(tier)) { return tier }
   }
 

@@ -110,7 +110,6 @@ fn digs_at(stow: Stow, call: Size) -> Map<Size, Dig> {
   for at, id in leaving {
     invariant digs.size == at
     invariant every other: Size { digs.has(other) == leaving[..at].has(other) }
-    invariant every other, dig in digs { dig.target == other and is_dig_at(stow, dig, call) }
 
     digs[id] = dig_for(stow, id, call)
   }

@@ -75,13 +75,7 @@ fn times_lifted(container_count: Size, digs: [Dig]) -> List<Int> {
 
   var times = List.filled(container_count, 0)
   for at, dig in digs {
-    invariant times.size == container_count
-    invariant every id in 0..container_count {
-      times[id] == digs[..at].sum(done => done.lifts.count_of(id))
-    }
-
     for turn, lift in dig.lifts {
-      invariant times.size == container_count
       invariant every id in 0..container_count {
         times[id]
           == digs[..at].sum(done => done.lifts.count_of(id)) + dig.lifts[..turn].count_of(id)
@@ -100,8 +94,6 @@ pub fn problems(plan: Plan) -> List<Problem> {
 
   var rows = List<Problem>()
   for id, container in plan.stow.containers {
-    invariant rows.map(row => (row.id, row.kind)) == fault_list(plan, id)
-
     for at, fault in plan.faults[id] {
       invariant rows.map(row => (row.id, row.kind))
         == fault_list(plan, id) + titled(id, plan.faults[id][..at])

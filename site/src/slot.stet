@@ -91,8 +91,9 @@ pub fn Slot.shares_stack(self, other: Slot) -> Bool {
   claim result
     == (@row == other.row and any bay in 1..=99 { @occupies(bay) and other.occupies(bay) })
 
-  // If they have any bay in common, this is one.
   spec common = max(@fore_bay(), other.fore_bay())
+
+  // If they have any bay in common, this is one.
   prove if common <= min(@aft_bay(), other.aft_bay()) {
     @occupies(common) and other.occupies(common)
   }
