@@ -23,7 +23,8 @@ pub fn read_lines(text: Str) -> List<Line> {
   lines_of(text).map(content => Line.read(content))
 }
 
-// Only a comment or an empty line is a remark, and only a line that says so is a heading.
+// Only a comment or an empty line is a remark, and only a line that says so is a heading. Finding
+// the cells and the label, and reading a heading's values, are only tested.
 pub spec fn is_reading_of(line: Line, content: Str) -> Bool {
   if is_remark(content) { return line is :remark }
   if has_length_and_slot(cells_of(content)) and line is not :cargo(_) { return false }
@@ -38,7 +39,10 @@ pub spec fn is_reading_of(line: Line, content: Str) -> Bool {
 }
 
 pub spec fn is_remark(content: Str) -> Bool {
-  content.starts_with("# ") or content.chars.all(is_filler)
+  content.starts_with("# ")
+    or content.chars.all(
+      letter => letter.is_space() or letter is ',' | ';' | ':' | '"' | '\u{feff}'
+    )
 }
 
 // Every container's line has these, whichever columns they're in.

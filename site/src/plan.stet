@@ -1,8 +1,8 @@
 // All that the page knows about one list, worked out once.
 import ./faults { Fault, are_faults_of, find_faults }
 import ./lifts {
-  Dig, are_extra_moves, is_dig_at, lift_is_reloaded_or_leaves, extra_move_is_a_lift, dig_for,
-  extra_moves, leaving_at,
+  Dig, are_extra_moves, dig_for, extra_move_is_a_lift, extra_moves, is_dig_at, leaving_at,
+  lift_is_reloaded_or_leaves,
 }
 import ./manifest { Manifest }
 import ./route { Port, is_same_port }
@@ -185,8 +185,7 @@ pub proof fn comes_off_at_its_own_port(plan: Plan, index: Size, id: Size) {
   claim if is_for_here { not call.extra_moves.has(id) }
 }
 
-// However the list spells their port, one box never counts as a reload for another that leaves
-// with it.
+// Two boxes for the same port come off together, and neither is a reload for the other.
 pub proof fn same_port_is_never_reloaded(plan: Plan, index: Size, target: Size, other: Size) {
   require index < plan.calls.size and target < plan.stow.size() and other < plan.stow.size()
 
