@@ -6,7 +6,7 @@ It's written in Stet, whose pages are experimental. It has only been tried in Ch
 
     stet run --watch    # serves it at http://127.0.0.1:8080, with Node 22.15 or later
     stet prove          # proves the claims
-    stet test           # runs the tests
+    stet test           # runs the tests, and with --scripts the check of the built site
     stet release        # writes the site to site/dist
 
 ## Using it
@@ -41,33 +41,69 @@ Only the ports and the containers are needed. Cells may be separated by commas, 
 - A list doesn't give the ship's shape. The hold's floor is taken to be tier 02 throughout, so a box on a step in the hull shows as unsupported. Hatch covers are left out, so the deck boxes that one carries in other rows aren't counted. The page says both.
 - Tiers from 70 up are on deck, and the deck starts at 82 unless a line such as `Deck tier: 80` says otherwise.
 - The ship is at Singapore, or at its first port if Singapore isn't listed. Ports listed before Singapore come round again at the end.
+- Two names are the same port if they differ only in case or in the spaces around them. SGSIN, SG SIN and SIN are Singapore too, but no other code is matched to a name.
+- Spaces separate ports only if every word of the port order is five capitals, like a UN/LOCODE. So `SINGAPORE, NHAVA SHEVA` is two ports, but `SGSIN, NHAVA SHEVA` is taken for three.
 - A box for an unknown port is reported, and taken to stay aboard. One whose length doesn't suit its bay is reported, and placed by its slot. A repeated number is reported, and both boxes are kept.
 - A 45-footer is treated as a forty-footer, and its overhang isn't checked.
 - A five-digit slot gets back the leading zero that a spreadsheet drops, with a notice.
+- A line with both a length and five or six digits in its cells is a container's, even if it starts with `Vessel` or `Ports`. So is a line with just one of them, unless it names the columns or its label has a colon. To put such a number in a ship's name, write `Ship: Kota, 02501`.
+- Of two ship's names or two deck tiers, the last counts. A second port order is reported.
 - A line that can't be read is left out, and an alert above the figures says so. That includes an eleventh box with the very same slot, and any after it.
 
 ## What's proved
 
-These hold for any containers, once they've been read from the list.
+These hold for any list, from its lines and cells up to the values that the views draw. They don't say that the code never panics or always finishes. "The same port" relies on Stet's `unicode.name_key`.
 
-- A code is accepted just when it's six digits with a bay from 01 and an even tier from 02, and its three pairs are the bay, the row and the tier (`slot.stet`).
-- A box is found to be double-booked just when another shares an odd bay, row and tier with it (`slot.stet`, `stow.stet`, `faults.stet`).
-- A box is found to be unsupported just when the rule above says so. Nothing that passes has an empty slot directly under either half, unless it's on the floor or the hatch cover (`support.stet`, `faults.stet`).
-- A container's lifts are exactly the boxes still aboard that are above it or above another of its lifts. None comes twice, none is lifted from under a later one, and the count of reloads is the number of them that are for other ports (`lifts.stet`).
-- A port's extra moves are exactly the boxes for later ports that are above one that's leaving or above another extra move. They're a set, so each counts once, and none is for that port (`lifts.stet`).
+**Reading** (`slot.stet`, `line.stet`, `manifest.stet`)
+
+- A code is accepted just when it's six digits with a bay from 01 and an even tier from 02, and its three pairs are the bay, the row and the tier. A slot is written back the same way, and a five-digit one in a list is read with a leading zero.
+- Each line becomes one container or is reported once, unless it's empty, a comment or a heading. A line with a length and a slot is never taken for a heading.
+- A container's number, length, slot and destination are its own line's, in the columns last named. A container's line that has all four right is only left out if its slot already has ten boxes.
+
+**Ports** (`route.stet`, `manifest.stet`)
+
+- The calls are the listed ports from Singapore on, and then those before it, each at its first call. No listed port is lost.
+- Each container has its destination's call. Two get the same call just when they're for the same port, or when neither's port is on the route. Those come after the last call.
+
+**Faults** (`stow.stet`, `support.stet`, `faults.stet`, `plan.stet`)
+
+- A box is marked double-booked just when another shares an odd bay, row and tier with it, and the box that the fault names is such a one.
+- A box is marked unsupported just when the rule above says so, by the list's own deck tier. Nothing that passes has an empty slot directly under either half, unless it's on the floor or the hatch cover.
+- It's marked for a wrong bay, an unknown port or a repeated number just when it has one.
+
+**Lifts** (`lifts.stet`, `plan.stet`)
+
+- At each port, the boxes coming off are exactly those for that port, and none of them is reloaded there.
+- A container's lifts are exactly the boxes still aboard that are above it or above another of its lifts. None comes twice, and none is lifted from under a later one.
+- A port's extra moves are exactly the boxes for later ports that are above one that's leaving or above another extra move. They're a set, so each counts once.
+- The two agree. A container's count of reloads is the number of its lifts that are extra moves, which are those marked "Reload". Its other lifts come off at that port, and every extra move is among some container's lifts.
+- A container is buried just when one of its lifts is an extra move. So it always is if a box for a later or unknown port is above it.
+
+**Counts** (`plan.stet`, `reports.stet`, `profile.stet`)
+
+- The five figures count exactly the boxes above: coming off, buried, extra moves, unsupported and double-booked. Each bay's three counts do the same for the boxes that are put down to that bay.
+- The tables have one row for each box coming off, each extra move and each fault, with that box's own number, slot and counts.
+
+## What's checked in other ways
+
+**The list never leaves the browser,** unless you download a table. Stet won't let a page give up access to its own site, so package.stet still lists `self`. But the compiler refuses any code here that sends a request, loads an address, draws a link or goes to another page (`never uses network` in `app.stet`, and the `nobody` line in package.stet). That trusts Stet's runtime, and its code field, which has direct access to the page. `test/no_way_out.sh` checks the rest of the built site: its document and styles load only the page's script, and its content policy names no other site.
+
+**At run time,** an index or a `require` that isn't proved is checked on each call, and panics if it fails.
 
 ## What's only tested
 
-- Reading the list, and matching destinations to the port order.
-- Finding wrong bays, unknown ports and repeated numbers.
-- Gathering the proved answers into the page's totals and tables, and that the containers' reloads together make up the port's extra moves. Generated ships are compared with a slow model of a crane, and the sample's counts at each port with those from a separate program.
-- All the wording, the drawings and the controls. Page tests read back the figures, the lists, and where boxes are drawn. One loads a ship of 13,824 containers.
+- Splitting a list into lines and cells. Recognizing a heading, and reading the ports, the deck tier or the column names from it. Which reason an unread line is given, and the count of padded slots.
+- Laying out the drawings, which bay a box is put down to, the ports' short codes, and how many other boxes a double booking names.
+- That the views draw the proved values, for the chosen port and the open list. Page tests read back the figures, the lists, the "Reload" marks, and where boxes are drawn. One loads a ship of 13,824 containers.
+- All the wording, the search, the controls, the downloads, and keeping the list.
+
+Generated lists are also compared with slow models of the port order, the faults and a crane, and the sample's counts at each port with those from a separate program.
 
 No list from a real ship has been tried, and BAPLIE files aren't read.
 
 ## The code
 
-It's all in site/src. The rules are in the files named above, and `manifest.stet` reads a list. `plan.stet` gathers the answers, `desk.stet` and `intake.stet` have the state, and the `_view` files draw it.
+It's all in site/src. The rules are in the files named above. `line.stet` says what one line of a list is, and `manifest.stet` reads them all. `plan.stet` gathers the answers, `desk.stet` and `intake.stet` have the state, and the `_view` files draw it.
 
 It uses Stet's look, data tables, code field, uploads, icons, dialogs, toasts, tabs and combobox. Four parts that might have fitted were left out:
 
