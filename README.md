@@ -69,7 +69,7 @@ These hold for any list, from its lines and cells up to the values that the view
 
 - A box is marked double-booked just when another shares an odd bay, row and tier with it, and the box that the fault names is such a one.
 - A box is marked unsupported just when the rule above says so, by the list's own deck tier. Nothing that passes has an empty slot directly under either half, unless it's on the floor or the hatch cover.
-- It's marked for a wrong bay, an unknown port or a repeated number just when it has one.
+- It's marked for a wrong bay just when its length doesn't suit its bay, for an unknown port just when its port isn't on the route, and as listed twice just when an earlier box has its number.
 
 **Lifts** (`lifts.stet`, `plan.stet`)
 
@@ -81,7 +81,7 @@ These hold for any list, from its lines and cells up to the values that the view
 
 **Counts** (`plan.stet`, `reports.stet`, `profile.stet`)
 
-- The five figures count exactly the boxes above: coming off, buried, extra moves, unsupported and double-booked. Each bay's three counts do the same for the boxes that are put down to that bay.
+- The five figures count exactly the boxes above: coming off, buried, extra moves, unsupported and double-booked. Of the boxes that are put down to a bay, its counts are exactly those coming off, buried and with any fault.
 - The tables have one row for each box coming off, each extra move and each fault, with that box's own number, slot and counts.
 
 ## What's checked in other ways
