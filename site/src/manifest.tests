@@ -67,6 +67,19 @@ expect ports_of("Ports: Singapore >\u{a0}> Colombo") == "Singapore|Colombo"
 
 expect ports_of(`"Ports: Singapore, Colombo",,,`) == "Singapore|Colombo"
 
+// A sheet's separators come after a port order that was typed into one cell.
+expect ports_of("Ports: Busan, Ningbo, Shekou, Singapore;;;") == "Singapore|Busan|Ningbo|Shekou"
+expect ports_of("Ports: Singapore; Colombo; Jeddah,,,") == "Singapore|Colombo|Jeddah"
+
+test "a remark's punctuation isn't taken for the line's separator" {
+  line = each(
+    "A;40;020182;Colombo;Bolts, nuts, screws, washers, nails",
+    `A,40,020182,Colombo,"a;b;c;d;e;f"`,
+    "A,\t40,\t020182,\tColombo",
+  )
+  expect summary(heading + line) == ["A 40 020182 2"]
+}
+
 test "a list without a port order is refused" {
   text = each("", "Ports:", "A,40,020182,Colombo", "Container,Length,Slot,Port", "Stowage list")
   expect Manifest.read(text) fails NoPortOrder {}
