@@ -71,6 +71,10 @@ expect ports_of(`"Ports: Singapore, Colombo",,,`) == "Singapore|Colombo"
 expect ports_of("Ports: Busan, Ningbo, Shekou, Singapore;;;") == "Singapore|Busan|Ningbo|Shekou"
 expect ports_of("Ports: Singapore; Colombo; Jeddah,,,") == "Singapore|Colombo|Jeddah"
 
+// Nor are its quotes part of a port's name.
+expect ports_of(`"Singapore, Colombo",,,`) == "Singapore|Colombo"
+expect ports_of(`"Singapore","Colombo"`) == "Singapore|Colombo"
+
 test "a remark's punctuation isn't taken for the line's separator" {
   line = each(
     "A;40;020182;Colombo;Bolts, nuts, screws, washers, nails",

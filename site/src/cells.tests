@@ -1,0 +1,76 @@
+// A list has to read the same however a spreadsheet saves it.
+import ./manifest { Manifest }
+
+table Separator | text: Str {
+  comma         | ","
+  semicolon     | ";"
+  tab           | "\t"
+}
+
+// What a remark about a container's cargo is made of.
+table Phrase | text: Str {
+  goods      | "bolts"
+  comma      | ", "
+  semicolon  | ";"
+  tab        | "\t"
+  inches     | `12" pipe`
+  length     | "20 drums"
+  address    | ", 40 Harbour Road, 098633, "
+}
+
+// How the port order is entered: in one cell, or with a cell for each port.
+type Entry = with_commas | with_semicolons | with_arrows | across
+
+type Quoting = where_needed | always
+
+const ports: List<Text> = ["Jeddah", "Port Klang", "Busan", "Colombo", "Le Havre", "Singapore"]
+
+fn port_cells(entry: Entry, label: Str) -> List<Text> {
+  match entry {
+    :with_commas => ["{label}{ports.join(", ")}"]
+    :with_semicolons => ["{label}{ports.join("; ")}"]
+    :with_arrows => ["{label}{ports.join(" > ")}"]
+    :across => [Text(label)] + ports
+  }
+}
+
+// A sheet pads every row to the same width.
+fn saved(rows: [List<Text>], separator: Separator, quoting: Quoting) -> Text {
+  width = rows.map(row => row.size).max() else 0
+  var text = ""
+  for row in rows {
+    cells = List.filled_by(width, column => written(row.get(column) else "", separator, quoting))
+    text.add("{cells.join(separator.text)}\r\n")
+  }
+
+  text
+}
+
+fn written(cell: Str, separator: Separator, quoting: Quoting) -> Text {
+  needs_quotes = cell.contains(separator.text) or cell.has('"')
+  if quoting == :where_needed and not needs_quotes { return cell }
+  "\"{cell.replace("\"", "\"\"")}\""
+}
+
+test "a sheet gives back what was entered in it" (entry: Entry, remarks: List<List<Phrase>>) {
+  var rows: List<List<Text>> = [
+    ["Ship: Kota Test"],
+    ["Deck tier", "80"],
+    port_cells(entry, each("Ports: ", "")),
+    ["Remark", "Container", "Length", "Slot", "Destination"],
+  ]
+  var entered = List<Text>()
+  for index, remark in remarks {
+    slot = "{(index / 50 + 1).zero_pad(2)}{(index % 50).zero_pad(2)}80"
+    box: List<Text> = ["A{index}", "40", slot, ports[index % ports.size]]
+    rows.push([remark.map(phrase => phrase.text).join("")] + box)
+    entered.push(box.join("|"))
+  }
+
+  manifest = Manifest.read(saved(rows, each(Separator.all), each(Quoting.all)))
+  expect manifest.skipped == [] and manifest.ship == "Kota Test" and manifest.deck_tier == 80
+  expect manifest.route.ports.map(stop => stop.name) == ports[5..] + ports[..5]
+  expect manifest.containers.map(
+    box => "{box.number}|{box.feet}|{box.slot.code()}|{box.destination}"
+  ) == entered
+}
