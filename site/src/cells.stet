@@ -7,9 +7,25 @@ pub fn lines_of(text: Str) -> List<Text> {
   text.replace("\r\n", "\n").replace("\r", "\n").lines().map(line => Text(line))
 }
 
-// Each line has its own separator, since the port order is often typed above a pasted table.
+// Those that are least likely to be in a cell's own text come first.
+const separators: List<csv.Separator> = ['\t', ';', ',']
+
+// Each line has its own separator, since the port order is often typed above a pasted table. A
+// remark may be full of the other ones, so a container's is the one that sets its length and its
+// slot apart.
 pub fn cells_of(line: Str) -> List<Text> {
-  separator = separator_of(line) else return spaced_cells(line)
+  for separator in separators {
+    if not line.has(separator) { continue }
+    cells = split_at(line, separator)
+    if cells.any(cell => is_like_a_length(cell)) and cells.any(cell => is_like_a_slot(cell)) {
+      return cells
+    }
+  }
+
+  split_at(line, likeliest_separator(line) else return spaced_cells(line))
+}
+
+fn split_at(line: Str, separator: csv.Separator) -> List<Text> {
   rows = csv.rows(line, separator) catch _ {
     // A bare quote, as in 40", is just part of its cell.
     return line.split(separator).map(cell => unicode.trim(cell))
@@ -18,7 +34,7 @@ pub fn cells_of(line: Str) -> List<Text> {
   rows.flat_map(row => row.map(cell => unicode.trim(cell)))
 }
 
-fn separator_of(line: Str) -> csv.Separator? {
+fn likeliest_separator(line: Str) -> csv.Separator? {
   if line.has('\t') { return '\t' }
   commas = line.bytes.count(byte => byte == ',')
   if line.bytes.count(byte => byte == ';') > commas { return ';' }
@@ -38,16 +54,34 @@ fn spaced_cells(line: Str) -> List<Text> {
 // Whether the line's first cell has a colon, as in "Ship: Kota Test".
 pub fn has_colon_label(line: Str) -> Bool {
   (label, rest) = line.cut(':')
-  rest is not none and separator_of(label) is none
+  rest is not none and likeliest_separator(label) is none
 }
 
-// A line such as "Ports: Singapore, Colombo" is a label and its values. A spreadsheet may put the
-// label in a cell of its own. The label is given in lower case.
+// A line such as "Ports: Singapore, Colombo" is a label, given in lower case, and its values. They
+// may be in one cell of a spreadsheet or in several, so every separator counts and quotes don't.
 pub fn labeled(line: Str) -> (Text, List<Text>) {
-  cells = if separator_of(line) is none { [Text(line)] } else { cells_of(line) }
-  first = cells.first() else return ("", [])
+  plain = line.replace("\"", "").replace("\t", ",").replace(";", ",")
+  (first, others) = plain.cut(',')
   (label, rest) = first.cut(':')
-  var values: List<Text> = [unicode.trim(rest else "")]
-  values.extend(cells[1..])
+  values = "{rest else ""},{others else ""}".split(',').map(value => Text(unicode.trim(value)))
   (unicode.name_key(label), values.filter(value => not value.is_empty()))
+}
+
+pub fn is_like_a_slot(cell: Str) -> Bool {
+  cell.size is 5 | 6 and cell.bytes.all(byte => byte.is_digit())
+}
+
+pub fn is_like_a_length(cell: Str) -> Bool { read_feet(cell) is not none }
+
+// Reads 20, 40', 40 ft or 40HC. A 45-footer stands in a forty-foot slot.
+pub fn read_feet(length: Str) -> Int? {
+  claim every feet in [20, 40, 45] {
+    (result == feet)
+      == (length.starts_with("{feet}") and not length.bytes[2..].any(byte => byte is '0'..='9'))
+  }
+
+  claim result is none | some(20 | 40 | 45)
+
+  if length.size < 2 or length.bytes[2..].any(byte => byte.is_digit()) { return none }
+  [20, 40, 45].first_where(feet => length.starts_with("{feet}"))
 }

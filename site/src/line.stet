@@ -1,6 +1,6 @@
 // What one line of a list is, judged by that line alone.
 import unicode
-import ./cells { cells_of, has_colon_label, labeled, lines_of }
+import ./cells { cells_of, has_colon_label, is_like_a_length, is_like_a_slot, labeled, lines_of, read_feet }
 import ./route { is_locode }
 import ./slot { Tier, lowest_deck_tier }
 
@@ -58,7 +58,7 @@ fn Line.read(content: Str) -> Line {
 
   // A container's number may be any word, even one of the labels below.
   cells = cells_of(content)
-  has_length = cells.any(cell => read_feet(cell) is not none)
+  has_length = cells.any(cell => is_like_a_length(cell))
   has_slot = cells.any(cell => is_like_a_slot(cell))
   if has_length and has_slot { return :cargo(cells) }
   if named_columns(cells) is some(columns) { return :columns(columns) }
@@ -76,10 +76,6 @@ fn Line.read(content: Str) -> Line {
 // A spreadsheet's empty row still has its separators, and may have quotes or a byte order mark.
 fn is_filler(letter: Char) -> Bool {
   letter.is_space() or letter is ',' | ';' | ':' | '"' | '\u{feff}'
-}
-
-fn is_like_a_slot(cell: Str) -> Bool {
-  cell.size is 5 | 6 and cell.bytes.all(byte => byte.is_digit())
 }
 
 fn read_deck_tier(values: [Text]) -> Tier? {
@@ -131,17 +127,4 @@ fn column_named(names: [Text], choices: [Str]) -> Size? {
   }
 
   none
-}
-
-// Reads 20, 40', 40 ft or 40HC. A 45-footer stands in a forty-foot slot.
-pub fn read_feet(length: Str) -> Int? {
-  claim every feet in [20, 40, 45] {
-    (result == feet)
-      == (length.starts_with("{feet}") and not length.bytes[2..].any(byte => byte is '0'..='9'))
-  }
-
-  claim result is none | some(20 | 40 | 45)
-
-  if length.size < 2 or length.bytes[2..].any(byte => byte.is_digit()) { return none }
-  [20, 40, 45].first_where(feet => length.starts_with("{feet}"))
 }

@@ -1,8 +1,6 @@
 // Reads a stowage list: a few heading lines, and then a line for each container.
-import ./cells { cells_of, lines_of }
-import ./line {
-  Columns, Line, has_length_and_slot, is_remark, read_feet, read_lines, unlabeled_ports,
-}
+import ./cells { cells_of, lines_of, read_feet }
+import ./line { Columns, Line, has_length_and_slot, is_remark, read_lines, unlabeled_ports }
 import ./route { Route }
 import ./slot { Slot, SlotError, Tier, is_slot_code }
 import ./stow { Container }
