@@ -84,6 +84,27 @@ test "a remark's punctuation isn't taken for the line's separator" {
   expect summary(heading + line) == ["A 40 020182 2"]
 }
 
+test "a cell's quotes aren't part of it" {
+  line = each(
+    `A, 40, 020182, "Port Klang"`,
+    `"A", "40", "020182", "Port Klang"`,
+    `A,40",020182,"Port Klang"`,
+    `"A","40","020182","Port Klang","A remark that goes on`,
+    `A 40 020182 "Port Klang"`,
+  )
+  expect summary(heading + line) == ["A 40 020182 1"]
+}
+
+test "a comment is still one after a spreadsheet has put it in quotes" {
+  text = """
+    "# Arrival list, checked",,,
+    Singapore,Colombo,,
+    "# B,40,020184,Colombo",,,
+    """
+  expect ports_of(text) == "Singapore|Colombo"
+  expect summary(text) == [] and Manifest.read(text).skipped == []
+}
+
 test "a list without a port order is refused" {
   text = each("", "Ports:", "A,40,020182,Colombo", "Container,Length,Slot,Port", "Stowage list")
   expect Manifest.read(text) fails NoPortOrder {}
