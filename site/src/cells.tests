@@ -1,10 +1,11 @@
 // A list has to read the same however a spreadsheet saves it.
 import ./manifest { Manifest }
 
-table Separator | text: Str {
-  comma         | ","
-  semicolon     | ";"
-  tab           | "\t"
+table Separator | mark: Str | space: Str {
+  comma         | ","       | ""
+  spaced_comma  | ","       | " "
+  semicolon     | ";"       | ""
+  tab           | "\t"      | ""
 }
 
 // What a remark about a container's cargo is made of.
@@ -21,7 +22,8 @@ table Phrase | text: Str {
 // How the port order is entered: in one cell, or with a cell for each port.
 type Entry = with_commas | with_semicolons | with_arrows | across
 
-type Quoting = where_needed | always
+// Someone who types a list leaves an inch mark as it is.
+type Quoting = by_hand | where_needed | always
 
 const ports: List<Text> = ["Jeddah", "Port Klang", "Busan", "Colombo", "Le Havre", "Singapore"]
 
@@ -40,20 +42,25 @@ fn saved(rows: [List<Text>], separator: Separator, quoting: Quoting) -> Text {
   var text = ""
   for row in rows {
     cells = List.filled_by(width, column => written(row.get(column) else "", separator, quoting))
-    text.add("{cells.join(separator.text)}\r\n")
+    text.add("{cells.join(separator.mark + separator.space)}\r\n")
   }
 
   text
 }
 
 fn written(cell: Str, separator: Separator, quoting: Quoting) -> Text {
-  needs_quotes = cell.contains(separator.text) or cell.has('"')
-  if quoting == :where_needed and not needs_quotes { return cell }
-  "\"{cell.replace("\"", "\"\"")}\""
+  is_quoted = cell.contains(separator.mark) or match quoting {
+    :by_hand => cell == "Port Klang"
+    :where_needed => cell.has('"')
+    :always => true
+  }
+
+  if is_quoted { "\"{cell.replace("\"", "\"\"")}\"" } else { cell }
 }
 
 test "a sheet gives back what was entered in it" (entry: Entry, remarks: List<List<Phrase>>) {
   var rows: List<List<Text>> = [
+    ["# Arrival list; checked, and signed"],
     ["Ship: Kota Test"],
     ["Deck tier", "80"],
     port_cells(entry, each("Ports: ", "")),
