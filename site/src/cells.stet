@@ -25,13 +25,18 @@ pub fn cells_of(line: Str) -> List<Text> {
   split_at(line, likeliest_separator(line) else return spaced_cells(line))
 }
 
+// A quote that's left open, as by a remark with a line break in it, is closed at the line's end.
 fn split_at(line: Str, separator: csv.Separator) -> List<Text> {
-  rows = csv.rows(line, separator) catch _ {
-    // A bare quote, as in 40", is just part of its cell.
-    return line.split(separator).map(cell => unicode.trim(cell))
-  }
+  csv_cells(line, separator)
+    else csv_cells("{line}\"", separator)
+    else line.split(separator).map(cell => Text(unicode.trim(cell)))
+}
 
-  rows.flat_map(row => row.map(cell => unicode.trim(cell)))
+// A quoted cell may have spaces around it, and a bare quote, as in 40", is just part of its cell.
+fn csv_cells(line: Str, separator: csv.Separator) -> List<Text>? {
+  leniency = csv.Leniency { quotes: :allow_stray, trim_around_quotes: true }
+  rows = csv.rows(csv.repair(line, separator, leniency), separator) catch _ { return none }
+  rows.flat_map(row => row.map(cell => Text(unicode.trim(cell))))
 }
 
 fn likeliest_separator(line: Str) -> csv.Separator? {
@@ -44,7 +49,7 @@ fn likeliest_separator(line: Str) -> csv.Separator? {
 // With only spaces between the cells, the fourth takes the rest, so that Port Klang stays whole.
 fn spaced_cells(line: Str) -> List<Text> {
   var cells = List<Text>()
-  for word in line.words() {
+  for word in line.replace("\"", "").words() {
     if cells.size < 4 { cells.push(word) } else { cells[3].add(" {word}") }
   }
 

@@ -40,6 +40,7 @@ pub spec fn is_reading_of(line: Line, content: Str) -> Bool {
 
 pub spec fn is_remark(content: Str) -> Bool {
   content.starts_with("# ")
+    or (content.starts_with("\"# ") and is_one_quoted_cell(content))
     or content.chars.all(
       letter => letter.is_space() or letter is ',' | ';' | ':' | '"' | '\u{feff}'
     )
@@ -55,6 +56,9 @@ fn Line.read(content: Str) -> Line {
   claim is_reading_of(result, content)
 
   if content.starts_with("# ") or content.chars.all(is_filler) { return :remark }
+
+  // A spreadsheet puts quotes round a comment that has its separator in it.
+  if content.starts_with("\"# ") and is_one_quoted_cell(content) { return :remark }
 
   // A container's number may be any word, even one of the labels below.
   cells = cells_of(content)
@@ -76,6 +80,12 @@ fn Line.read(content: Str) -> Line {
 // A spreadsheet's empty row still has its separators, and may have quotes or a byte order mark.
 fn is_filler(letter: Char) -> Bool {
   letter.is_space() or letter is ',' | ';' | ':' | '"' | '\u{feff}'
+}
+
+// Whether only empty cells follow the quotes that the line opens with.
+fn is_one_quoted_cell(content: Str) -> Bool {
+  inside = content.strip_prefix("\"") else return false
+  inside.replace("\"\"", "").cut('"').1 is some(rest) and rest.chars.all(is_filler)
 }
 
 fn read_deck_tier(values: [Text]) -> Tier? {

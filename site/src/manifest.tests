@@ -105,6 +105,9 @@ test "a comment is still one after a spreadsheet has put it in quotes" {
   expect summary(text) == [] and Manifest.read(text).skipped == []
 }
 
+// A container's line is no comment, whatever its first cell starts with.
+expect summary(heading + `"# 1","40","020182","Colombo"`) == ["# 1 40 020182 2"]
+
 test "a list without a port order is refused" {
   text = each("", "Ports:", "A,40,020182,Colombo", "Container,Length,Slot,Port", "Stowage list")
   expect Manifest.read(text) fails NoPortOrder {}
