@@ -118,6 +118,15 @@ test "a line of column names may put the columns in any order" {
     == ["A 45 020182 2"]
 }
 
+test "a box comes off at its port of discharge, wherever it's bound after that" {
+  names = each(
+    "Container,Size,Slot,Destination,POD",
+    "Container,Size,Slot,Port,Port of discharge",
+    "Container No.,Size,Slot,POL,POD",
+  )
+  expect summary(heading + "{names}\nA,40,020182,Colombo,Singapore") == ["A 40 020182 0"]
+}
+
 test "a column of line numbers isn't taken for comments" {
   expect summary(heading + "#,Container,Length,Slot,Port\n#1,A,40,020182,Colombo")
     == ["A 40 020182 2"]
