@@ -127,6 +127,29 @@ test "a box comes off at its port of discharge, wherever it's bound after that" 
   expect summary(heading + "{names}\nA,40,020182,Colombo,Singapore") == ["A 40 020182 0"]
 }
 
+// The columns of a terminal's list, and what one box has in each.
+table Heading | text: Str           | cell: Str {
+  number      | "CONTAINER NO."     | "A"
+  size        | "Size"              | "40"
+  slot        | "Stowage"           | "020182"
+  pod         | "POD"               | "Singapore"
+  discharge   | "Port of Discharge" | "Singapore"
+  pol         | "POL"               | "Colombo"
+  last_port   | "Port"              | "Colombo"
+  destination | "Destination"       | "Port Klang"
+  weight      | "Weight"            | "20t"
+}
+
+test "whatever other columns there are, and in any order, a box has its port of discharge" (
+  first: List<Heading>,
+) {
+  columns =
+    first + [Heading.number, Heading.size, Heading.slot, each(Heading.pod, Heading.discharge)]
+  names = columns.map(column => column.text).join(",")
+  text = "{heading}{names}\n{columns.map(column => column.cell).join(",")}"
+  expect summary(text) == ["A 40 020182 0"] and Manifest.read(text).skipped == []
+}
+
 test "a column of line numbers isn't taken for comments" {
   expect summary(heading + "#,Container,Length,Slot,Port\n#1,A,40,020182,Colombo")
     == ["A 40 020182 2"]
