@@ -1,6 +1,8 @@
 // What one line of a list is, judged by that line alone.
 import unicode
-import ./cells { cells_of, has_colon_label, is_like_a_length, is_like_a_slot, labeled, lines_of, read_feet }
+import ./cells {
+  cells_of, has_colon_label, is_like_a_length, is_like_a_slot, labeled, lines_of, read_feet,
+}
 import ./route { is_locode }
 import ./slot { Tier, lowest_deck_tier }
 
@@ -100,9 +102,9 @@ pub fn unlabeled_ports(content: Str) -> List<Text>? {
     names.size >= 2 and not has_length_and_slot(cells_of(content))
   }
 
-  if content.has(':') or cells_of(content).any(cell => cell.bytes.any(byte => byte.is_digit())) {
-    return none
-  }
+  cells = cells_of(content)
+  has_digits = cells.any(cell => cell.bytes.any(byte => byte.is_digit()))
+  if has_digits or content.has(':') or is_like_column_names(cells) { return none }
 
   names = port_names(labeled("ports: {content}").1)
   if names.size < 2 { none } else { names }
@@ -117,23 +119,40 @@ fn port_names(values: [Text]) -> List<Text> {
   listed.split(',').map(part => Text(unicode.trim(part))).filter(name => not name.is_empty())
 }
 
+// What each column may be called, with the best name first. A box leaves this ship at its port of
+// discharge, even if a sheet gives it a destination beyond that.
+const number_names: List<Text> = [
+  "container", "container number", "container no", "number", "box", "id",
+]
+
+const length_names: List<Text> = ["length", "size", "feet", "ft"]
+const slot_names: List<Text> = ["slot", "position", "stowage", "cell"]
+
+const port_column_names: List<Text> = [
+  "pod", "discharge port", "port of discharge", "destination", "port",
+]
+
 // Gives none unless the line names all four columns.
 fn named_columns(cells: [Text]) -> Columns? {
-  names = cells.map(cell => cell.lower_ascii())
   Columns {
-    number: try column_named(names, [
-      "container", "container number", "container no", "number", "box", "id",
-    ]),
-    length: try column_named(names, ["length", "size", "feet", "ft"]),
-    slot: try column_named(names, ["slot", "position", "stowage", "cell"]),
-    destination: try column_named(names, ["destination", "pod", "discharge port", "port"]),
+    number: try column_named(cells, number_names),
+    length: try column_named(cells, length_names),
+    slot: try column_named(cells, slot_names),
+    destination: try column_named(cells, port_column_names),
   }
 }
 
-// The likeliest name is looked for first, since a sheet may have both a "Port" and a "Destination".
-fn column_named(names: [Text], choices: [Str]) -> Size? {
-  for choice in choices {
-    if names.find_where(name => name == choice) is some(column) { return column }
+// Whether the line is plainly meant to name the columns, even if it doesn't name all four.
+pub fn is_like_column_names(cells: [Text]) -> Bool {
+  [number_names, length_names, slot_names, port_column_names].count(
+    names => column_named(cells, names) is not none
+  ) >= 2
+}
+
+fn column_named(cells: [Text], names: [Text]) -> Size? {
+  for name in names {
+    column = cells.find_where(cell => (cell.strip_suffix(".") else cell).equals_no_case_ascii(name))
+    if column is not none { return column }
   }
 
   none

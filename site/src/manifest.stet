@@ -1,6 +1,8 @@
 // Reads a stowage list: a few heading lines, and then a line for each container.
 import ./cells { cells_of, lines_of, read_feet }
-import ./line { Columns, Line, has_length_and_slot, is_remark, read_lines, unlabeled_ports }
+import ./line {
+  Columns, Line, has_length_and_slot, is_like_column_names, is_remark, read_lines, unlabeled_ports,
+}
 import ./route { Route }
 import ./slot { Slot, SlotError, Tier, is_slot_code }
 import ./stow { Container }
@@ -34,6 +36,7 @@ pub type Reason =
   | bad_slot(Text, SlotError)
   | below_deck_tier(Tier, deck_tier: Tier)
   | crowded(Slot)
+  | unclear_columns
   | bad_deck_tier
   | second_port_order
 
@@ -110,7 +113,8 @@ fn Manifest.add_lines(edit self, lines: [Line], order_at: Size) {
     line = index + 1
     match kind {
       :cargo(cells) if index != order_at => {
-        @add(line, cells, columns, edit listed_in) catch reason {
+        @add(line, cells, columns, edit listed_in) catch error {
+          reason = if is_like_column_names(cells) { Reason.unclear_columns } else { error }
           @skipped.push(Skipped { line, reason })
         }
       }

@@ -64,6 +64,7 @@ pub fn skip_reason(reason: Reason) -> Text {
     :bad_slot(code, error) => "“{code}” isn't a slot. {slot_error(error)}"
     :below_deck_tier(tier, deck_tier) => "The deck starts at tier {deck_tier}. If this ship's starts lower, add a line such as “Deck tier: {tier}”."
     :crowded(slot) => "Slot {slot.code()} is already booked {most_in_one_slot} times over."
+    :unclear_columns => "It doesn't name all of Container, Length, Slot and Destination, so the lines under it may be read from the wrong columns."
     :bad_deck_tier => "The deck tier has to be an even number from 70 to 98."
     :second_port_order => "The list already has a port order."
   }
