@@ -118,6 +118,9 @@ test "a line of column names may put the columns in any order" {
     == ["A 45 020182 2"]
 }
 
+expect summary(heading + "Slot Length Destination Container\n020182 40 Port Klang A")
+  == ["A 40 020182 1"]
+
 test "a box comes off at its port of discharge, wherever it's bound after that" {
   names = each(
     "Container,Size,Slot,Destination,POD",
