@@ -121,6 +121,23 @@ test "a line of column names may put the columns in any order" {
 expect summary(heading + "Slot Length Destination Container\n020182 40 Port Klang A")
   == ["A 40 020182 1"]
 
+test "the four columns may be in any order, with any separator and any port" (
+  ranks: (u8, u8, u8, u8),
+) {
+  (separator, destination) =
+    (each(" ", ", ", ";", "\t"), each("Jeddah", "Le Havre", "Dar es Salaam"))
+  var columns: List<(u8, Str, Str)> = [
+    (ranks.0, "Container", "A"),
+    (ranks.1, "Length", "40"),
+    (ranks.2, "Slot", "020182"),
+    (ranks.3, "Destination", destination),
+  ]
+  columns.sort()
+  names = columns.map(column => column.1).join(separator)
+  cells = columns.map(column => column.2).join(separator)
+  expect summary("Ports: Singapore, {destination}\n{names}\n{cells}") == ["A 40 020182 1"]
+}
+
 test "a box comes off at its port of discharge, wherever it's bound after that" {
   names = each(
     "Container,Size,Slot,Destination,POD",
