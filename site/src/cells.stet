@@ -13,7 +13,7 @@ const separators: List<csv.Separator> = ['\t', ';', ',']
 // Each line has its own separator, since the port order is often typed above a pasted table. A
 // remark may be full of the other ones, so a container's is the one that sets its length and its
 // slot apart.
-pub fn cells_of(line: Str) -> List<Text> {
+pub fn cells_of(line: Str, port_column: Size = 3) -> List<Text> {
   for separator in separators {
     if not line.has(separator) { continue }
     cells = split_at(line, separator)
@@ -22,7 +22,7 @@ pub fn cells_of(line: Str) -> List<Text> {
     }
   }
 
-  split_at(line, likeliest_separator(line) else return spaced_cells(line))
+  split_at(line, likeliest_separator(line) else return spaced_cells(line, port_column))
 }
 
 // A quote that's left open, as by a remark with a line break in it, is closed at the line's end.
@@ -46,14 +46,14 @@ fn likeliest_separator(line: Str) -> csv.Separator? {
   if commas > 0 { ',' } else { none }
 }
 
-// With only spaces between the cells, the fourth takes the rest, so that Port Klang stays whole.
-fn spaced_cells(line: Str) -> List<Text> {
-  var cells = List<Text>()
-  for word in line.replace("\"", "").words() {
-    if cells.size < 4 { cells.push(word) } else { cells[3].add(" {word}") }
-  }
-
-  cells
+// With only spaces between them, there are four cells at most. The port's takes any words that are
+// over, so that Port Klang stays whole.
+fn spaced_cells(line: Str, port_column: Size) -> List<Text> {
+  words = line.replace("\"", "").words().map(word => Text(word))
+  if words.size <= 4 { return words }
+  start = min(port_column, 3)
+  end = start + words.size - 3
+  words[..start] + [words[start..end].join(" ")] + words[end..]
 }
 
 // Whether the line's first cell has a colon, as in "Ship: Kota Test".

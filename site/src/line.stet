@@ -12,7 +12,7 @@ pub type Line =
   | ports(List<Text>)
   | deck_tier(Tier?)  // It's none if that isn't a tier on deck.
   | columns(Columns)
-  | cargo(cells: List<Text>)  // Any other line is meant for a container.
+  | cargo(content: Text)  // Any other line is meant for a container.
 
 // Where each field is among a line's cells.
 pub data Columns { number: Size = 0, length: Size = 1, slot: Size = 2, destination: Size = 3 }
@@ -32,7 +32,7 @@ pub spec fn is_reading_of(line: Line, content: Str) -> Bool {
   if has_length_and_slot(cells_of(content)) and line is not :cargo(_) { return false }
   match line {
     :remark => false
-    :cargo(cells) => cells == cells_of(content)
+    :cargo(kept) => kept == content
     :ship(_) => labeled(content).0 is "ship" | "vessel"
     :ports(_) => labeled(content).0 is "ports" | "port order" | "rotation"
     :deck_tier(_) => labeled(content).0 == "deck tier"
@@ -66,16 +66,16 @@ fn Line.read(content: Str) -> Line {
   cells = cells_of(content)
   has_length = cells.any(cell => is_like_a_length(cell))
   has_slot = cells.any(cell => is_like_a_slot(cell))
-  if has_length and has_slot { return :cargo(cells) }
+  if has_length and has_slot { return :cargo(content) }
   if named_columns(cells) is some(columns) { return :columns(columns) }
-  if (has_length or has_slot) and not has_colon_label(content) { return :cargo(cells) }
+  if (has_length or has_slot) and not has_colon_label(content) { return :cargo(content) }
 
   (label, values) = labeled(content)
   match label {
     "ship" | "vessel" => :ship(values.join(", "))
     "ports" | "port order" | "rotation" => :ports(port_names(values))
     "deck tier" => :deck_tier(read_deck_tier(values))
-    else => :cargo(cells)
+    else => :cargo(content)
   }
 }
 

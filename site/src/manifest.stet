@@ -112,7 +112,8 @@ fn Manifest.add_lines(edit self, lines: [Line], order_at: Size) {
 
     line = index + 1
     match kind {
-      :cargo(cells) if index != order_at => {
+      :cargo(content) if index != order_at => {
+        cells = cells_of(content, port_column: columns.destination)
         @add(line, cells, columns, edit listed_in) catch error {
           reason = if is_like_column_names(cells) { Reason.unclear_columns } else { error }
           @skipped.push(Skipped { line, reason })
@@ -245,8 +246,9 @@ spec fn Manifest.is_true_to(self, lines: [Line]) -> Bool {
 }
 
 spec fn is_from_its_line(container: Container, lines: [Line]) -> Bool {
-  lines.get(container.line - 1) is some(:cargo(cells))
-    and is_as_written(container, cells, columns_before(lines, container.line - 1))
+  columns = columns_before(lines, container.line - 1)
+  lines.get(container.line - 1) is some(:cargo(content))
+    and is_as_written(container, cells_of(content, port_column: columns.destination), columns)
 }
 
 spec fn is_as_written(container: Container, cells: [Text], columns: Columns) -> Bool {
@@ -261,8 +263,10 @@ spec fn is_as_written(container: Container, cells: [Text], columns: Columns) -> 
 // A line that has all that a container needs is only left out once its slot has ten others.
 spec fn Manifest.has_cause_to_skip(self, lines: [Line], index: Int) -> Bool {
   if not (0 <= index < lines.size) { return false }
-  :cargo(cells) = lines[index] else return true
-  slot = slot_if_valid(cells, columns_before(lines, index), @deck_tier) else return true
+  :cargo(content) = lines[index] else return true
+  columns = columns_before(lines, index)
+  cells = cells_of(content, port_column: columns.destination)
+  slot = slot_if_valid(cells, columns, @deck_tier) else return true
   @containers.count(container => container.slot == slot) >= 10
 }
 
