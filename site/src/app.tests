@@ -86,6 +86,42 @@ test "the editor asks before it throws changes away" {
   expect tab.count(css("dialog")) == 0 and cargo(tab) == "2 containers"
 }
 
+fn open_with_changes() -> BrowserTab {
+  tab = open_with(two_boxes)
+  tab.click("Edit list")
+  tab.type("List", list_of(two_boxes + ["C,40,020186,Jeddah"]))
+  tab
+}
+
+test "a file can be dropped on the editor, which asks first if it has changes" {
+  tab = open_with_changes()
+  tab.add_file("other.csv", "text/csv", list_of(two_boxes[..1]).bytes)
+  tab.drop_files("List", ["other.csv"])
+  tab.click("Discard")
+  expect cargo(tab) == "1 container" and tab.count(css("dialog")) == 0
+
+  tab.click("Paste a list")
+  tab.add_file("third.csv", "text/csv", list_of(two_boxes).bytes)
+  tab.drop_files("List", ["third.csv"])
+  expect cargo(tab) == "2 containers" and tab.count(css("dialog")) == 0
+}
+
+test "the sample takes the place of changes only once they're discarded" {
+  tab = open_with_changes()
+  tab.click("Fill in the sample")
+  tab.click("Discard")
+  expect tab.is_visible("421 containers and 5 ports")
+}
+
+test "the browser asks before it leaves the page, but only while there are changes" {
+  tab = open_with_changes()
+  tab.reload()
+  expect tab.browser_messages() == ["Leave site?"]
+  tab.click("Edit list")
+  tab.reload()
+  expect tab.browser_messages() == ["Leave site?"]
+}
+
 test "the page says what it has assumed" {
   tab = open_tab("/")
   drop_list(tab, "Ports: Busan, Singapore\nA,40,20182,Busan")
