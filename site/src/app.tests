@@ -122,6 +122,28 @@ test "the browser asks before it leaves the page, but only while there are chang
   expect tab.browser_messages() == ["Leave site?"]
 }
 
+// This tries every button that the editor has, so one that's added later is covered too.
+test "whatever is done in the editor, its changes are read or kept unless they're discarded" {
+  tab = open_with_changes()
+  draft = tab.value("List")
+  tab.add_file("good.csv", "text/csv", list_of(two_boxes[..1]).bytes)
+  tab.add_file("no ports.csv", "text/csv", two_boxes[0].bytes)
+  tab.add_file("workbook.xlsx", "text/csv", "PK\u{0}".bytes)
+  buttons = tab.texts(css(".editor button"))
+  step = each(buttons + ["escape", "good.csv", "no ports.csv", "workbook.xlsx"])
+  if buttons.has(step) {
+    tab.click(step)
+  } else if step == "escape" {
+    tab.press_in("Cancel", step)
+  } else {
+    tab.drop_files(css(".editor h2"), [step])
+  }
+
+  if tab.is_visible("Keep editing") { tab.click("Keep editing") }
+  if tab.count(css(".editor")) == 0 { tab.click("Edit list") }
+  expect tab.value("List") == draft
+}
+
 test "the page says what it has assumed" {
   tab = open_tab("/")
   drop_list(tab, "Ports: Busan, Singapore\nA,40,20182,Busan")
