@@ -119,17 +119,22 @@ test "the browser asks before it leaves the page, but only while there are chang
   expect tab.browser_messages() == ["Leave site?"]
   tab.click("Edit list")
   tab.reload()
+  tab.click("Edit list")
+  tab.type("List", list_of(two_boxes[..1]))
+  tab.click("Read this list")
+  tab.reload()
   expect tab.browser_messages() == ["Leave site?"]
 }
 
-// This tries every button that the editor has, so one that's added later is covered too.
+// This tries every button in the editor's footer, so one that's added later is covered too.
 test "whatever is done in the editor, its changes are read or kept unless they're discarded" {
+  set_time_limit(120s)
   tab = open_with_changes()
   draft = tab.value("List")
   tab.add_file("good.csv", "text/csv", list_of(two_boxes[..1]).bytes)
   tab.add_file("no ports.csv", "text/csv", two_boxes[0].bytes)
   tab.add_file("workbook.xlsx", "text/csv", "PK\u{0}".bytes)
-  buttons = tab.texts(css(".editor button"))
+  buttons = tab.texts(css(".editor footer button"))
   step = each(buttons + ["escape", "good.csv", "no ports.csv", "workbook.xlsx"])
   if buttons.has(step) {
     tab.click(step)

@@ -1,4 +1,5 @@
 // The dialog in which a list is pasted or corrected, and the notices about how it was read.
+import browser
 import extra/code_view { CodeField, Mark }
 import widgets/dialog
 import ./cells { lines_of }
@@ -16,10 +17,22 @@ pub view Editor(initial: Text) {
   live skipped = @manifest?.skipped else []
   live count = @manifest?.containers.size else 0
 
+  // router.ask_before_leaving would bring in the router, which takes over the page's scrolling.
+  task ask_before_leaving {
+    window.on_beforeunload(leaving => {
+      if @draft != initial { leaving.prevent_default() }
+    })
+  }
+
+  fn fill_in_sample() {
+    if await intake.may_discard(@draft) { @draft = sample_list }
+  }
+
   <dialog.AlertDialog
     class="editor"
     aria-label="Edit the list"
     on.close={intake.abandon_draft(@draft)}
+    on.drop={intake.open_files(event.files, draft: @draft)}
   >
     <h2>"Stowage list"</h2>
     <p class="muted">
@@ -39,7 +52,7 @@ pub view Editor(initial: Text) {
       }
     </div>
     <footer>
-      <button class="ghost" on.click={@draft = sample_list}>"Fill in the sample"</button>
+      <button class="ghost" on.click={await fill_in_sample()}>"Fill in the sample"</button>
       <button on.click={intake.abandon_draft(@draft)}>"Cancel"</button>
       <button class="primary" disabled={@count == 0} on.click={intake.save_draft(@draft)}>
         "Read this list"

@@ -11,7 +11,8 @@ const max_file_bytes = 4_000_000
 // What the editor was opened with, for as long as it's open.
 pub var editing: Text? = none
 
-pub action open_files(files: List<File>) {
+// `draft` is what's in the editor, if the files were dropped on that.
+pub action open_files(files: List<File>, draft: Text? = none) {
   restart if running
 
   [file] = files else {
@@ -30,8 +31,14 @@ pub action open_files(files: List<File>) {
     return
   }
 
-  // The editor says what's missing from a list, and is the place to add it.
-  if is_usable(text) { replace_list(text, "Opened {name}.") } else { @editing = text }
+  if draft is some(typed) and not await may_discard(typed) { return }
+  if is_usable(text) {
+    @editing = none
+    replace_list(text, "Opened {name}.")
+  } else {
+    // The editor says what's missing from a list, and is the place to add it.
+    @editing = text
+  }
 }
 
 // A spreadsheet's CSV may not be UTF-8, which only costs a port's name its accents.
@@ -71,15 +78,11 @@ pub fn save_draft(draft: Str) {
 pub action abandon_draft(draft: Text) {
   skip if running
 
-  is_changed = draft != @editing
-  if is_changed
-      and not await dialog.confirm(
-        "Discard your changes?",
-        accept: "Discard",
-        decline: "Keep editing",
-      ) {
-    return
-  }
+  if await may_discard(draft) { @editing = none }
+}
 
-  @editing = none
+// Whatever would throw away the editor's changes asks here first.
+pub fn may_discard(draft: Text) -> Bool {
+  draft == @editing
+    or await dialog.confirm("Discard your changes?", accept: "Discard", decline: "Keep editing")
 }
