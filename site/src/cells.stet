@@ -27,9 +27,13 @@ pub fn cells_of(line: Str, port_column: Size = 3) -> List<Text> {
 
 // A quote that's left open, as by a remark with a line break in it, is closed at the line's end.
 fn split_at(line: Str, separator: csv.Separator) -> List<Text> {
-  csv_cells(line, separator)
-    else csv_cells("{line}\"", separator)
-    else line.split(separator).map(cell => Text(unicode.trim(cell)))
+  if line.has('"') {
+    if (csv_cells(line, separator) else csv_cells("{line}\"", separator)) is some(cells) {
+      return cells
+    }
+  }
+
+  line.split(separator).map(cell => Text(unicode.trim(cell)))
 }
 
 // A quoted cell may have spaces around it, and a bare quote, as in 40", is just part of its cell.
