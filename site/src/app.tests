@@ -25,6 +25,13 @@ test "Undo brings back the list before the latest one" {
   expect cargo(tab) == "2 containers"
 }
 
+test "a file that's dropped twice can still be undone" {
+  tab = open_with(two_boxes)
+  for _ in 0..2 { drop_list(tab, list_of(two_boxes[..1]), name: "other.csv") }
+  tab.click("Undo")
+  expect cargo(tab) == "2 containers"
+}
+
 test "Undo leaves alone a list that another tab has opened since" {
   tab = open_with(two_boxes)
   other = open_tab("/")
