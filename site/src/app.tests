@@ -32,6 +32,26 @@ test "a file that's dropped twice can still be undone" {
   expect cargo(tab) == "2 containers"
 }
 
+test "however lists come in, Undo goes back to the last one that was different" {
+  tab = open_with(two_boxes)
+  var shown = 2, before = 421
+  for _ in 0..2 {
+    size = each(1, 2)
+    if each(true, false) {
+      drop_list(tab, list_of(two_boxes[..size]), name: "{size}.csv")
+    } else {
+      tab.click("Paste a list")
+      tab.type("List", list_of(two_boxes[..size]))
+      tab.click("Read this list")
+    }
+
+    if size != shown { (shown, before) = (size, shown) }
+  }
+
+  tab.click("Undo")
+  expect cargo(tab) == before.with_noun("container", "containers")
+}
+
 test "Undo leaves alone a list that another tab has opened since" {
   tab = open_with(two_boxes)
   other = open_tab("/")
