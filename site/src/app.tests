@@ -1,4 +1,4 @@
-import test_tabs { BrowserTab, css, open_tab, role }
+import test_tabs { BrowserTab, css, open_tab, role, wait }
 import ./helpers { list_of }
 import ./steps { drop_list, open_with }
 
@@ -32,24 +32,31 @@ test "a file that's dropped twice can still be undone" {
   expect cargo(tab) == "2 containers"
 }
 
+fn bring_in(tab: BrowserTab, size: Int, is_pasted: Bool) {
+  list = list_of(two_boxes[..size])
+  if not is_pasted { return drop_list(tab, list, name: "{size}.csv") }
+  tab.click("Paste a list")
+  tab.type("List", list)
+  tab.click("Read this list")
+}
+
 test "however lists come in, Undo goes back to the last one that was different" {
-  tab = open_with(two_boxes)
-  var shown = 2, before = 421
-  for _ in 0..2 {
-    size = each(1, 2)
-    if each(true, false) {
-      drop_list(tab, list_of(two_boxes[..size]), name: "{size}.csv")
-    } else {
-      tab.click("Paste a list")
-      tab.type("List", list_of(two_boxes[..size]))
-      tab.click("Read this list")
+  set_time_limit(120s)
+
+  tab = open_tab("/")
+  ways = [(1, false), (1, true), (2, false), (2, true)]
+  for first in ways {
+    for second in ways {
+      // Each round starts from the sample, once the last one's toasts have gone.
+      wait(1m)
+      tab.store(:local, "stowage", none)
+      bring_in(tab, first.0, first.1)
+      bring_in(tab, second.0, second.1)
+      tab.click("Undo")
+      before = if first.0 == second.0 { 421 } else { first.0 }
+      expect cargo(tab) == before.with_noun("container", "containers")
     }
-
-    if size != shown { (shown, before) = (size, shown) }
   }
-
-  tab.click("Undo")
-  expect cargo(tab) == before.with_noun("container", "containers")
 }
 
 test "Undo leaves alone a list that another tab has opened since" {

@@ -34,7 +34,7 @@ pub action open_files(files: List<File>, draft: Text? = none) {
   if draft is some(typed) and not await may_discard(typed) { return }
   if is_usable(text) {
     @editing = none
-    replace_list(text, "Opened {name}.")
+    open_list(text, "Opened {name}.")
   } else {
     // The editor says what's missing from a list, and is the place to add it.
     @editing = text
@@ -52,7 +52,12 @@ fn is_usable(text: Str) -> Bool {
   not manifest.containers.is_empty()
 }
 
-pub action replace_list(text: Text, news: Text) {
+// The same list again mustn't take away the offer to undo the first time.
+fn open_list(text: Str, news: Str) {
+  if text == desk.list { toasts.show("The list hasn't changed.") } else { replace_list(text, news) }
+}
+
+action replace_list(text: Text, news: Text) {
   restart if running
 
   previous = copy desk.list
@@ -72,7 +77,7 @@ pub fn open_editor(text: Str) { @editing = Text(text) }
 pub fn save_draft(draft: Str) {
   if not is_usable(draft) { return }
   @editing = none
-  if draft != desk.list { replace_list(draft, "The list has been updated.") }
+  open_list(draft, "The list has been updated.")
 }
 
 pub action abandon_draft(draft: Text) {
