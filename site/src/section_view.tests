@@ -55,3 +55,16 @@ test "the ring goes round the selected box" {
   tab.click(css(cell("030282")))
   expect tab.attribute(css(".sections figure:last-child .ring"), "transform") == "translate(26 98)"
 }
+
+test "a double-booked slot isn't drawn as cleared while one of its boxes is still aboard" {
+  tab = open_with(["A,40,020182,Singapore", "B,40,020182,Jeddah", "C,40,020282,Colombo"])
+  tab.click("At Colombo")
+  expect tab.texts(css("{cell("010182")} .code")) == ["JED"]
+}
+
+test "a click on a double-booked slot explains the box that's drawn there" {
+  tab = open_with(["A,20,010182,Singapore", "B,20,030184,Colombo", "C,40,020184,Jeddah"])
+  expect tab.texts(css("{cell("030184")} .lift text")) == ["1"]
+  tab.click(css(cell("030184")))
+  expect tab.texts(css(".container h3")) == ["C"]
+}
