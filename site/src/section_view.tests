@@ -1,5 +1,6 @@
 import test_tabs { css, open_tab }
-import ./steps { cell, open_with }
+import ./helpers { list_of }
+import ./steps { cell, drop_list, open_with }
 
 with test_tabs
 
@@ -67,4 +68,26 @@ test "a click on a double-booked slot explains the box that's drawn there" {
   expect tab.texts(css("{cell("030184")} .lift text")) == ["1"]
   tab.click(css(cell("030184")))
   expect tab.texts(css(".container h3")) == ["C"]
+}
+
+test "of any two boxes in a slot, one that's aboard is drawn, and a click explains that one" {
+  set_time_limit(120s)
+  tab = open_tab("/")
+  ports = ["Singapore", "Colombo", "Jeddah"]
+  for short in ports {
+    for long in ports {
+      pair: List<Text> = ["B,20,030184,{short}", "C,40,020184,{long}"]
+      for boxes in [pair, pair.reversed()] {
+        drop_list(tab, list_of(["A,20,010182,Colombo", boxes[0], boxes[1]]))
+        tab.click("At Colombo")
+        drawn = css("{cell("030184")} .box")
+        have_gone = short == "Singapore" and long == "Singapore"
+        expect (tab.attribute(drawn, "data-stage") == "gone") == have_gone
+
+        color = tab.attribute(drawn, "data-color")
+        tab.click(css(cell("030184")))
+        expect tab.attribute(css(".container header .port-tag"), "data-color") == color
+      }
+    }
+  }
 }
