@@ -6,6 +6,7 @@ import ./lifts { Dig }
 import ./manifest { Manifest }
 import ./plan { Plan, sample, sample_list }
 import ./selection { Selection, hardest_to_reach, of_container }
+import ./slot { Slot }
 
 // The list is kept just as it was written. With none, the page shows the sample.
 data Saved { list: Text? = none }
@@ -66,6 +67,19 @@ pub fn select(selection: Selection) {
 }
 
 pub fn select_container(id: Size) { select(of_container(@plan.stow, id)) }
+
+// The box that's drawn in a place of a cross section. Of several, it's one that matters to the
+// selection, or else one that's still aboard.
+pub fn box_in(place: Slot) -> Size? {
+  @plan.stow.occupants(place).into_list().min_by(
+    id => (id != @selected.id, turn_of(id) is none, @plan.stow.call(id) < @call_index, id)
+  )
+}
+
+// A place stands for the box that's drawn there, whose own bay may be even.
+pub fn select_place(place: Slot) {
+  if box_in(place) is some(id) { select_container(id) } else { select(Selection { slot: place, id: none }) }
+}
 
 // When a box is lifted on the way to the selected one, counting from 1.
 pub fn turn_of(id: Size) -> Int? {

@@ -4,7 +4,6 @@ import ./box_view { BoxShape, Legend, Ring, box_height }
 import ./desk
 import ./frame { Frame }
 import ./look { color_of, look_of }
-import ./selection { of_place }
 import ./slot { Bay, Slot, Tier }
 
 const box_width = 40
@@ -68,7 +67,7 @@ view Section(bay: Bay) {
 
   fn move(right: Int, down: Int) {
     start = if desk.frame.has_place_for(@cursor) { @cursor } else { desk.frame.places_in(bay)[0] }
-    desk.select(of_place(desk.plan.stow, desk.frame.beside(start, right, down) else start))
+    desk.select_place(desk.frame.beside(start, right, down) else start)
   }
 
   <svg
@@ -134,17 +133,15 @@ view Hull(width: Int, height: Int) {
 }
 
 view Cell(place: Slot) {
-  live occupants = desk.plan.stow.occupants(place).into_list().sorted()
-
-  // Of two boxes in one place, the one that matters to the selection is drawn.
-  live shown = @occupants.min_by(id => (id != desk.selected.id, desk.turn_of(id) is none))
+  live occupants = desk.plan.stow.occupants(place)
+  live shown = desk.box_in(place)
 
   <g
     class="cell"
     role="presentation"
     data-slot={place.code()}
     transform="translate({left_of(desk.frame, place.row)} {top_of(desk.frame, place.tier)})"
-    on.click={desk.select(of_place(desk.plan.stow, place))}
+    on.click={desk.select_place(place)}
   >
     if @shown is some(id) {
       feet = desk.plan.stow.containers[id].feet

@@ -12,12 +12,6 @@ pub fn of_code(stow: Stow, slot: Slot) -> Selection {
   Selection { slot, id: stow.occupants(slot).into_list().min_by(id => (stow.slot(id) != slot, id)) }
 }
 
-// A place in a cross section stands for the box that's drawn there, whose own bay may be even.
-pub fn of_place(stow: Stow, place: Slot) -> Selection {
-  id = stow.occupants(place).into_list().min() else return Selection { slot: place, id: none }
-  of_container(stow, id)
-}
-
 // Until something is chosen, the page explains the container that's hardest to reach.
 pub fn hardest_to_reach(plan: Plan, call: Call) -> Selection {
   if call.digs.values().min_by(dig => (-dig.reload_count, -dig.lifts.size)) is some(dig) {
