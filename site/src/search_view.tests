@@ -46,3 +46,8 @@ test "what isn't a code is told why not, and the selection stays" {
   tab.type(field, "zzz")
   expect tab.is_visible("No container has that in its number.")
 }
+
+test "a container is found by its whole number, even if that's part of other numbers" {
+  tab = open_with(["C12,20,010182,Singapore", "C1,20,010282,Singapore"])
+  expect look_up(tab, "C1") == "01 02 82 C1"
+}
