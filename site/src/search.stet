@@ -8,14 +8,18 @@ const most_matches = 8
 
 pub type Match = code(Slot) | container(Size)
 
-// Any valid code is offered, and comes first, whether or not there's a container in its slot.
+// Any valid code is offered, and comes first, whether or not there's a container in its slot. Next
+// is a container with just that number.
 pub fn matches_for(stow: Stow, typed: Str) -> List<Match> {
   wanted = squeezed(typed)
   var matches = List<Match>()
   if wanted.is_empty() { return matches }
   if slot_in(wanted) is some(slot) { matches.push(:code(slot)) }
+  exact = stow.containers.find_where(container => squeezed(container.number) == wanted)
+  if exact is some(id) { matches.push(:container(id)) }
   for id, container in stow.containers {
     if matches.size == most_matches { break }
+    if id == exact { continue }
     is_start_of_code = wanted.size < 6 and container.slot.code().starts_with(wanted)
     if is_start_of_code or squeezed(container.number).contains(wanted) {
       matches.push(:container(id))
