@@ -12,7 +12,7 @@ const separators: List<csv.Separator> = ['\t', ';', ',']
 
 // Each line has its own separator, since the port order is often typed above a pasted table. A
 // remark may be full of the other ones, so a container's is the one that sets its length and its
-// slot apart.
+// slot apart. `port_column` only matters where there's none but spaces.
 pub fn cells_of(line: Str, port_column: Size = 3) -> List<Text> {
   for separator in separators {
     if not line.has(separator) { continue }

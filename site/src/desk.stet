@@ -78,7 +78,8 @@ pub fn box_in(place: Slot) -> Size? {
 
 // A place stands for the box that's drawn there, whose own bay may be even.
 pub fn select_place(place: Slot) {
-  if box_in(place) is some(id) { select_container(id) } else { select(Selection { slot: place, id: none }) }
+  id = box_in(place) else return select(Selection { slot: place, id: none })
+  select_container(id)
 }
 
 // When a box is lifted on the way to the selected one, counting from 1.
