@@ -71,9 +71,9 @@ pub fn select_container(id: Size) { select(of_container(@plan.stow, id)) }
 // The box that's drawn in a place of a cross section. Of several, it's one that matters to the
 // selection, or else one that's still aboard.
 pub fn box_in(place: Slot) -> Size? {
-  @plan.stow.occupants(place).into_list().min_by(
-    id => (id != @selected.id, turn_of(id) is none, @plan.stow.call(id) < @call_index, id)
-  )
+  @plan.stow.occupants(place)
+    .into_list()
+    .min_by(id => (id != @selected.id, turn_of(id) is none, @plan.stow.call(id) < @call_index, id))
 }
 
 // A place stands for the box that's drawn there, whose own bay may be even.
