@@ -9,6 +9,18 @@ It's written in Stet, whose pages are experimental. It has only been tried in Ch
     stet test           # runs the tests, and with --scripts the check of the built site
     stet release        # writes the site to site/dist
 
+## Questions for the owner
+
+The brief doesn't settle these, and each can give a planner a wrong figure.
+
+1. **Should a list be able to give the ship's shape?** Hatch covers are left out, so the extra moves are too few if a cover carries boxes in other rows. A box on a step in the hull shows as unsupported, and one deck tier has to serve every bay. A 45-footer's overhang isn't checked.
+2. **Is a line that's repeated exactly one box or two?** It's two, and both are reported. So if it's in the way, it counts as two extra moves.
+3. **If Singapore isn't in the port order, is the ship there anyway?** It's taken to be at its first port, with a notice, and any boxes for Singapore stay aboard.
+4. **Should a box for an unknown port raise the alert at the top?** It's only marked and listed under Problems, so a misspelled `Singapor` isn't among the boxes coming off. `SGSIN, NHAVA SHEVA` and `"Portland, OR"` lead to this too, since each name is cut in two.
+5. **Should the planner confirm the columns and the port order?** A column named `Port` is taken for the destination if no better name is known, even if it's the port of loading. With no `Ports:` label, a title such as `Arrival list, Singapore` is taken for the port order.
+6. **Should two different deck tiers, or ship's names, be reported?** The last counts, with no notice.
+7. **Should earlier lists be kept?** There's one list for all of a browser's tabs. Opening another can be undone for ten seconds, and then any corrections to the old one are gone.
+
 ## Using it
 
 The page opens on a made-up ship. Drop your own list anywhere, or open or paste one. It's kept until you replace it.
@@ -20,11 +32,21 @@ The page opens on a made-up ship. Drop your own list anywhere, or open or paste 
     PDRU3689735, 20, 150202, Singapore
     KTAU5126315, 40, 140204, Colombo
 
-Only the ports and the containers are needed. Cells may be separated by commas, semicolons, tabs or spaces, and a line of column names may put them in any order. A line that starts with `# ` is a comment.
+Only the ports and the containers are needed. Cells may be separated by commas, semicolons or tabs, or by spaces if there are just these four. A line that starts with `# ` is a comment.
+
+A line of column names may put the cells in any order, and other columns are ignored. Where a list has two names from one row of this table, the earlier one counts.
+
+| Column | Its names |
+|-|-|
+| Container | Container, Container number, Container no, Number, Box, ID |
+| Length | Length, Size, Feet, Ft |
+| Slot | Slot, Position, Stowage, Cell |
+| Destination | POD, Discharge port, Port of discharge, Destination, Port |
 
 - **Choose a bay** in the side view of the ship, to see its cross sections.
 - **Select a slot** by a click or the arrow keys, or type any code or container number. You get what the digits mean, what's wrong there, and the boxes to lift first, in order.
 - **The tables** list what comes off, the extra moves and the problems. Each can be downloaded.
+- **Edit the list** to correct it. The page asks before it throws your changes away.
 - **Choose a later port** to look ahead, as if nothing new were loaded and each reloaded box went back in its slot.
 
 ## The rules
@@ -39,10 +61,11 @@ Only the ports and the containers are needed. Cells may be separated by commas, 
 ### Where the brief was silent
 
 - A list doesn't give the ship's shape. The hold's floor is taken to be tier 02 throughout, so a box on a step in the hull shows as unsupported. Hatch covers are left out, so the deck boxes that one carries in other rows aren't counted. The page says both.
-- Tiers from 70 up are on deck, and the deck starts at 82 unless a line such as `Deck tier: 80` says otherwise.
+- Tiers from 70 up are on deck, and the deck starts at 82 unless a line such as `Deck tier: 80` says otherwise. A box from tier 70 up that's below the deck's start is reported and left out.
 - The ship is at Singapore, or at its first port if Singapore isn't listed. Ports listed before Singapore come round again at the end.
 - Two names are the same port if they differ only in case or in the spaces around them. SGSIN, SG SIN and SIN are Singapore too, but no other code is matched to a name.
-- Spaces separate ports only if every word of the port order is five capitals, like a UN/LOCODE. So `SINGAPORE, NHAVA SHEVA` is two ports, but `SGSIN, NHAVA SHEVA` is taken for three.
+- A port's name can't have a comma or a semicolon. Spaces separate ports only if every word of the port order is five capitals, like a UN/LOCODE. So `SINGAPORE, NHAVA SHEVA` is two ports, but `SGSIN, NHAVA SHEVA` is taken for three.
+- A port's code in the drawings is its first three letters. A name of five capitals is taken for a UN/LOCODE, and gives its last three, so `BUSAN` is drawn as SAN.
 - A box for an unknown port is reported, and taken to stay aboard. One whose length doesn't suit its bay is reported, and placed by its slot. A repeated number is reported, and both boxes are kept.
 - A 45-footer is treated as a forty-footer, and its overhang isn't checked.
 - A five-digit slot gets back the leading zero that a spreadsheet drops, with a notice.
@@ -54,11 +77,11 @@ Only the ports and the containers are needed. Cells may be separated by commas, 
 
 These hold for any list, from its lines and cells up to the values that the views draw. They don't say that the code never panics or always finishes. "The same port" relies on Stet's `unicode.name_key`.
 
-**Reading** (`slot.stet`, `line.stet`, `manifest.stet`)
+**Reading** (`slot.stet`, `cells.stet`, `line.stet`, `manifest.stet`)
 
 - A code is accepted just when it's six digits with a bay from 01 and an even tier from 02, and its three pairs are the bay, the row and the tier. A slot is written back the same way, and a five-digit one in a list is read with a leading zero.
 - Each line becomes one container or is reported once, unless it's empty, a comment or a heading. A line with a length and a slot is never taken for a heading.
-- A container's number, length, slot and destination are its own line's, in the columns last named. A container's line that has all four right is only left out if its slot already has ten boxes.
+- A container's number, length, slot and destination are its own line's, in the columns last named. A container's line that has all four right is only left out if it's below the deck's start, or its slot already has ten boxes.
 
 **Ports** (`route.stet`, `manifest.stet`)
 
@@ -86,24 +109,24 @@ These hold for any list, from its lines and cells up to the values that the view
 
 ## What's checked in other ways
 
-**The list never leaves the browser,** unless you download a table. Stet won't let a page give up access to its own site, so package.stet still lists `self`. But the compiler refuses any code here that sends a request, loads an address, draws a link or goes to another page (`never uses network` in `app.stet`, and the `nobody` line in package.stet). That trusts Stet's runtime, and its code field, which has direct access to the page. `test/no_way_out.sh` checks the rest of the built site: its document and styles load only the page's script, and its content policy names no other site.
+**The list never leaves the browser,** unless you download a table. Stet won't let a page give up access to its own site, so package.stet still lists `self`. But the compiler refuses any code here that sends a request, loads an address, draws a link, goes to another page, sets a cookie or posts a message to another window (`never uses network` in `app.stet`, and the `nobody` line in package.stet). That trusts Stet's runtime, and its code field, which has direct access to the page. `test/no_way_out.sh` checks the rest of the built site: its document and styles load only the page's script, and its content policy names no other site.
 
 **At run time,** an index or a `require` that isn't proved is checked on each call, and panics if it fails.
 
 ## What's only tested
 
 - Splitting a list into lines and cells. Recognizing a heading, and reading the ports, the deck tier or the column names from it. Which reason an unread line is given, and the count of padded slots.
-- Laying out the drawings, which bay a box is put down to, the ports' short codes, and how many other boxes a double booking names.
+- Laying out the drawings, which of two boxes in a slot is drawn, which bay a box is put down to, the ports' short codes, and how many other boxes a double booking names.
 - That the views draw the proved values, for the chosen port and the open list. Page tests read back the figures, the lists, the "Reload" marks, and where boxes are drawn. One loads a ship of 13,824 containers.
 - All the wording, the search, the controls, the downloads, and keeping the list.
 
-Generated lists are also compared with slow models of the port order, the faults and a crane, and the sample's counts at each port with those from a separate program.
+Generated lists are also compared with slow models of the port order, the faults and a crane, and the sample's counts at each port with those from a separate program. Others are saved as a spreadsheet would, with each separator and kind of quoting, and read back.
 
 No list from a real ship has been tried, and BAPLIE files aren't read.
 
 ## The code
 
-It's all in site/src. The rules are in the files named above. `line.stet` says what one line of a list is, and `manifest.stet` reads them all. `plan.stet` gathers the answers, `desk.stet` and `intake.stet` have the state, and the `_view` files draw it.
+It's all in site/src. The rules are in the files named above. `cells.stet` splits a line of a list, `line.stet` says what kind it is, and `manifest.stet` reads them all. `plan.stet` gathers the answers, `desk.stet` and `intake.stet` have the state, and the `_view` files draw it.
 
 It uses Stet's look, data tables, code field, uploads, icons, dialogs, toasts, tabs and combobox. Four parts that might have fitted were left out:
 
