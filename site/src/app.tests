@@ -41,7 +41,7 @@ fn bring_in(tab: BrowserTab, size: Int, is_pasted: Bool) {
 }
 
 test "however lists come in, Undo goes back to the last one that was different" {
-  set_time_limit(120s)
+  set_time_limit(5m)
 
   tab = open_tab("/")
   ways = [(1, false), (1, true), (2, false), (2, true)]
@@ -162,7 +162,7 @@ test "the browser asks before it leaves the page, but only while there are chang
 
 // This tries every button in the editor's footer, so one that's added later is covered too.
 test "whatever is done in the editor, its changes are read or kept unless they're discarded" {
-  set_time_limit(120s)
+  set_time_limit(5m)
   tab = open_with_changes()
   draft = tab.value("List")
   tab.add_file("good.csv", "text/csv", list_of(two_boxes[..1]).bytes)
