@@ -16,3 +16,6 @@ pub fn open_with(lines: [Str]) -> BrowserTab {
 
 // The selector of a place in a cross section.
 pub fn cell(code: Str) -> Text { "[data-slot='{code}']" }
+
+// Coming off, buried, extra moves, unsupported and double-booked.
+pub fn figures(tab: BrowserTab) -> Text { tab.texts(css(".figures .count")).join(" ") }

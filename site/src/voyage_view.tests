@@ -1,11 +1,8 @@
-import test_tabs { BrowserTab, css, open_tab }
+import test_tabs { css, open_tab }
 import ./helpers { list_of }
-import ./steps { cell, drop_list, open_with }
+import ./steps { cell, drop_list, figures, open_with }
 
 with test_tabs
-
-// Coming off, buried, extra moves, unsupported and double-booked.
-fn figures(tab: BrowserTab) -> Text { tab.texts(css(".figures .count")).join(" ") }
 
 test "the sample's figures follow the chosen port" {
   tab = open_tab("/")

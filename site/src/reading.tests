@@ -1,0 +1,48 @@
+// Lists that are easily misread, and the figures and notices that the page gives for them.
+import test_tabs { BrowserTab, css, open_tab, role }
+import ./steps { drop_list, figures }
+
+with test_tabs
+
+const two_ports = "Ports: Singapore, Colombo"
+
+fn open_list(lines: [Str]) -> BrowserTab {
+  tab = open_tab("/")
+  drop_list(tab, lines.join("\n"))
+  tab
+}
+
+fn cargo(tab: BrowserTab) -> Text { tab.texts(css(".ship span")).join("") }
+
+fn notices(tab: BrowserTab) -> List<Text> { tab.texts(css(".notice")) }
+
+// The kind of each row in the table of problems.
+fn problems(tab: BrowserTab) -> List<Text> {
+  tab.click(role(:tab, "Problems"))
+  tab.texts(css("tbody .badge"))
+}
+
+test "a line that's repeated is one box, and a notice says so" {
+  tab = open_list([
+    two_ports,
+    "A,40,020182,Singapore",
+    "B,40,020184,Colombo",
+    "B,40,020184,Colombo",
+    "b,40HC,020184,COLOMBO",
+  ])
+  expect cargo(tab) == "2 containers" and figures(tab) == "1 1 1 0 0" and problems(tab) == []
+  expect notices(tab)
+    == ["2 lines repeat earlier containers, which are counted once. The first repeat is on line 4."]
+  expect tab.count(css(".notice[role=alert]")) == 0
+}
+
+test "a number that comes again for another port is a second box" {
+  tab = open_list([
+    two_ports,
+    "A,40,020182,Singapore",
+    "B,40,020184,Colombo",
+    "B,40,020184,Singapore",
+  ])
+  expect cargo(tab) == "3 containers" and figures(tab) == "2 1 1 0 2" and notices(tab) == []
+  expect problems(tab) == ["Double-booked", "Double-booked", "Listed twice"]
+}
