@@ -1,9 +1,10 @@
 // Reads a stowage list: a few heading lines, and then a line for each container.
+import unicode
 import ./cells { cells_of, lines_of, read_feet }
 import ./line {
   Columns, Line, has_length_and_slot, is_like_column_names, is_remark, read_lines, unlabeled_ports,
 }
-import ./route { Route }
+import ./route { Route, is_same_port }
 import ./slot { Slot, SlotError, Tier, is_slot_code }
 import ./stow { Container }
 
@@ -26,6 +27,10 @@ pub type Manifest {
   claim every container in @containers { @route.is_call_for(container.call, container.destination) }
   // None is on deck below the deck's first tier, where the drawings have no place for it.
   claim every container in @containers { not (70 <= container.slot.tier < @deck_tier) }
+  // No box is here twice, so nothing that's worked out from these can count one twice.
+  claim every later in 0..@containers.size {
+    every earlier in 0..later { not is_same_box(@containers[earlier], @containers[later]) }
+  }
 
 pub data Skipped { line: Size, reason: Reason }
 
@@ -225,6 +230,13 @@ fn read_slot(code: Str) -> Slot fails SlotError {
 }
 
 // The rest of this file is the terms that the claims are written in.
+
+spec fn is_same_box(a: Container, b: Container) -> Bool {
+  unicode.name_key(a.number) == unicode.name_key(b.number)
+    and a.feet == b.feet
+    and a.slot == b.slot
+    and is_same_port(a.destination, b.destination)
+}
 
 // How many containers and reports there are for the line with this number.
 spec fn Manifest.times_listed(self, line: Int) -> Int {

@@ -1,4 +1,4 @@
-import ./helpers { plan_of }
+import ./helpers { SmallBox, plan_of }
 
 // These figures were worked out by a separate program, which compares every pair of containers.
 test "the sample's figures at each port" {
@@ -35,4 +35,33 @@ test "a box under another for the same port isn't buried" {
 test "a box is labeled with its port as the port order spells it, if it's there" {
   plan = plan_of(["A,20,010102,sgsin", "B,20,010202,Busan", "C,20,010302,"])
   expect [0, 1, 2].map(id => plan.destination(id)) == ["Singapore", "Busan", "no port"]
+}
+
+// Coming off, buried, extra moves, unsupported and double-booked, at each port.
+fn figures_of(lines: [Text]) -> List<List<Int>> {
+  plan = Plan(Manifest.read(lines.join("\n")))
+  plan.calls.map(call => [
+    call.digs.size,
+    call.buried_count(),
+    call.extra_moves.size,
+    plan.unsupported_count(),
+    plan.double_booked_count(),
+  ])
+}
+
+test "repeating a container's line further down changes no figure at any port" (
+  boxes: List<SmallBox>,
+  repeats: List<(u8, u8)>,
+) {
+  if boxes.is_empty() { return }
+  heading = each("Ports: Singapore, Colombo, Jeddah", "Ports: Jeddah, Colombo")
+  ports = ["Singapore", "Colombo", each("Jeddah", "Oslo", "")]
+  lines = boxes.map(box => "A{box.row},40,{box.slot().code()},{ports[box.call]}")
+  var repeated = copy lines
+  for (original, gap) in repeats {
+    from = Int(original) % repeated.size
+    repeated.insert(from + 1 + Int(gap) % (repeated.size - from), copy repeated[from])
+  }
+
+  expect figures_of([Text(heading)] + repeated) == figures_of([Text(heading)] + lines)
 }
