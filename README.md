@@ -14,12 +14,11 @@ It's written in Stet, whose pages are experimental. It has only been tried in Ch
 The brief doesn't settle these, and each can give a planner a wrong figure.
 
 1. **Should a list be able to give the ship's shape?** Hatch covers are left out, so the extra moves are too few if a cover carries boxes in other rows. A box on a step in the hull shows as unsupported, and one deck tier has to serve every bay. A 45-footer's overhang isn't checked.
-2. **Is a line that's repeated exactly one box or two?** It's two, and both are reported. So if it's in the way, it counts as two extra moves.
-3. **If Singapore isn't in the port order, is the ship there anyway?** It's taken to be at its first port, with a notice, and any boxes for Singapore stay aboard.
-4. **Should a box for an unknown port raise the alert at the top?** It's only marked and listed under Problems, so a misspelled `Singapor` isn't among the boxes coming off. `SGSIN, NHAVA SHEVA` and `"Portland, OR"` lead to this too, since each name is cut in two.
-5. **Should the planner confirm the columns and the port order?** A column named `Port` is taken for the destination if no better name is known, even if it's the port of loading. With no `Ports:` label, a title such as `Arrival list, Singapore` is taken for the port order.
-6. **Should two different deck tiers, or ship's names, be reported?** The last counts, with no notice.
-7. **Should earlier lists be kept?** There's one list for all of a browser's tabs. Opening another can be undone for ten seconds, and then any corrections to the old one are gone.
+2. **If Singapore isn't in the port order, is the ship there anyway?** It's taken to be at its first port, with a notice, and any boxes for Singapore stay aboard.
+3. **Should a box for an unknown port raise the alert at the top?** It's only marked and listed under Problems, so a misspelled `Singapor` isn't among the boxes coming off. `SGSIN, NHAVA SHEVA` and `"Portland, OR"` lead to this too, since each name is cut in two.
+4. **Should the planner confirm the columns and the port order?** A column named `Port` is taken for the destination if no better name is known, even if it's the port of loading. With no `Ports:` label, a title such as `Arrival list, Singapore` is taken for the port order.
+5. **Should two different deck tiers, or ship's names, be reported?** The last counts, with no notice.
+6. **Should earlier lists be kept?** There's one list for all of a browser's tabs. Opening another can be undone for ten seconds, and then any corrections to the old one are gone.
 
 ## Using it
 
@@ -66,7 +65,8 @@ A line of column names may put the cells in any order, and other columns are ign
 - Two names are the same port if they differ only in case or in the spaces around them. SGSIN, SG SIN and SIN are Singapore too, but no other code is matched to a name.
 - A port's name can't have a comma or a semicolon. Spaces separate ports only if every word of the port order is five capitals, like a UN/LOCODE. So `SINGAPORE, NHAVA SHEVA` is two ports, but `SGSIN, NHAVA SHEVA` is taken for three.
 - A port's code in the drawings is its first three letters. A name of five capitals is taken for a UN/LOCODE, and gives its last three, so `BUSAN` is drawn as SAN.
-- A box for an unknown port is reported, and taken to stay aboard. One whose length doesn't suit its bay is reported, and placed by its slot. A repeated number is reported, and both boxes are kept.
+- A box for an unknown port is reported, and taken to stay aboard. One whose length doesn't suit its bay is reported, and placed by its slot.
+- A line with the same number (in any case), length, slot and port as a box already read is a **repeat** of that box, and adds nothing to any count, drawing or table. A notice says how many there are, and where the first is. If the length, the slot or the port differs, both boxes are kept, and the second is reported as listed twice.
 - A 45-footer is treated as a forty-footer, and its overhang isn't checked.
 - A five-digit slot gets back the leading zero that a spreadsheet drops, with a notice.
 - A line with both a length and five or six digits in its cells is a container's, even if it starts with `Vessel` or `Ports`. So is a line with just one of them, unless it names the columns or its label has a colon. To put such a number in a ship's name, write `Ship: Kota, 02501`.
@@ -80,8 +80,9 @@ These hold for any list, from its lines and cells up to the values that the view
 **Reading** (`slot.stet`, `cells.stet`, `line.stet`, `manifest.stet`)
 
 - A code is accepted just when it's six digits with a bay from 01 and an even tier from 02, and its three pairs are the bay, the row and the tier. A slot is written back the same way, and a five-digit one in a list is read with a leading zero.
-- Each line becomes one container or is reported once, unless it's empty, a comment or a heading. A line with a length and a slot is never taken for a heading.
-- A container's number, length, slot and destination are its own line's, in the columns last named. A container's line that has all four right is only left out if it's below the deck's start, or its slot already has ten boxes.
+- Each line becomes one container, is counted as one repeat or is reported once, unless it's empty, a comment or a heading. A line with a length and a slot is never taken for a heading.
+- A container's number, length, slot and destination are its own line's, in the columns last named. A container's line that has all four right is only reported if it's below the deck's start, or its slot already has ten other boxes.
+- No box is read twice, and a line is counted as a repeat only if an earlier line gave that same box.
 
 **Ports** (`route.stet`, `manifest.stet`)
 
@@ -120,7 +121,7 @@ These hold for any list, from its lines and cells up to the values that the view
 - That the views draw the proved values, for the chosen port and the open list. Page tests read back the figures, the lists, the "Reload" marks, and where boxes are drawn. One loads a ship of 13,824 containers.
 - All the wording, the search, the controls, the downloads, and keeping the list.
 
-Generated lists are also compared with slow models of the port order, the faults and a crane, and the sample's counts at each port with those from a separate program. Others are saved as a spreadsheet would, with each separator and kind of quoting, and read back.
+Generated lists are tried with lines repeated further down, which has to change no figure at any port. They're also compared with slow models of the port order, the faults and a crane, and the sample's counts at each port with those from a separate program. Others are saved as a spreadsheet would, with each separator and kind of quoting, and read back.
 
 No list from a real ship has been tried, and BAPLIE files aren't read.
 

@@ -95,6 +95,11 @@ pub view ReadingNotices() {
       <button on.click={intake.open_editor(desk.list)}>"Correct the list"</button>
     </div>
   }
+  if manifest.repeats.first() is some(line) {
+    <p class="notice">
+      "{manifest.repeats.size.with_noun("line repeats", "lines repeat")} what's already listed, and each box is counted once. The first repeat is on line {line}."
+    </p>
+  }
   if manifest.padded_count > 0 {
     <p class="notice">
       "A leading zero was added to {manifest.padded_count.with_noun("slot", "slots")} with only five digits, since spreadsheets drop it."

@@ -10,7 +10,7 @@ fn has_end_under(boxes: [SmallBox], box: SmallBox, end: fn(List<Int>) -> Int?) -
 }
 
 test "a list's faults are those that comparing every pair finds" (listed: List<SmallBox>) {
-  lines = listed.map(box => "A,40,{box.slot().code()},Jeddah")
+  lines = List.filled_by(listed.size, id => "A{id},40,{listed[id].slot().code()},Jeddah")
   plan = plan_of([lines.join("\n")])
 
   // The reader leaves out an eleventh box with the very same slot.

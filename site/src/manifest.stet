@@ -4,7 +4,7 @@ import ./cells { cells_of, lines_of, read_feet }
 import ./line {
   Columns, Line, has_length_and_slot, is_like_column_names, is_remark, read_lines, unlabeled_ports,
 }
-import ./route { Route, is_same_port }
+import ./route { Route, is_same_port, key_for }
 import ./slot { Slot, SlotError, Tier, is_slot_code }
 import ./stow { Container }
 
@@ -20,6 +20,8 @@ pub type Manifest {
   pub readonly deck_tier: Tier,
   pub readonly containers: List<Container>,
   pub readonly skipped: List<Skipped>,
+  // The numbers of the lines that only repeat a container, in order.
+  pub readonly repeats: List<Size>,
   // How many slots had five digits, as they do once a spreadsheet has dropped the leading zero.
   pub readonly padded_count: Int,
 }
@@ -59,7 +61,7 @@ pub fn Manifest.read(text: Str) -> Manifest {
     result.route.names() == Route(listed.names).names()
   }
 
-  // Each line is one container or is reported once, unless it's a remark or a heading.
+  // Each line is one container, one repeat or is reported once, unless it's a remark or a heading.
   claim if succeeds and order is some(listed) {
     every index in 0..lines.size {
       result.times_listed(index + 1) == Int(not is_remark_or_heading(lines, index, listed.at))
@@ -75,7 +77,8 @@ pub fn Manifest.read(text: Str) -> Manifest {
     }
   }
 
-  // Each container is as its line has it, and no line is turned away without cause.
+  // Each container is as its line has it, and no line is taken for a repeat or turned away
+  // without cause.
   claim if succeeds { result.is_true_to(lines) }
 
   // The deck starts where the last line about it says, or else at tier 82.
@@ -89,6 +92,7 @@ pub fn Manifest.read(text: Str) -> Manifest {
     deck_tier: deck_tier_in(kinds),
     containers: [],
     skipped: [],
+    repeats: [],
     padded_count: 0,
   }
 
@@ -97,7 +101,7 @@ pub fn Manifest.read(text: Str) -> Manifest {
 }
 
 fn Manifest.add_lines(edit self, lines: [Line], order_at: Size) {
-  proved require @containers.is_empty() and @skipped.is_empty()
+  proved require @containers.is_empty() and @skipped.is_empty() and @repeats.is_empty()
   claim identical(@route, old @route) and @deck_tier == old @deck_tier
   claim every index in 0..lines.size {
     @times_listed(index + 1) == Int(not is_remark_or_heading(lines, index, order_at))
@@ -105,10 +109,16 @@ fn Manifest.add_lines(edit self, lines: [Line], order_at: Size) {
 
   claim @is_true_to(lines)
 
-  var columns = Columns {}, listed_in = Map<Slot, Int>()
+  var columns = Columns {}, listed_in = Map<Slot, List<Container>>()
   for index, kind in lines {
     invariant columns == columns_before(lines, index) and is_tally_of(listed_in, @containers)
-    invariant @is_true_to(lines)
+    invariant every container in @containers { is_from_its_line(container, lines) }
+    invariant every repeat in @repeats { @is_repeat(lines, repeat - 1) }
+    invariant every bad in @skipped {
+      bad.line <= index and @has_cause_to_skip(lines, bad.line - 1)
+    }
+
+    invariant every container in @containers { container.line <= index }
     invariant identical(@route, old @route) and @deck_tier == old @deck_tier
     invariant every other in 0..lines.size {
       @times_listed(other + 1)
@@ -120,6 +130,7 @@ fn Manifest.add_lines(edit self, lines: [Line], order_at: Size) {
       :cargo(content) if index != order_at => {
         cells = cells_of(content, port_column: columns.destination)
         @add(line, cells, columns, edit listed_in) catch error {
+          prove @has_cause_to_skip(lines, index)
           reason = if is_like_column_names(cells) { Reason.unclear_columns } else { error }
           @skipped.push(Skipped { line, reason })
         }
@@ -183,17 +194,20 @@ fn Manifest.add(
   line: Size,
   cells: [Text],
   columns: Columns,
-  edit listed_in: Map<Slot, Int>,
+  edit listed_in: Map<Slot, List<Container>>,
 ) fails Reason {
   proved require is_tally_of(listed_in, @containers)
   claim is_tally_of(listed_in, @containers)
   claim if fails and slot_if_valid(cells, columns, @deck_tier) is some(slot) {
     @containers.count(container => container.slot == slot) >= 10
+      and not @containers.any(container => is_box_in(cells, columns, container))
   }
 
   claim identical(@route, old @route) and @deck_tier == old @deck_tier and @skipped == old @skipped
-  claim if fails { @containers == old @containers }
-  claim if succeeds {
+  spec is_repeat = old @containers.any(container => is_box_in(cells, columns, container))
+  claim if fails or is_repeat { @containers == old @containers }
+  claim @repeats == if succeeds and is_repeat { old @repeats + [line] } else { old @repeats }
+  claim if succeeds and not is_repeat {
     @containers.last() is some(added)
       and added.line == line
       and is_as_written(added, cells, columns)
@@ -211,12 +225,23 @@ fn Manifest.add(
     fail Reason.below_deck_tier(slot.tier, @deck_tier)
   }
 
-  edit count = listed_in.get_or_insert(slot, 0)
-  if count == most_in_one_slot { fail Reason.crowded(slot) }
-  count += 1
-  if code.size == 5 { @padded_count += 1 }
   call = @route.call_for(destination) else @route.ports.size
-  @containers.push(Container { number, feet, slot, call, destination, line })
+  container = Container { number, feet, slot, call, destination, line }
+  edit others = listed_in.get_or_insert(slot, [])
+  if others.any(other => is_listed_again(other, container)) { return @repeats.push(line) }
+  if others.size == most_in_one_slot { fail Reason.crowded(slot) }
+  others.push(container)
+  if code.size == 5 { @padded_count += 1 }
+  @containers.push(container)
+}
+
+// Whether two containers in one slot are the same box.
+fn is_listed_again(a: Container, b: Container) -> Bool {
+  claim if a.slot == b.slot { result == is_same_box(a, b) }
+
+  a.feet == b.feet
+    and unicode.name_key(a.number) == unicode.name_key(b.number)
+    and key_for(a.destination) == key_for(b.destination)
 }
 
 // A spreadsheet drops the leading zero of a slot in the first nine bays.
@@ -238,9 +263,11 @@ spec fn is_same_box(a: Container, b: Container) -> Bool {
     and is_same_port(a.destination, b.destination)
 }
 
-// How many containers and reports there are for the line with this number.
+// How many containers, repeats and reports there are for the line with this number.
 spec fn Manifest.times_listed(self, line: Int) -> Int {
-  @containers.count(container => container.line == line) + @skipped.count(bad => bad.line == line)
+  @containers.count(container => container.line == line)
+    + @repeats.count_of(line)
+    + @skipped.count(bad => bad.line == line)
 }
 
 spec fn is_remark_or_heading(lines: [Line], index: Int, order_at: Int) -> Bool {
@@ -254,6 +281,7 @@ spec fn is_remark_or_heading(lines: [Line], index: Int, order_at: Int) -> Bool {
 
 spec fn Manifest.is_true_to(self, lines: [Line]) -> Bool {
   (every container in @containers { is_from_its_line(container, lines) })
+    and (every line in @repeats { @is_repeat(lines, line - 1) })
     and every bad in @skipped { @has_cause_to_skip(lines, bad.line - 1) }
 }
 
@@ -272,14 +300,35 @@ spec fn is_as_written(container: Container, cells: [Text], columns: Columns) -> 
     and slot_in(code) == container.slot
 }
 
-// A line that has all that a container needs is only left out once its slot has ten others.
+// The line gives a container that was read further up.
+spec fn Manifest.is_repeat(self, lines: [Line], index: Int) -> Bool {
+  columns = columns_before(lines, index)
+  lines.get(index) is some(:cargo(content)) and any container in @containers {
+    container.line <= index
+      and is_box_in(cells_of(content, port_column: columns.destination), columns, container)
+  }
+}
+
+// The cells give this container, though perhaps in another spelling.
+spec fn is_box_in(cells: [Text], columns: Columns, container: Container) -> Bool {
+  cells.get(columns.number) is some(number)
+    and unicode.name_key(number) == unicode.name_key(container.number)
+    and cells.get(columns.destination) is some(destination)
+    and is_same_port(destination, container.destination)
+    and cells.get(columns.length) is some(length)
+    and read_feet(length) == container.feet
+    and cells.get(columns.slot) is some(code)
+    and slot_in(code) == container.slot
+}
+
+// A line that has all that a container needs is only left out if its slot has ten other boxes.
 spec fn Manifest.has_cause_to_skip(self, lines: [Line], index: Int) -> Bool {
   if not (0 <= index < lines.size) { return false }
   :cargo(content) = lines[index] else return true
   columns = columns_before(lines, index)
   cells = cells_of(content, port_column: columns.destination)
   slot = slot_if_valid(cells, columns, @deck_tier) else return true
-  @containers.count(container => container.slot == slot) >= 10
+  @containers.count(container => container.slot == slot) >= 10 and not @is_repeat(lines, index)
 }
 
 spec fn slot_if_valid(cells: [Text], columns: Columns, deck_tier: Tier) -> Slot? {
@@ -307,9 +356,9 @@ spec fn stated_deck_tier(lines: [Line]) -> Tier {
   if last is :deck_tier(some(tier)) { tier } else { stated_deck_tier(lines[..lines.size - 1]) }
 }
 
-spec fn is_tally_of(listed_in: Map<Slot, Int>, containers: [Container]) -> Bool {
+spec fn is_tally_of(listed_in: Map<Slot, List<Container>>, containers: [Container]) -> Bool {
   every slot: Slot {
-    (listed_in.get(slot) else 0) == containers.count(container => container.slot == slot)
+    (listed_in.get(slot) else []) == containers.filter(container => container.slot == slot)
   }
 }
 

@@ -250,17 +250,40 @@ test "an empty label may stand over the port order" {
   expect Manifest.read(text).skipped == [Skipped { line: 4, reason: :too_few_cells }]
 }
 
-test "no container's line is lost: it's read as written, or it's reported" (
+test "no container's line is lost: it's read as written, a repeat, or reported" (
   boxes: List<(Slot, Bool)>,
 ) {
   lines = boxes.map(((slot, is_long)) => "A,{if is_long { 40 } else { 20 }},{slot.code()},Colombo")
   manifest = Manifest.read(heading + lines.join("\n"))
-  expect manifest.containers.size + manifest.skipped.size == boxes.size
+  expect manifest.containers.size + manifest.repeats.size + manifest.skipped.size == boxes.size
   for box in manifest.containers { expect (box.slot, box.feet == 40) == boxes[box.line - 2] }
-  for skipped in manifest.skipped {
-    slot = boxes[skipped.line - 2].0
-    expect 70 <= slot.tier < 82 or boxes[..skipped.line - 2].count(box => box.0 == slot) >= 10
-  }
+  for line in manifest.repeats { expect boxes[..line - 2].has(boxes[line - 2]) }
+  for skipped in manifest.skipped { expect 70 <= boxes[skipped.line - 2].0.tier < 82 }
+}
+
+test "a repeat may be spelled differently, and adds to no count" {
+  again =
+    each("ä1,40,020182,Singapore", "Ä1;40HC;20182;SGSIN", "POD,Slot,Size,Box\nsin,020182,40',Ä1")
+  text = "{heading}Ä1,40,020182,Singapore\n{again}"
+  manifest = Manifest.read(text)
+  expect summary(text) == ["Ä1 40 020182 0"] and manifest.repeats == [text.lines().size]
+  expect manifest.skipped == [] and manifest.padded_count == 0
+}
+
+test "a line that differs in its number, length, slot or port is another box" {
+  other = each("B,40,020182,Oslo", "A,45,020182,Oslo", "A,40,020184,Oslo", "A,40,020182,Busan")
+  manifest = Manifest.read("{heading}A,40,020182,Oslo\n{other}")
+  expect manifest.containers.size == 2 and manifest.repeats == []
+}
+
+test "repeats don't fill a slot, and a full slot's boxes can still be repeated" {
+  lines = List.filled_by(11, number => "A{number},40,020182,Colombo\n".repeat(2))
+  manifest = Manifest.read(heading + lines.join(""))
+  expect manifest.containers.map(box => box.line) == List.filled_by(10, index => 2 * index + 2)
+  expect manifest.repeats == List.filled_by(10, index => 2 * index + 3)
+
+  // The eleventh box was never read, so its second line is no repeat.
+  expect manifest.skipped.map(skipped => skipped.line) == [22, 23]
 }
 
 // A line of each kind, and what becomes of it after the port order.
@@ -287,17 +310,17 @@ table Sample  | text: Str                   | fate: Fate {
 test "each line has its own fate, whatever is around it" (samples: List<Sample>) {
   ending = each("\n", "\r\n", "\r")
   manifest = Manifest.read(heading + samples.map(sample => sample.text).join(ending))
-  var boxes = List<Size>(), reported = List<Size>()
+  var boxes = List<Size>(), repeats = List<Size>(), reported = List<Size>()
   for index, sample in samples {
-    is_crowded = samples[..index].count(other => other == sample) >= 10
     match sample.fate {
-      :box if not is_crowded => boxes.push(index + 2)
-      :box | :reported => reported.push(index + 2)
+      :box if samples[..index].has(sample) => repeats.push(index + 2)
+      :box => boxes.push(index + 2)
+      :reported => reported.push(index + 2)
       :passed_over => {}
     }
   }
 
-  expect manifest.containers.map(box => box.line) == boxes
+  expect manifest.containers.map(box => box.line) == boxes and manifest.repeats == repeats
   expect manifest.skipped.map(skipped => skipped.line) == reported
 }
 

@@ -31,8 +31,9 @@ test "a line that's repeated is one box, and a notice says so" {
     "b,40HC,020184,COLOMBO",
   ])
   expect cargo(tab) == "2 containers" and figures(tab) == "1 1 1 0 0" and problems(tab) == []
-  expect notices(tab)
-    == ["2 lines repeat earlier containers, which are counted once. The first repeat is on line 4."]
+  expect notices(tab) == [
+    "2 lines repeat what's already listed, and each box is counted once. The first repeat is on line 4.",
+  ]
   expect tab.count(css(".notice[role=alert]")) == 0
 }
 

@@ -113,7 +113,7 @@ pub fn Route.starts_at_singapore(self) -> Bool {
 fn is_singapore(name: Str) -> Bool { key_for(name) == "singapore" }
 
 // Lists spell ports in any case, and may name Singapore by its UN/LOCODE.
-fn key_for(name: Str) -> Text {
+pub fn key_for(name: Str) -> Text {
   key = unicode.name_key(name)
   if key is "sgsin" | "sg sin" | "sin" { "singapore" } else { key }
 }
