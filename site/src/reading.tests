@@ -47,3 +47,27 @@ test "a number that comes again for another port is a second box" {
   expect cargo(tab) == "3 containers" and figures(tab) == "2 1 1 0 2" and notices(tab) == []
   expect problems(tab) == ["Double-booked", "Double-booked", "Listed twice"]
 }
+
+fn ports(tab: BrowserTab) -> List<Text> { tab.texts(css(".ports b")) }
+
+fn coming_off(tab: BrowserTab) -> List<Text> {
+  tab.click(role(:tab, "Coming off"))
+  tab.texts(css("tbody .row-link"))
+}
+
+test "Singapore is put first if the port order leaves it out, and a box is for it" {
+  tab = open_list(["Ports: Port Klang, Colombo", "A,40,020182,SGSIN", "B,40,020184,Port Klang"])
+  expect ports(tab) == ["Singapore", "Port Klang", "Colombo"]
+  expect notices(tab)
+    == ["Singapore isn't in the port order, but the list has cargo for it, so it was put first."]
+  expect figures(tab) == "1 1 1 0 0" and coming_off(tab) == ["A"] and problems(tab) == []
+  tab.click("At Port Klang")
+  expect figures(tab) == "1 0 0 0 0" and coming_off(tab) == ["B"]
+}
+
+test "with no box for Singapore, the ship is at the first port that's listed" {
+  tab = open_list(["Ports: Port Klang, Colombo", "A,40,020182,Port Klang", "B,40,020184,Colombo"])
+  expect ports(tab) == ["Port Klang", "Colombo"] and figures(tab) == "1 1 1 0 0"
+  expect notices(tab)
+    == ["Singapore isn't in the port order, so the ship is taken to be at Port Klang."]
+}
