@@ -4,7 +4,7 @@ import ./cells { cells_of, lines_of, read_feet }
 import ./line {
   Columns, Line, has_length_and_slot, is_like_column_names, is_remark, read_lines, unlabeled_ports,
 }
-import ./route { Route, is_same_port, key_for }
+import ./route { Route, is_same_port, key_for, means_singapore }
 import ./slot { Slot, SlotError, Tier, is_slot_code }
 import ./stow { Container }
 
@@ -59,6 +59,13 @@ pub fn Manifest.read(text: Str) -> Manifest {
   claim fails == (order is none)
   claim if succeeds and order is some(listed) {
     result.route.names() == Route(listed.names).names()
+  }
+
+  // No box for Singapore is carried on.
+  claim if succeeds {
+    every container in result.containers {
+      if means_singapore(container.destination) { container.call == 0 }
+    }
   }
 
   // Each line is one container, one repeat or is reported once, unless it's a remark or a heading.

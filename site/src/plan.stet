@@ -5,7 +5,7 @@ import ./lifts {
   lift_is_reloaded_or_leaves,
 }
 import ./manifest { Manifest }
-import ./route { Port, is_same_port }
+import ./route { Port, is_same_port, means_singapore }
 import ./slot { Slot }
 import ./stow { Stow }
 import ./support { is_unsupported }
@@ -183,6 +183,14 @@ pub proof fn comes_off_at_its_own_port(plan: Plan, index: Size, id: Size) {
   spec is_for_here = is_same_port(call.place.name, plan.stow.containers[id].destination)
   claim call.digs.has(id) == is_for_here
   claim if is_for_here { not call.extra_moves.has(id) }
+}
+
+// Whatever its port order, a list's boxes for Singapore come off first, and are never reloaded.
+pub proof fn singapore_comes_off_first(text: Str, plan: Plan, id: Size) {
+  require Manifest.read(text) returns manifest and identical(plan.manifest, manifest)
+  require id < plan.stow.size() and means_singapore(plan.stow.containers[id].destination)
+  claim plan.calls.first() is some(first) and first.digs.has(id)
+  claim every call in plan.calls { not call.extra_moves.has(id) }
 }
 
 // Two boxes for the same port come off together, and neither is a reload for the other.

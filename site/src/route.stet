@@ -19,7 +19,7 @@ pub spec fn is_same_port(a: Str, b: Str) -> Bool {
   unicode.name_key(a) == unicode.name_key(b) or (means_singapore(a) and means_singapore(b))
 }
 
-spec fn means_singapore(name: Str) -> Bool {
+pub spec fn means_singapore(name: Str) -> Bool {
   unicode.name_key(name) is "singapore" | "sgsin" | "sg sin" | "sin"
 }
 
