@@ -14,11 +14,10 @@ It's written in Stet, whose pages are experimental. It has only been tried in Ch
 The brief doesn't settle these, and each can give a planner a wrong figure.
 
 1. **Should a list be able to give the ship's shape?** Hatch covers are left out, so the extra moves are too few if a cover carries boxes in other rows. A box on a step in the hull shows as unsupported, and one deck tier has to serve every bay. A 45-footer's overhang isn't checked.
-2. **If Singapore isn't in the port order, is the ship there anyway?** It's taken to be at its first port, with a notice, and any boxes for Singapore stay aboard.
-3. **Should a box for an unknown port raise the alert at the top?** It's only marked and listed under Problems, so a misspelled `Singapor` isn't among the boxes coming off. `SGSIN, NHAVA SHEVA` and `"Portland, OR"` lead to this too, since each name is cut in two.
-4. **Should the planner confirm the columns and the port order?** A column named `Port` is taken for the destination if no better name is known, even if it's the port of loading. With no `Ports:` label, a title such as `Arrival list, Singapore` is taken for the port order.
-5. **Should two different deck tiers, or ship's names, be reported?** The last counts, with no notice.
-6. **Should earlier lists be kept?** There's one list for all of a browser's tabs. Opening another can be undone for ten seconds, and then any corrections to the old one are gone.
+2. **Should a box for an unknown port raise the alert at the top?** It's only marked and listed under Problems, so a misspelled `Singapor` isn't among the boxes coming off. `SGSIN, NHAVA SHEVA` and `"Portland, OR"` lead to this too, since each name is cut in two.
+3. **Should the planner confirm the columns and the port order?** A column named `Port` is taken for the destination if no better name is known, even if it's the port of loading. With no `Ports:` label, a title such as `Arrival list, Singapore` is taken for the port order.
+4. **Should two different deck tiers, or ship's names, be reported?** The last counts, with no notice.
+5. **Should earlier lists be kept?** There's one list for all of a browser's tabs. Opening another can be undone for ten seconds, and then any corrections to the old one are gone.
 
 ## Using it
 
@@ -61,7 +60,7 @@ A line of column names may put the cells in any order, and other columns are ign
 
 - A list doesn't give the ship's shape. The hold's floor is taken to be tier 02 throughout, so a box on a step in the hull shows as unsupported. Hatch covers are left out, so the deck boxes that one carries in other rows aren't counted. The page says both.
 - Tiers from 70 up are on deck, and the deck starts at 82 unless a line such as `Deck tier: 80` says otherwise. A box from tier 70 up that's below the deck's start is reported and left out.
-- The ship is at Singapore, or at its first port if Singapore isn't listed. Ports listed before Singapore come round again at the end.
+- The ship is at Singapore, and ports listed before it come round again at the end. If the port order leaves Singapore out but a box that was read is for it, Singapore is put first. With no such box, the ship is at its first port. A notice says which.
 - Two names are the same port if they differ only in case or in the spaces around them. SGSIN, SG SIN and SIN are Singapore too, but no other code is matched to a name.
 - A port's name can't have a comma or a semicolon. Spaces separate ports only if every word of the port order is five capitals, like a UN/LOCODE. So `SINGAPORE, NHAVA SHEVA` is two ports, but `SGSIN, NHAVA SHEVA` is taken for three.
 - A port's code in the drawings is its first three letters. A name of five capitals is taken for a UN/LOCODE, and gives its last three, so `BUSAN` is drawn as SAN.
@@ -86,7 +85,8 @@ These hold for any list, from its lines and cells up to the values that the view
 
 **Ports** (`route.stet`, `manifest.stet`)
 
-- The calls are the listed ports from Singapore on, and then those before it, each at its first call. No listed port is lost.
+- The calls are the listed ports from Singapore on, and then those before it, each at its first call. No listed port is lost. Singapore is put ahead of them just when it isn't listed and a box that was read is for it.
+- Every box for Singapore that was read comes off at the first call, and is never an extra move at any port.
 - Each container has its destination's call. Two get the same call just when they're for the same port, or when neither's port is on the route. Those come after the last call.
 
 **Faults** (`stow.stet`, `support.stet`, `faults.stet`, `plan.stet`)
@@ -112,7 +112,7 @@ These hold for any list, from its lines and cells up to the values that the view
 
 **The list never leaves the browser,** unless you download a table. Stet won't let a page give up access to its own site, so package.stet still lists `self`. But the compiler refuses any code here that sends a request, loads an address, draws a link, goes to another page, sets a cookie or posts a message to another window (`never uses network` in `app.stet`, and the `nobody` line in package.stet). That trusts Stet's runtime, and its code field, which has direct access to the page. `test/no_way_out.sh` checks the rest of the built site: its document and styles load only the page's script, and its content policy names no other site.
 
-**At run time,** an index or a `require` that isn't proved is checked on each call, and panics if it fails.
+**At run time,** an index or a `require` that isn't proved is checked on each call, and panics if it fails. One is that `unicode.name_key` takes “Singapore” for Singapore, which the prover can't work out.
 
 ## What's only tested
 

@@ -105,6 +105,11 @@ pub view ReadingNotices() {
       "A leading zero was added to {manifest.padded_count.with_noun("slot", "slots")} with only five digits, since spreadsheets drop it."
     </p>
   }
+  if manifest.is_singapore_added {
+    <p class="notice">
+      "Singapore isn't in the port order, but the list has cargo for it, so it was put first."
+    </p>
+  }
   if not manifest.route.starts_at_singapore() {
     <p class="notice">
       "Singapore isn't in the port order, so the ship is taken to be at {manifest.route.ports[0].name}."

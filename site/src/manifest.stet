@@ -4,7 +4,7 @@ import ./cells { cells_of, lines_of, read_feet }
 import ./line {
   Columns, Line, has_length_and_slot, is_like_column_names, is_remark, read_lines, unlabeled_ports,
 }
-import ./route { Route, is_same_port, key_for, means_singapore }
+import ./route { Route, is_same_port, is_singapore, key_for, means_singapore }
 import ./slot { Slot, SlotError, Tier, is_slot_code }
 import ./stow { Container }
 
@@ -16,6 +16,8 @@ pub const most_in_one_slot = 10
 pub type Manifest {
   pub readonly ship: Text,
   pub readonly route: Route,
+  // Whether Singapore is only on the route because some of the containers are for it.
+  pub readonly is_singapore_added: Bool,
   // The tier that stands on the hatch covers.
   pub readonly deck_tier: Tier,
   pub readonly containers: List<Container>,
@@ -58,7 +60,14 @@ pub fn Manifest.read(text: Str) -> Manifest {
   spec order = port_order(contents, lines)
   claim fails == (order is none)
   claim if succeeds and order is some(listed) {
-    result.route.names() == Route(listed.names).names()
+    result.is_singapore_added
+      == (not listed.names.any(name => means_singapore(name))
+        and result.containers.any(container => means_singapore(container.destination)))
+  }
+
+  claim if succeeds and order is some(listed) {
+    ports = Route(listed.names).names()
+    result.route.names() == if result.is_singapore_added { ["Singapore"] + ports } else { ports }
   }
 
   // No box for Singapore is carried on.
@@ -96,6 +105,7 @@ pub fn Manifest.read(text: Str) -> Manifest {
   var manifest = Manifest {
     ship: ship_name(kinds),
     route: Route(found.names),
+    is_singapore_added: false,
     deck_tier: deck_tier_in(kinds),
     containers: [],
     skipped: [],
@@ -104,7 +114,32 @@ pub fn Manifest.read(text: Str) -> Manifest {
   }
 
   manifest.add_lines(kinds, found.at)
+  if not manifest.route.starts_at_singapore()
+      and manifest.containers.any(container => is_singapore(container.destination)) {
+    spec before = manifest
+    manifest.put_singapore_first()
+    proof calls_change_no_reading(before, manifest, kinds)
+  }
+
   manifest
+}
+
+// A list is often headed by just the onward ports.
+fn Manifest.put_singapore_first(edit self) {
+  proved require every stop in @route.ports { not means_singapore(stop.name) }
+  claim @route.names() == ["Singapore"] + old @route.names() and @route.starts_at_singapore()
+  claim @is_singapore_added and @deck_tier == old @deck_tier
+  claim @repeats == old @repeats and @skipped == old @skipped
+  claim @containers.size == old @containers.size
+  claim every id, container in @containers {
+    container == Container { ..old @containers[id], call: container.call }
+  }
+
+  @route = @route.with_singapore_first()
+  @is_singapore_added = true
+  for edit container in @containers {
+    container.call = @route.call_for(container.destination) else @route.ports.size
+  }
 }
 
 fn Manifest.add_lines(edit self, lines: [Line], order_at: Size) {
@@ -290,6 +325,26 @@ spec fn Manifest.is_true_to(self, lines: [Line]) -> Bool {
   (every container in @containers { is_from_its_line(container, lines) })
     and (every line in @repeats { @is_repeat(lines, line - 1) })
     and every bad in @skipped { @has_cause_to_skip(lines, bad.line - 1) }
+}
+
+proof fn calls_change_no_reading(before: Manifest, after: Manifest, lines: [Line]) {
+  require before.is_true_to(lines) and after.deck_tier == before.deck_tier
+  require after.repeats == before.repeats and after.skipped == before.skipped
+  require after.containers.size == before.containers.size
+  require every id, container in after.containers {
+    container == Container { ..before.containers[id], call: container.call }
+  }
+
+  claim after.is_true_to(lines)
+
+  prove every index: Int {
+    after.is_repeat(lines, index) == before.is_repeat(lines, index)
+  }
+
+  prove every slot: Slot {
+    after.containers.count(box => box.slot == slot)
+      == before.containers.count(box => box.slot == slot)
+  }
 }
 
 spec fn is_from_its_line(container: Container, lines: [Line]) -> Bool {

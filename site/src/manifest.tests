@@ -191,6 +191,26 @@ test "a container for an unknown port stays aboard past the last one" {
   expect summary(heading + "A,40,020182,Busan\nB,40,020184,") == ["A 40 020182 3", "B 40 020184 3"]
 }
 
+test "when Singapore is put first, every other box keeps its own port" {
+  text = """
+    Ports: Sines, Colombo, Sines
+    A,40,020182,Colombo
+    B,40,020184,Oslo
+    C,40,020186,sin
+    D,40,020188,Sines
+    """
+  route = Manifest.read(text).route
+  expect ports_of(text) == "Singapore|Sines|Colombo" and route.passed == []
+  expect route.ports.map(stop => stop.code) == ["SIN", "SI2", "COL"]
+  expect summary(text) == ["A 40 020182 2", "B 40 020184 3", "C 40 020186 0", "D 40 020188 1"]
+}
+
+test "a line for Singapore that isn't read doesn't put Singapore first" {
+  full_slot = List.filled_by(10, number => "A{number},40,020182,Colombo\n").join("")
+  line = each("B,30,060182", "B,40,060180", "B,40,020182", "# B,40,060182")
+  expect ports_of("Ports: Colombo, Jeddah\n{full_slot}{line},Singapore") == "Colombo|Jeddah"
+}
+
 expect reasons("A,40,020182") == [:too_few_cells]
 expect reasons(",40,020182,Colombo") == [:no_number]
 expect reasons("A,30,020182,Colombo") == [:bad_length("30")]

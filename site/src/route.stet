@@ -41,8 +41,9 @@ spec fn first_calls(names: [Text]) -> [Text] {
 pub fn Route.new(names: [Text]) -> Route {
   claim result.names() == first_calls(sailing_order(names))
 
-  // No listed port is lost, and Singapore's boxes are never taken for a later port's.
+  // No port is lost or made up, and Singapore's boxes are never taken for a later port's.
   claim every name in names { result.calls_at(name) }
+  claim every stop in result.ports { names.has(stop.name) }
   claim if names.any(name => means_singapore(name)) {
     result.ports.first() is some(first) and means_singapore(first.name)
   }
@@ -53,9 +54,30 @@ pub fn Route.new(names: [Text]) -> Route {
   for at, name in sailing {
     invariant route.names() == first_calls(sailing[..at])
     invariant every done in sailing[..at] { route.calls_at(done) }
+    invariant every stop in route.ports { names.has(stop.name) }
     invariant if at > 0 { route.ports.size > 0 and route.ports[0].name == sailing[0] }
 
     route.add(name)
+  }
+
+  route
+}
+
+// The ports are added afresh, so that none keeps a code that Singapore needs.
+pub fn Route.with_singapore_first(self) -> Route {
+  require is_singapore("Singapore")  // The prover can't work out a name's key, so this is checked.
+  proved require every stop in @ports { not means_singapore(stop.name) }
+  claim result.names() == ["Singapore"] + @names() and result.starts_at_singapore()
+
+  var route = Route { ports: [], passed: [], keys: [] }
+  route.add("Singapore")
+  for at, stop in @ports {
+    invariant route.names() == ["Singapore"] + @names()[..at]
+
+    prove not is_same_port("Singapore", stop.name)
+    prove every earlier in 0..at { not is_same_port(@names()[earlier], stop.name) }
+    prove not route.calls_at(stop.name)
+    route.add(stop.name)
   }
 
   route
@@ -110,7 +132,7 @@ pub fn Route.starts_at_singapore(self) -> Bool {
   @ports.first() is some(first) and is_singapore(first.name)
 }
 
-fn is_singapore(name: Str) -> Bool { key_for(name) == "singapore" }
+pub fn is_singapore(name: Str) -> Bool { key_for(name) == "singapore" }
 
 // Lists spell ports in any case, and may name Singapore by its UN/LOCODE.
 pub fn key_for(name: Str) -> Text {
