@@ -71,3 +71,36 @@ test "with no box for Singapore, the ship is at the first port that's listed" {
   expect notices(tab)
     == ["Singapore isn't in the port order, so the ship is taken to be at Port Klang."]
 }
+
+const alert = ".unknown-ports[role=alert]"
+
+test "boxes for unknown ports raise an alert at every port, until they're corrected" {
+  lines = [
+    two_ports,
+    "D,40,100182,Oslo",
+    "A,40,020182,Singapore",
+    "B,40,020184,Singapor",
+    "C,40,060182,SINGAPOR",
+  ]
+  tab = open_list(lines)
+  expect figures(tab) == "1 1 1 0 0" and problems(tab) == List.filled(3, Text("Unknown port"))
+  for port_name in ["Singapore", "Colombo"] {
+    tab.click("At {port_name}")
+    expect tab.texts(css("{alert} > div > b"))
+      == ["3 boxes have an unknown port, and are taken to stay aboard."]
+    expect tab.texts(css("{alert} li")) == ["“Singapor”: 2 boxes", "“Oslo”: 1 box"]
+  }
+
+  tab.click("Correct the list")
+  expect tab.value("List") == lines.join("\n")
+  corrected = [
+    two_ports,
+    "D,40,100182,Colombo",
+    "A,40,020182,Singapore",
+    "B,40,020184,Singapore",
+    "C,40,060182,Singapore",
+  ]
+  tab.type("List", corrected.join("\n"))
+  tab.click("Read this list")
+  expect notices(tab) == [] and figures(tab) == "3 0 0 0 0"
+}
