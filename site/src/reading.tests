@@ -104,3 +104,55 @@ test "boxes for unknown ports raise an alert at every port, until they're correc
   tab.click("Read this list")
   expect notices(tab) == [] and figures(tab) == "3 0 0 0 0"
 }
+
+// A destination as a list may have it, and the unknown port that it stands for, if any.
+table Destination | text: Str  | unknown: Int? {
+  singapore       | "SGSIN"    | none
+  colombo         | "colombo"  | none
+  misspelled      | "Singapor" | 0
+  shouted         | "SINGAPOR" | 0
+  accented        | "Göteborg" | 1
+  capitals        | "GÖTEBORG" | 1
+  oslo            | "Oslo"     | 2
+  busan           | "Busan"    | 3
+  aden            | "Aden"     | 4
+  jeddah          | "Jeddah"   | 5
+  blank           | ""         | 6
+}
+
+// What the alert should list, worked out without the code under test.
+fn expected_names(lost: [Destination]) -> List<Text> {
+  var names = List<Text>()
+  for count in reverse 1..=lost.size {
+    for index, box in lost {
+      is_first = lost.find_where(other => other.unknown == box.unknown) == index
+      if is_first and lost.count(other => other.unknown == box.unknown) == count {
+        name = if box is :blank { "No destination" } else { "“{box.text}”" }
+        names.push("{name}: {count.with_noun("box", "boxes")}")
+      }
+    }
+  }
+
+  if names.size <= 5 { names } else { names[..5] + ["And {names.size - 5} more."] }
+}
+
+test "every box either comes off at some port, or is counted and named in the alert" (
+  boxes: List<Destination>,
+) {
+  set_time_limit(5m)
+  if boxes.is_empty() { return }
+  lines = List.filled_by(boxes.size, id => {
+    "A{id},20,{(2 * (id / 50) + 1).zero_pad(2)}{(id % 50).zero_pad(2)}02,{boxes[id].text}"
+  })
+
+  tab = open_list([two_ports, lines.join("\n")])
+  lost = boxes.filter(box => box.unknown is not none)
+  expect tab.texts(css(".ports small")).sum(first_number) == boxes.size - lost.size
+  expect tab.texts(css("{alert} > div > b")).sum(first_number) == lost.size
+  expect tab.count(css(alert)) == Int(not lost.is_empty())
+  expect tab.texts(css("{alert} li")) == expected_names(lost)
+}
+
+fn first_number(text: Text) -> Int {
+  text.cut(' ').0.to_int() else panic("it starts with a count")
+}
