@@ -14,10 +14,9 @@ It's written in Stet, whose pages are experimental. It has only been tried in Ch
 The brief doesn't settle these, and each can give a planner a wrong figure.
 
 1. **Should a list be able to give the ship's shape?** Hatch covers are left out, so the extra moves are too few if a cover carries boxes in other rows. A box on a step in the hull shows as unsupported, and one deck tier has to serve every bay. A 45-footer's overhang isn't checked.
-2. **Should a box for an unknown port raise the alert at the top?** It's only marked and listed under Problems, so a misspelled `Singapor` isn't among the boxes coming off. `SGSIN, NHAVA SHEVA` and `"Portland, OR"` lead to this too, since each name is cut in two.
-3. **Should the planner confirm the columns and the port order?** A column named `Port` is taken for the destination if no better name is known, even if it's the port of loading. With no `Ports:` label, a title such as `Arrival list, Singapore` is taken for the port order.
-4. **Should two different deck tiers, or ship's names, be reported?** The last counts, with no notice.
-5. **Should earlier lists be kept?** There's one list for all of a browser's tabs. Opening another can be undone for ten seconds, and then any corrections to the old one are gone.
+2. **Should the planner confirm the columns and the port order?** A column named `Port` is taken for the destination if no better name is known, even if it's the port of loading. With no `Ports:` label, a title such as `Arrival list, Singapore` is taken for the port order.
+3. **Should two different deck tiers, or ship's names, be reported?** The last counts, with no notice.
+4. **Should earlier lists be kept?** There's one list for all of a browser's tabs. Opening another can be undone for ten seconds, and then any corrections to the old one are gone.
 
 ## Using it
 
@@ -64,7 +63,8 @@ A line of column names may put the cells in any order, and other columns are ign
 - Two names are the same port if they differ only in case or in the spaces around them. SGSIN, SG SIN and SIN are Singapore too, but no other code is matched to a name.
 - A port's name can't have a comma or a semicolon. Spaces separate ports only if every word of the port order is five capitals, like a UN/LOCODE. So `SINGAPORE, NHAVA SHEVA` is two ports, but `SGSIN, NHAVA SHEVA` is taken for three.
 - A port's code in the drawings is its first three letters. A name of five capitals is taken for a UN/LOCODE, and gives its last three, so `BUSAN` is drawn as SAN.
-- A box for an unknown port is reported, and taken to stay aboard. One whose length doesn't suit its bay is reported, and placed by its slot.
+- A box for an unknown port, or for none, is reported and taken to stay aboard. An alert above the figures counts those boxes, whichever port is chosen. It names up to five such ports as they're first spelled, with the most boxes first and ties in the list's order.
+- A box whose length doesn't suit its bay is reported, and placed by its slot.
 - A line with the same number (in any case), length, slot and port as a box already read is a **repeat** of that box, and adds nothing to any count, drawing or table. A notice says how many there are, and where the first is. If the length, the slot or the port differs, both boxes are kept, and the second is reported as listed twice.
 - A 45-footer is treated as a forty-footer, and its overhang isn't checked.
 - A five-digit slot gets back the leading zero that a spreadsheet drops, with a notice.
@@ -103,10 +103,11 @@ These hold for any list, from its lines and cells up to the values that the view
 - The two agree. A container's count of reloads is the number of its lifts that are extra moves, which are those marked "Reload". Its other lifts come off at that port, and every extra move is among some container's lifts.
 - A container is buried just when one of its lifts is an extra move. So it always is if a box for a later or unknown port is above it.
 
-**Counts** (`plan.stet`, `reports.stet`, `profile.stet`)
+**Counts** (`plan.stet`, `reports.stet`, `profile.stet`, `unknown_ports.stet`)
 
 - The five figures count exactly the boxes above: coming off, buried, extra moves, unsupported and double-booked. Of the boxes that are put down to a bay, its counts are exactly those coming off, buried and with any fault.
 - The tables have one row for each box coming off, each extra move and each fault, with that box's own number, slot and counts.
+- The alert's ports aren't on the route, and those with the most boxes come first. Each has the count of its own boxes, and those add up to all the boxes for unknown ports.
 
 ## What's checked in other ways
 
@@ -118,6 +119,7 @@ These hold for any list, from its lines and cells up to the values that the view
 
 - Splitting a list into lines and cells. Recognizing a heading, and reading the ports, the deck tier or the column names from it. Which reason an unread line is given, and the count of padded slots.
 - Laying out the drawings, which of two boxes in a slot is drawn, which bay a box is put down to, the ports' short codes, and how many other boxes a double booking names.
+- That the alert names each unknown port once, as first spelled, and how it orders ties.
 - That the views draw the proved values, for the chosen port and the open list. Page tests read back the figures, the lists, the "Reload" marks, and where boxes are drawn. One loads a ship of 13,824 containers.
 - All the wording, the search, the controls, the downloads, and keeping the list.
 

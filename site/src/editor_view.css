@@ -4,8 +4,8 @@
 .editor footer .ghost { margin-inline-end: auto; }
 .verdict { margin: 0.6rem 0; }
 .verdict p { margin: 0; font-weight: 600; }
-.skipped { margin: 0.25rem 0 0; padding: 0; list-style: none; font-size: 0.85rem; overflow-wrap: anywhere; }
-.skipped li { margin: 0; }
+.skipped, .unknown-ports ul { margin: 0.25rem 0 0; padding: 0; list-style: none; font-size: 0.85rem; overflow-wrap: anywhere; }
+.skipped li, .unknown-ports li { margin: 0; }
 
 .notice {
   display: flex;
@@ -20,4 +20,4 @@
   background: var(--card);
   font-size: 0.9rem;
 }
-.unread { border-color: var(--fault); background: color-mix(in srgb, var(--fault) 7%, var(--card)); }
+.unread, .unknown-ports { border-color: var(--fault); background: color-mix(in srgb, var(--fault) 7%, var(--card)); }

@@ -7,9 +7,11 @@ import ./desk
 import ./intake
 import ./manifest { Manifest, Skipped }
 import ./plan { sample_list }
+import ./unknown_ports { UnknownPort, unknown_ports }
 import ./wording { skip_reason }
 
 const most_lines_listed = 5
+const most_ports_named = 5
 
 pub view Editor(initial: Text) {
   var draft = initial
@@ -95,6 +97,7 @@ pub view ReadingNotices() {
       <button on.click={intake.open_editor(desk.list)}>"Correct the list"</button>
     </div>
   }
+  <UnknownPorts ports={unknown_ports(manifest)}/>
   if manifest.repeats.first() is some(line) {
     <p class="notice">
       "{manifest.repeats.size.with_noun("line repeats", "lines repeat")} what's already listed, and each box is counted once. The first repeat is on line {line}."
@@ -120,4 +123,27 @@ pub view ReadingNotices() {
       "The ship has already left {manifest.route.passed.join(", ")}. Any boxes for there stay aboard until it comes round again."
     </p>
   }
+}
+
+view UnknownPorts(ports: [UnknownPort]) {
+  if ports.is_empty() { return }
+  count = ports.sum(unknown => unknown.box_count)
+
+  <div class="notice unknown-ports" role="alert">
+    <div>
+      <b>
+        "{count.with_noun("box has", "boxes have")} an unknown port, and {if count == 1 { "is" } else { "are" }} taken to stay aboard."
+      </b>
+      <ul>
+        for unknown in ports[..min(ports.size, most_ports_named)] key unknown.name {
+          <li>
+            <b>if unknown.name.is_empty() { "No destination: " } else { "“{unknown.name}”: " }</b>
+            {unknown.box_count.with_noun("box", "boxes")}
+          </li>
+        }
+        if ports.size > most_ports_named { <li>"And {ports.size - most_ports_named} more."</li> }
+      </ul>
+    </div>
+    <button on.click={intake.open_editor(desk.list)}>"Correct the list"</button>
+  </div>
 }

@@ -1,4 +1,5 @@
 // Lists that are easily misread, and the figures and notices that the page gives for them.
+import random
 import test_tabs { BrowserTab, css, open_tab, role }
 import ./steps { drop_list, figures }
 
@@ -136,23 +137,42 @@ fn expected_names(lost: [Destination]) -> List<Text> {
   if names.size <= 5 { names } else { names[..5] + ["And {names.size - 5} more."] }
 }
 
-test "every box either comes off at some port, or is counted and named in the alert" (
-  boxes: List<Destination>,
-) {
+// The lists are drawn here, since a new tab for each generated one would take minutes.
+test "every box either comes off at some port, or is counted and named in the alert" {
   set_time_limit(5m)
-  if boxes.is_empty() { return }
-  lines = List.filled_by(boxes.size, id => {
-    "A{id},20,{(2 * (id / 50) + 1).zero_pad(2)}{(id % 50).zero_pad(2)}02,{boxes[id].text}"
-  })
-
-  tab = open_list([two_ports, lines.join("\n")])
-  lost = boxes.filter(box => box.unknown is not none)
-  expect tab.texts(css(".ports small")).sum(first_number) == boxes.size - lost.size
-  expect tab.texts(css("{alert} > div > b")).sum(first_number) == lost.size
-  expect tab.count(css(alert)) == Int(not lost.is_empty())
-  expect tab.texts(css("{alert} li")) == expected_names(lost)
+  tab = open_tab("/")
+  var rng = random.new(1)
+  for size in 1..=40 {
+    boxes = List.filled_by(size, _ => Destination.all[rng.below(Destination.all.size)])
+    lines = List.filled_by(size, row => "A{row},20,01{row.zero_pad(2)}02,{boxes[row].text}")
+    drop_list(tab, "{two_ports}\n{lines.join("\n")}", name: "{size}.csv")
+    lost = boxes.filter(box => box.unknown is not none)
+    expect tab.texts(css(".ports small")).sum(first_number) == size - lost.size
+    expect tab.texts(css("{alert} > div > b")).sum(first_number) == lost.size
+    expect tab.count(css(alert)) == Int(not lost.is_empty())
+    expect tab.texts(css("{alert} li")) == expected_names(lost)
+  }
 }
 
 fn first_number(text: Text) -> Int {
   text.cut(' ').0.to_int() else panic("it starts with a count")
+}
+
+test "the alert names five ports, and says how many more there are" {
+  names = ["Oslo", "", "Aden", "Busan", "Kobe", "Lima", "Suez", "suez"]
+  lines = List.filled_by(names.size, row => "A{row},20,010{row}02,{names[row]}")
+  tab = open_list([two_ports, lines.join("\n")])
+  expect tab.is_visible("8 boxes have an unknown port, and are taken to stay aboard.")
+  expect tab.texts(css("{alert} li")) == [
+    "“Suez”: 2 boxes",
+    "“Oslo”: 1 box",
+    "No destination: 1 box",
+    "“Aden”: 1 box",
+    "“Busan”: 1 box",
+    "And 2 more.",
+  ]
+  drop_list(tab, "{two_ports}\n{lines[..5].join("\n")}", name: "five.csv")
+  expect tab.texts(css("{alert} li")).last() == "“Kobe”: 1 box"
+  drop_list(tab, "{two_ports}\n{lines[0]}\n{lines[0]}", name: "one.csv")
+  expect tab.is_visible("1 box has an unknown port, and is taken to stay aboard.")
 }
