@@ -75,6 +75,13 @@ expect ports_of("Ports: Singapore; Colombo; Jeddah,,,") == "Singapore|Colombo|Je
 expect ports_of(`"Singapore, Colombo",,,`) == "Singapore|Colombo"
 expect ports_of(`"Singapore","Colombo"`) == "Singapore|Colombo"
 
+// A sheet's empty cells separate nothing, and a whole port order may be in one cell's quotes.
+expect ports_of("Ports: SGSIN LKCMB NLRTM,,,") == "SGSIN|LKCMB|NLRTM"
+expect ports_of(`Ports:,"Singapore, Colombo",,`) == "Singapore|Colombo"
+
+expect ports_of("Ports: SGSIN, NHAVA SHEVA") == "SGSIN|NHAVA SHEVA"
+expect ports_of(`Ports: Singapore, "Portland, OR"`) == "Singapore|Portland, OR"
+
 test "a remark's punctuation isn't taken for the line's separator" {
   line = each(
     "A;40;020182;Colombo;Bolts, nuts, screws, washers, nails",

@@ -176,3 +176,14 @@ test "the alert names five ports, and says how many more there are" {
   drop_list(tab, "{two_ports}\n{lines[0]}\n{lines[0]}", name: "one.csv")
   expect tab.is_visible("1 box has an unknown port, and is taken to stay aboard.")
 }
+
+test "a port's name isn't cut at its spaces, or at a comma inside its quotes" {
+  (order, first, destination, second) = each(
+    ("Ports: SGSIN, NHAVA SHEVA", "SGSIN", "Nhava Sheva", "NHAVA SHEVA"),
+    (`Ports: Singapore, "Portland, OR"`, "Singapore", `"Portland, OR"`, "Portland, OR"),
+  )
+  tab = open_list([order, "A,40,020182,{first}", "B,40,020184,{destination}"])
+  expect ports(tab) == [first, second] and notices(tab) == [] and problems(tab) == []
+  tab.click("At {second}")
+  expect coming_off(tab) == ["B"]
+}
