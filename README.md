@@ -61,7 +61,8 @@ A line of column names may put the cells in any order, and other columns are ign
 - Tiers from 70 up are on deck, and the deck starts at 82 unless a line such as `Deck tier: 80` says otherwise. A box from tier 70 up that's below the deck's start is reported and left out.
 - The ship is at Singapore, and ports listed before it come round again at the end. If the port order leaves Singapore out but a box that was read is for it, Singapore is put first. With no such box, the ship is at its first port. A notice says which.
 - Two names are the same port if they differ only in case or in the spaces around them. SGSIN, SG SIN and SIN are Singapore too, but no other code is matched to a name.
-- A port's name can't have a comma or a semicolon. Spaces separate ports only if every word of the port order is five capitals, like a UN/LOCODE. So `SINGAPORE, NHAVA SHEVA` is two ports, but `SGSIN, NHAVA SHEVA` is taken for three.
+- Commas, semicolons, tabs and arrows separate ports. Spaces do only where nothing else does, and then only if every word is five capitals, like a UN/LOCODE. A spreadsheet's empty cells separate nothing. So `SGSIN, NHAVA SHEVA` is two ports, but `NHAVA SHEVA` alone is taken for two, `SGSIN NHAVA SHEVA` for three, and `SGSIN LKCMB, NLRTM` for two.
+- Where the port order has two or more cells that aren't empty, apart from its label, a quoted one is one port, as in `Singapore, "Portland, OR"`. So `"Singapore, Colombo", Jeddah` is taken for two. A whole port order inside one pair of quotes is split, so `"Portland, OR"` is cut in two if it's the only port, or if a spreadsheet has the whole order in one cell. A name with a comma or a semicolon needs its quotes whatever the list's separator, and can't have a quote of its own.
 - A port's code in the drawings is its first three letters. A name of five capitals is taken for a UN/LOCODE, and gives its last three, so `BUSAN` is drawn as SAN.
 - A box for an unknown port, or for none, is reported and taken to stay aboard. An alert above the figures counts those boxes, whichever port is chosen. It names up to five such ports as they're first spelled, with the most boxes first and ties in the list's order.
 - A box whose length doesn't suit its bay is reported, and placed by its slot.

@@ -127,6 +127,7 @@ pub view ReadingNotices() {
 
 view UnknownPorts(ports: [UnknownPort]) {
   if ports.is_empty() { return }
+
   count = ports.sum(unknown => unknown.box_count)
 
   <div class="notice unknown-ports" role="alert">
@@ -137,7 +138,9 @@ view UnknownPorts(ports: [UnknownPort]) {
       <ul>
         for unknown in ports[..min(ports.size, most_ports_named)] key unknown.name {
           <li>
-            <b>if unknown.name.is_empty() { "No destination: " } else { "“{unknown.name}”: " }</b>
+            <b>
+              if unknown.name.is_empty() { "No destination: " } else { "“{unknown.name}”: " }
+            </b>
             {unknown.box_count.with_noun("box", "boxes")}
           </li>
         }

@@ -1,7 +1,7 @@
 // What one line of a list is, judged by that line alone.
-import unicode
 import ./cells {
-  cells_of, has_colon_label, is_like_a_length, is_like_a_slot, labeled, lines_of, read_feet,
+  after_label, cells_of, has_colon_label, is_like_a_length, is_like_a_slot, labeled, lines_of,
+  port_order_cells, read_feet,
 }
 import ./route { is_locode }
 import ./slot { Tier, lowest_deck_tier }
@@ -73,7 +73,7 @@ fn Line.read(content: Str) -> Line {
   (label, values) = labeled(content)
   match label {
     "ship" | "vessel" => :ship(values.join(", "))
-    "ports" | "port order" | "rotation" => :ports(port_names(values))
+    "ports" | "port order" | "rotation" => :ports(port_names(after_label(content)))
     "deck tier" => :deck_tier(read_deck_tier(values))
     else => :cargo(content)
   }
@@ -106,17 +106,22 @@ pub fn unlabeled_ports(content: Str) -> List<Text>? {
   has_digits = cells.any(cell => cell.bytes.any(byte => byte.is_digit()))
   if has_digits or content.has(':') or is_like_column_names(cells) { return none }
 
-  names = port_names(labeled("ports: {content}").1)
+  names = port_names(content)
   if names.size < 2 { none } else { names }
 }
 
-// Arrows may separate the ports too, and so may spaces if the ports are all UN/LOCODEs. One name
-// can't tell that, since NHAVA SHEVA looks like two of them.
-fn port_names(values: [Text]) -> List<Text> {
-  listed = values.join(",").replace("->", ",").replace("→", ",").replace(">", ",")
-  spaced = listed.replace(",", " ")
-  if spaced.words().all(word => is_locode(word)) { return spaced.words().map(code => Text(code)) }
-  listed.split(',').map(part => Text(unicode.trim(part))).filter(name => not name.is_empty())
+// A lone cell is the whole port order, so it's split whatever its quotes. If that still leaves one
+// name, and it's all UN/LOCODEs, spaces separate them.
+fn port_names(listed: Str) -> List<Text> {
+  cells = port_order_cells(listed)
+  [whole] = cells else return cells
+  names = port_order_cells(whole)
+  [name] = names else return names
+  if name.words().all(word => is_locode(word)) {
+    name.words().map(code => Text(code))
+  } else {
+    names
+  }
 }
 
 // What each column may be called, with the best name first. A box leaves this ship at its port of

@@ -60,7 +60,7 @@ expect ports_of("Ports: Singapore > Port Klang > Nhava Sheva > Le Havre")
   == "Singapore|Port Klang|Nhava Sheva|Le Havre"
 
 expect ports_of("Ports: SINGAPORE, NHAVA SHEVA, JEDDAH") == "SINGAPORE|NHAVA SHEVA|JEDDAH"
-expect ports_of("Ports: SGSIN LKCMB, NLRTM") == "SGSIN|LKCMB|NLRTM"
+expect ports_of("Ports: SGSIN LKCMB, NLRTM") == "SGSIN LKCMB|NLRTM"
 
 // A port with no name would take the boxes that have no destination.
 expect ports_of("Ports: Singapore >\u{a0}> Colombo") == "Singapore|Colombo"
@@ -81,6 +81,20 @@ expect ports_of(`Ports:,"Singapore, Colombo",,`) == "Singapore|Colombo"
 
 expect ports_of("Ports: SGSIN, NHAVA SHEVA") == "SGSIN|NHAVA SHEVA"
 expect ports_of(`Ports: Singapore, "Portland, OR"`) == "Singapore|Portland, OR"
+
+expect ports_of(`"Ports: Portland, OR",Colombo`) == "Portland, OR|Colombo"
+expect ports_of(`"Ports: SGSIN, NHAVA SHEVA",,`) == "SGSIN|NHAVA SHEVA"
+expect ports_of(`Ports,"SGSIN LKCMB",,`) == "SGSIN|LKCMB"
+
+test "quotes that aren't round one of several cells hold nothing together" {
+  line = each(
+    `Ports: Singapore, "Colombo, Jeddah`,
+    `Ports: Singapore", Colombo", Jeddah`,
+    `Ports: Singapore, "Colombo, "Jeddah"`,
+    `"Ports: Singapore, ""Colombo, Jeddah""",,,`,
+  )
+  expect ports_of(line) == "Singapore|Colombo|Jeddah"
+}
 
 test "a remark's punctuation isn't taken for the line's separator" {
   line = each(

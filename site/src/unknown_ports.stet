@@ -20,6 +20,7 @@ pub fn unknown_ports(manifest: Manifest) -> List<UnknownPort> {
   var by_key = Map<Text, UnknownPort>()
   for id, box in manifest.containers {
     spec done = manifest.containers[..id]
+
     invariant by_key.values().sum(unknown => unknown.box_count)
       == done.count(other => not manifest.route.calls_at(other.destination))
     invariant every key, unknown in by_key {
