@@ -187,3 +187,25 @@ test "a port's name isn't cut at its spaces, or at a comma inside its quotes" {
   tab.click("At {second}")
   expect coming_off(tab) == ["B"]
 }
+
+fn open_with_deck_tiers(second: Int) -> BrowserTab {
+  open_list([
+    two_ports,
+    "Deck tier: 80",
+    "A,40,020180,Singapore",
+    "Deck tier: {second}",
+    "B,40,020182,Colombo",
+  ])
+}
+
+test "the first deck tier counts, and a later one that differs is reported" {
+  tab = open_with_deck_tiers(82)
+  expect cargo(tab) == "2 containers" and figures(tab) == "1 1 1 0 0"
+  expect tab.texts(css(".unread[role=alert] li"))
+    == ["Line 4: The list already has a deck tier. The first one counts."]
+}
+
+test "a later deck tier that agrees is no fault" {
+  tab = open_with_deck_tiers(80)
+  expect cargo(tab) == "2 containers" and figures(tab) == "1 1 1 0 0" and notices(tab) == []
+}
