@@ -100,6 +100,15 @@ pub fn Manifest.read(text: Str) -> Manifest {
   // The deck starts where the last line about it says, or else at tier 82.
   claim if succeeds { result.deck_tier == stated_deck_tier(lines) }
 
+  // No deck tier is overruled without notice.
+  claim if succeeds {
+    every index, line in lines {
+      if line is :deck_tier(tier) and tier != result.deck_tier {
+        result.skipped.any(bad => bad.line == index + 1)
+      }
+    }
+  }
+
   kinds = read_lines(text)
   found = port_order(lines_of(text), kinds) else fail NoPortOrder {}
   var manifest = Manifest {
