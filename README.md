@@ -15,8 +15,7 @@ The brief doesn't settle these, and each can give a planner a wrong figure.
 
 1. **Should a list be able to give the ship's shape?** Hatch covers are left out, so the extra moves are too few if a cover carries boxes in other rows. A box on a step in the hull shows as unsupported, and one deck tier has to serve every bay. A 45-footer's overhang isn't checked.
 2. **Should the planner confirm the columns and the port order?** A column named `Port` is taken for the destination if no better name is known, even if it's the port of loading. With no `Ports:` label, a title such as `Arrival list, Singapore` is taken for the port order.
-3. **Should two different deck tiers, or ship's names, be reported?** The last counts, with no notice.
-4. **Should earlier lists be kept?** There's one list for all of a browser's tabs. Opening another can be undone for ten seconds, and then any corrections to the old one are gone.
+3. **Should earlier lists be kept?** There's one list for all of a browser's tabs. Opening another can be undone for ten seconds, and then any corrections to the old one are gone.
 
 ## Using it
 
@@ -70,7 +69,7 @@ A line of column names may put the cells in any order, and other columns are ign
 - A 45-footer is treated as a forty-footer, and its overhang isn't checked.
 - A five-digit slot gets back the leading zero that a spreadsheet drops, with a notice.
 - A line with both a length and five or six digits in its cells is a container's, even if it starts with `Vessel` or `Ports`. So is a line with just one of them, unless it names the columns or its label has a colon. To put such a number in a ship's name, write `Ship: Kota, 02501`.
-- Of two ship's names or two deck tiers, the last counts. A second port order is reported.
+- The first port order counts, and so does the first deck tier that can be read. A second port order is reported, and so is a later deck tier that differs. Of two ship's names the last counts, with no notice.
 - A line that can't be read is left out, and an alert above the figures says so. That includes an eleventh box with the very same slot, and any after it.
 
 ## What's proved
@@ -83,6 +82,7 @@ These hold for any list, from its lines and cells up to the values that the view
 - Each line becomes one container, is counted as one repeat or is reported once, unless it's empty, a comment or a heading. A line with a length and a slot is never taken for a heading.
 - A container's number, length, slot and destination are its own line's, in the columns last named. A container's line that has all four right is only reported if it's below the deck's start, or its slot already has ten other boxes.
 - No box is read twice, and a line is counted as a repeat only if an earlier line gave that same box.
+- The deck starts at the first deck tier that can be read, or else at 82. A line that gives another is reported, and one that agrees isn't.
 
 **Ports** (`route.stet`, `manifest.stet`)
 

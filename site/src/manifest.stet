@@ -47,6 +47,7 @@ pub type Reason =
   | crowded(Slot)
   | unclear_columns
   | bad_deck_tier
+  | second_deck_tier
   | second_port_order
 
 pub type NoPortOrder {}
@@ -80,7 +81,8 @@ pub fn Manifest.read(text: Str) -> Manifest {
   // Each line is one container, one repeat or is reported once, unless it's a remark or a heading.
   claim if succeeds and order is some(listed) {
     every index in 0..lines.size {
-      result.times_listed(index + 1) == Int(not is_remark_or_heading(lines, index, listed.at))
+      result.times_listed(index + 1)
+        == Int(not is_remark_or_heading(lines, index, listed.at, result.deck_tier))
     }
   }
 
@@ -97,17 +99,11 @@ pub fn Manifest.read(text: Str) -> Manifest {
   // without cause.
   claim if succeeds { result.is_true_to(lines) }
 
-  // The deck starts where the last line about it says, or else at tier 82.
+  // The deck starts where the first line about it says, or else at tier 82.
   claim if succeeds { result.deck_tier == stated_deck_tier(lines) }
 
   // No deck tier is overruled without notice.
-  claim if succeeds {
-    every index, line in lines {
-      if line is :deck_tier(tier) and tier != result.deck_tier {
-        result.skipped.any(bad => bad.line == index + 1)
-      }
-    }
-  }
+  claim if succeeds { result.reports_other_deck_tiers(lines) }
 
   kinds = read_lines(text)
   found = port_order(lines_of(text), kinds) else fail NoPortOrder {}
@@ -155,10 +151,10 @@ fn Manifest.add_lines(edit self, lines: [Line], order_at: Size) {
   proved require @containers.is_empty() and @skipped.is_empty() and @repeats.is_empty()
   claim identical(@route, old @route) and @deck_tier == old @deck_tier
   claim every index in 0..lines.size {
-    @times_listed(index + 1) == Int(not is_remark_or_heading(lines, index, order_at))
+    @times_listed(index + 1) == Int(not is_remark_or_heading(lines, index, order_at, @deck_tier))
   }
 
-  claim @is_true_to(lines)
+  claim @is_true_to(lines) and @reports_other_deck_tiers(lines)
 
   var columns = Columns {}, listed_in = Map<Slot, List<Container>>()
   for index, kind in lines {
@@ -170,10 +166,11 @@ fn Manifest.add_lines(edit self, lines: [Line], order_at: Size) {
     }
 
     invariant every container in @containers { container.line <= index }
+    invariant @reports_other_deck_tiers(lines[..index])
     invariant identical(@route, old @route) and @deck_tier == old @deck_tier
     invariant every other in 0..lines.size {
       @times_listed(other + 1)
-        == Int(other < index and not is_remark_or_heading(lines, other, order_at))
+        == Int(other < index and not is_remark_or_heading(lines, other, order_at, @deck_tier))
     }
 
     line = index + 1
@@ -189,6 +186,8 @@ fn Manifest.add_lines(edit self, lines: [Line], order_at: Size) {
       :columns(named) => columns = named
       :ports(_) if index > order_at => @skipped.push(Skipped { line, reason: :second_port_order })
       :deck_tier(none) => @skipped.push(Skipped { line, reason: :bad_deck_tier })
+      :deck_tier(some(tier)) if tier != @deck_tier =>
+        @skipped.push(Skipped { line, reason: :second_deck_tier })
       else => {}
     }
   }
@@ -232,7 +231,7 @@ fn ship_name(lines: [Line]) -> Text {
 fn deck_tier_in(lines: [Line]) -> Tier {
   claim result == stated_deck_tier(lines)
 
-  for line in reverse lines {
+  for line in lines {
     if line is :deck_tier(some(tier)) { return tier }
   }
 
@@ -321,11 +320,11 @@ spec fn Manifest.times_listed(self, line: Int) -> Int {
     + @skipped.count(bad => bad.line == line)
 }
 
-spec fn is_remark_or_heading(lines: [Line], index: Int, order_at: Int) -> Bool {
+spec fn is_remark_or_heading(lines: [Line], index: Int, order_at: Int, deck_tier: Tier) -> Bool {
   0 <= index < lines.size and match lines[index] {
     :remark | :ship(_) | :columns(_) => true
     :ports(_) => index <= order_at
-    :deck_tier(tier) => tier is not none
+    :deck_tier(tier) => tier == deck_tier
     :cargo(_) => index == order_at
   }
 }
@@ -423,8 +422,16 @@ spec fn columns_before(lines: [Line], index: Int) -> Columns {
 }
 
 spec fn stated_deck_tier(lines: [Line]) -> Tier {
-  last = lines.last() else return 82
-  if last is :deck_tier(some(tier)) { tier } else { stated_deck_tier(lines[..lines.size - 1]) }
+  first = lines.first() else return 82
+  if first is :deck_tier(some(tier)) { tier } else { stated_deck_tier(lines[1..]) }
+}
+
+spec fn Manifest.reports_other_deck_tiers(self, lines: [Line]) -> Bool {
+  every index, line in lines {
+    if line is :deck_tier(tier) and tier != @deck_tier {
+      @skipped.any(bad => bad.line == index + 1)
+    }
+  }
 }
 
 spec fn is_tally_of(listed_in: Map<Slot, List<Container>>, containers: [Container]) -> Bool {

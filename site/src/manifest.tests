@@ -280,10 +280,17 @@ test "a sheet's first column may be its vessel" {
   expect summary(text) == ["A 40 020182 2"] and Manifest.read(text).ship == ""
 }
 
-test "of two names or two deck tiers, the last counts" {
+test "of two names the last counts, and of two deck tiers the first" {
   manifest = Manifest.read("Ship: A\nDeck tier: 80\n{heading}Ship: B\nDeck tier: 72\nDeck tier: 9")
-  expect manifest.ship == "B" and manifest.deck_tier == 72
+  expect manifest.ship == "B" and manifest.deck_tier == 80
+  expect manifest.skipped.map(skipped => skipped.reason) == [:second_deck_tier, :bad_deck_tier]
 }
+
+// A deck tier that can't be read isn't the first, and each later one is compared with the first.
+expect reasons("Deck tier: 9\nDeck tier: 80\nA,40,020180,Colombo") == [:bad_deck_tier]
+
+expect reasons("Deck tier: 80\nDeck tier: 82\nDeck tier: 82\nDeck tier: 80")
+  == [:second_deck_tier, :second_deck_tier]
 
 test "an empty label may stand over the port order" {
   text = "Ports:\nSingapore, Colombo\nA,40,020182,Colombo\nJeddah, Busan"

@@ -66,6 +66,7 @@ pub fn skip_reason(reason: Reason) -> Text {
     :crowded(slot) => "Slot {slot.code()} is already booked {most_in_one_slot} times over."
     :unclear_columns => "It doesn't name all of Container, Length, Slot and Destination, so the lines under it may be read from the wrong columns."
     :bad_deck_tier => "The deck tier has to be an even number from 70 to 98."
+    :second_deck_tier => "The list already has a deck tier. The first one counts."
     :second_port_order => "The list already has a port order."
   }
 }
