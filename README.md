@@ -9,14 +9,6 @@ It's written in Stet, whose pages are experimental. It has only been tried in Ch
     stet test           # runs the tests, and with --scripts the check of the built site
     stet release        # writes the site to site/dist
 
-## Questions for the owner
-
-The brief doesn't settle these, and each can give a planner a wrong figure.
-
-1. **Should a list be able to give the ship's shape?** Hatch covers are left out, so the extra moves are too few if a cover carries boxes in other rows. A box on a step in the hull shows as unsupported, and one deck tier has to serve every bay. A 45-footer's overhang isn't checked.
-2. **Should the planner confirm the columns and the port order?** A column named `Port` is taken for the destination if no better name is known, even if it's the port of loading. With no `Ports:` label, a title such as `Arrival list, Singapore` is taken for the port order.
-3. **Should earlier lists be kept?** There's one list for all of a browser's tabs. Opening another can be undone for ten seconds, and then any corrections to the old one are gone.
-
 ## Using it
 
 The page opens on a made-up ship. Drop your own list anywhere, or open or paste one. It's kept until you replace it.
@@ -56,21 +48,27 @@ A line of column names may put the cells in any order, and other columns are ign
 
 ### Where the brief was silent
 
-- A list doesn't give the ship's shape. The hold's floor is taken to be tier 02 throughout, so a box on a step in the hull shows as unsupported. Hatch covers are left out, so the deck boxes that one carries in other rows aren't counted. The page says both.
 - Tiers from 70 up are on deck, and the deck starts at 82 unless a line such as `Deck tier: 80` says otherwise. A box from tier 70 up that's below the deck's start is reported and left out.
 - The ship is at Singapore, and ports listed before it come round again at the end. If the port order leaves Singapore out but a box that was read is for it, Singapore is put first. With no such box, the ship is at its first port. A notice says which.
 - Two names are the same port if they differ only in case or in the spaces around them. SGSIN, SG SIN and SIN are Singapore too, but no other code is matched to a name.
-- Commas, semicolons, tabs and arrows separate ports. Spaces do only where nothing else does, and then only if every word is five capitals, like a UN/LOCODE. A spreadsheet's empty cells separate nothing. So `SGSIN, NHAVA SHEVA` is two ports, but `NHAVA SHEVA` alone is taken for two, `SGSIN NHAVA SHEVA` for three, and `SGSIN LKCMB, NLRTM` for two.
-- Where the port order has two or more cells that aren't empty, apart from its label, a quoted one is one port, as in `Singapore, "Portland, OR"`. So `"Singapore, Colombo", Jeddah` is taken for two. A whole port order inside one pair of quotes is split, so `"Portland, OR"` is cut in two if it's the only port, or if a spreadsheet has the whole order in one cell. A name with a comma or a semicolon needs its quotes whatever the list's separator, and can't have a quote of its own.
+- Commas, semicolons, tabs and arrows separate ports. Spaces do only where nothing else does, and then only if every word is five capitals, like a UN/LOCODE. A spreadsheet's empty cells separate nothing. So `SGSIN, NHAVA SHEVA` is two ports, and `SGSIN LKCMB NLRTM,,,` is three.
+- Where the port order has two or more cells that aren't empty, apart from its label, a quoted one is one port, as in `Singapore, "Portland, OR"`. A whole port order inside one pair of quotes is split as if it had none.
 - A port's code in the drawings is its first three letters. A name of five capitals is taken for a UN/LOCODE, and gives its last three, so `BUSAN` is drawn as SAN.
 - A box for an unknown port, or for none, is reported and taken to stay aboard. An alert above the figures counts those boxes, whichever port is chosen. It names up to five such ports as they're first spelled, with the most boxes first and ties in the list's order.
 - A box whose length doesn't suit its bay is reported, and placed by its slot.
 - A line with the same number (in any case), length, slot and port as a box already read is a **repeat** of that box, and adds nothing to any count, drawing or table. A notice says how many there are, and where the first is. If the length, the slot or the port differs, both boxes are kept, and the second is reported as listed twice.
-- A 45-footer is treated as a forty-footer, and its overhang isn't checked.
 - A five-digit slot gets back the leading zero that a spreadsheet drops, with a notice.
 - A line with both a length and five or six digits in its cells is a container's, even if it starts with `Vessel` or `Ports`. So is a line with just one of them, unless it names the columns or its label has a colon. To put such a number in a ship's name, write `Ship: Kota, 02501`.
 - The first port order counts, and so does the first deck tier that can be read. A second port order is reported, and so is a later deck tier that differs. Of two ship's names the last counts, with no notice.
 - A line that can't be read is left out, and an alert above the figures says so. That includes an eleventh box with the very same slot, and any after it.
+
+## Limits
+
+- **A list doesn't give the ship's shape.** The hold's floor is taken to be tier 02 throughout, so a box on a step in the hull shows as unsupported. Hatch covers are left out, so the extra moves are too few if a cover carries boxes in other rows. The page says both. One deck tier serves every bay. A 45-footer is treated as a forty-footer, and its overhang isn't checked.
+- **The planner doesn't confirm the columns or the ports.** A column named `Port` is taken for the destination if no better name is known, even if it's the port of loading. With no `Ports:` label, a title such as `Arrival list, Singapore` is taken for the port order.
+- **Spaces in a port order can still be misread.** `NHAVA SHEVA` alone is taken for two ports, `SGSIN NHAVA SHEVA` for three, and `SGSIN LKCMB, NLRTM` for two. Put a comma between every two ports.
+- **So can quotes.** `"Singapore, Colombo", Jeddah` is taken for two ports. `"Portland, OR"` is cut in two if it's the only port, or if a spreadsheet has put the whole order in one pair of quotes. In a port order, a name with a comma or a semicolon needs its quotes whatever the list's separator, and a quote inside a name is dropped.
+- **One list is kept,** for all of a browser's tabs. Opening another can be undone for ten seconds, and then any corrections to the old one are gone.
 
 ## What's proved
 
