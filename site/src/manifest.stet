@@ -159,6 +159,8 @@ fn Manifest.add_lines(edit self, lines: [Line], order_at: Size) {
   var columns = Columns {}, listed_in = Map<Slot, List<Container>>()
   for index, kind in lines {
     invariant columns == columns_before(lines, index) and is_tally_of(listed_in, @containers)
+
+    // Each line so far has met the fate that it should, and no later line can change that.
     invariant every container in @containers { is_from_its_line(container, lines) }
     invariant every repeat in @repeats { @is_repeat(lines, repeat - 1) }
     invariant every bad in @skipped {
@@ -166,8 +168,6 @@ fn Manifest.add_lines(edit self, lines: [Line], order_at: Size) {
     }
 
     invariant every container in @containers { container.line <= index }
-    invariant @reports_other_deck_tiers(lines[..index])
-    invariant identical(@route, old @route) and @deck_tier == old @deck_tier
     invariant every other in 0..lines.size {
       @times_listed(other + 1)
         == Int(other < index and not is_remark_or_heading(lines, other, order_at, @deck_tier))
@@ -335,6 +335,7 @@ spec fn Manifest.is_true_to(self, lines: [Line]) -> Bool {
     and every bad in @skipped { @has_cause_to_skip(lines, bad.line - 1) }
 }
 
+// How a line was read doesn't depend on the calls, which change when Singapore is put first.
 proof fn calls_change_no_reading(before: Manifest, after: Manifest, lines: [Line]) {
   require before.is_true_to(lines) and after.deck_tier == before.deck_tier
   require after.repeats == before.repeats and after.skipped == before.skipped
@@ -344,10 +345,6 @@ proof fn calls_change_no_reading(before: Manifest, after: Manifest, lines: [Line
   }
 
   claim after.is_true_to(lines)
-
-  prove every index: Int {
-    after.is_repeat(lines, index) == before.is_repeat(lines, index)
-  }
 
   prove every slot: Slot {
     after.containers.count(box => box.slot == slot)

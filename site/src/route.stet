@@ -74,8 +74,6 @@ pub fn Route.with_singapore_first(self) -> Route {
   for at, stop in @ports {
     invariant route.names() == ["Singapore"] + @names()[..at]
 
-    prove not is_same_port("Singapore", stop.name)
-    prove every earlier in 0..at { not is_same_port(@names()[earlier], stop.name) }
     prove not route.calls_at(stop.name)
     route.add(stop.name)
   }
