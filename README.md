@@ -72,7 +72,7 @@ A line of column names may put the cells in any order, and other columns are ign
 
 ## What's proved
 
-These hold for any list, from its lines and cells up to the values that the views draw. They don't say that the code never panics or always finishes. "The same port" relies on Stet's `unicode.name_key`.
+These hold for any list, from its lines and cells up to the values that the views draw. They don't say that the code never panics or always finishes. "The same port", and a repeat's same number, rely on Stet's `unicode.name_key`.
 
 **Reading** (`slot.stet`, `cells.stet`, `line.stet`, `manifest.stet`)
 
@@ -116,7 +116,7 @@ These hold for any list, from its lines and cells up to the values that the view
 
 ## What's only tested
 
-- Splitting a list into lines and cells. Recognizing a heading, and reading the ports, the deck tier or the column names from it. Which reason an unread line is given, and the count of padded slots.
+- Splitting a list into lines and cells. Recognizing a heading, and reading the ports, the deck tier or the column names from it. Which reason an unread line is given, the count of padded slots, and which repeat the notice gives as the first.
 - Laying out the drawings, which of two boxes in a slot is drawn, which bay a box is put down to, the ports' short codes, and how many other boxes a double booking names.
 - That the alert names each unknown port once, as first spelled, and how it orders ties.
 - That the views draw the proved values, for the chosen port and the open list. Page tests read back the figures, the lists, the "Reload" marks, and where boxes are drawn. One loads a ship of 13,824 containers.
