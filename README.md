@@ -41,10 +41,27 @@ A line of column names may put the cells in any order, and other columns are ign
 
 - A slot is a bay, a row and a tier, of two digits each. Even rows are to port, odd ones to starboard, and 00 is on the centerline.
 - A box in an even bay occupies both neighboring odd bays. Two boxes that occupy the same odd bay, row and tier are both **double-booked**.
-- A box is **unsupported** unless it's on the floor of the hold or on the hatch cover, or each of its ends is on the end of a box in the tier below. So a forty-footer can stand on two twenty-footers, but not the other way round.
+- A box is **unsupported** unless each of its ends is on its own bay's floor or deck, or on the end of a box in the tier below. So a forty-footer can stand on two twenty-footers, or on a step and a twenty-footer, but a twenty-footer can't stand on a forty-footer.
 - To reach a container, every box **above** it in its row is lifted, on deck too, and so is every box above those. A forty-footer in the way brings in the stack over its other half.
-- A lifted box **needs reloading** if it's for a later port, and never if it leaves at the same one. A container under such a box is **buried**.
+- A lifted box **needs reloading** if it's for a later port, and never if it leaves at the same one. A container with such a box among its lifts is **buried**.
 - Each box that needs reloading is **one extra move**, however many it blocks.
+
+### The ship's shape
+
+A list may have any number of these lines, anywhere:
+
+    Floor: bays 02 06, rows 05 07, tier 06
+    Cover: bays 02 06 10, rows 04 02 01 03
+
+The parts come in that order. Case, a plural's s and leading zeros don't matter, `rows all` means every row, and an even bay means both its odd neighbors. A line with a part missing or left over, or an impossible bay, row or tier, is reported, and none of it counts.
+
+- A **floor** below tier 70 is the hold's in those bays and rows, and one from 70 up is where the deck starts there. Of two lines for one place's hold, or its deck, the higher counts. Other places keep tier 02 and the list's deck tier.
+- A box with either half below its floor or deck is reported and left out. A slot's tier is counted from the higher of its halves' floors.
+- There's one **cover** for each bay named, over just those rows. The same cover twice is one. A line that would make two different covers overlap is reported, so the earlier line counts.
+- A hold box is under a cover, and a deck box at any height is on it, if either half is in its bays and rows.
+- Lifting a hold box opens every cover that it's under. Every box still aboard on those is lifted first, with the boxes above those. Lifting a deck box opens none, and a cover is never a lift or an extra move.
+- If a list has covers, a sixth figure counts those to open at the chosen port, and the cross sections mark them.
+- The caution about floors goes once a hold's floor is given. Those about covers go once every hold box in the list is under one, so a list with only deck boxes has none.
 
 ### Where the brief was silent
 
