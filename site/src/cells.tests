@@ -75,7 +75,7 @@ test "a sheet gives back what was entered in it" (entry: Entry, remarks: List<Li
   }
 
   manifest = Manifest.read(saved(rows, each(Separator.all), each(Quoting.all)))
-  expect manifest.skipped == [] and manifest.ship == "Kota Test" and manifest.deck_tier == 80
+  expect manifest.skipped == [] and manifest.ship == "Kota Test" and manifest.floors.deck_tier == 80
   expect manifest.route.ports.map(stop => stop.name) == ports[5..] + ports[..5]
   expect manifest.containers.map(
     box => "{box.number}|{box.feet}|{box.slot.code()}|{box.destination}"

@@ -1,6 +1,6 @@
 // What's wrong with each container's place in the list.
+import ./floors { Floors }
 import ./manifest { Manifest }
-import ./slot { Tier }
 import ./stow { Stow }
 import ./support { Support, is_unsupported, support_of }
 
@@ -26,7 +26,7 @@ pub spec fn are_faults_of(faults: [Fault], manifest: Manifest, stow: Stow, id: I
   own = stow.containers[id]
   faults.any(fault => fault is :double_booked(_, _)) == stow.is_double_booked(id)
     and faults.any(fault => fault is :unsupported(_))
-      == is_unsupported(stow, own.slot, manifest.deck_tier)
+      == is_unsupported(stow, own.slot, manifest.floors)
     and faults.has(:wrong_bay) == ((own.feet > 20) == (own.slot.bay % 2 == 1))
     and faults.has(:unknown_port) == (own.call >= manifest.route.ports.size)
     and faults.any(fault => fault is :repeated_number(_))
@@ -39,8 +39,7 @@ spec fn is_rightly_explained(fault: Fault, manifest: Manifest, stow: Stow, id: I
   0 <= id < stow.size() and match fault {
     :double_booked(other, _) =>
       other < stow.size() and other != id and stow.slot(other).overlaps(stow.slot(id))
-    :unsupported(support) =>
-      support != :firm and support == support_of(stow, id, manifest.deck_tier)
+    :unsupported(support) => support != :firm and support == support_of(stow, id, manifest.floors)
     :repeated_number(other) => other < id and have_same_number(stow, other, id)
     :wrong_bay | :unknown_port => true
   }
@@ -88,22 +87,22 @@ fn faults_of(manifest: Manifest, stow: Stow, id: Size, first_with_number: Size) 
   proved require is_first_with_number(stow, first_with_number, id)
   claim are_faults_of(result, manifest, stow, id)
 
-  var faults = placing_faults(stow, id, manifest.deck_tier)
+  var faults = placing_faults(stow, id, manifest.floors)
   if stow.call(id) >= manifest.route.ports.size { faults.push(:unknown_port) }
   if first_with_number != id { faults.push(:repeated_number(first_with_number)) }
   faults
 }
 
-fn placing_faults(stow: Stow, id: Size, deck_tier: Tier) -> List<Fault> {
+fn placing_faults(stow: Stow, id: Size, floors: Floors) -> List<Fault> {
   require id < stow.size()
   claim result.any(fault => fault is :double_booked(_, _))
     == any other in 0..stow.size() { other != id and stow.slot(other).overlaps(stow.slot(id)) }
-  claim result.any(fault => fault is :unsupported(_)) == (support_of(stow, id, deck_tier) != :firm)
+  claim result.any(fault => fault is :unsupported(_)) == (support_of(stow, id, floors) != :firm)
 
   var faults = List<Fault>()
   others = stow.clashes(id).into_list()
   if others.min() is some(other) { faults.push(:double_booked(other, others.size)) }
-  support = support_of(stow, id, deck_tier)
+  support = support_of(stow, id, floors)
   if support != :firm { faults.push(:unsupported(support)) }
   container = stow.containers[id]
   if (container.feet > 20) != container.slot.is_forty_foot() { faults.push(:wrong_bay) }

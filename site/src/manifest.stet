@@ -1,6 +1,7 @@
 // Reads a stowage list: a few heading lines, and then a line for each container.
 import unicode
 import ./cells { cells_of, lines_of, read_feet }
+import ./floors { Floors }
 import ./line {
   Columns, Line, has_length_and_slot, is_like_column_names, is_remark, read_lines, unlabeled_ports,
 }
@@ -18,8 +19,7 @@ pub type Manifest {
   pub readonly route: Route,
   // Whether Singapore is only on the route because some of the containers are for it.
   pub readonly is_singapore_added: Bool,
-  // The tier that stands on the hatch covers.
-  pub readonly deck_tier: Tier,
+  pub readonly floors: Floors,
   pub readonly containers: List<Container>,
   pub readonly skipped: List<Skipped>,
   // The numbers of the lines that only repeat a container, in order.
@@ -30,7 +30,7 @@ pub type Manifest {
   // Each container has the call of the port that it's for.
   claim every container in @containers { @route.is_call_for(container.call, container.destination) }
   // None is on deck below the deck's first tier, where the drawings have no place for it.
-  claim every container in @containers { not (70 <= container.slot.tier < @deck_tier) }
+  claim every container in @containers { not (70 <= container.slot.tier < @floors.deck_tier) }
   // No box is here twice, so nothing that's worked out from these can count one twice.
   claim every later in 0..@containers.size {
     every earlier in 0..later { not is_same_box(@containers[earlier], @containers[later]) }
@@ -82,7 +82,7 @@ pub fn Manifest.read(text: Str) -> Manifest {
   claim if succeeds and order is some(listed) {
     every index in 0..lines.size {
       result.times_listed(index + 1)
-        == Int(not is_remark_or_heading(lines, index, listed.at, result.deck_tier))
+        == Int(not is_remark_or_heading(lines, index, listed.at, result.floors.deck_tier))
     }
   }
 
@@ -100,7 +100,7 @@ pub fn Manifest.read(text: Str) -> Manifest {
   claim if succeeds { result.is_true_to(lines) }
 
   // The deck starts where the first line about it says, or else at tier 82.
-  claim if succeeds { result.deck_tier == stated_deck_tier(lines) }
+  claim if succeeds { result.floors.deck_tier == stated_deck_tier(lines) }
 
   // No deck tier is overruled without notice.
   claim if succeeds { result.reports_other_deck_tiers(lines) }
@@ -111,7 +111,7 @@ pub fn Manifest.read(text: Str) -> Manifest {
     ship: ship_name(kinds),
     route: Route(found.names),
     is_singapore_added: false,
-    deck_tier: deck_tier_in(kinds),
+    floors: Floors(deck_tier_in(kinds), []),
     containers: [],
     skipped: [],
     repeats: [],
@@ -133,7 +133,7 @@ pub fn Manifest.read(text: Str) -> Manifest {
 fn Manifest.put_singapore_first(edit self) {
   proved require every stop in @route.ports { not means_singapore(stop.name) }
   claim @route.names() == ["Singapore"] + old @route.names() and @route.starts_at_singapore()
-  claim @is_singapore_added and @deck_tier == old @deck_tier
+  claim @is_singapore_added and identical(@floors, old @floors)
   claim @repeats == old @repeats and @skipped == old @skipped
   claim @containers.size == old @containers.size
   claim every id, container in @containers {
@@ -149,9 +149,10 @@ fn Manifest.put_singapore_first(edit self) {
 
 fn Manifest.add_lines(edit self, lines: [Line], order_at: Size) {
   proved require @containers.is_empty() and @skipped.is_empty() and @repeats.is_empty()
-  claim identical(@route, old @route) and @deck_tier == old @deck_tier
+  claim identical(@route, old @route) and identical(@floors, old @floors)
   claim every index in 0..lines.size {
-    @times_listed(index + 1) == Int(not is_remark_or_heading(lines, index, order_at, @deck_tier))
+    @times_listed(index + 1)
+      == Int(not is_remark_or_heading(lines, index, order_at, @floors.deck_tier))
   }
 
   claim @is_true_to(lines) and @reports_other_deck_tiers(lines)
@@ -169,8 +170,9 @@ fn Manifest.add_lines(edit self, lines: [Line], order_at: Size) {
 
     invariant every container in @containers { container.line <= index }
     invariant every other in 0..lines.size {
-      @times_listed(other + 1)
-        == Int(other < index and not is_remark_or_heading(lines, other, order_at, @deck_tier))
+      @times_listed(other + 1) == Int(
+        other < index and not is_remark_or_heading(lines, other, order_at, @floors.deck_tier)
+      )
     }
 
     line = index + 1
@@ -186,7 +188,7 @@ fn Manifest.add_lines(edit self, lines: [Line], order_at: Size) {
       :columns(named) => columns = named
       :ports(_) if index > order_at => @skipped.push(Skipped { line, reason: :second_port_order })
       :deck_tier(none) => @skipped.push(Skipped { line, reason: :bad_deck_tier })
-      :deck_tier(some(tier)) if tier != @deck_tier =>
+      :deck_tier(some(tier)) if tier != @floors.deck_tier =>
         @skipped.push(Skipped { line, reason: :second_deck_tier })
       else => {}
     }
@@ -248,12 +250,14 @@ fn Manifest.add(
 ) fails Reason {
   proved require is_tally_of(listed_in, @containers)
   claim is_tally_of(listed_in, @containers)
-  claim if fails and slot_if_valid(cells, columns, @deck_tier) is some(slot) {
+  claim if fails and slot_if_valid(cells, columns, @floors.deck_tier) is some(slot) {
     @containers.count(container => container.slot == slot) >= 10
       and not @containers.any(container => is_box_in(cells, columns, container))
   }
 
-  claim identical(@route, old @route) and @deck_tier == old @deck_tier and @skipped == old @skipped
+  claim identical(@route, old @route)
+    and identical(@floors, old @floors)
+    and @skipped == old @skipped
   spec is_repeat = old @containers.any(container => is_box_in(cells, columns, container))
   claim if fails or is_repeat { @containers == old @containers }
   claim @repeats == if succeeds and is_repeat { old @repeats + [line] } else { old @repeats }
@@ -271,8 +275,8 @@ fn Manifest.add(
   if number.is_empty() { fail Reason.no_number }
   feet = read_feet(length) else fail Reason.bad_length(length)
   slot = read_slot(code) catch error { fail Reason.bad_slot(code, error) }
-  if slot.is_on_deck() and slot.tier < @deck_tier {
-    fail Reason.below_deck_tier(slot.tier, @deck_tier)
+  if slot.is_on_deck() and slot.tier < @floors.deck_tier {
+    fail Reason.below_deck_tier(slot.tier, @floors.deck_tier)
   }
 
   call = @route.call_for(destination) else @route.ports.size
@@ -337,7 +341,7 @@ spec fn Manifest.is_true_to(self, lines: [Line]) -> Bool {
 
 // How a line was read doesn't depend on the calls, which change when Singapore is put first.
 proof fn calls_change_no_reading(before: Manifest, after: Manifest, lines: [Line]) {
-  require before.is_true_to(lines) and after.deck_tier == before.deck_tier
+  require before.is_true_to(lines) and identical(after.floors, before.floors)
   require after.repeats == before.repeats and after.skipped == before.skipped
   require after.containers.size == before.containers.size
   require every id, container in after.containers {
@@ -394,7 +398,7 @@ spec fn Manifest.has_cause_to_skip(self, lines: [Line], index: Int) -> Bool {
   :cargo(content) = lines[index] else return true
   columns = columns_before(lines, index)
   cells = cells_of(content, port_column: columns.destination)
-  slot = slot_if_valid(cells, columns, @deck_tier) else return true
+  slot = slot_if_valid(cells, columns, @floors.deck_tier) else return true
   @containers.count(container => container.slot == slot) >= 10 and not @is_repeat(lines, index)
 }
 
@@ -425,7 +429,7 @@ spec fn stated_deck_tier(lines: [Line]) -> Tier {
 
 spec fn Manifest.reports_other_deck_tiers(self, lines: [Line]) -> Bool {
   every index, line in lines {
-    if line is :deck_tier(tier) and tier != @deck_tier {
+    if line is :deck_tier(tier) and tier != @floors.deck_tier {
       @skipped.any(bad => bad.line == index + 1)
     }
   }

@@ -23,7 +23,7 @@ test "a list gives its ship, its ports and its containers" {
     BBBU2, 20, 050002, singapore
     """
   manifest = Manifest.read(text)
-  expect manifest.ship == "Kota Test" and manifest.skipped == [] and manifest.deck_tier == 82
+  expect manifest.ship == "Kota Test" and manifest.skipped == [] and manifest.floors.deck_tier == 82
   expect summary(text) == ["AAAU1 40 020182 2", "BBBU2 20 050002 0"]
   expect manifest.containers.map(box => box.line) == [6, 7]
 }
@@ -282,7 +282,7 @@ test "a sheet's first column may be its vessel" {
 
 test "of two names the last counts, and of two deck tiers the first" {
   manifest = Manifest.read("Ship: A\nDeck tier: 80\n{heading}Ship: B\nDeck tier: 72\nDeck tier: 9")
-  expect manifest.ship == "B" and manifest.deck_tier == 80
+  expect manifest.ship == "B" and manifest.floors.deck_tier == 80
   expect manifest.skipped.map(skipped => skipped.reason) == [:second_deck_tier, :bad_deck_tier]
 }
 

@@ -152,8 +152,7 @@ pub fn Call.blocked_by(self, id: Size) -> List<Size> {
 }
 
 pub fn Plan.unsupported_count(self) -> Int {
-  claim result
-    == @stow.containers.count(box => is_unsupported(@stow, box.slot, @manifest.deck_tier))
+  claim result == @stow.containers.count(box => is_unsupported(@stow, box.slot, @manifest.floors))
 
   @faults.count(faults => faults.any(fault => fault is :unsupported(_)))
 }

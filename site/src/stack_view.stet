@@ -87,9 +87,9 @@ view Axes(stack: Stack, height: Int) {
   for bay in Int(stack.first_bay)..=stack.last_bay by 2 {
     <text x={left_of(stack, bay) + bay_length / 2} y={height - 2}>{bay.zero_pad(2)}</text>
   }
-  if stack.tiers.has(desk.plan.manifest.deck_tier) {
+  if stack.tiers.has(desk.plan.manifest.floors.deck_tier) {
     length = left_of(stack, stack.last_bay) + bay_length - margin
-    top = top_of(stack, desk.plan.manifest.deck_tier) + box_height
+    top = top_of(stack, desk.plan.manifest.floors.deck_tier) + box_height
     <rect class="hatch" x={margin} y={top + 2} width={length} height="3" rx="1.5"/>
   }
 }

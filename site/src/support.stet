@@ -1,5 +1,6 @@
 // Whether a container has something to stand on.
-import ./slot { Bay, Slot, Tier, lowest_hold_tier }
+import ./floors { Floors }
+import ./slot { Bay, Slot }
 import ./stow { Stow }
 
 pub type Support =
@@ -8,33 +9,36 @@ pub type Support =
   | overhanging(empty_bay: Bay)  // Only half of a forty-footer has something below it.
   | mid_roof  // An end is on the middle of a forty-footer, which has no corner posts there.
 
-// `deck_tier` is the tier that stands on the hatch covers.
-pub fn support_of(stow: Stow, id: Size, deck_tier: Tier) -> Support {
+pub fn support_of(stow: Stow, id: Size, floors: Floors) -> Support {
   require id < stow.size()
   spec own = stow.slot(id)
-  spec needs_a_box = own.tier != 2 and own.tier != deck_tier
-  spec has_fore = has_box_under(stow, own, own.fore_bay())
-  spec has_aft = has_box_under(stow, own, own.aft_bay())
-  claim (result is :firm) == (not needs_a_box or has_posts_under(stow, own))
-  claim (result is :floating) == (needs_a_box and not has_fore and not has_aft)
-  claim if result is :overhanging(bay) { own.occupies(bay) and not has_box_under(stow, own, bay) }
+  spec has_fore = has_anything_under(stow, own, floors, own.fore_bay())
+  spec has_aft = has_anything_under(stow, own, floors, own.aft_bay())
+  claim (result is :firm) == not is_unsupported(stow, own, floors)
+  claim (result is :floating) == (not has_fore and not has_aft)
+  claim if result is :overhanging(bay) {
+    own.occupies(bay) and not has_anything_under(stow, own, floors, bay)
+  }
+
   claim if result is :mid_roof { has_fore and has_aft }
 
   // Nothing that's called firm has thin air under any part of it.
-  claim if result is :firm and needs_a_box { has_fore and has_aft }
+  claim if result is :firm { has_fore and has_aft }
 
   slot = stow.slot(id)
-  if slot.tier == lowest_hold_tier or slot.tier == deck_tier { return :firm }
-
-  below = stow.occupants(Slot { ..slot, tier: slot.tier - 2 })
   (fore, aft) = (slot.fore_bay(), slot.aft_bay())
-  if below.any(other => stow.slot(other).fore_bay() == fore)
-      and below.any(other => stow.slot(other).aft_bay() == aft) {
+  is_fore_on_floor = slot.tier == floors.under_half(slot, fore)
+  is_aft_on_floor = slot.tier == floors.under_half(slot, aft)
+  if is_fore_on_floor and is_aft_on_floor { return :firm }
+
+  below = stow.stacked_with(slot).filter(other => stow.slot(other).tier == slot.tier - 2)
+  if (is_fore_on_floor or below.any(other => stow.slot(other).fore_bay() == fore))
+      and (is_aft_on_floor or below.any(other => stow.slot(other).aft_bay() == aft)) {
     return :firm
   }
 
-  is_fore_filled = below.any(other => stow.slot(other).fills(fore))
-  is_aft_filled = below.any(other => stow.slot(other).fills(aft))
+  is_fore_filled = is_fore_on_floor or below.any(other => stow.slot(other).fills(fore))
+  is_aft_filled = is_aft_on_floor or below.any(other => stow.slot(other).fills(aft))
   match (is_fore_filled, is_aft_filled) {
     (false, false) => :floating
     (false, true) => :overhanging(fore)
@@ -43,27 +47,26 @@ pub fn support_of(stow: Stow, id: Size, deck_tier: Tier) -> Support {
   }
 }
 
-// It's not on the hold's floor or the hatch cover, and an end of it has no other box's end below.
-pub spec fn is_unsupported(stow: Stow, slot: Slot, deck_tier: Tier) -> Bool {
-  slot.tier != 2 and slot.tier != deck_tier and not has_posts_under(stow, slot)
+// A container's weight goes through its corners, so each end has to be on its own bay's floor or
+// deck, or on the end of another box.
+pub spec fn is_unsupported(stow: Stow, slot: Slot, floors: Floors) -> Bool {
+  is_fore_held = slot.tier == floors.stated(slot, slot.fore_bay()) or any id in 0..stow.size() {
+    is_one_tier_down(stow.slot(id), slot) and stow.slot(id).fore_bay() == slot.fore_bay()
+  }
+
+  is_aft_held = slot.tier == floors.stated(slot, slot.aft_bay()) or any id in 0..stow.size() {
+    is_one_tier_down(stow.slot(id), slot) and stow.slot(id).aft_bay() == slot.aft_bay()
+  }
+
+  not (is_fore_held and is_aft_held)
 }
 
 spec fn is_one_tier_down(lower: Slot, upper: Slot) -> Bool {
   lower.row == upper.row and lower.tier == upper.tier - 2
 }
 
-spec fn has_box_under(stow: Stow, slot: Slot, odd_bay: Int) -> Bool {
-  any id in 0..stow.size() {
+spec fn has_anything_under(stow: Stow, slot: Slot, floors: Floors, odd_bay: Bay) -> Bool {
+  slot.tier == floors.stated(slot, odd_bay) or any id in 0..stow.size() {
     is_one_tier_down(stow.slot(id), slot) and stow.slot(id).occupies(odd_bay)
   }
-}
-
-// A container's weight goes through its corners, so each end has to be on the end of another.
-spec fn has_posts_under(stow: Stow, slot: Slot) -> Bool {
-  (any id in 0..stow.size() {
-    is_one_tier_down(stow.slot(id), slot) and stow.slot(id).fore_bay() == slot.fore_bay()
-  })
-    and (any id in 0..stow.size() {
-      is_one_tier_down(stow.slot(id), slot) and stow.slot(id).aft_bay() == slot.aft_bay()
-    })
 }

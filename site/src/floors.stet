@@ -1,0 +1,89 @@
+// Where the hold's floor is, and where the deck starts, in each bay and row.
+import ./slot { Bay, Row, Slot, Tier, lowest_deck_tier, lowest_hold_tier }
+
+// What one line of a list gives. From tier 70 up, it's the deck's start.
+pub data Floor { bays: Set<Bay>, rows: Set<Row>, tier: Tier }
+
+// An odd bay, a row, and whether it's their deck or their hold.
+type Place = (Int, Int, Bool)
+
+pub type Floors {
+  // Where the deck starts, in the places that aren't given one of their own.
+  pub readonly deck_tier: Tier,
+  pub readonly given: List<Floor>,
+  highest: Map<Place, Tier>,
+}
+  claim every place: Place { @highest.get(place) == highest_given(@given, place) }
+
+pub fn Floors.new(deck_tier: Tier, take given: List<Floor>) -> Floors {
+  claim result.deck_tier == deck_tier and identical(result.given, given)
+
+  var highest = Map<Place, Tier>()
+  for at, floor in given {
+    invariant every place: Place { highest.get(place) == highest_given(given[..at], place) }
+
+    lay(edit highest, floor)
+  }
+
+  Floors { deck_tier, given, highest }
+}
+
+fn lay(edit highest: Map<Place, Tier>, floor: Floor) {
+  for bay in floor.bays {
+    for row in floor.rows {
+      slot = Slot { bay, row, tier: floor.tier }
+      raise(edit highest, (slot.fore_bay(), row, slot.is_on_deck()), floor.tier)
+      raise(edit highest, (slot.aft_bay(), row, slot.is_on_deck()), floor.tier)
+    }
+  }
+}
+
+fn raise(edit highest: Map<Place, Tier>, place: Place, tier: Tier) {
+  edit known = highest.get_or_insert(place, tier)
+  known = max(known, tier)
+}
+
+// The lowest tier for the half of the slot that's in this odd bay: the deck's if the slot is on
+// deck, and otherwise the hold's.
+pub fn Floors.under_half(self, slot: Slot, odd_bay: Bay) -> Tier {
+  claim result == @stated(slot, odd_bay)
+
+  usual = if slot.is_on_deck() { @deck_tier } else { lowest_hold_tier }
+  @highest.get((odd_bay, slot.row, slot.is_on_deck())) else usual
+}
+
+// The higher of the floors under the slot's halves.
+pub fn Floors.under(self, slot: Slot) -> Tier {
+  claim (slot.tier < result) == @is_below(slot)
+
+  max(@under_half(slot, slot.fore_bay()), @under_half(slot, slot.aft_bay()))
+}
+
+// The rest of this file is the terms that the claims are written in.
+
+pub spec fn Floors.stated(self, slot: Slot, odd_bay: Bay) -> Tier {
+  highest_given(@given, (odd_bay, slot.row, slot.tier >= 70))
+    else (if slot.tier >= 70 { @deck_tier } else { 2 })
+}
+
+pub spec fn Floors.is_below(self, slot: Slot) -> Bool {
+  slot.tier < @stated(slot, slot.fore_bay()) or slot.tier < @stated(slot, slot.aft_bay())
+}
+
+spec fn highest_given(floors: [Floor], place: Place) -> Tier? {
+  last = try floors.last()
+  earlier = highest_given(floors[..floors.size - 1], place)
+  if last.is_for(place) { higher(earlier, last.tier) } else { earlier }
+}
+
+spec fn higher(known: Tier?, tier: Tier) -> Tier {
+  if known is some(other) and other > tier { other } else { tier }
+}
+
+spec fn Floor.is_for(self, place: Place) -> Bool {
+  (odd_bay, row, is_deck) = place
+  is_deck == (@tier >= 70)
+    and (any named in @rows { named == row })
+    and odd_bay % 2 == 1
+    and any bay in @bays { odd_bay - 1 <= bay <= odd_bay + 1 }
+}
