@@ -24,7 +24,7 @@ var chosen_group: Size? = none
 pub live list: Text = @saved.value.list else sample_list
 pub live is_sample = @list == sample_list
 pub live plan = plan_for(@list)
-pub live frame = Frame(@plan.stow.containers, @plan.manifest.floors.deck_tier)
+pub live frame = Frame(@plan.stow.containers, @plan.manifest.floors)
 pub live call = @plan.calls[@call_index]
 pub live selected = @chosen else hardest_to_reach(@plan, @call)
 

@@ -9,13 +9,27 @@ fn has_end_under(boxes: [SmallBox], box: SmallBox, end: fn(List<Int>) -> Int?) -
   })
 }
 
-test "a list's faults are those that comparing every pair finds" (listed: List<SmallBox>) {
-  lines = List.filled_by(listed.size, id => "A{id},40,{listed[id].slot().code()},Jeddah")
-  plan = plan_of([lines.join("\n")])
+// The level that this half of a box stands on, if no box is under it. Each of `steps` gives a floor
+// in its own bay, row and level.
+fn floor_level(steps: [SmallBox], box: SmallBox, bay: Int) -> Int {
+  bottom = if box.level < 3 { 0 } else { 3 }
+  here = steps.filter(step => step.row == box.row and step.odd_bays().has(bay))
+  [bottom + 2, bottom + 1].first_where(level => here.any(step => step.level == level)) else bottom
+}
 
-  // The reader leaves out an eleventh box with the very same slot.
+test "a list's faults are those that comparing every pair finds" (
+  listed: List<SmallBox>,
+  drawn_steps: List<SmallBox>,
+) {
+  steps = drawn_steps[..min(drawn_steps.size, each(0, 5))]
+  floors = steps.map(step => "Floor: bay {step.bay}, row {step.row}, tier {step.slot().tier}")
+  lines = List.filled_by(listed.size, id => "A{id},40,{listed[id].slot().code()},Jeddah")
+  plan = plan_of([(lines + floors).join("\n")])
+
+  // The reader leaves out a box below its floor, and an eleventh with the very same slot.
   var boxes = List<SmallBox>()
   for box in listed {
+    if box.odd_bays().any(bay => box.level < floor_level(steps, box, bay)) { continue }
     if boxes.count(other => other.slot() == box.slot()) < 10 { boxes.push(box) }
   }
 
@@ -23,9 +37,9 @@ test "a list's faults are those that comparing every pair finds" (listed: List<S
   var double_booked = 0, unsupported = 0
   for id, box in boxes {
     clashes = boxes.count(other => other.level == box.level and other.is_in_line_with(box)) - 1
-    is_firm = box.level is 0 | 3
-      or (has_end_under(boxes, box, bays => bays.min())
-        and has_end_under(boxes, box, bays => bays.max()))
+    on_floor = box.odd_bays().map(bay => box.level == floor_level(steps, box, bay))
+    is_firm = (on_floor.first() == true or has_end_under(boxes, box, bays => bays.min()))
+      and (on_floor.last() == true or has_end_under(boxes, box, bays => bays.max()))
     faults = plan.faults[id]
     expect faults.sum(fault => if fault is :double_booked(_, count) { count } else { 0 }) == clashes
     expect faults.count(fault => fault is :unsupported(_)) == Int(not is_firm)

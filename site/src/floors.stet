@@ -59,6 +59,14 @@ pub fn Floors.under(self, slot: Slot) -> Tier {
   max(@under_half(slot, slot.fore_bay()), @under_half(slot, slot.aft_bay()))
 }
 
+// Whether a line of the list puts a floor above either half of the slot. If so, no deck tier would
+// make room for it.
+pub fn Floors.is_given_above(self, slot: Slot) -> Bool {
+  [slot.fore_bay(), slot.aft_bay()].any(
+    bay => @highest.get((bay, slot.row, slot.is_on_deck())) is some(tier) and tier > slot.tier
+  )
+}
+
 // The rest of this file is the terms that the claims are written in.
 
 pub spec fn Floors.stated(self, slot: Slot, odd_bay: Bay) -> Tier {

@@ -1,6 +1,7 @@
-// The grid that the drawings are laid on. A list doesn't give the ship's shape, so the grid is the
-// smallest that has room for every container.
-import ./slot { Bay, Row, Slot, Tier }
+// The grid that the drawings are laid on. A list needn't give the ship's whole shape, so the grid
+// is the smallest that has room for every container, and for the shape that it does give.
+import ./floors { Floors }
+import ./slot { Bay, Row, Slot, Tier, all_rows }
 import ./stow { Container }
 
 // Even an empty hold or deck is drawn this many tiers high.
@@ -20,18 +21,27 @@ pub data Frame {
   deck_height: Size,
 }
 
-pub fn Frame.new(containers: [Container], deck_tier: Tier) -> Frame {
+pub fn Frame.new(containers: [Container], floors: Floors) -> Frame {
   slots = containers.map(container => container.slot)
+    + floors.given.flat_map(floor => aft_edge(floor.bays.keys(), floor.rows, floor.tier))
   hold = slots.filter(slot => not slot.is_on_deck())
   has_center_row = slots.any(slot => slot.row == 0)
-  deck_tiers = tiers_from(deck_tier, slots.filter(slot => slot.is_on_deck()))
+  deck_tiers = tiers_around(floors.deck_tier, slots.filter(slot => slot.is_on_deck()))
   Frame {
     groups: bay_groups(slots),
     rows: rows_across(slots, has_center_row),
     hold_rows: rows_across(if hold.is_empty() { slots } else { hold }, has_center_row),
-    tiers: deck_tiers + tiers_from(2, hold),
+    tiers: deck_tiers + tiers_around(2, hold),
     deck_height: deck_tiers.size,
   }
+}
+
+// The slots that a part of the ship's shape needs room for. They're in an odd bay, so that only the
+// containers decide how bays are paired. "All rows" says nothing of how broad the ship is.
+fn aft_edge(bays: [Bay], rows: Set<Row>, tier: Tier) -> List<Slot> {
+  last = Slot { bay: bays.max() else return [], row: 1, tier }
+  named: List<Row> = if rows.size == all_rows.size { [last.row] } else { rows.keys() }
+  named.map(row => Slot { bay: last.aft_bay(), row, tier })
 }
 
 fn rows_across(slots: [Slot], has_center_row: Bool) -> List<Row> {
@@ -46,8 +56,12 @@ fn rows_across(slots: [Slot], has_center_row: Bool) -> List<Row> {
   rows
 }
 
-fn tiers_from(lowest: Tier, slots: [Slot]) -> List<Tier> {
-  highest = max(lowest + 2 * (least_tiers - 1), slots.map(slot => Int(slot.tier)).max() else 0)
+fn tiers_around(usual_floor: Tier, slots: [Slot]) -> List<Tier> {
+  var lowest: Int = usual_floor, highest = usual_floor + 2 * (least_tiers - 1)
+  for slot in slots {
+    (lowest, highest) = (min(lowest, slot.tier), max(highest, slot.tier))
+  }
+
   List
     .filled_by((highest - lowest) / 2 + 1, step => highest - 2 * step)
     .filter_map(tier => Tier.of(tier))

@@ -1,7 +1,10 @@
-import ./helpers { at }
+import ./helpers { at, plan_of }
 
 fn frame_for(slots: [Slot], deck_tier: Tier = 82) -> Frame {
-  Frame(slots.map(slot => Container { number: "A", feet: 40, slot, call: 0 }), deck_tier)
+  Frame(
+    slots.map(slot => Container { number: "A", feet: 40, slot, call: 0 }),
+    Floors(deck_tier, []),
+  )
 }
 
 fn bays_for(codes: [Str]) -> Text {
@@ -34,4 +37,15 @@ test "every container has a place in the cross section of each bay that it fills
       expect bays.count(other => other == bay) == 1 and frame.has_place_for(Slot { ..slot, bay })
     }
   }
+}
+
+fn frame_of(lines: [Str]) -> Frame {
+  manifest = plan_of(lines).manifest
+  Frame(manifest.containers, manifest.floors)
+}
+
+test "there's room for each floor, but one for all rows makes the ship no broader" {
+  frame = frame_of(["Floor: bay 06, row 03, tier 08", "Floor: bay 02, rows all, tier 78"])
+  expect frame.rows == [4, 2, 1, 3] and frame.hold_rows == frame.rows and frame.groups.size == 2
+  expect frame.tiers == [86, 84, 82, 80, 78, 8, 6, 4, 2] and frame.deck_height == 5
 }

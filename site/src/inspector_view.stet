@@ -27,7 +27,7 @@ view Decoded(slot: Slot) {
     <Pair
       name="Tier"
       digits={slot.tier}
-      meaning={wording.tier_meaning(slot, desk.plan.manifest.floors.deck_tier)}
+      meaning={wording.tier_meaning(slot, desk.plan.manifest.floors)}
     />
   </dl>
 }

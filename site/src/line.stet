@@ -1,16 +1,19 @@
 // What one line of a list is, judged by that line alone.
+import unicode
 import ./cells {
   after_label, cells_of, has_colon_label, is_like_a_length, is_like_a_slot, labeled, lines_of,
   port_order_cells, read_feet,
 }
+import ./floors { Floor }
 import ./route { is_locode }
-import ./slot { Tier, lowest_deck_tier }
+import ./slot { Bay, Row, Tier, all_rows, lowest_deck_tier }
 
 pub type Line =
   | remark  // A comment, or a line with nothing on it.
   | ship(Text)
   | ports(List<Text>)
   | deck_tier(Tier?)  // It's none if that isn't a tier on deck.
+  | floor(Floor?)  // It's none if any part of it can't be read.
   | columns(Columns)
   | cargo(content: Text)  // Any other line is meant for a container.
 
@@ -36,6 +39,7 @@ pub spec fn is_reading_of(line: Line, content: Str) -> Bool {
     :ship(_) => labeled(content).0 is "ship" | "vessel"
     :ports(_) => labeled(content).0 is "ports" | "port order" | "rotation"
     :deck_tier(_) => labeled(content).0 == "deck tier"
+    :floor(_) => labeled(content).0 is "floor" | "floors"
     :columns(columns) => named_columns(cells_of(content)) == columns
   }
 }
@@ -75,6 +79,7 @@ fn Line.read(content: Str) -> Line {
     "ship" | "vessel" => :ship(values.join(", "))
     "ports" | "port order" | "rotation" => :ports(port_names(after_label(content)))
     "deck tier" => :deck_tier(read_deck_tier(values))
+    "floor" | "floors" => :floor(read_floor(words_in(values)))
     else => :cargo(content)
   }
 }
@@ -94,6 +99,33 @@ fn read_deck_tier(values: [Text]) -> Tier? {
   [value] = values else return none
   number = try value.to_int()
   if number >= lowest_deck_tier { Tier.of(number) } else { none }
+}
+
+// In lower case. A part's numbers may be in its own cell, or have a cell each.
+fn words_in(values: [Text]) -> List<Text> {
+  unicode.words(values.join(" ")).map(word => word.lower_ascii())
+}
+
+fn read_floor(words: [Text]) -> Floor? {
+  [.., "tier" | "tiers", height] = words else return none
+  (bays, rows) = try read_bays_and_rows(words[..words.size - 2])
+  Floor { bays, rows, tier: try Tier.of(try height.parse_digits(10)) }
+}
+
+// Reads the words of "bays 02 06, rows 05 07".
+fn read_bays_and_rows(words: [Text]) -> (Set<Bay>, Set<Row>)? {
+  rows_at = try words.find_where(word => word is "row" | "rows")
+  if words[..rows_at] is not ["bay" | "bays", _, ..] { return none }
+  var bays = Set<Bay>()
+  for word in words[1..rows_at] { bays.add(try Bay.of(try word.parse_digits(10))) }
+  (bays, try read_rows(words[rows_at + 1..]))
+}
+
+fn read_rows(words: [Text]) -> Set<Row>? {
+  if words is ["all"] { return Set.of(all_rows) }
+  var rows = Set<Row>()
+  for word in words { rows.add(try Row.of(try word.parse_digits(10))) }
+  if rows.is_empty() { none } else { rows }
 }
 
 // The ports on a line that has no label, if it's plainly a list of names.

@@ -1,7 +1,7 @@
 // Reads a stowage list: a few heading lines, and then a line for each container.
 import unicode
 import ./cells { cells_of, lines_of, read_feet }
-import ./floors { Floors }
+import ./floors { Floor, Floors }
 import ./line {
   Columns, Line, has_length_and_slot, is_like_column_names, is_remark, read_lines, unlabeled_ports,
 }
@@ -29,8 +29,8 @@ pub type Manifest {
 }
   // Each container has the call of the port that it's for.
   claim every container in @containers { @route.is_call_for(container.call, container.destination) }
-  // None is on deck below the deck's first tier, where the drawings have no place for it.
-  claim every container in @containers { not (70 <= container.slot.tier < @floors.deck_tier) }
+  // None has either half below its floor or its deck, where the ship has no room for it.
+  claim every container in @containers { not @floors.is_below(container.slot) }
   // No box is here twice, so nothing that's worked out from these can count one twice.
   claim every later in 0..@containers.size {
     every earlier in 0..later { not is_same_box(@containers[earlier], @containers[later]) }
@@ -44,10 +44,12 @@ pub type Reason =
   | bad_length(Text)
   | bad_slot(Text, SlotError)
   | below_deck_tier(Tier, deck_tier: Tier)
+  | below_floor(Slot, floor: Tier)
   | crowded(Slot)
   | unclear_columns
   | bad_deck_tier
   | second_deck_tier
+  | bad_floor
   | second_port_order
 
 pub type NoPortOrder {}
@@ -105,13 +107,16 @@ pub fn Manifest.read(text: Str) -> Manifest {
   // No deck tier is overruled without notice.
   claim if succeeds { result.reports_other_deck_tiers(lines) }
 
+  // The floors are those of every line that gives one, wherever it is.
+  claim if succeeds { identical(result.floors.given, floors_in(lines)) }
+
   kinds = read_lines(text)
   found = port_order(lines_of(text), kinds) else fail NoPortOrder {}
   var manifest = Manifest {
     ship: ship_name(kinds),
     route: Route(found.names),
     is_singapore_added: false,
-    floors: Floors(deck_tier_in(kinds), []),
+    floors: Floors(deck_tier_in(kinds), floors_in(kinds)),
     containers: [],
     skipped: [],
     repeats: [],
@@ -190,6 +195,7 @@ fn Manifest.add_lines(edit self, lines: [Line], order_at: Size) {
       :deck_tier(none) => @skipped.push(Skipped { line, reason: :bad_deck_tier })
       :deck_tier(some(tier)) if tier != @floors.deck_tier =>
         @skipped.push(Skipped { line, reason: :second_deck_tier })
+      :floor(none) => @skipped.push(Skipped { line, reason: :bad_floor })
       else => {}
     }
   }
@@ -240,6 +246,10 @@ fn deck_tier_in(lines: [Line]) -> Tier {
   usual_deck_tier
 }
 
+fn floors_in(lines: [Line]) -> List<Floor> {
+  lines.filter_map(line => if line is :floor(floor) { floor } else { none })
+}
+
 // A container whose destination isn't on the route is given a call after the last one.
 fn Manifest.add(
   edit self,
@@ -250,7 +260,7 @@ fn Manifest.add(
 ) fails Reason {
   proved require is_tally_of(listed_in, @containers)
   claim is_tally_of(listed_in, @containers)
-  claim if fails and slot_if_valid(cells, columns, @floors.deck_tier) is some(slot) {
+  claim if fails and slot_if_valid(cells, columns, @floors) is some(slot) {
     @containers.count(container => container.slot == slot) >= 10
       and not @containers.any(container => is_box_in(cells, columns, container))
   }
@@ -275,8 +285,10 @@ fn Manifest.add(
   if number.is_empty() { fail Reason.no_number }
   feet = read_feet(length) else fail Reason.bad_length(length)
   slot = read_slot(code) catch error { fail Reason.bad_slot(code, error) }
-  if slot.is_on_deck() and slot.tier < @floors.deck_tier {
-    fail Reason.below_deck_tier(slot.tier, @floors.deck_tier)
+  floor = @floors.under(slot)
+  if slot.tier < floor {
+    if @floors.is_given_above(slot) { fail Reason.below_floor(slot, floor) }
+    fail Reason.below_deck_tier(slot.tier, floor)
   }
 
   call = @route.call_for(destination) else @route.ports.size
@@ -329,6 +341,7 @@ spec fn is_remark_or_heading(lines: [Line], index: Int, order_at: Int, deck_tier
     :remark | :ship(_) | :columns(_) => true
     :ports(_) => index <= order_at
     :deck_tier(tier) => tier == deck_tier
+    :floor(floor) => floor is not none
     :cargo(_) => index == order_at
   }
 }
@@ -398,18 +411,18 @@ spec fn Manifest.has_cause_to_skip(self, lines: [Line], index: Int) -> Bool {
   :cargo(content) = lines[index] else return true
   columns = columns_before(lines, index)
   cells = cells_of(content, port_column: columns.destination)
-  slot = slot_if_valid(cells, columns, @floors.deck_tier) else return true
+  slot = slot_if_valid(cells, columns, @floors) else return true
   @containers.count(container => container.slot == slot) >= 10 and not @is_repeat(lines, index)
 }
 
-spec fn slot_if_valid(cells: [Text], columns: Columns, deck_tier: Tier) -> Slot? {
+spec fn slot_if_valid(cells: [Text], columns: Columns, floors: Floors) -> Slot? {
   if (try cells.get(columns.number)).is_empty() or cells.get(columns.destination) is none {
     return none
   }
 
   if read_feet(try cells.get(columns.length)) is none { return none }
   slot = try slot_in(try cells.get(columns.slot))
-  if 70 <= slot.tier < deck_tier { none } else { slot }
+  if floors.is_below(slot) { none } else { slot }
 }
 
 spec fn columns_before(lines: [Line], index: Int) -> Columns {

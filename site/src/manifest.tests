@@ -250,7 +250,8 @@ expect reasons("Slot,Size,POD,Box\n020182,40,Colombo") == [:too_few_cells]
 expect reasons("A\nPorts: Busan") == [:too_few_cells, :second_port_order]
 
 test "a container's line isn't taken for a heading, whatever its number" {
-  number = each("Vessel", "SHIP", "Ports", "Rotation", "Port order", "Deck tier", "Ship: X", ":")
+  number =
+    each("Vessel", "SHIP", "Ports", "Rotation", "Port order", "Deck tier", "Floor", "Ship: X", ":")
   line = "{number},40,020184,Colombo".replace(",", each(",", ";", "\t"))
   text = each("Ship: Kota\n{heading}{line}", "{line}\nShip: Kota\n{heading}")
   manifest = Manifest.read(text)
@@ -291,6 +292,52 @@ expect reasons("Deck tier: 9\nDeck tier: 80\nA,40,020180,Colombo") == [:bad_deck
 
 expect reasons("Deck tier: 80\nDeck tier: 82\nDeck tier: 82\nDeck tier: 80")
   == [:second_deck_tier, :second_deck_tier]
+
+test "a floor may be written in several ways, and may come before an unlabeled port order" {
+  line = each(
+    "Floor: bays 02 20, rows 05 40, tier 06",
+    "FLOORS: Bay 2 020 2, ROW 40 5, Tiers 6",
+    `"Floor: bays 02 20, rows 05 40, tier 06",,,`,
+    `"Floor";"bays 02 20";"rows 05 40";"tier 06";""`,
+    "floor:\tbays 02\u{a0}20\t\trows 05 40\ttier 06",
+    "Floor: bays 02, 20, rows 05, 40, tier 06",
+  )
+  manifest = Manifest.read("{line}\nSingapore, Colombo")
+  expect manifest.floors.given == [Floor { bays: Set.of([2, 20]), rows: Set.of([5, 40]), tier: 6 }]
+  expect manifest.skipped == []
+}
+
+test "a floor with a part that's missing, out of place or impossible is reported" {
+  parts = each(
+    "",
+    "bay 02, row 01",
+    "bay 02, tier 06",
+    "row 01, tier 06",
+    "bay, row 01, tier 06",
+    "bay 02, rows, tier 06",
+    "bay 02, row 01, tier",
+    "row 01, bay 02, tier 06",
+    "bay 02, tier 06, row 01",
+    "bays 02 00, row 01, tier 06",
+    "bays 02 100, row 01, tier 06",
+    "bays all, row 01, tier 06",
+    "bay 02, rows 01 100, tier 06",
+    "bay 02, rows 01 -1, tier 06",
+    "bay 02, rows all 01, tier 06",
+    "bay 02, row 01, tier 05",
+    "bay 02, row 01, tier 00",
+    "bay 02, row 01, tier 100",
+    "bay 02, row 01, tiers 06 84",
+  )
+  expect reasons("Floor: {parts}\nA,40,020102,Colombo") == [:bad_floor]
+}
+
+test "a lower deck tier is only advised where it would make room for the box" {
+  floor = "Floor: bay 01, row 01, tier 80"
+  expect reasons("A,20,010180,Colombo\n{floor}") == []
+  expect reasons("A,40,020180,Colombo\n{floor}") == [:below_deck_tier(80, 82)]
+  expect reasons("A,20,010178,Colombo\n{floor}") == [:below_floor(Slot.read("010178"), 80)]
+}
 
 test "an empty label may stand over the port order" {
   text = "Ports:\nSingapore, Colombo\nA,40,020182,Colombo\nJeddah, Busan"
@@ -337,22 +384,24 @@ test "repeats don't fill a slot, and a full slot's boxes can still be repeated" 
 // A line of each kind, and what becomes of it after the port order.
 type Fate = box | reported | passed_over
 
-table Sample  | text: Str                   | fate: Fate {
-  plain       | "A,40,020182,Colombo"       | :box
-  spaced      | "B 20 10102 Port Klang"     | :box
-  quoted      | `"C";"45";"060102";"Busan"` | :box
-  vessel      | "Vessel,40,020184,Colombo"  | :box
-  bad_slot    | "Ship\t40\t020183\tColombo" | :reported
-  open_quote  | `"D,40`                     | :reported
-  prose       | "Checked by the mate"       | :reported
-  ports_again | "Rotation: Busan, Jeddah"   | :reported
-  bad_deck    | "Deck tier: low"            | :reported
-  deck        | "Deck tier,82"              | :passed_over
-  ship        | "Vessel: Kota Test"         | :passed_over
-  columns     | "Box,Size,Slot,POD,20ft"    | :passed_over
-  comment     | "# E,40,020186,Colombo"     | :passed_over
-  empty       | ""                          | :passed_over
-  empty_row   | `"", ,""`                   | :passed_over
+table Sample  | text: Str                      | fate: Fate {
+  plain       | "A,40,020182,Colombo"          | :box
+  spaced      | "B 20 10102 Port Klang"        | :box
+  quoted      | `"C";"45";"060102";"Busan"`    | :box
+  vessel      | "Vessel,40,020184,Colombo"     | :box
+  bad_slot    | "Ship\t40\t020183\tColombo"    | :reported
+  open_quote  | `"D,40`                        | :reported
+  prose       | "Checked by the mate"          | :reported
+  ports_again | "Rotation: Busan, Jeddah"      | :reported
+  bad_deck    | "Deck tier: low"               | :reported
+  bad_floor   | "Floor: bay 10, tier 06"       | :reported
+  floor       | "Floor: bay 10, row 1, tier 6" | :passed_over
+  deck        | "Deck tier,82"                 | :passed_over
+  ship        | "Vessel: Kota Test"            | :passed_over
+  columns     | "Box,Size,Slot,POD,20ft"       | :passed_over
+  comment     | "# E,40,020186,Colombo"        | :passed_over
+  empty       | ""                             | :passed_over
+  empty_row   | `"", ,""`                      | :passed_over
 }
 
 test "each line has its own fate, whatever is around it" (samples: List<Sample>) {

@@ -1,19 +1,11 @@
 // Lists that are easily misread, and the figures and notices that the page gives for them.
 import random
 import test_tabs { BrowserTab, css, open_tab, role }
-import ./steps { drop_list, figures }
+import ./steps { cargo, drop_list, figures, open_list }
 
 with test_tabs
 
 const two_ports = "Ports: Singapore, Colombo"
-
-fn open_list(lines: [Str]) -> BrowserTab {
-  tab = open_tab("/")
-  drop_list(tab, lines.join("\n"))
-  tab
-}
-
-fn cargo(tab: BrowserTab) -> Text { tab.texts(css(".ship span")).join("") }
 
 fn notices(tab: BrowserTab) -> List<Text> { tab.texts(css(".notice")) }
 

@@ -11,6 +11,8 @@ pub type Bay = Int where 1 <= it <= 99
 // Rows count outward from the centerline, even to port and odd to starboard.
 pub type Row = Int where 0 <= it <= 99
 
+pub const all_rows: List<Row> = List.filled_by(100, row => Row(row))
+
 // Tiers count upward in twos.
 pub type Tier = Int where 2 <= it <= 98 and it % 2 == 0
 

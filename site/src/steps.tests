@@ -14,6 +14,15 @@ pub fn open_with(lines: [Str]) -> BrowserTab {
   tab
 }
 
+// The same, for lines that have their own port order.
+pub fn open_list(lines: [Str]) -> BrowserTab {
+  tab = open_tab("/")
+  drop_list(tab, lines.join("\n"))
+  tab
+}
+
+pub fn cargo(tab: BrowserTab) -> Text { tab.texts(css(".ship span")).join("") }
+
 // The selector of a place in a cross section.
 pub fn cell(code: Str) -> Text { "[data-slot='{code}']" }
 

@@ -1,10 +1,13 @@
 // The sentences in which the page explains codes, faults and lines that it can't read.
 import ./faults { Fault }
+import ./floors { Floors }
 import ./lifts { Dig }
 import ./manifest { Reason, most_in_one_slot }
 import ./plan { Call, Plan }
-import ./slot { Bay, Row, Slot, SlotError, Tier }
+import ./slot { Bay, Row, Slot, SlotError, Tier, lowest_deck_tier }
 import ./support { Support }
+
+pub const floor_example = "Floor: bays 02 06, rows 05 07, tier 06"
 
 pub fn ordinal(number: Int) -> Text {
   is_teen = number % 100 is 11..=13
@@ -37,16 +40,30 @@ pub fn row_meaning(row: Row) -> Text {
   "Odd, so to starboard (right): the {ordinal((row + 1) / 2)} from the middle."
 }
 
-pub fn tier_meaning(slot: Slot, deck_tier: Tier) -> Text {
-  if not slot.is_on_deck() {
-    return "In the hold: the {ordinal(slot.tier / 2)} from the bottom."
+pub fn tier_meaning(slot: Slot, floors: Floors) -> Text {
+  floor = floors.under(slot)
+  if slot.tier < floor {
+    if floors.given.is_empty() {
+      return "Not on this ship, whose deck starts at tier {floor}."
+    }
+
+    return "Below {floor_at(floor)} here."
   }
 
-  if slot.tier < deck_tier {
-    return "Not on this ship, whose deck starts at tier {deck_tier}."
+  count = ordinal((slot.tier - floor) / 2 + 1)
+  if slot.is_on_deck() {
+    "On deck: the {count} above the hatch cover."
+  } else {
+    "In the hold: the {count} from the bottom."
   }
+}
 
-  "On deck: the {ordinal((slot.tier - deck_tier) / 2 + 1)} above the hatch cover."
+fn floor_at(tier: Tier) -> Text {
+  if tier < lowest_deck_tier {
+    "the hold's floor, which is at tier {tier.zero_pad(2)}"
+  } else {
+    "the deck, which starts at tier {tier}"
+  }
 }
 
 pub table slot_error(error: SlotError) -> Str {
@@ -63,10 +80,12 @@ pub fn skip_reason(reason: Reason) -> Text {
     :bad_length(length) => "“{length}” isn't a length of 20, 40 or 45 feet."
     :bad_slot(code, error) => "“{code}” isn't a slot. {slot_error(error)}"
     :below_deck_tier(tier, deck_tier) => "The deck starts at tier {deck_tier}. If this ship's starts lower, add a line such as “Deck tier: {tier}”."
+    :below_floor(slot, floor) => "Slot {slot.code()} is below {floor_at(floor)} there."
     :crowded(slot) => "Slot {slot.code()} is already booked {most_in_one_slot} times over."
     :unclear_columns => "It doesn't name all of Container, Length, Slot and Destination, so the lines under it may be read from the wrong columns."
     :bad_deck_tier => "The deck tier has to be an even number from 70 to 98."
     :second_deck_tier => "The list already has a deck tier. The first one counts."
+    :bad_floor => "A floor needs its bays (01 to 99), its rows (00 to 99, or all) and one even tier (02 to 98), as in “{floor_example}”."
     :second_port_order => "The list already has a port order."
   }
 }

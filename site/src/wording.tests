@@ -11,10 +11,25 @@ expect row_meaning(0) == "On the ship's centerline."
 expect row_meaning(6) == "Even, so to port (left): the 3rd from the middle."
 expect row_meaning(3) == "Odd, so to starboard (right): the 2nd from the middle."
 
-expect tier_meaning(at("010108"), 82) == "In the hold: the 4th from the bottom."
-expect tier_meaning(at("010182"), 82) == "On deck: the 1st above the hatch cover."
-expect tier_meaning(at("010182"), 80) == "On deck: the 2nd above the hatch cover."
-expect tier_meaning(at("010180"), 82) == "Not on this ship, whose deck starts at tier 82."
+expect tier_meaning(at("010108"), Floors(82, [])) == "In the hold: the 4th from the bottom."
+expect tier_meaning(at("010182"), Floors(82, [])) == "On deck: the 1st above the hatch cover."
+expect tier_meaning(at("010182"), Floors(80, [])) == "On deck: the 2nd above the hatch cover."
+
+expect tier_meaning(at("010180"), Floors(82, []))
+  == "Not on this ship, whose deck starts at tier 82."
+
+test "a tier is counted from the higher of its halves' floors" {
+  plan = plan_of(["Floor: bay 01, row 01, tier 06", "Floor: bay 03, row 01, tier 78"])
+  (code, meaning) = each(
+    ("020108", "In the hold: the 2nd from the bottom."),
+    ("030108", "In the hold: the 4th from the bottom."),
+    ("020104", "Below the hold's floor, which is at tier 06 here."),
+    ("030182", "On deck: the 3rd above the hatch cover."),
+    ("020182", "On deck: the 1st above the hatch cover."),
+    ("020180", "Below the deck, which starts at tier 82 here."),
+  )
+  expect tier_meaning(at(code), plan.manifest.floors) == meaning
+}
 
 // What the page says about the first of these containers.
 fn details(lines: [Str]) -> List<Text> {
