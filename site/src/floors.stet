@@ -67,6 +67,8 @@ pub fn Floors.is_given_above(self, slot: Slot) -> Bool {
   )
 }
 
+pub fn Floors.has_hold_floor(self) -> Bool { @given.any(floor => floor.tier < lowest_deck_tier) }
+
 // The rest of this file is the terms that the claims are written in.
 
 pub spec fn Floors.stated(self, slot: Slot, odd_bay: Bay) -> Tier {

@@ -1,7 +1,7 @@
 // The grid that the drawings are laid on. A list needn't give the ship's whole shape, so the grid
 // is the smallest that has room for every container, and for the shape that it does give.
 import ./floors { Floors }
-import ./slot { Bay, Row, Slot, Tier, all_rows }
+import ./slot { Bay, Row, Slot, Tier, all_rows, lowest_deck_tier }
 import ./stow { Container }
 
 // Even an empty hold or deck is drawn this many tiers high.
@@ -101,6 +101,11 @@ pub fn Frame.nearest_group(self, slot: Slot) -> Size {
 pub fn Frame.has_place_for(self, slot: Slot) -> Bool {
   rows = if slot.is_on_deck() { @rows } else { @hold_rows }
   rows.has(slot.row) and @tiers.has(slot.tier) and @groups.any(group => group.holds(slot))
+}
+
+// The deck's lowest tier if this one is on deck, and otherwise the hold's.
+pub fn Frame.lowest_under(self, tier: Tier) -> Tier {
+  @tiers[(if tier >= lowest_deck_tier { @deck_height } else { @tiers.size }) - 1]
 }
 
 // Counts from 0 at the top.

@@ -7,6 +7,7 @@ import widgets/tabs
 import ./desk
 import ./reports
 import ./tags_view { PortTag }
+import ./wording { floor_example }
 
 pub table Report | title: Str {
   discharges     | "Coming off"
@@ -116,9 +117,11 @@ view Problems() {
   live table =
     data_table.table(@rows, row => "{row.id} {row.kind}", @columns, default_sort: "kind,slot")
 
-  <p class="muted">
-    "The hold's floor is taken to be tier 02 throughout, so a box on a step in the hull shows as unsupported."
-  </p>
+  if not desk.plan.manifest.floors.has_hold_floor() {
+    <p class="muted caution">
+      "The hold's floor is taken to be tier 02 throughout, so a box on a step in the hull shows as unsupported. To give a step, add a line such as “{floor_example}”."
+    </p>
+  }
   <DataTable table={@table} label="Problems" empty="No container has a problem.">
     view cell(row, field) {
       match field {

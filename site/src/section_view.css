@@ -10,6 +10,8 @@
 .axis { fill: var(--muted-foreground); font: 11px var(--font-digits); text-anchor: middle; }
 .hull { fill: var(--hull); }
 .hold { fill: var(--card); }
+.step { fill: var(--hull); stroke: var(--hull); stroke-width: 3; }
+.solid { fill: transparent; }
 .hatch { fill: var(--hatch); }
 .vacant { fill: transparent; stroke: var(--border); stroke-dasharray: 3 3; }
 

@@ -3,8 +3,9 @@ import icons { Icon }
 import ./box_view { BoxShape, Legend, Ring, box_height }
 import ./desk
 import ./frame { Frame }
+import ./hull { deck_ledges, steps_in }
 import ./look { color_of, look_of }
-import ./slot { Bay, Slot, Tier }
+import ./slot { Bay, Row, Slot, Tier, lowest_deck_tier }
 
 const box_width = 40
 
@@ -82,7 +83,7 @@ view Section(bay: Bay) {
     on.keydown.up.prevent={move(0, -1)}
     on.keydown.down.prevent={move(0, 1)}
   >
-    <Hull width={@width} height={@height}/>
+    <Hull bay={bay} width={@width} height={@height}/>
     for row in desk.frame.rows {
       <text class="axis row-number" x={left_of(desk.frame, row) + box_width / 2} y={margin - 7}>
         {row.zero_pad(2)}
@@ -104,7 +105,7 @@ view Section(bay: Bay) {
   </svg>
 }
 
-view Hull(width: Int, height: Int) {
+view Hull(bay: Bay, width: Int, height: Int) {
   deck = margin + desk.frame.deck_height * box_height + 2
   hold_left = left_of(desk.frame, desk.frame.hold_rows[0]) - 2
   hold_width = desk.frame.hold_rows.size * box_width + 4
@@ -122,14 +123,38 @@ view Hull(width: Int, height: Int) {
     height={height - margin - deck + 2}
     rx="3"
   />
-  <rect
-    class="hatch"
-    x={hold_left - 3}
-    y={deck - 1}
-    width={hold_width + 6}
-    height={hatch_gap - 4}
-    rx="2"
-  />
+  <Steps bay={bay}/>
+  <Hatch bay={bay} rows={Set.of(desk.frame.hold_rows)} overhang={5}/>
+}
+
+view Steps(bay: Bay) {
+  for step in steps_in(desk.frame, desk.plan.manifest.floors, bay) key (step.first, step.tier) {
+    // A raised deck leaves room for its hatch cover, as the main one does.
+    (gap, overlap) = if step.tier >= lowest_deck_tier { (6, 7) } else { (0, 3) }
+    top = top_of(desk.frame, step.tier) + box_height + gap
+    bottom = top_of(desk.frame, desk.frame.lowest_under(step.tier)) + box_height + overlap
+    <rect
+      class="step"
+      x={left_of(desk.frame, step.first) - 1}
+      y={top}
+      width={step.width * box_width + 2}
+      height={bottom - top}
+    />
+  }
+}
+
+// It reaches `overhang` past its outer rows.
+view Hatch(bay: Bay, rows: Set<Row>, overhang: Int) {
+  for piece in deck_ledges(desk.frame, desk.plan.manifest.floors, bay, rows) key piece.first {
+    <rect
+      class="hatch"
+      x={left_of(desk.frame, piece.first) - overhang}
+      y={top_of(desk.frame, piece.tier) + box_height + 1}
+      width={piece.width * box_width + 2 * overhang}
+      height={hatch_gap - 4}
+      rx="2"
+    />
+  }
 }
 
 view Cell(place: Slot) {
@@ -152,6 +177,8 @@ view Cell(place: Slot) {
         note={note}
         lift={desk.turn_of(id)}
       />
+    } else if place.tier < desk.plan.manifest.floors.under(place) {
+      <rect class="solid" width={box_width} height={box_height}/>
     } else {
       <rect class="vacant" x="2" y="2" width={box_width - 4} height={box_height - 4} rx="3"/>
     }

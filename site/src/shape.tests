@@ -53,3 +53,37 @@ test "the deck starts at the higher of two lines' tiers, wherever they are in th
   expect cargo(tab) == "4 containers" and figures(tab) == "1 1 1 0 0"
   expect tab.count(css(".notice")) == 0
 }
+
+// The left, top, width and height of the one rectangle that this selects.
+fn outline(tab: BrowserTab, selector: Str) -> Text {
+  ["x", "y", "width", "height"].map(name => tab.attribute(css(selector), name) else "?").join(" ")
+}
+
+const fore = ".sections figure:first-child"
+const aft = ".sections figure:last-child"
+
+test "a step is drawn in its own bay and rows, in the cross section and from the side" {
+  tab = open_list([two_ports, half_step])
+  expect tab.attribute(css(cell("010202")), "transform") == "translate(26 218)"
+  expect outline(tab, "{fore} .step") == "25 218 82 39" and tab.count(css("{aft} .step")) == 0
+  expect tab.count(css("{cell("010202")} .vacant")) == 0
+  expect tab.count(css("{cell("030202")} .vacant")) == 1
+  tab.click(css(cell("010104")))
+  expect outline(tab, ".stack-side .step") == "20 40 46 36"
+}
+
+test "a raised deck is drawn as a step, with the hatch cover on top" {
+  tab = open_list([two_ports, "Floor: bay 03, rows all, tier 84", "A,20,030284,Singapore"])
+  expect tab.attribute(css(cell("030284")), "transform") == "translate(26 62)"
+  expect outline(tab, "{aft} .hatch") == "21 99 90 8"
+  expect outline(tab, "{aft} .step") == "25 104 82 37"
+  expect outline(tab, "{fore} .hatch") == "21 135 90 8" and tab.count(css("{fore} .step")) == 0
+}
+
+test "the caution about floors says how to give one, and goes once the hold has one" {
+  (tier, is_cautioned) = each(("84", true), ("05", true), ("02", false))
+  tab = open_list([two_ports, "Floor: bay 06, row 01, tier {tier}", "A,40,020102,Singapore"])
+  tab.click(role(:tab, "Problems"))
+  cautions = tab.texts(css(".reports .caution"))
+  expect cautions.size == Int(is_cautioned) and cautions.all(text => text.contains("“Floor: bays"))
+}

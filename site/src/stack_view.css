@@ -4,6 +4,8 @@
 .stack-side button { white-space: nowrap; }
 text { fill: var(--muted-foreground); font: 10px var(--font-digits); text-anchor: middle; }
 .hatch { fill: var(--hatch); }
+.step { fill: var(--hull); }
+.hatch, .step { shape-rendering: crispEdges; }
 
 .hoist { transition: opacity 0.3s; }
 .lifted { opacity: 0; }

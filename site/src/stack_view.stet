@@ -3,7 +3,7 @@ import icons { Icon }
 import ./box_view { BoxShape, Ring, box_height }
 import ./desk
 import ./look { look_of }
-import ./slot { Slot, Tier, lowest_deck_tier }
+import ./slot { Bay, Row, Slot, Tier, lowest_deck_tier }
 import ./stack { Stack, stack_around }
 
 const bay_length = 46
@@ -53,6 +53,9 @@ pub view StackSide(id: Size) {
       aria-label="Row {own.row.zero_pad(2)} from the side"
     >
       <Axes stack={@stack} height={height}/>
+      for bay in Int(@stack.first_bay)..=@stack.last_bay by 2 {
+        <Ground stack={@stack} bay={bay} row={own.row}/>
+      }
       for other in @stack.ids {
         slot = desk.plan.stow.slot(other)
         turn = if other == id { some(@lifts.size + 1) } else { desk.turn_of(other) }
@@ -87,9 +90,17 @@ view Axes(stack: Stack, height: Int) {
   for bay in Int(stack.first_bay)..=stack.last_bay by 2 {
     <text x={left_of(stack, bay) + bay_length / 2} y={height - 2}>{bay.zero_pad(2)}</text>
   }
-  if stack.tiers.has(desk.plan.manifest.floors.deck_tier) {
-    length = left_of(stack, stack.last_bay) + bay_length - margin
-    top = top_of(stack, desk.plan.manifest.floors.deck_tier) + box_height
-    <rect class="hatch" x={margin} y={top + 2} width={length} height="3" rx="1.5"/>
+}
+
+// The hatch cover, and any step in the hull, under one odd bay of the row.
+view Ground(stack: Stack, bay: Bay, row: Row) {
+  for tier in stack.tiers.reversed() {
+    (left, top) = (left_of(stack, bay), top_of(stack, tier))
+    floor = desk.plan.manifest.floors.under(Slot { bay, row, tier })
+    if tier < floor {
+      <rect class="step" x={left} y={top} width={bay_length} height={box_height}/>
+    } else if tier == floor and tier >= lowest_deck_tier {
+      <rect class="hatch" x={left} y={top + box_height + 2} width={bay_length} height="3"/>
+    }
   }
 }
