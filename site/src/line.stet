@@ -4,6 +4,7 @@ import ./cells {
   after_label, cells_of, has_colon_label, is_like_a_length, is_like_a_slot, labeled, lines_of,
   port_order_cells, read_feet,
 }
+import ./covers { CoverLine }
 import ./floors { Floor }
 import ./route { is_locode }
 import ./slot { Bay, Row, Tier, all_rows, lowest_deck_tier }
@@ -14,6 +15,7 @@ pub type Line =
   | ports(List<Text>)
   | deck_tier(Tier?)  // It's none if that isn't a tier on deck.
   | floor(Floor?)  // It's none if any part of it can't be read.
+  | covers(CoverLine?)  // So is this.
   | columns(Columns)
   | cargo(content: Text)  // Any other line is meant for a container.
 
@@ -40,6 +42,7 @@ pub spec fn is_reading_of(line: Line, content: Str) -> Bool {
     :ports(_) => labeled(content).0 is "ports" | "port order" | "rotation"
     :deck_tier(_) => labeled(content).0 == "deck tier"
     :floor(_) => labeled(content).0 is "floor" | "floors"
+    :covers(_) => labeled(content).0 is "cover" | "covers"
     :columns(columns) => named_columns(cells_of(content)) == columns
   }
 }
@@ -80,6 +83,7 @@ fn Line.read(content: Str) -> Line {
     "ports" | "port order" | "rotation" => :ports(port_names(after_label(content)))
     "deck tier" => :deck_tier(read_deck_tier(values))
     "floor" | "floors" => :floor(read_floor(words_in(values)))
+    "cover" | "covers" => :covers(read_covers(words_in(values)))
     else => :cargo(content)
   }
 }
@@ -110,6 +114,11 @@ fn read_floor(words: [Text]) -> Floor? {
   [.., "tier" | "tiers", height] = words else return none
   (bays, rows) = try read_bays_and_rows(words[..words.size - 2])
   Floor { bays, rows, tier: try Tier.of(try height.parse_digits(10)) }
+}
+
+fn read_covers(words: [Text]) -> CoverLine? {
+  (bays, rows) = try read_bays_and_rows(words)
+  CoverLine { bays, rows }
 }
 
 // Reads the words of "bays 02 06, rows 05 07".

@@ -1,6 +1,7 @@
 // Reads a stowage list: a few heading lines, and then a line for each container.
 import unicode
 import ./cells { cells_of, lines_of, read_feet }
+import ./covers { Covers }
 import ./floors { Floor, Floors }
 import ./line {
   Columns, Line, has_length_and_slot, is_like_column_names, is_remark, read_lines, unlabeled_ports,
@@ -20,6 +21,7 @@ pub type Manifest {
   // Whether Singapore is only on the route because some of the containers are for it.
   pub readonly is_singapore_added: Bool,
   pub readonly floors: Floors,
+  pub readonly covers: Covers,
   pub readonly containers: List<Container>,
   pub readonly skipped: List<Skipped>,
   // The numbers of the lines that only repeat a container, in order.
@@ -50,6 +52,8 @@ pub type Reason =
   | bad_deck_tier
   | second_deck_tier
   | bad_floor
+  | bad_cover
+  | overlapping_covers
   | second_port_order
 
 pub type NoPortOrder {}
@@ -84,7 +88,7 @@ pub fn Manifest.read(text: Str) -> Manifest {
   claim if succeeds and order is some(listed) {
     every index in 0..lines.size {
       result.times_listed(index + 1)
-        == Int(not is_remark_or_heading(lines, index, listed.at, result.floors.deck_tier))
+        == Int(not result.is_remark_or_heading(lines, index, listed.at))
     }
   }
 
@@ -117,6 +121,7 @@ pub fn Manifest.read(text: Str) -> Manifest {
     route: Route(found.names),
     is_singapore_added: false,
     floors: Floors(deck_tier_in(kinds), floors_in(kinds)),
+    covers: covers_in(kinds),
     containers: [],
     skipped: [],
     repeats: [],
@@ -156,8 +161,7 @@ fn Manifest.add_lines(edit self, lines: [Line], order_at: Size) {
   proved require @containers.is_empty() and @skipped.is_empty() and @repeats.is_empty()
   claim identical(@route, old @route) and identical(@floors, old @floors)
   claim every index in 0..lines.size {
-    @times_listed(index + 1)
-      == Int(not is_remark_or_heading(lines, index, order_at, @floors.deck_tier))
+    @times_listed(index + 1) == Int(not @is_remark_or_heading(lines, index, order_at))
   }
 
   claim @is_true_to(lines) and @reports_other_deck_tiers(lines)
@@ -175,9 +179,8 @@ fn Manifest.add_lines(edit self, lines: [Line], order_at: Size) {
 
     invariant every container in @containers { container.line <= index }
     invariant every other in 0..lines.size {
-      @times_listed(other + 1) == Int(
-        other < index and not is_remark_or_heading(lines, other, order_at, @floors.deck_tier)
-      )
+      @times_listed(other + 1)
+        == Int(other < index and not @is_remark_or_heading(lines, other, order_at))
     }
 
     line = index + 1
@@ -196,6 +199,9 @@ fn Manifest.add_lines(edit self, lines: [Line], order_at: Size) {
       :deck_tier(some(tier)) if tier != @floors.deck_tier =>
         @skipped.push(Skipped { line, reason: :second_deck_tier })
       :floor(none) => @skipped.push(Skipped { line, reason: :bad_floor })
+      :covers(none) => @skipped.push(Skipped { line, reason: :bad_cover })
+      :covers(some(given)) if not @covers.has_all(given) =>
+        @skipped.push(Skipped { line, reason: :overlapping_covers })
       else => {}
     }
   }
@@ -248,6 +254,15 @@ fn deck_tier_in(lines: [Line]) -> Tier {
 
 fn floors_in(lines: [Line]) -> List<Floor> {
   lines.filter_map(line => if line is :floor(floor) { floor } else { none })
+}
+
+fn covers_in(lines: [Line]) -> Covers {
+  var covers = Covers()
+  for line in lines {
+    if line is :covers(some(given)) { covers.add(given) }
+  }
+
+  covers
 }
 
 // A container whose destination isn't on the route is given a call after the last one.
@@ -336,12 +351,13 @@ spec fn Manifest.times_listed(self, line: Int) -> Int {
     + @skipped.count(bad => bad.line == line)
 }
 
-spec fn is_remark_or_heading(lines: [Line], index: Int, order_at: Int, deck_tier: Tier) -> Bool {
+spec fn Manifest.is_remark_or_heading(self, lines: [Line], index: Int, order_at: Int) -> Bool {
   0 <= index < lines.size and match lines[index] {
     :remark | :ship(_) | :columns(_) => true
     :ports(_) => index <= order_at
-    :deck_tier(tier) => tier == deck_tier
+    :deck_tier(tier) => tier == @floors.deck_tier
     :floor(floor) => floor is not none
+    :covers(line) => line is some(given) and @covers.has_all(given)
     :cargo(_) => index == order_at
   }
 }

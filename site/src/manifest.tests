@@ -250,8 +250,18 @@ expect reasons("Slot,Size,POD,Box\n020182,40,Colombo") == [:too_few_cells]
 expect reasons("A\nPorts: Busan") == [:too_few_cells, :second_port_order]
 
 test "a container's line isn't taken for a heading, whatever its number" {
-  number =
-    each("Vessel", "SHIP", "Ports", "Rotation", "Port order", "Deck tier", "Floor", "Ship: X", ":")
+  number = each(
+    "Vessel",
+    "SHIP",
+    "Ports",
+    "Rotation",
+    "Port order",
+    "Deck tier",
+    "Floor",
+    "Cover",
+    "Ship: X",
+    ":",
+  )
   line = "{number},40,020184,Colombo".replace(",", each(",", ";", "\t"))
   text = each("Ship: Kota\n{heading}{line}", "{line}\nShip: Kota\n{heading}")
   manifest = Manifest.read(text)
@@ -394,6 +404,9 @@ table Sample  | text: Str                      | fate: Fate {
   prose       | "Checked by the mate"          | :reported
   ports_again | "Rotation: Busan, Jeddah"      | :reported
   bad_deck    | "Deck tier: low"               | :reported
+  bad_cover   | "Cover: rows all"              | :reported
+  overlapping | "Cover: bays 10 12, row 1"     | :reported
+  cover       | "Cover: bay 2, rows all"       | :passed_over
   bad_floor   | "Floor: bay 10, tier 06"       | :reported
   floor       | "Floor: bay 10, row 1, tier 6" | :passed_over
   deck        | "Deck tier,82"                 | :passed_over

@@ -8,6 +8,7 @@ import ./slot { Bay, Row, Slot, SlotError, Tier, lowest_deck_tier }
 import ./support { Support }
 
 pub const floor_example = "Floor: bays 02 06, rows 05 07, tier 06"
+pub const cover_example = "Cover: bays 02 06, rows 02 01 03"
 
 pub fn ordinal(number: Int) -> Text {
   is_teen = number % 100 is 11..=13
@@ -86,6 +87,8 @@ pub fn skip_reason(reason: Reason) -> Text {
     :bad_deck_tier => "The deck tier has to be an even number from 70 to 98."
     :second_deck_tier => "The list already has a deck tier. The first one counts."
     :bad_floor => "A floor needs its bays (01 to 99), its rows (00 to 99, or all) and one even tier (02 to 98), as in “{floor_example}”."
+    :bad_cover => "A cover needs its bays (01 to 99) and its rows (00 to 99, or all), as in “{cover_example}”."
+    :overlapping_covers => "It would make two different covers overlap, so none of it counts."
     :second_port_order => "The list already has a port order."
   }
 }
