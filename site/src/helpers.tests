@@ -1,3 +1,4 @@
+import ./covers { Covers }
 import ./manifest { Manifest }
 import ./plan { Plan }
 import ./slot { Slot }
@@ -8,9 +9,11 @@ pub fn at(code: Str) -> Slot {
 }
 
 // Each box is a slot and the call at which it comes off.
-pub fn stow_of(boxes: [(Str, Size)]) -> Stow {
-  Stow(boxes.map(((code, call)) => container_at(at(code), call)))
+pub fn stow_of(boxes: [(Str, Size)], cover_lines: Str = "") -> Stow {
+  Stow(boxes.map(((code, call)) => container_at(at(code), call)), covers_of(cover_lines))
 }
+
+fn covers_of(lines: Str) -> Covers { plan_of([lines]).manifest.covers }
 
 fn container_at(slot: Slot, call: Size) -> Container {
   Container { number: slot.code(), feet: if slot.is_forty_foot() { 40 } else { 20 }, slot, call }
@@ -38,8 +41,8 @@ pub fn SmallBox.is_in_line_with(self, other: SmallBox) -> Bool {
   @row == other.row and @odd_bays().any(bay => other.odd_bays().has(bay))
 }
 
-pub fn small_stow(boxes: [SmallBox]) -> Stow {
-  Stow(boxes.map(box => container_at(box.slot(), box.call)))
+pub fn small_stow(boxes: [SmallBox], cover_lines: Str = "") -> Stow {
+  Stow(boxes.map(box => container_at(box.slot(), box.call)), covers_of(cover_lines))
 }
 
 // A plan for these lines, on a ship that calls at Singapore, Colombo and Jeddah.

@@ -2,46 +2,66 @@
 // before it have gone, and those that were reloaded are back in their own slots.
 import ./stow { Stow }
 
-// What it takes to reach one container.
-pub data Dig { target: Size, lifts: List<Size>, reload_count: Int }
+// What it takes to reach one container: the boxes to lift, and the hatch covers to open.
+pub data Dig { target: Size, lifts: List<Size>, reload_count: Int, covers: List<Size> = [] }
+
+// The boxes to lift before each cover can be opened at one port, as far as that's been worked out.
+// Hundreds of containers may be under one cover, so their digs share this.
+pub type Loads = Map<Size, Set<Size>>
+
+// One box is in another's way if it's above it, or on a cover that the other is under.
+spec fn blocks(stow: Stow, upper: Int, lower: Int) -> Bool {
+  0 <= upper < stow.size()
+    and 0 <= lower < stow.size()
+    and (stow.slot(upper).is_over(stow.slot(lower)) or any cover in 0..stow.covers.all.size {
+      stow.is_on_cover(upper, cover) and stow.is_under_cover(lower, cover)
+    })
+}
 
 // `lifts` is in an order that a crane can follow, from the top down.
-pub fn dig_for(stow: Stow, target: Size, call: Size) -> Dig {
+pub fn dig_for(stow: Stow, target: Size, call: Size, edit loads: Loads) -> Dig {
   require target < stow.size()
+  proved require are_loads(stow, loads, call)
+  claim are_loads(stow, loads, call)
   claim result.target == target and is_dig_at(stow, result, call)
 
-  found = in_the_way(stow, Set.of([target]), call)
+  (found, covers) = in_the_way(stow, Set.of([target]), call, edit loads)
   var lifts = found.keys()
   lifts.sort_by(id => (-stow.slot(id).tier, stow.slot(id).bay))
   prove every id: Size { lifts.has(id) == found.has(id) }
   prove are_lifts_for(stow, target, call, lifts)
   prove is_in_crane_order(stow, lifts)
   reload_count = lifts.count(id => stow.call(id) > call)
-  Dig { target, lifts, reload_count }
+  Dig { target, lifts, reload_count, covers }
 }
 
 pub spec fn is_dig_at(stow: Stow, dig: Dig, call: Size) -> Bool {
   are_lifts_for(stow, dig.target, call, dig.lifts)
     and is_in_crane_order(stow, dig.lifts)
     and dig.reload_count == dig.lifts.count(id => stow.call(id) != call)
+    and dig.covers.all_distinct(cover => cover)
+    and every cover: Size {
+      dig.covers.has(cover)
+        == (stow.is_under_cover(dig.target, cover)
+          or any id in dig.lifts { stow.is_under_cover(id, cover) })
+    }
 }
 
-// A box is lifted if it's still aboard, and is over the target or over another that's lifted.
+// A box is lifted if it's still aboard, and blocks the target or another that's lifted.
 spec fn are_lifts_for(stow: Stow, target: Size, call: Size, lifts: [Size]) -> Bool {
   target < stow.size() and (every id in lifts { id < stow.size() }) and every id in 0..stow.size() {
     lifts.has(id)
       == (stow.call(id) >= call and any lower in 0..stow.size() {
-        (lower == target or lifts.has(lower)) and stow.slot(id).is_over(stow.slot(lower))
+        (lower == target or lifts.has(lower)) and blocks(stow, id, lower)
       })
   }
 }
 
-// No box is lifted twice, or from under one that's yet to be lifted.
+// No box is lifted twice, or while one that blocks it is yet to be lifted.
 spec fn is_in_crane_order(stow: Stow, lifts: [Size]) -> Bool {
   (every id in lifts { id < stow.size() }) and every later in 0..lifts.size {
     every earlier in 0..later {
-      lifts[later] != lifts[earlier]
-        and not stow.slot(lifts[later]).is_over(stow.slot(lifts[earlier]))
+      lifts[later] != lifts[earlier] and not blocks(stow, lifts[later], lifts[earlier])
     }
   }
 }
@@ -67,14 +87,16 @@ pub fn extra_moves(stow: Stow, call: Size) -> Set<Size> {
   // A box is never put back aboard at the port that it's for.
   claim every id in result { stow.call(id) != call }
 
-  in_the_way(stow, leaving_at(stow, call), call).filter(id => stow.call(id) > call)
+  var loads = Loads()
+  (found, _) = in_the_way(stow, leaving_at(stow, call), call, edit loads)
+  found.filter(id => stow.call(id) > call)
 }
 
 pub spec fn are_extra_moves(stow: Stow, moves: Set<Size>, call: Size) -> Bool {
   (every id in moves { id < stow.size() }) and every id in 0..stow.size() {
     moves.has(id)
       == (stow.call(id) > call and any lower in 0..stow.size() {
-        (stow.call(lower) == call or moves.has(lower)) and stow.slot(id).is_over(stow.slot(lower))
+        (stow.call(lower) == call or moves.has(lower)) and blocks(stow, id, lower)
       })
   }
 }
@@ -95,7 +117,7 @@ pub proof fn lift_is_reloaded_or_leaves(
   claim moves.has(id) == (stow.call(id) != call)
 
   prove every lower in dig.lifts {
-    if stow.slot(id).is_over(stow.slot(lower)) { moves.has(lower) == (stow.call(lower) != call) }
+    if blocks(stow, id, lower) { moves.has(lower) == (stow.call(lower) != call) }
   } by {
     lift_is_reloaded_or_leaves(stow, dig, moves, call, lower)
   }
@@ -119,7 +141,7 @@ pub proof fn extra_move_is_a_lift(
   claim any _, dig in digs { dig.lifts.has(id) }
 
   prove every lower in moves {
-    if stow.slot(id).is_over(stow.slot(lower)) {
+    if blocks(stow, id, lower) {
       any _, dig in digs { dig.lifts.has(lower) }
     }
   } by {
@@ -127,9 +149,78 @@ pub proof fn extra_move_is_a_lift(
   }
 }
 
+// The boxes that block the targets, and those that block these in turn, with the covers to open.
+// A cover's load is all on deck, so it opens no further cover.
+fn in_the_way(
+  stow: Stow,
+  targets: Set<Size>,
+  call: Size,
+  edit loads: Loads,
+) -> (Set<Size>, List<Size>) {
+  require every id in targets { id < stow.size() }
+  proved require are_loads(stow, loads, call)
+  claim are_loads(stow, loads, call)
+
+  var found = stacked_over(stow, targets, call)
+  covers = covers_over(stow, targets.keys() + found.keys())
+  for cover in covers {
+    if not loads.has(cover) { loads[cover] = load_on(stow, cover, call) }
+    found.add_all(loads.get(cover) else panic("it's just been worked out"))
+  }
+
+  (found, covers)
+}
+
+// Each cover that any of these boxes is under, once.
+pub fn covers_over(stow: Stow, ids: [Size]) -> List<Size> {
+  require every id in ids { id < stow.size() }
+  claim result.all_distinct(cover => cover)
+  claim every cover: Size {
+    result.has(cover) == any id in ids { stow.is_under_cover(id, cover) }
+  }
+
+  in_hold = ids.filter(id => not stow.slot(id).is_on_deck())
+  var found = List<Size>()
+  for index, cover in stow.covers.all {
+    if in_hold.any(id => cover.spans(stow.slot(id))) { found.push(index) }
+  }
+
+  found
+}
+
+// The boxes still aboard on a cover, and those above them.
+fn load_on(stow: Stow, cover: Size, call: Size) -> Set<Size> {
+  require cover < stow.covers.all.size
+  claim is_load(stow, result, cover, call)
+
+  var carried = Set<Size>()
+  for id, box in stow.containers {
+    if box.call >= call and box.slot.is_on_deck() and stow.covers.all[cover].spans(box.slot) {
+      carried.add(id)
+    }
+  }
+
+  carried.union(stacked_over(stow, carried, call))
+}
+
+pub spec fn are_loads(stow: Stow, loads: Loads, call: Size) -> Bool {
+  every cover, load in loads { is_load(stow, load, cover, call) }
+}
+
+spec fn is_load(stow: Stow, load: Set<Size>, cover: Size, call: Size) -> Bool {
+  (every id in load { id < stow.size() and stow.slot(id).tier >= 70 })
+    and every id in 0..stow.size() {
+      load.has(id)
+        == (stow.call(id) >= call
+          and (stow.is_on_cover(id, cover) or any lower in 0..stow.size() {
+            load.has(lower) and stow.slot(id).is_over(stow.slot(lower))
+          }))
+    }
+}
+
 // The boxes over the targets, and those over these in turn. A forty-footer brings in a second
 // stack.
-fn in_the_way(stow: Stow, targets: Set<Size>, call: Size) -> Set<Size> {
+fn stacked_over(stow: Stow, targets: Set<Size>, call: Size) -> Set<Size> {
   require every id in targets { id < stow.size() }
   claim every id in result { id < stow.size() and stow.call(id) >= call }
   claim every id in result { is_over_any(stow, id, targets, result) }

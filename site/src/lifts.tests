@@ -1,26 +1,32 @@
-import ./helpers { SmallBox, in_order, small_stow, stow_of }
+import ./covers { Cover }
+import ./helpers { SmallBay, SmallBox, SmallRow, in_order, small_stow, stow_of }
+
+fn dig_alone(stow: Stow, target: Size, call: Size) -> Dig {
+  var loads = Loads()
+  dig_for(stow, target, call, edit loads)
+}
 
 test "the boxes above are lifted from the top down, deck first" {
   stow = stow_of([("060102", 0), ("060104", 1), ("060182", 2), ("060184", 0), ("060382", 1)])
-  expect dig_for(stow, 0, 0) == Dig { target: 0, lifts: [3, 2, 1], reload_count: 2 }
-  expect dig_for(stow, 3, 0) == Dig { target: 3, lifts: [], reload_count: 0 }
+  expect dig_alone(stow, 0, 0) == Dig { target: 0, lifts: [3, 2, 1], reload_count: 2 }
+  expect dig_alone(stow, 3, 0) == Dig { target: 3, lifts: [], reload_count: 0 }
 }
 
 test "a box that blocks several others is one extra move" {
   stow = stow_of([("050182", 0), ("070182", 0), ("060184", 0), ("060186", 1)])
-  for target in 0..3 { expect dig_for(stow, target, 0).reload_count == 1 }
+  for target in 0..3 { expect dig_alone(stow, target, 0).reload_count == 1 }
   expect in_order(extra_moves(stow, 0)) == [3]
 }
 
 test "boxes that leave at the same port are lifted, but never reloaded" {
   stow = stow_of([("060182", 0), ("060184", 0), ("060186", 0)])
-  expect dig_for(stow, 0, 0) == Dig { target: 0, lifts: [2, 1], reload_count: 0 }
+  expect dig_alone(stow, 0, 0) == Dig { target: 0, lifts: [2, 1], reload_count: 0 }
   expect extra_moves(stow, 0).is_empty()
 }
 
 test "a forty-footer in the way brings in what's over its other half, but not what's under it" {
   stow = stow_of([("050102", 0), ("070102", 1), ("060104", 1), ("070182", 1)])
-  expect dig_for(stow, 0, 0).lifts == [3, 2]
+  expect dig_alone(stow, 0, 0).lifts == [3, 2]
 }
 
 test "a twenty-footer over the other half of the bay isn't in the way" {
@@ -30,32 +36,59 @@ test "a twenty-footer over the other half of the bay isn't in the way" {
 
 test "at a later port, the boxes that have gone aren't in the way" {
   stow = stow_of([("050102", 1), ("060104", 0), ("070182", 2), ("050182", 2)])
-  expect dig_for(stow, 0, 1) == Dig { target: 0, lifts: [3], reload_count: 1 }
+  expect dig_alone(stow, 0, 1) == Dig { target: 0, lifts: [3], reload_count: 1 }
   expect in_order(extra_moves(stow, 1)) == [3]
 }
 
-// The slow model is a crane, which clears whatever is over a box before it lifts that box.
-fn clear_above(boxes: [SmallBox], target: Size, call: Size, edit lifted: Set<Size>) {
+test "a box that overhangs a cover brings in what's above it, but opens no other cover" {
+  boxes: List<(Str, Size)> = [
+    ("010102", 0), ("020382", 1), ("030384", 1), ("030182", 1), ("030302", 1),
+  ]
+  stow = stow_of(boxes, cover_lines: "Cover: bays 01 03, rows 01 03")
+  expect dig_alone(stow, 0, 0) == Dig { target: 0, lifts: [2, 1], reload_count: 2, covers: [0] }
+  expect dig_alone(stow, 1, 1) == Dig { target: 1, lifts: [2], reload_count: 0, covers: [] }
+}
+
+// The slow model is a crane. Before it lifts a box, it clears whatever is over that box, and clears
+// and opens any cover that it's under.
+data Crane { call: Size, covers: List<Cover>, lifted: Set<Size> = Set(), opened: Set<Size> = Set() }
+
+fn is_within(box: SmallBox, cover: Cover) -> Bool {
+  cover.rows.has(box.row) and box.is_in_line_with(SmallBox { ..box, bay: cover.bay })
+}
+
+fn Crane.clear_above(edit self, boxes: [SmallBox], target: SmallBox) {
+  over = @covers.filter(cover => target.level < 3 and is_within(target, cover))
   for id, box in boxes {
-    is_above = box.level > boxes[target].level and box.is_in_line_with(boxes[target])
-    if is_above and box.call >= call and not lifted.has(id) {
-      clear_above(boxes, id, call, edit lifted)
-      lifted.add(id)
+    is_above = box.level > target.level and box.is_in_line_with(target)
+    is_carried = box.level >= 3 and over.any(cover => is_within(box, cover))
+    if (is_above or is_carried) and box.call >= @call and not @lifted.has(id) {
+      @clear_above(boxes, box)
+      @lifted.add(id)
     }
+  }
+
+  for index, cover in @covers {
+    if over.has(cover) { @opened.add(index) }
   }
 }
 
-test "the lifts are a crane's, and the extra moves are their reloads" (boxes: List<SmallBox>) {
-  stow = small_stow(boxes)
+test "the lifts are a crane's, and the extra moves are their reloads" (
+  boxes: List<SmallBox>,
+  hatches: List<(SmallBay, SmallRow, SmallRow)>,
+) {
+  lines = hatches.map(((bay, row, other)) => "Cover: bay {bay}, rows {row} {other}")
+  stow = small_stow(boxes, cover_lines: each("", lines.join("\n")))
   for call in 0..3 {
-    var reloaded = Set<Size>()
+    var reloaded = Set<Size>(), loads = Loads()
     for target, box in boxes {
       if box.call != call { continue }
-      var lifted = Set<Size>()
-      clear_above(boxes, target, call, edit lifted)
-      staying = lifted.filter(id => boxes[id].call != call)
-      dig = dig_for(stow, target, call)
-      expect dig.lifts.sorted() == in_order(lifted) and dig.reload_count == staying.size
+      var crane = Crane { call, covers: stow.covers.all }
+      crane.clear_above(boxes, box)
+      staying = crane.lifted.filter(id => boxes[id].call != call)
+      dig = dig_for(stow, target, call, edit loads)
+      expect dig.lifts.sorted() == in_order(crane.lifted) and dig.reload_count == staying.size
+      expect dig.covers == in_order(crane.opened)
       reloaded.add_all(staying)
     }
 

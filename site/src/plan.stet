@@ -1,8 +1,8 @@
 // All that the page knows about one list, worked out once.
 import ./faults { Fault, are_faults_of, find_faults }
 import ./lifts {
-  Dig, are_extra_moves, dig_for, extra_move_is_a_lift, extra_moves, is_dig_at, leaving_at,
-  lift_is_reloaded_or_leaves,
+  Dig, Loads, are_extra_moves, covers_over, dig_for, extra_move_is_a_lift, extra_moves, is_dig_at,
+  leaving_at, lift_is_reloaded_or_leaves,
 }
 import ./manifest { Manifest }
 import ./route { Port, is_same_port, means_singapore }
@@ -19,7 +19,7 @@ pub type Plan {
   pub readonly faults: List<List<Fault>>,
   pub readonly calls: List<Call>,
 }
-  claim @stow.containers == @manifest.containers
+  claim @stow.containers == @manifest.containers and identical(@stow.covers, @manifest.covers)
   claim @faults.size == @stow.size()
   claim every id, faults in @faults { are_faults_of(faults, @manifest, @stow, id) }
   // There's a call for each port, in the route's order.
@@ -35,6 +35,7 @@ pub type Call {
   pub readonly place: Port,
   pub readonly digs: Map<Size, Dig>,
   pub readonly extra_moves: Set<Size>,
+  pub readonly covers_to_open: List<Size>,
 }
   // A container's count of reloads is how many of its lifts are marked as extra moves.
   claim every _, dig in @digs {
@@ -57,12 +58,18 @@ pub spec fn Call.is_work_on(self, stow: Stow) -> Bool {
     })
     and @digs.size == stow.containers.count(container => container.call == @index)
     and are_extra_moves(stow, @extra_moves, @index)
+    and @covers_to_open.all_distinct(cover => cover)
+    and every cover: Size {
+      @covers_to_open.has(cover) == any id in 0..stow.size() {
+        (@digs.has(id) or @extra_moves.has(id)) and stow.is_under_cover(id, cover)
+      }
+    }
 }
 
 pub fn Plan.new(take manifest: Manifest) -> Plan {
   claim identical(result.manifest, manifest)
 
-  stow = Stow(manifest.containers)
+  stow = Stow(manifest.containers, manifest.covers)
   faults = find_faults(manifest, stow)
   ports = manifest.route.ports
   calls = List.filled_by(ports.size, index => work_at(stow, index, ports[index]))
@@ -90,7 +97,8 @@ fn work_at(stow: Stow, index: Size, place: Port) -> Call {
     extra_move_is_a_lift(stow, digs, moves, index, id)
   }
 
-  Call { index, place, digs, extra_moves: moves }
+  covers_to_open = covers_over(stow, digs.keys() + moves.keys())
+  Call { index, place, digs, extra_moves: moves, covers_to_open }
 }
 
 fn digs_at(stow: Stow, call: Size) -> Map<Size, Dig> {
@@ -106,12 +114,12 @@ fn digs_at(stow: Stow, call: Size) -> Map<Size, Dig> {
   }
 
   prove leaving.all_distinct(id => id)
-  var digs = Map<Size, Dig>()
+  var digs = Map<Size, Dig>(), loads = Loads()
   for at, id in leaving {
     invariant digs.size == at
     invariant every other: Size { digs.has(other) == leaving[..at].has(other) }
 
-    digs[id] = dig_for(stow, id, call)
+    digs[id] = dig_for(stow, id, call, edit loads)
   }
 
   digs
@@ -125,7 +133,7 @@ pub fn in_slot_order(stow: Stow, ids: [Size]) -> List<Size> {
 
 fn sort_key(slot: Slot) -> (Int, Int, Int) { (slot.bay, slot.row, slot.tier) }
 
-// A container is buried if it comes off here, and is under cargo for a later port.
+// A container is buried if it comes off here, and cargo for a later port is in its way.
 pub fn Call.is_buried(self, id: Size) -> Bool {
   claim result == (@digs.get(id) is some(dig) and any lift in dig.lifts { @extra_moves.has(lift) })
 

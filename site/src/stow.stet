@@ -1,5 +1,6 @@
-// The containers aboard, indexed by stack. Elsewhere, a container is known by its place in the
-// list.
+// The containers aboard, indexed by stack, and the hatch covers among them. Elsewhere, a container
+// is known by its place in the list.
+import ./covers { Covers }
 import ./slot { Slot }
 
 pub data Container {
@@ -16,7 +17,11 @@ pub data Container {
 // An odd bay and a row.
 type Stack = (Int, Int)
 
-pub type Stow { pub readonly containers: List<Container>, stacks: Map<Stack, Set<Size>> }
+pub type Stow {
+  pub readonly containers: List<Container>,
+  pub readonly covers: Covers,
+  stacks: Map<Stack, Set<Size>>,
+}
   claim every _, members in @stacks {
     every id in members { id < @containers.size }
   }
@@ -29,8 +34,8 @@ spec fn is_filed(stacks: Map<Stack, Set<Size>>, id: Size, slot: Slot) -> Bool {
     and aft.has(id)
 }
 
-pub fn Stow.new(take containers: List<Container>) -> Stow {
-  claim result.containers == containers
+pub fn Stow.new(take containers: List<Container>, take covers: Covers) -> Stow {
+  claim result.containers == containers and identical(result.covers, covers)
 
   var stacks = Map<Stack, Set<Size>>()
   for id, container in containers {
@@ -39,7 +44,7 @@ pub fn Stow.new(take containers: List<Container>) -> Stow {
     stacks.get_or_insert((slot.aft_bay(), slot.row), Set()).add(id)
   }
 
-  Stow { containers, stacks }
+  Stow { containers, covers, stacks }
 }
 
 pub fn Stow.size(self) -> Size { @containers.size }
@@ -92,6 +97,20 @@ pub fn Stow.clashes(self, id: Size) -> Set<Size> {
   var found = @occupants(@slot(id))
   found.swap_remove(id)
   found
+}
+
+pub spec fn Stow.is_under_cover(self, id: Int, cover: Int) -> Bool {
+  0 <= id < @size()
+    and 0 <= cover < @covers.all.size
+    and @slot(id).tier < 70
+    and @covers.all[cover].spans(@slot(id))
+}
+
+pub spec fn Stow.is_on_cover(self, id: Int, cover: Int) -> Bool {
+  0 <= id < @size()
+    and 0 <= cover < @covers.all.size
+    and @slot(id).tier >= 70
+    and @covers.all[cover].spans(@slot(id))
 }
 
 pub spec fn Stow.is_double_booked(self, id: Int) -> Bool {
