@@ -8,6 +8,7 @@
   --paper: light-dark(#eef2f5, #0b1219);
   --hull: light-dark(#27415a, #2a3d50);
   --hatch: light-dark(#8798a8, #7f93a6);
+  --open-hatch: #ffd60a;
   --fault: light-dark(#d3102f, #f43f5e);
   --buried: #101a26;
 }

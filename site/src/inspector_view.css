@@ -28,11 +28,14 @@
 .blocked li { display: flex; flex-wrap: wrap; align-items: baseline; gap: 0 0.75rem; }
 .lifts li { display: grid; grid-template-columns: auto 1fr auto; gap: 0 0.5rem; align-items: center; justify-items: start; }
 .lifts small { display: flex; grid-column: 2 / -1; align-items: center; gap: 0.5rem; }
+.lid { width: 1.35rem; height: 0.5rem; border: 1.5px solid var(--foreground); border-radius: 2px; background: var(--open-hatch); }
 .fate { font-size: 0.8rem; white-space: nowrap; }
 .turn {
   grid-row: span 2;
-  width: 1.35rem;
-  border-radius: 50%;
+  min-width: 1.35rem;
+  padding-inline: 0.15rem;
+  border-radius: 1rem;
+  white-space: nowrap;
   background: var(--foreground);
   color: var(--card);
   font-size: 0.8rem;

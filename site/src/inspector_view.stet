@@ -68,9 +68,14 @@ view ContainerCard(id: Size) {
       <StackSide key={(id, desk.call.index, desk.list)} id={id}/>
       if desk.dig is some(dig) { <Lifts dig={dig}/> } else { <NotLeaving id={id}/> }
     </div>
-    if desk.dig is not none and not container.slot.is_on_deck() {
-      <small class="muted">
-        "The hatch cover has to come off too. Boxes that it carries in other rows aren't counted."
+    if desk.dig is some(dig) and not container.slot.is_on_deck() and not desk.is_hold_covered {
+      <small class="muted caution">
+        if dig.covers.is_empty() {
+          "The hatch cover has to come off too. Boxes that it carries in other rows aren't counted. "
+        } else {
+          "The list gives no cover for some boxes in the hold, so lifts may be missing. "
+        }
+        {wording.cover_advice}
       </small>
     }
   </section>
@@ -93,22 +98,34 @@ view Verdict(id: Size) {
 }
 
 view Lifts(dig: Dig) {
+  on_deck = dig.lifts.count(id => desk.plan.stow.slot(id).is_on_deck())
+
   <ol class="lifts">
-    for index, id in dig.lifts key id {
-      <li>
-        <span class="turn">{index + 1}</span>
-        <ContainerLink id={id}/>
-        if desk.call.extra_moves.has(id) {
-          <b class="fate">"Reload"</b>
-        } else {
-          <span class="fate muted">"Comes off"</span>
-        }
-        <small>
-          <span class="digits">{desk.plan.stow.slot(id).code()}</span> <PortTag id={id}/>
-        </small>
+    for index, id in dig.lifts[..on_deck] key id { <Lift id={id} turn={index + 1}/> }
+    for cover in dig.covers {
+      <li class="cover">
+        <span class="lid"></span>
+        <span class="name">{wording.cover_name(desk.plan.stow.covers.all[cover])}</span>
+        <b class="fate">"Open"</b>
       </li>
     }
+    for index, id in dig.lifts[on_deck..] key id { <Lift id={id} turn={on_deck + index + 1}/> }
   </ol>
+}
+
+view Lift(id: Size, turn: Int) {
+  <li>
+    <span class="turn">{turn}</span>
+    <ContainerLink id={id}/>
+    if desk.call.extra_moves.has(id) {
+      <b class="fate">"Reload"</b>
+    } else {
+      <span class="fate muted">"Comes off"</span>
+    }
+    <small>
+      <span class="digits">{desk.plan.stow.slot(id).code()}</span> <PortTag id={id}/>
+    </small>
+  </li>
 }
 
 view NotLeaving(id: Size) {

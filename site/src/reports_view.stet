@@ -7,7 +7,7 @@ import widgets/tabs
 import ./desk
 import ./reports
 import ./tags_view { PortTag }
-import ./wording { floor_example }
+import ./wording { cover_advice, floor_example }
 
 pub table Report | title: Str {
   discharges     | "Coming off"
@@ -85,9 +85,11 @@ view ExtraMoves() {
   live rows = reports.extra_moves(desk.plan, desk.call)
   live table = data_table.table(@rows, row => "{row.id}", @columns)
 
-  <p class="muted">
-    "Only the boxes straight above are counted, on deck too. A hatch cover may span more rows, which a list doesn't say."
-  </p>
+  if not desk.is_hold_covered {
+    <p class="muted caution">
+      "Where the list gives no hatch cover, only the boxes straight above are counted, though a cover may span more rows. {cover_advice}"
+    </p>
+  }
   <DataTable
     table={@table}
     label="Extra moves"

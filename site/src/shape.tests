@@ -87,3 +87,82 @@ test "the caution about floors says how to give one, and goes once the hold has 
   cautions = tab.texts(css(".reports .caution"))
   expect cautions.size == Int(is_cautioned) and cautions.all(text => text.contains("“Floor: bays"))
 }
+
+const covers = "Cover: bays 02 06, rows 02 01 03"
+const first_cover = "Cover of bay 02, rows 02 01 03"
+
+const around_a_cover = """
+  A,20,010102,Singapore
+  B,40,020382,Colombo
+  C,40,020384,Singapore
+  D,20,030282,Colombo
+  E,40,020582,Colombo
+  F,40,020302,Colombo
+  G,40,060182,Colombo
+  """
+
+// The boxes to lift and the covers to open, in order, for the box in this place.
+fn lifts_for(tab: BrowserTab, place: Str) -> List<Text> {
+  tab.click(css(cell(place)))
+  tab.texts(css(".lifts button, .lifts .name"))
+}
+
+test "the boxes on a cover are lifted first, wherever its line is and however it's written" {
+  (first, last) = each(
+    (covers, ""),
+    ("", `"Cover: bays 02 06, rows 02 01 03",,,`),
+    ("", "cover:;BAYS 2 6;rows 2 1 3;"),
+  )
+  tab = open_list([two_ports, first, around_a_cover, last])
+  expect figures(tab) == "2 1 2 0 0 1" and lifts_for(tab, "010102") == ["C", "B", "D", first_cover]
+  expect tab.texts(css(".lifts .fate")) == ["Comes off", "Reload", "Reload", "Open"]
+  expect tab.is_visible("Buried. 3 boxes must be lifted first, and 2 need reloading.")
+  expect tab.texts(css("{fore} .lift text")) == ["1", "2"]
+  expect tab.texts(css("{cell("030282")} .lift text")) == ["3"]
+  tab.click(role(:tab, "Extra moves"))
+  expect tab.texts(css("tbody .row-link")) == ["B", "D"] and tab.count(css(".caution")) == 0
+
+  tab.click("At Colombo")
+  expect figures(tab) == "5 0 0 0 0 1" and lifts_for(tab, "010302") == ["B", "D", first_cover]
+}
+
+test "without the cover, only the boxes above are lifted" {
+  expect figures(open_list([two_ports, around_a_cover])) == "2 0 0 0 0"
+}
+
+test "a box on two covers is one extra move" {
+  (destination, expected) = each(("Singapore", "2 2 1 0 0 2"), ("Colombo", "1 1 1 0 0 1"))
+  boxes = "A,40,020102,Singapore\nB,40,060302,{destination}\nC,40,040282,Colombo"
+  expect figures(open_list([two_ports, covers, boxes])) == expected
+}
+
+test "a hold box that's only in the way opens its covers too" {
+  tab = open_list([
+    two_ports, "Cover: bays 01 03, rows 01 03", "A,20,010102,Singapore", "B,20,030102,Colombo",
+    "C,40,020104,Colombo", "D,20,030382,Colombo",
+  ])
+  expect lifts_for(tab, "010102")
+    == ["D", "Cover of bay 01, rows 01 03", "Cover of bay 03, rows 01 03", "C"]
+  expect tab.texts(css(".lifts .turn")) == ["1", "2"] and figures(tab) == "1 1 2 0 0 2"
+}
+
+test "lines of the shape that can't be read count for nothing, and the cautions stay" {
+  tab = open_list([
+    two_ports, covers, "Cover: bay 02, rows 03 01 02", "Cover: bays 10 06, rows 03 05",
+    "Floor: bay 02, row 01, tier 05", "Floor: bay 10, tier 06", "A,40,100302,Singapore",
+    "B,40,100582,Colombo", "Cover,40,020182,Colombo",
+  ])
+  expect unread(tab).map(text => Text(text.cut(':').0)) == ["Line 4", "Line 5", "Line 6"]
+  expect cargo(tab) == "3 containers" and figures(tab) == "1 0 0 0 0 0"
+  tab.click(role(:tab, "Extra moves"))
+  expect lifts_for(tab, "090302") == []
+  for panel in [".inspector", ".reports"] {
+    expect tab.has_text(css("{panel} .caution"), "“Cover: bays")
+  }
+}
+
+test "the caution about covers stays while any hold box has none" {
+  tab = open_list([two_ports, covers, "A,40,020102,Singapore", "B,40,100102,Colombo"])
+  expect lifts_for(tab, "010102") == [first_cover]
+  expect tab.has_text(css(".inspector .caution"), "no cover for some boxes in the hold")
+}

@@ -8,7 +8,8 @@ pub data Stack { first_bay: Bay, last_bay: Bay, tiers: List<Tier>, ids: List<Siz
 
 pub fn stack_around(stow: Stow, frame: Frame, id: Size, lifts: [Size]) -> Stack {
   own = stow.slot(id)
-  involved = (stow.stacked_with(own).into_list() + lifts).map(other => stow.slot(other))
+  in_row = lifts.filter(other => stow.slot(other).row == own.row)
+  involved = (stow.stacked_with(own).into_list() + in_row).map(other => stow.slot(other))
   first_bay = involved.map(slot => slot.fore_bay()).min() else own.fore_bay()
   last_bay = involved.map(slot => slot.aft_bay()).max() else own.aft_bay()
 

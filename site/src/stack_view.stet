@@ -34,6 +34,8 @@ pub view StackSide(id: Size) {
     skip if running
 
     for count in 1..=@lifts.size + 1 {
+      // A lift in another row isn't in this picture, so there's nothing to wait for.
+      if @lifts.get(count - 1) is some(lift) and not @stack.ids.has(lift) { continue }
       @lifted_count = count
       await sleep(time_per_lift)
     }

@@ -39,3 +39,15 @@ test "choosing another box stops the lifts" {
   wait(700ms)
   expect lifted(tab) == [] and not tab.is_visible("Play the lifts")
 }
+
+test "a lift in another row takes no room and no time" {
+  tab = open_with([
+    "Cover: bay 01, rows all",
+    "A,20,010102,Singapore",
+    "B,40,020384,Colombo",
+    "C,20,010182,Colombo",
+  ])
+  expect tab.texts(css(".stack-side svg > text")).join(" ") == "82 06 04 02 01"
+  tab.click("Play the lifts")
+  expect lifted(tab) == ["2"]
+}

@@ -99,6 +99,14 @@ pub fn Stow.clashes(self, id: Size) -> Set<Size> {
   found
 }
 
+pub fn Stow.is_hold_covered(self) -> Bool {
+  claim result == every id in 0..@size() {
+    @slot(id).tier >= 70 or any cover in 0..@covers.all.size { @is_under_cover(id, cover) }
+  }
+
+  @containers.all(box => box.slot.is_on_deck() or @covers.all.any(cover => cover.spans(box.slot)))
+}
+
 pub spec fn Stow.is_under_cover(self, id: Int, cover: Int) -> Bool {
   0 <= id < @size()
     and 0 <= cover < @covers.all.size

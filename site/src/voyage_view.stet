@@ -63,10 +63,18 @@ pub view Figures() {
       hint="on arrival"
       report={:problems}
     />
+    if not plan.stow.covers.all.is_empty() {
+      <Figure
+        count={call.covers_to_open.size}
+        name={if call.covers_to_open.size == 1 { "Cover to open" } else { "Covers to open" }}
+        hint="at {call.place.name}"
+        report={:discharges}
+      />
+    }
   </div>
 }
 
-// Each figure leads to the list of the boxes that it counts.
+// Each figure leads to the list of the boxes that it's about.
 view Figure(count: Int, name: Str, hint: Str, report: Report) {
   <button
     class="plain"

@@ -1,14 +1,16 @@
 // The sentences in which the page explains codes, faults and lines that it can't read.
+import ./covers { Cover }
 import ./faults { Fault }
 import ./floors { Floors }
 import ./lifts { Dig }
 import ./manifest { Reason, most_in_one_slot }
 import ./plan { Call, Plan }
-import ./slot { Bay, Row, Slot, SlotError, Tier, lowest_deck_tier }
+import ./slot { Bay, Row, Slot, SlotError, Tier, all_rows, lowest_deck_tier }
 import ./support { Support }
 
 pub const floor_example = "Floor: bays 02 06, rows 05 07, tier 06"
-pub const cover_example = "Cover: bays 02 06, rows 02 01 03"
+const cover_example = "Cover: bays 02 06, rows 02 01 03"
+pub const cover_advice = "To give the covers, add lines such as “{cover_example}”."
 
 pub fn ordinal(number: Int) -> Text {
   is_teen = number % 100 is 11..=13
@@ -87,7 +89,8 @@ pub fn skip_reason(reason: Reason) -> Text {
     :bad_deck_tier => "The deck tier has to be an even number from 70 to 98."
     :second_deck_tier => "The list already has a deck tier. The first one counts."
     :bad_floor => "A floor needs its bays (01 to 99), its rows (00 to 99, or all) and one even tier (02 to 98), as in “{floor_example}”."
-    :bad_cover => "A cover needs its bays (01 to 99) and its rows (00 to 99, or all), as in “{cover_example}”."
+    :bad_cover =>
+      "A cover needs its bays (01 to 99) and its rows (00 to 99, or all), as in “{cover_example}”."
     :overlapping_covers => "It would make two different covers overlap, so none of it counts."
     :second_port_order => "The list already has a port order."
   }
@@ -112,13 +115,25 @@ pub fn verdict(plan: Plan, call: Call, id: Size) -> (Text, Text) {
 }
 
 fn dig_summary(dig: Dig) -> Text {
-  if dig.lifts.is_empty() { return "Nothing is above it, so it comes straight off." }
+  if dig.lifts.is_empty() {
+    if dig.covers.is_empty() { return "Nothing is above it, so it comes straight off." }
+    return "No box is in its way, but {dig.covers.size.with_noun("cover", "covers")} must be opened."
+  }
+
   lifts = "{boxes(dig.lifts.size)} must be lifted first"
   match dig.reload_count {
     0 => "{lifts}, and none needs reloading."
     1 => "{lifts}, and 1 needs reloading."
     else => "{lifts}, and {dig.reload_count} need reloading."
   }
+}
+
+// Its rows are given from port to starboard, as they're drawn.
+pub fn cover_name(cover: Cover) -> Text {
+  bay = "Cover of bay {cover.bay.zero_pad(2)}"
+  if cover.rows.size == all_rows.size { return "{bay}, all rows" }
+  rows = cover.rows.keys().sorted_by(row => if row % 2 == 0 { -row } else { row })
+  "{bay}, {if rows.size == 1 { "row" } else { "rows" }} {rows.map(row => row.zero_pad(2)).join(" ")}"
 }
 
 pub table fault_title(fault: Fault) -> Str {

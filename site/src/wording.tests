@@ -58,3 +58,17 @@ test "a container can have several faults" {
     "Unknown port: “Busan” isn't in the port order, so it's taken to stay aboard.",
   ]
 }
+
+test "a cover is named by its bay and its rows" {
+  plan = plan_of(["Cover: bay 2, rows 1 2 3 4 0", "Cover: bay 5, row 7", "Cover: bay 10, rows all"])
+  expect plan.stow.covers.all.map(cover_name) == [
+    "Cover of bay 02, rows 04 02 00 01 03",
+    "Cover of bay 05, row 07",
+    "Cover of bay 10, all rows",
+  ]
+}
+
+test "a box under an empty cover doesn't come straight off" {
+  plan = plan_of(["Cover: bays 01 03, rows all", "A,40,020102,Singapore"])
+  expect verdict(plan, plan.calls[0], 0).1 == "No box is in its way, but 2 covers must be opened."
+}
