@@ -28,3 +28,5 @@
 }
 .legend li { display: flex; align-items: center; gap: 0.35rem; margin: 0; }
 .legend svg { width: 1.4rem; }
+.staying svg + svg { margin-inline-start: -0.9rem; }
+.open-hatch { fill: var(--open-hatch); stroke: var(--foreground); stroke-width: 3; }

@@ -13,7 +13,7 @@ pub view BoxShape(look: Look, width: Int, note: Str = "", lift: Int? = none) {
     }
     if lift is some(turn) {
       <g class="lift" transform="translate({width / 2} {box_height / 2})">
-        <circle r="10"/>
+        <circle r={if turn < 100 { 10 } else { 15 }}/>
         <text y="4.5">{turn}</text>
       </g>
     } else {
@@ -49,25 +49,37 @@ const plain = Look {
   has_fault: false,
 }
 
-// `color` is that of the port where the ship is.
-pub view Legend(color: Int?) {
+// `color` is that of the port where the ship is, and `staying` has those of later ones.
+pub view Legend(color: Int?, staying: [Int], has_covers: Bool) {
   <ul class="legend" aria-label="Key">
     <Sample look={Look { ..plain, color, stage: :leaving }} label="Coming off"/>
     <Sample look={Look { ..plain, color, stage: :leaving, is_buried: true }} label="Buried"/>
-    <Sample look={plain} label="Stays aboard"/>
+    <li class="staying">
+      for later in staying { <Swatch look={Look { ..plain, color: later }}/> }
+      "Stays aboard, in its port's color"
+    </li>
     <Sample look={Look { ..plain, is_extra_move: true }} label="Lift and reload"/>
     <Sample look={Look { ..plain, has_fault: true }} label="Problem"/>
     <Sample look={plain} lift={1} label="Order of lifts"/>
+    if has_covers {
+      <li>
+        <svg viewBox="0 0 40 {box_height}" aria-hidden="true">
+          <rect class="open-hatch" x="2" y="12" width="36" height="12" rx="3"/>
+        </svg>
+        "Cover to open"
+      </li>
+    }
   </ul>
 }
 
 view Sample(look: Look, label: Str, lift: Int? = none) {
-  <li>
-    <svg viewBox="0 0 40 {box_height}" aria-hidden="true">
-      <BoxShape look={look} width={40} lift={lift}/>
-    </svg>
-    {label}
-  </li>
+  <li><Swatch look={look} lift={lift}/>{label}</li>
+}
+
+view Swatch(look: Look, lift: Int? = none) {
+  <svg viewBox="0 0 40 {box_height}" aria-hidden="true">
+    <BoxShape look={look} width={40} lift={lift}/>
+  </svg>
 }
 
 // Every drawing on the page refers to this one pattern.

@@ -21,14 +21,16 @@ pub fn Covers.new() -> Covers { Covers { all: [] } }
 pub fn Cover.spans(self, slot: Slot) -> Bool {
   claim result == (@rows.has(slot.row) and slot.shares_stack(Slot { ..slot, bay: @bay }))
 
-  bays_meet(@bay, slot.bay) and @rows.has(slot.row)
+  @reaches(slot.bay) and @rows.has(slot.row)
 }
+
+pub fn Cover.reaches(self, bay: Bay) -> Bool { bays_meet(@bay, bay) }
 
 // An even bay reaches one further each way.
 fn bays_meet(a: Bay, b: Bay) -> Bool { (a - b).abs() <= Int(a % 2 == 0) + Int(b % 2 == 0) }
 
 fn Cover.overlaps(self, bay: Bay, rows: Set<Row>) -> Bool {
-  bays_meet(@bay, bay) and @rows.has_any(rows)
+  @reaches(bay) and @rows.has_any(rows)
 }
 
 fn Cover.is_at(self, bay: Bay, rows: Set<Row>) -> Bool { @bay == bay and @rows == rows }

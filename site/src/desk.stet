@@ -24,7 +24,7 @@ var chosen_group: Size? = none
 pub live list: Text = @saved.value.list else sample_list
 pub live is_sample = @list == sample_list
 pub live plan = plan_for(@list)
-pub live frame = Frame(@plan.stow.containers, @plan.manifest.floors)
+pub live frame = Frame(@plan.stow.containers, @plan.manifest.floors, @plan.stow.covers)
 pub live is_hold_covered = @plan.stow.is_hold_covered()
 pub live call = @plan.calls[@call_index]
 pub live selected = @chosen else hardest_to_reach(@plan, @call)

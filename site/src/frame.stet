@@ -1,5 +1,6 @@
 // The grid that the drawings are laid on. A list needn't give the ship's whole shape, so the grid
 // is the smallest that has room for every container, and for the shape that it does give.
+import ./covers { Covers }
 import ./floors { Floors }
 import ./slot { Bay, Row, Slot, Tier, all_rows, lowest_deck_tier }
 import ./stow { Container }
@@ -21,9 +22,10 @@ pub data Frame {
   deck_height: Size,
 }
 
-pub fn Frame.new(containers: [Container], floors: Floors) -> Frame {
+pub fn Frame.new(containers: [Container], floors: Floors, covers: Covers) -> Frame {
   slots = containers.map(container => container.slot)
     + floors.given.flat_map(floor => aft_edge(floor.bays.keys(), floor.rows, floor.tier))
+    + covers.all.flat_map(cover => aft_edge([cover.bay], cover.rows, floors.deck_tier))
   hold = slots.filter(slot => not slot.is_on_deck())
   has_center_row = slots.any(slot => slot.row == 0)
   deck_tiers = tiers_around(floors.deck_tier, slots.filter(slot => slot.is_on_deck()))

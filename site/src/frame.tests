@@ -4,6 +4,7 @@ fn frame_for(slots: [Slot], deck_tier: Tier = 82) -> Frame {
   Frame(
     slots.map(slot => Container { number: "A", feet: 40, slot, call: 0 }),
     Floors(deck_tier, []),
+    Covers(),
   )
 }
 
@@ -41,11 +42,16 @@ test "every container has a place in the cross section of each bay that it fills
 
 fn frame_of(lines: [Str]) -> Frame {
   manifest = plan_of(lines).manifest
-  Frame(manifest.containers, manifest.floors)
+  Frame(manifest.containers, manifest.floors, manifest.covers)
 }
 
 test "there's room for each floor, but one for all rows makes the ship no broader" {
   frame = frame_of(["Floor: bay 06, row 03, tier 08", "Floor: bay 02, rows all, tier 78"])
   expect frame.rows == [4, 2, 1, 3] and frame.hold_rows == frame.rows and frame.groups.size == 2
   expect frame.tiers == [86, 84, 82, 80, 78, 8, 6, 4, 2] and frame.deck_height == 5
+}
+
+test "there's room for each cover" {
+  frame = frame_of(["A,40,020102,Jeddah", "Cover: bay 10, rows 00 03", "Cover: bay 02, rows all"])
+  expect frame.rows == [4, 2, 0, 1, 3] and frame.groups.size == 3
 }

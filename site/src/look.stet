@@ -3,6 +3,7 @@ import ./plan { Call, Plan }
 
 // The style sheet has this many colors for ports.
 const color_count = 8
+const most_colors_in_key = 3
 
 pub type Stage = gone | leaving | staying
 
@@ -30,6 +31,12 @@ pub fn look_of(plan: Plan, call: Call, id: Size) -> Look {
 // A destination that isn't on the route has no color.
 pub fn color_of(plan: Plan, call: Size) -> Int? {
   if call < plan.calls.size { call % color_count } else { none }
+}
+
+// The key shows a few of the later ports' colors. The last port has only its own to show.
+pub fn staying_colors(plan: Plan, call: Size) -> List<Int> {
+  later = plan.calls[min(call + 1, plan.calls.size - 1)..]
+  later[..min(later.size, most_colors_in_key)].filter_map(next => color_of(plan, next.index))
 }
 
 pub fn stage_at(own_call: Size, call: Size) -> Stage {

@@ -2,7 +2,11 @@ import ./helpers { plan_of }
 
 fn blocks_at(call: Size, lines: [Str]) -> List<Block> {
   plan = plan_of(lines)
-  profile_of(plan, Frame(plan.stow.containers, plan.manifest.floors), plan.calls[call])[0].blocks
+  profile_of(
+    plan,
+    Frame(plan.stow.containers, plan.manifest.floors, plan.stow.covers),
+    plan.calls[call],
+  )[0].blocks
 }
 
 test "a tier takes the color of its soonest port, among the boxes still aboard" {

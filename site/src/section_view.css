@@ -13,6 +13,8 @@
 .step { fill: var(--hull); stroke: var(--hull); stroke-width: 3; }
 .solid { fill: transparent; }
 .hatch { fill: var(--hatch); }
+.to-open .hatch { fill: var(--open-hatch); stroke: var(--foreground); stroke-width: 2; }
+.deck-line { stroke: var(--hatch); stroke-dasharray: 2 3; }
 .vacant { fill: transparent; stroke: var(--border); stroke-dasharray: 3 3; }
 
 /* A broad ship's boxes would be too small to read side by side. */

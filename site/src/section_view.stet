@@ -4,8 +4,9 @@ import ./box_view { BoxShape, Legend, Ring, box_height }
 import ./desk
 import ./frame { Frame }
 import ./hull { deck_ledges, steps_in }
-import ./look { color_of, look_of }
+import ./look { color_of, look_of, staying_colors }
 import ./slot { Bay, Row, Slot, Tier, lowest_deck_tier }
+import ./wording { cover_name }
 
 const box_width = 40
 
@@ -48,7 +49,11 @@ pub view BayPanel() {
         </figure>
       }
     </div>
-    <Legend color={color_of(desk.plan, desk.call.index)}/>
+    <Legend
+      color={color_of(desk.plan, desk.call.index)}
+      staying={staying_colors(desk.plan, desk.call.index)}
+      has_covers={not desk.plan.stow.covers.all.is_empty()}
+    />
   </section>
 }
 
@@ -124,7 +129,23 @@ view Hull(bay: Bay, width: Int, height: Int) {
     rx="3"
   />
   <Steps bay={bay}/>
-  <Hatch bay={bay} rows={Set.of(desk.frame.hold_rows)} overhang={5}/>
+  if desk.plan.stow.covers.all.is_empty() {
+    <Hatch bay={bay} rows={Set.of(desk.frame.hold_rows)} overhang={5}/>
+  } else {
+    // This shows where the list gives no cover.
+    <path class="deck-line" d="M{hold_left} {deck + 5}h{hold_width}"/>
+    <HatchCovers bay={bay}/>
+  }
+}
+
+view HatchCovers(bay: Bay) {
+  for index, cover in desk.plan.stow.covers.all key index {
+    if not cover.reaches(bay) { continue }
+    <g class="cover" class.to-open={desk.call.covers_to_open.has(Size(index))}>
+      <title>{cover_name(cover)}</title>
+      <Hatch bay={bay} rows={cover.rows} overhang={-3}/>
+    </g>
+  }
 }
 
 view Steps(bay: Bay) {

@@ -91,3 +91,12 @@ test "of any two boxes in a slot, one that's aboard is drawn, and a click explai
     }
   }
 }
+
+test "the key shows the boxes that stay aboard in the later ports' colors" {
+  tab = open_with(["A,40,020182,Singapore"])
+  swatch = ".legend .staying .box[data-stage=staying]"
+  expect [0, 1, 2].map(color => tab.count(css("{swatch}[data-color='{color}']"))) == [0, 1, 1]
+  tab.click("At Jeddah")
+  expect tab.attribute(css(swatch), "data-color") == "2"
+  expect not tab.has_text(css(".legend"), "Cover to open")
+}

@@ -166,3 +166,22 @@ test "the caution about covers stays while any hold box has none" {
   expect lifts_for(tab, "010102") == [first_cover]
   expect tab.has_text(css(".inspector .caution"), "no cover for some boxes in the hold")
 }
+
+test "each cover is drawn over its own rows, and marked at a port where it's opened" {
+  tab = open_list([
+    two_ports,
+    "Cover: bay 02, rows 02 01",
+    "Cover: bay 03, rows 04 03",
+    "A,40,020102,Singapore",
+    "B,20,030302,Colombo",
+  ])
+  expect tab.attribute(css(cell("010282")), "transform") == "translate(66 98)"
+  expect outline(tab, "{fore} .hatch") == "69 135 74 8"
+  expect outline(tab, "{aft} .to-open .hatch") == "69 135 74 8"
+  expect tab.has_text(css(".legend"), "Cover to open")
+
+  // The other cover's rows aren't side by side, so it's in two pieces.
+  tab.click("At Colombo")
+  expect tab.count(css("{fore} .to-open")) == 0 and tab.count(css("{aft} .to-open .hatch")) == 2
+  expect outline(tab, "{aft} .to-open .hatch:last-child") == "149 135 34 8"
+}
