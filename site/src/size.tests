@@ -42,6 +42,20 @@ test "the largest ship afloat is read and drawn" {
     == ["Buried. 20 boxes must be lifted first, and 20 need reloading."]
 }
 
+test "the largest ship is read and drawn with its covers too" {
+  set_time_limit(120s)
+  bays = List.filled_by(24, index => "{4 * index + 2}").join(" ")
+  covers = ["24 22 20 18 16 14 12 10", "8 6 4 2 1 3 5 7", "9 11 13 15 17 19 21 23"].map(
+    rows => "Cover: bays {bays}, rows {rows}\n"
+  )
+  tab = open_tab("/")
+  drop_list(tab, "{largest_ship()}{covers.join("")}Floor: bays {bays}, rows all, tier 72")
+  expect tab.texts(css(".figures .count")) == ["2,304", "2,304", "11,520", "0", "0", "72"]
+  tab.click(css(cell("032404")))
+  expect tab.texts(css(".verdict"))
+    == ["Buried. 90 boxes must be lifted first, and 90 need reloading."]
+}
+
 test "a slot that was filled down thousands of lines is reported, and doesn't hang the page" {
   tab = open_tab("/")
   lines = List.filled_by(5000, number => "MRLU{number},40,020182,Singapore")
