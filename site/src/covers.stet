@@ -29,9 +29,7 @@ pub fn Cover.reaches(self, bay: Bay) -> Bool { bays_meet(@bay, bay) }
 // An even bay reaches one further each way.
 fn bays_meet(a: Bay, b: Bay) -> Bool { (a - b).abs() <= Int(a % 2 == 0) + Int(b % 2 == 0) }
 
-fn Cover.overlaps(self, bay: Bay, rows: Set<Row>) -> Bool {
-  @reaches(bay) and @rows.has_any(rows)
-}
+fn Cover.overlaps(self, bay: Bay, rows: Set<Row>) -> Bool { @reaches(bay) and @rows.has_any(rows) }
 
 fn Cover.is_at(self, bay: Bay, rows: Set<Row>) -> Bool { @bay == bay and @rows == rows }
 
@@ -50,9 +48,28 @@ pub fn Covers.clashes_with(self, line: CoverLine) -> Bool {
 // A line that clashes adds nothing.
 pub fn Covers.add(edit self, line: CoverLine) {
   claim if (old self).clashes_with(line) { identical(self, old self) } else { @has_all(line) }
+  claim @all.size >= old @all.size and every at, cover in old @all { identical(@all[at], cover) }
+  claim every at in old @all.size..@all.size { line.gives(@all[at]) }
 
   if @clashes_with(line) { return }
   for bay in line.bays {
+    invariant every done in line.bays { _rest.has(done) or @has(done, line.rows) }
+    invariant every cover in @all {
+      every named in line.bays {
+        cover.is_at(named, line.rows) or not cover.overlaps(named, line.rows)
+      }
+    }
+
     if not @has(bay, line.rows) { @all.push(Cover { bay, rows: line.rows }) }
   }
+}
+
+pub spec fn CoverLine.gives(self, cover: Cover) -> Bool {
+  @bays.has(cover.bay) and @rows == cover.rows
+}
+
+// No twenty-foot slot is under two covers, or on two.
+pub proof fn covers_never_overlap(covers: Covers, earlier: Size, later: Size, slot: Slot) {
+  require earlier < later < covers.all.size and slot.bay % 2 == 1
+  claim not (covers.all[earlier].spans(slot) and covers.all[later].spans(slot))
 }

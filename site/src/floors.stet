@@ -5,7 +5,7 @@ import ./slot { Bay, Row, Slot, Tier, lowest_deck_tier, lowest_hold_tier }
 pub data Floor { bays: Set<Bay>, rows: Set<Row>, tier: Tier }
 
 // An odd bay, a row, and whether it's their deck or their hold.
-type Place = (Int, Int, Bool)
+type Place = (Bay, Row, Bool)
 
 pub type Floors {
   // Where the deck starts, in the places that aren't given one of their own.
@@ -29,18 +29,44 @@ pub fn Floors.new(deck_tier: Tier, take given: List<Floor>) -> Floors {
 }
 
 fn lay(edit highest: Map<Place, Tier>, floor: Floor) {
-  for bay in floor.bays {
-    for row in floor.rows {
-      slot = Slot { bay, row, tier: floor.tier }
-      raise(edit highest, (slot.fore_bay(), row, slot.is_on_deck()), floor.tier)
-      raise(edit highest, (slot.aft_bay(), row, slot.is_on_deck()), floor.tier)
+  claim every place: Place {
+    highest.get(place) == raised((old highest).get(place), floor.tier, floor.is_for(place))
+  }
+
+  places = floor.places()
+  for at, next in places {
+    invariant every place: Place {
+      highest.get(place) == raised((old highest).get(place), floor.tier, places[..at].has(place))
     }
+
+    edit known = highest.get_or_insert(next, floor.tier)
+    known = max(known, floor.tier)
   }
 }
 
-fn raise(edit highest: Map<Place, Tier>, place: Place, tier: Tier) {
-  edit known = highest.get_or_insert(place, tier)
-  known = max(known, tier)
+fn Floor.places(self) -> List<Place> {
+  claim every place: Place { result.has(place) == @is_for(place) }
+
+  var places = List<Place>()
+  for bay in @bays {
+    invariant every place: Place {
+      places.has(place) == any done in @bays { not _rest.has(done) and @is_for_bay(done, place) }
+    }
+
+    spec before = places
+    for row in @rows {
+      invariant every place: Place {
+        places.has(place)
+          == (before.has(place) or (@is_for_bay(bay, place) and not _rest.has(place.1)))
+      }
+
+      slot = Slot { bay, row, tier: @tier }
+      places.push((slot.fore_bay(), row, slot.is_on_deck()))
+      places.push((slot.aft_bay(), row, slot.is_on_deck()))
+    }
+  }
+
+  places
 }
 
 // The lowest tier for the half of the slot that's in this odd bay: the deck's if the slot is on
@@ -82,18 +108,18 @@ pub spec fn Floors.is_below(self, slot: Slot) -> Bool {
 
 spec fn highest_given(floors: [Floor], place: Place) -> Tier? {
   last = try floors.last()
-  earlier = highest_given(floors[..floors.size - 1], place)
-  if last.is_for(place) { higher(earlier, last.tier) } else { earlier }
+  raised(highest_given(floors[..floors.size - 1], place), last.tier, last.is_for(place))
 }
 
-spec fn higher(known: Tier?, tier: Tier) -> Tier {
-  if known is some(other) and other > tier { other } else { tier }
+spec fn raised(known: Tier?, tier: Tier, applies: Bool) -> Tier? {
+  if not applies or (known is some(other) and other > tier) { known } else { tier }
 }
 
 spec fn Floor.is_for(self, place: Place) -> Bool {
+  any bay in @bays { @is_for_bay(bay, place) }
+}
+
+spec fn Floor.is_for_bay(self, bay: Bay, place: Place) -> Bool {
   (odd_bay, row, is_deck) = place
-  is_deck == (@tier >= 70)
-    and (any named in @rows { named == row })
-    and odd_bay % 2 == 1
-    and any bay in @bays { odd_bay - 1 <= bay <= odd_bay + 1 }
+  is_deck == (@tier >= 70) and @rows.has(row) and odd_bay % 2 == 1 and bay - 1 <= odd_bay <= bay + 1
 }

@@ -161,14 +161,77 @@ fn in_the_way(
   proved require are_loads(stow, loads, call)
   claim are_loads(stow, loads, call)
 
+  claim are_in_the_way(stow, result.0, targets, call)
+  claim result.1.all_distinct(cover => cover)
+  claim every cover: Size {
+    result.1.has(cover) == any id in 0..stow.size() {
+      (targets.has(id) or result.0.has(id)) and stow.is_under_cover(id, cover)
+    }
+  }
+
   var found = stacked_over(stow, targets, call)
   covers = covers_over(stow, targets.keys() + found.keys())
-  for cover in covers {
+  spec stacked = found
+  for at, cover in covers {
+    invariant are_loads(stow, loads, call) and every done in covers[..at] { loads.has(done) }
+    invariant every id: Size {
+      found.has(id)
+        == (stacked.has(id)
+          or any done in covers[..at] { loads.get(done) is some(load) and load.has(id) })
+    }
+
     if not loads.has(cover) { loads[cover] = load_on(stow, cover, call) }
     found.add_all(loads.get(cover) else panic("it's just been worked out"))
   }
 
+  // Each box of a load blocks a hold box under its cover, or another box of the load.
+  prove every cover in covers {
+    loads.get(cover) is some(load) and is_load(stow, load, cover, call) and every id in load {
+      found.has(id) and any lower in 0..stow.size() {
+        (targets.has(lower) or stacked.has(lower) or load.has(lower)) and blocks(stow, id, lower)
+      }
+    }
+  }
+
+  prove every id in stacked { blocks_any(stow, id, targets, found) }
+  prove every cover in covers {
+    loads.get(cover) is some(load) and every id in load { blocks_any(stow, id, targets, found) }
+  }
+
+  prove every id in found { blocks_any(stow, id, targets, found) }
+
+  // Nothing is left above any of them, or on a cover that one of them is under.
+  prove every lower in 0..stow.size() {
+    if targets.has(lower) or found.has(lower) { has_all_over(stow, lower, call, found) }
+  }
+
+  prove every lower in 0..stow.size() {
+    every cover in 0..stow.covers.all.size {
+      if (targets.has(lower) or found.has(lower)) and stow.is_under_cover(lower, cover) {
+        covers.has(cover)
+      }
+    }
+  }
+
+  prove every cover in covers {
+    every id in 0..stow.size() {
+      if stow.is_on_cover(id, cover) and stow.call(id) >= call { found.has(id) }
+    }
+  }
+
   (found, covers)
+}
+
+spec fn are_in_the_way(stow: Stow, found: Set<Size>, targets: Set<Size>, call: Size) -> Bool {
+  (every id in found { id < stow.size() }) and every id in 0..stow.size() {
+    found.has(id) == (stow.call(id) >= call and blocks_any(stow, id, targets, found))
+  }
+}
+
+spec fn blocks_any(stow: Stow, id: Size, targets: Set<Size>, found: Set<Size>) -> Bool {
+  any lower in 0..stow.size() {
+    (targets.has(lower) or found.has(lower)) and blocks(stow, id, lower)
+  }
 }
 
 // Each cover that any of these boxes is under, once.
@@ -182,6 +245,11 @@ pub fn covers_over(stow: Stow, ids: [Size]) -> List<Size> {
   in_hold = ids.filter(id => not stow.slot(id).is_on_deck())
   var found = List<Size>()
   for index, cover in stow.covers.all {
+    invariant found.all_distinct(done => done)
+    invariant every done: Size {
+      found.has(done) == (done < index and any id in ids { stow.is_under_cover(id, done) })
+    }
+
     if in_hold.any(id => cover.spans(stow.slot(id))) { found.push(index) }
   }
 
@@ -195,6 +263,10 @@ fn load_on(stow: Stow, cover: Size, call: Size) -> Set<Size> {
 
   var carried = Set<Size>()
   for id, box in stow.containers {
+    invariant every done: Size {
+      carried.has(done) == (done < id and stow.is_on_cover(done, cover) and stow.call(done) >= call)
+    }
+
     if box.call >= call and box.slot.is_on_deck() and stow.covers.all[cover].spans(box.slot) {
       carried.add(id)
     }
@@ -208,14 +280,13 @@ pub spec fn are_loads(stow: Stow, loads: Loads, call: Size) -> Bool {
 }
 
 spec fn is_load(stow: Stow, load: Set<Size>, cover: Size, call: Size) -> Bool {
-  (every id in load { id < stow.size() and stow.slot(id).tier >= 70 })
-    and every id in 0..stow.size() {
-      load.has(id)
-        == (stow.call(id) >= call
-          and (stow.is_on_cover(id, cover) or any lower in 0..stow.size() {
-            load.has(lower) and stow.slot(id).is_over(stow.slot(lower))
-          }))
-    }
+  are_on_deck(stow, load) and every id in 0..stow.size() {
+    load.has(id)
+      == (stow.call(id) >= call
+        and (stow.is_on_cover(id, cover) or any lower in 0..stow.size() {
+          load.has(lower) and stow.slot(id).is_over(stow.slot(lower))
+        }))
+  }
 }
 
 // The boxes over the targets, and those over these in turn. A forty-footer brings in a second
@@ -223,6 +294,7 @@ spec fn is_load(stow: Stow, load: Set<Size>, cover: Size, call: Size) -> Bool {
 fn stacked_over(stow: Stow, targets: Set<Size>, call: Size) -> Set<Size> {
   require every id in targets { id < stow.size() }
   claim every id in result { id < stow.size() and stow.call(id) >= call }
+  claim if are_on_deck(stow, targets) { are_on_deck(stow, result) }
   claim every id in result { is_over_any(stow, id, targets, result) }
   claim every lower in 0..stow.size() {
     if targets.has(lower) or result.has(lower) { has_all_over(stow, lower, call, result) }
@@ -232,6 +304,7 @@ fn stacked_over(stow: Stow, targets: Set<Size>, call: Size) -> Set<Size> {
   while pending.pop() is some(lower) {
     invariant every id in pending { targets.has(id) or found.has(id) }
     invariant every id in found { id < stow.size() and stow.call(id) >= call }
+    invariant if are_on_deck(stow, targets) { are_on_deck(stow, found) }
     invariant every id in found { is_over_any(stow, id, targets, found) }
     invariant every id in 0..stow.size() {
       if targets.has(id) or found.has(id) { pending.has(id) or has_all_over(stow, id, call, found) }
@@ -254,6 +327,10 @@ fn boxes_over(stow: Stow, lower: Size, call: Size) -> Set<Size> {
 
   slot = stow.slot(lower)
   stow.stacked_with(slot).filter(id => stow.call(id) >= call and stow.slot(id).tier > slot.tier)
+}
+
+spec fn are_on_deck(stow: Stow, ids: Set<Size>) -> Bool {
+  every id in ids { id < stow.size() and stow.slot(id).tier >= 70 }
 }
 
 spec fn is_over_any(stow: Stow, id: Size, targets: Set<Size>, found: Set<Size>) -> Bool {

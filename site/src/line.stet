@@ -13,8 +13,8 @@ pub type Line =
   | remark  // A comment, or a line with nothing on it.
   | ship(Text)
   | ports(List<Text>)
-  | deck_tier(Tier?)  // It's none if that isn't a tier on deck.
-  | floor(Floor?)  // It's none if any part of it can't be read.
+  | deck_tier(Tier?)    // It's none if that isn't a tier on deck.
+  | floor(Floor?)       // It's none if any part of it can't be read.
   | covers(CoverLine?)  // So is this.
   | columns(Columns)
   | cargo(content: Text)  // Any other line is meant for a container.

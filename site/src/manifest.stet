@@ -114,6 +114,9 @@ pub fn Manifest.read(text: Str) -> Manifest {
   // The floors are those of every line that gives one, wherever it is.
   claim if succeeds { identical(result.floors.given, floors_in(lines)) }
 
+  // Each cover is from a line that counts in full, and no line is overruled without an overlap.
+  claim if succeeds { are_covers_of(result.covers, lines) }
+
   kinds = read_lines(text)
   found = port_order(lines_of(text), kinds) else fail NoPortOrder {}
   var manifest = Manifest {
@@ -143,7 +146,7 @@ pub fn Manifest.read(text: Str) -> Manifest {
 fn Manifest.put_singapore_first(edit self) {
   proved require every stop in @route.ports { not means_singapore(stop.name) }
   claim @route.names() == ["Singapore"] + old @route.names() and @route.starts_at_singapore()
-  claim @is_singapore_added and identical(@floors, old @floors)
+  claim @is_singapore_added and @has_shape_of(old self)
   claim @repeats == old @repeats and @skipped == old @skipped
   claim @containers.size == old @containers.size
   claim every id, container in @containers {
@@ -159,7 +162,7 @@ fn Manifest.put_singapore_first(edit self) {
 
 fn Manifest.add_lines(edit self, lines: [Line], order_at: Size) {
   proved require @containers.is_empty() and @skipped.is_empty() and @repeats.is_empty()
-  claim identical(@route, old @route) and identical(@floors, old @floors)
+  claim identical(@route, old @route) and @has_shape_of(old self)
   claim every index in 0..lines.size {
     @times_listed(index + 1) == Int(not @is_remark_or_heading(lines, index, order_at))
   }
@@ -253,12 +256,24 @@ fn deck_tier_in(lines: [Line]) -> Tier {
 }
 
 fn floors_in(lines: [Line]) -> List<Floor> {
+  claim every line in lines {
+    if line is :floor(some(floor)) { result.has(floor) }
+  }
+
+  claim every floor in result {
+    any line in lines { line is :floor(some(given)) and given == floor }
+  }
+
   lines.filter_map(line => if line is :floor(floor) { floor } else { none })
 }
 
 fn covers_in(lines: [Line]) -> Covers {
+  claim are_covers_of(result, lines)
+
   var covers = Covers()
-  for line in lines {
+  for at, line in lines {
+    invariant are_covers_of(covers, lines[..at])
+
     if line is :covers(some(given)) { covers.add(given) }
   }
 
@@ -280,9 +295,7 @@ fn Manifest.add(
       and not @containers.any(container => is_box_in(cells, columns, container))
   }
 
-  claim identical(@route, old @route)
-    and identical(@floors, old @floors)
-    and @skipped == old @skipped
+  claim identical(@route, old @route) and @has_shape_of(old self) and @skipped == old @skipped
   spec is_repeat = old @containers.any(container => is_box_in(cells, columns, container))
   claim if fails or is_repeat { @containers == old @containers }
   claim @repeats == if succeeds and is_repeat { old @repeats + [line] } else { old @repeats }
@@ -462,6 +475,21 @@ spec fn Manifest.reports_other_deck_tiers(self, lines: [Line]) -> Bool {
       @skipped.any(bad => bad.line == index + 1)
     }
   }
+}
+
+spec fn Manifest.has_shape_of(self, other: Manifest) -> Bool {
+  identical(@floors, other.floors) and identical(@covers, other.covers)
+}
+
+spec fn are_covers_of(covers: Covers, lines: [Line]) -> Bool {
+  (every cover in covers.all {
+    any line in lines {
+      line is :covers(some(given)) and given.gives(cover) and covers.has_all(given)
+    }
+  })
+    and every line in lines {
+      if line is :covers(some(given)) { covers.has_all(given) or covers.clashes_with(given) }
+    }
 }
 
 spec fn is_tally_of(listed_in: Map<Slot, List<Container>>, containers: [Container]) -> Bool {

@@ -238,3 +238,24 @@ pub proof fn later_cargo_buries(plan: Plan, index: Size, lower: Size, upper: Siz
   prove call.extra_moves.has(upper)
   prove call.digs.get(lower) is some(dig) and dig.lifts.has(upper)
 }
+
+// No box is lifted from under a cover while another is still on that cover. `turn` is the box's
+// place among a container's lifts, and the container itself comes after the last of them.
+pub proof fn cover_is_cleared_first(
+  plan: Plan,
+  index: Size,
+  dig: Dig,
+  turn: Size,
+  cover: Size,
+  upper: Size,
+) {
+  require index < plan.calls.size and plan.calls[index].digs.get(dig.target) == dig
+  require turn <= dig.lifts.size
+    and plan.stow.is_under_cover(dig.lifts.get(turn) else dig.target, cover)
+  require plan.stow.is_on_cover(upper, cover) and plan.stow.call(upper) >= index
+  claim dig.covers.has(cover) and any earlier in 0..turn { dig.lifts[earlier] == upper }
+
+  prove plan.calls[index].is_work_on(plan.stow)
+  prove is_dig_at(plan.stow, dig, index)
+  prove dig.lifts.has(upper)
+}
