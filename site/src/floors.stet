@@ -19,11 +19,7 @@ pub fn Floors.new(deck_tier: Tier, take given: List<Floor>) -> Floors {
   claim result.deck_tier == deck_tier and identical(result.given, given)
 
   var highest = Map<Place, Tier>()
-  for at, floor in given {
-    invariant every place: Place { highest.get(place) == highest_given(given[..at], place) }
-
-    lay(edit highest, floor)
-  }
+  for floor in given { lay(edit highest, floor) }
 
   Floors { deck_tier, given, highest }
 }
@@ -49,10 +45,6 @@ fn Floor.places(self) -> List<Place> {
 
   var places = List<Place>()
   for bay in @bays {
-    invariant every place: Place {
-      places.has(place) == any done in @bays { not _rest.has(done) and @is_for_bay(done, place) }
-    }
-
     spec before = places
     for row in @rows {
       invariant every place: Place {

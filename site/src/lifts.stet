@@ -245,7 +245,6 @@ pub fn covers_over(stow: Stow, ids: [Size]) -> List<Size> {
   in_hold = ids.filter(id => not stow.slot(id).is_on_deck())
   var found = List<Size>()
   for index, cover in stow.covers.all {
-    invariant found.all_distinct(done => done)
     invariant every done: Size {
       found.has(done) == (done < index and any id in ids { stow.is_under_cover(id, done) })
     }

@@ -255,7 +255,6 @@ pub proof fn cover_is_cleared_first(
   require plan.stow.is_on_cover(upper, cover) and plan.stow.call(upper) >= index
   claim dig.covers.has(cover) and any earlier in 0..turn { dig.lifts[earlier] == upper }
 
-  prove plan.calls[index].is_work_on(plan.stow)
   prove is_dig_at(plan.stow, dig, index)
   prove dig.lifts.has(upper)
 }

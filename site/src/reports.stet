@@ -74,15 +74,8 @@ fn times_lifted(container_count: Size, digs: [Dig]) -> List<Int> {
   claim every id in 0..container_count { result[id] == digs.sum(dig => dig.lifts.count_of(id)) }
 
   var times = List.filled(container_count, 0)
-  for at, dig in digs {
-    for turn, lift in dig.lifts {
-      invariant every id in 0..container_count {
-        times[id]
-          == digs[..at].sum(done => done.lifts.count_of(id)) + dig.lifts[..turn].count_of(id)
-      }
-
-      times[lift] += 1
-    }
+  for dig in digs {
+    for lift in dig.lifts { times[lift] += 1 }
   }
 
   times
