@@ -32,7 +32,7 @@ A line of column names may put the cells in any order, and other columns are ign
 | Destination | POD, Discharge port, Port of discharge, Destination, Port |
 
 - **Choose a bay** in the side view of the ship, to see its cross sections.
-- **Select a slot** by a click or the arrow keys, or type any code or container number. You get what the digits mean, what's wrong there, and the boxes to lift first, in order.
+- **Select a slot** by a click or the arrow keys, or type any code or container number. You get what the digits mean, what's wrong there, and the boxes to lift and covers to open first, in order.
 - **The tables** list what comes off, the extra moves and the problems. Each can be downloaded.
 - **Edit the list** to correct it. The page asks before it throws your changes away.
 - **Choose a later port** to look ahead, as if nothing new were loaded and each reloaded box went back in its slot.
@@ -66,6 +66,7 @@ The parts come in that order. Case, a plural's s and leading zeros don't matter,
 ### Where the brief was silent
 
 - Tiers from 70 up are on deck, and the deck starts at 82 unless a line such as `Deck tier: 80` says otherwise. A box from tier 70 up that's below the deck's start is reported and left out.
+- In a floor's or a cover's line, the numbers may have a cell each, as in `Cover: bays 02, 06, rows 01, 03`. The drawings grow to take in the bays, rows and tiers that such lines name, though `rows all` makes them no broader.
 - The ship is at Singapore, and ports listed before it come round again at the end. If the port order leaves Singapore out but a box that was read is for it, Singapore is put first. With no such box, the ship is at its first port. A notice says which.
 - Two names are the same port if they differ only in case or in the spaces around them. SGSIN, SG SIN and SIN are Singapore too, but no other code is matched to a name.
 - Commas, semicolons, tabs and arrows separate ports. Spaces do only where nothing else does, and then only if every word is five capitals, like a UN/LOCODE. A spreadsheet's empty cells separate nothing. So `SGSIN, NHAVA SHEVA` is two ports, and `SGSIN LKCMB NLRTM,,,` is three.
@@ -81,7 +82,7 @@ The parts come in that order. Case, a plural's s and leading zeros don't matter,
 
 ## Limits
 
-- **A list doesn't give the ship's shape.** The hold's floor is taken to be tier 02 throughout, so a box on a step in the hull shows as unsupported. Hatch covers are left out, so the extra moves are too few if a cover carries boxes in other rows. The page says both. One deck tier serves every bay. A 45-footer is treated as a forty-footer, and its overhang isn't checked.
+- **The page only knows the shape that a list gives.** Without a floor, a box on a step in the hull shows as unsupported. Without a cover, the extra moves are too few if it carries boxes in other rows. The page says both, but one hold floor ends the first caution for the whole ship. The side view of the ship draws no steps or covers, and “Play the lifts” shows only the container's own row. A 45-footer is treated as a forty-footer, and its overhang isn't checked.
 - **The planner doesn't confirm the columns or the ports.** A column named `Port` is taken for the destination if no better name is known, even if it's the port of loading. With no `Ports:` label, a title such as `Arrival list, Singapore` is taken for the port order.
 - **Spaces in a port order can still be misread.** `NHAVA SHEVA` alone is taken for two ports, `SGSIN NHAVA SHEVA` for three, and `SGSIN LKCMB, NLRTM` for two. Put a comma between every two ports.
 - **So can quotes.** `"Singapore, Colombo", Jeddah` is taken for two ports. `"Portland, OR"` is cut in two if it's the only port, or if a spreadsheet has put the whole order in one pair of quotes. In a port order, a name with a comma or a semicolon needs its quotes whatever the list's separator, and a quote inside a name is dropped.
@@ -95,9 +96,14 @@ These hold for any list, from its lines and cells up to the values that the view
 
 - A code is accepted just when it's six digits with a bay from 01 and an even tier from 02, and its three pairs are the bay, the row and the tier. A slot is written back the same way, and a five-digit one in a list is read with a leading zero.
 - Each line becomes one container, is counted as one repeat or is reported once, unless it's empty, a comment or a heading. A line with a length and a slot is never taken for a heading.
-- A container's number, length, slot and destination are its own line's, in the columns last named. A container's line that has all four right is only reported if it's below the deck's start, or its slot already has ten other boxes.
+- A container's number, length, slot and destination are its own line's, in the columns last named. A container's line that has all four right is only reported if it's below its floor or deck, or its slot already has ten other boxes.
 - No box is read twice, and a line is counted as a repeat only if an earlier line gave that same box.
 - The deck starts at the first deck tier that can be read, or else at 82. A line that gives another is reported, and one that agrees isn't.
+
+**Shape** (`floors.stet`, `covers.stet`, `manifest.stet`)
+
+- Each place's floor, and its deck, is the highest that any line gives it, or else tier 02 or the deck tier. No box that was read has a half below that.
+- No two covers overlap, and each is from a line that counts in full. A cover's line that was understood is reported only if it overlaps a different cover, of its own or among those that count.
 
 **Ports** (`route.stet`, `manifest.stet`)
 
@@ -108,20 +114,23 @@ These hold for any list, from its lines and cells up to the values that the view
 **Faults** (`stow.stet`, `support.stet`, `faults.stet`, `plan.stet`)
 
 - A box is marked double-booked just when another shares an odd bay, row and tier with it, and the box that the fault names is such a one.
-- A box is marked unsupported just when the rule above says so, by the list's own deck tier. Nothing that passes has an empty slot directly under either half, unless it's on the floor or the hatch cover.
+- A box is marked unsupported just when the rule above says so, by the list's own floors and deck tier. Nothing that passes has an empty slot directly under either half, unless that half is on its floor or deck.
 - It's marked for a wrong bay just when its length doesn't suit its bay, for an unknown port just when its port isn't on the route, and as listed twice just when an earlier box has its number.
 
 **Lifts** (`lifts.stet`, `plan.stet`)
 
+One box *blocks* another if it's above it, or on a cover that the other is under.
+
 - At each port, the boxes coming off are exactly those for that port, and none of them is reloaded there.
-- A container's lifts are exactly the boxes still aboard that are above it or above another of its lifts. None comes twice, and none is lifted from under a later one.
-- A port's extra moves are exactly the boxes for later ports that are above one that's leaving or above another extra move. They're a set, so each counts once.
+- A container's lifts are exactly the boxes still aboard that block it or another of its lifts. None comes twice, and none is blocked by a later one.
+- Its covers are exactly those over it or one of its lifts, each once. No box is lifted from under a cover until every box still aboard on that cover has been.
+- A port's extra moves are exactly the boxes for later ports that block one that's leaving or another extra move. They're a set, so each counts once.
 - The two agree. A container's count of reloads is the number of its lifts that are extra moves, which are those marked "Reload". Its other lifts come off at that port, and every extra move is among some container's lifts.
 - A container is buried just when one of its lifts is an extra move. So it always is if a box for a later or unknown port is above it.
 
 **Counts** (`plan.stet`, `reports.stet`, `profile.stet`, `unknown_ports.stet`)
 
-- The five figures count exactly the boxes above: coming off, buried, extra moves, unsupported and double-booked. Of the boxes that are put down to a bay, its counts are exactly those coming off, buried and with any fault.
+- The first five figures count exactly the boxes above: coming off, buried, extra moves, unsupported and double-booked. The sixth counts each cover over a box that comes off or is an extra move, once. Of the boxes that are put down to a bay, its counts are exactly those coming off, buried and with any fault.
 - The tables have one row for each box coming off, each extra move and each fault, with that box's own number, slot and counts.
 - The alert's ports aren't on the route, and those with the most boxes come first. Each has the count of its own boxes, and those add up to all the boxes for unknown ports.
 
@@ -133,19 +142,19 @@ These hold for any list, from its lines and cells up to the values that the view
 
 ## What's only tested
 
-- Splitting a list into lines and cells. Recognizing a heading, and reading the ports, the deck tier or the column names from it. Which reason an unread line is given, the count of padded slots, and which repeat the notice gives as the first.
+- Splitting a list into lines and cells. Recognizing a heading, and reading the ports, the deck tier, a floor, the covers or the column names from it. That the earlier of two overlapping covers is the one that counts. Which reason an unread line is given, the count of padded slots, and which repeat the notice gives as the first.
 - Laying out the drawings, which of two boxes in a slot is drawn, which bay a box is put down to, the ports' short codes, and how many other boxes a double booking names.
 - That the alert names each unknown port once, as first spelled, and how it orders ties.
-- That the views draw the proved values, for the chosen port and the open list. Page tests read back the figures, the lists, the "Reload" marks, and where boxes are drawn. One loads a ship of 13,824 containers.
+- That the views draw the proved values, for the chosen port and the open list. Page tests read back the figures, the lists, the "Reload" marks, and where boxes are drawn. Two load a ship of 13,824 containers, with and without covers. Where a cover is named among the lifts, and when the cautions show, are only tested too.
 - All the wording, the search, the controls, the downloads, and keeping the list.
 
-Generated lists are tried with lines repeated further down, which has to change no figure at any port. They're also compared with slow models of the port order, the faults and a crane, and the sample's counts at each port with those from a separate program. Others are saved as a spreadsheet would, with each separator and kind of quoting, and read back.
+Generated lists are tried with lines repeated further down, which has to change no figure at any port. They're also compared with slow models of the port order, the covers, the faults and a crane (the last two with and without a shape), and the sample's counts at each port with those from a separate program. Others are saved as a spreadsheet would, with each separator and kind of quoting, and read back.
 
 No list from a real ship has been tried, and BAPLIE files aren't read.
 
 ## The code
 
-It's all in site/src. The rules are in the files named above. `cells.stet` splits a line of a list, `line.stet` says what kind it is, and `manifest.stet` reads them all. `plan.stet` gathers the answers, `desk.stet` and `intake.stet` have the state, and the `_view` files draw it.
+It's all in site/src. The rules are in the files named above. `cells.stet` splits a line of a list, `line.stet` says what kind it is, and `manifest.stet` reads them all. `plan.stet` gathers the answers, `frame.stet` and `hull.stet` lay out the cross sections, `desk.stet` and `intake.stet` have the state, and the `_view` files draw it.
 
 It uses Stet's look, data tables, code field, uploads, icons, dialogs, toasts, tabs and combobox. Four parts that might have fitted were left out:
 
