@@ -34,6 +34,7 @@ A line of column names may put the cells in any order, and other columns are ign
 - **Choose a bay** in the side view of the ship, to see its cross sections.
 - **Select a slot** by a click or the arrow keys, or type any code or container number. You get what the digits mean, what's wrong there, and the boxes to lift and covers to open first, in order.
 - **The tables** list what comes off, the extra moves and the problems. Each can be downloaded.
+- **Search the Coming off table,** say for a shipping line's prefix, and the line above the search totals the rows that match.
 - **Edit the list** to correct it. The page asks before it throws your changes away.
 - **Choose a later port** to look ahead, as if nothing new were loaded and each reloaded box went back in its slot.
 
@@ -62,6 +63,15 @@ The parts come in that order. Case, a plural's s and leading zeros don't matter,
 - Lifting a hold box opens every cover that it's under. Every box still aboard on those is lifted first, with the boxes above those. Lifting a deck box opens none, and a cover is never a lift or an extra move.
 - If a list has covers, a sixth figure counts those to open at the chosen port, and the cross sections mark them.
 - The caution about floors goes once a hold's floor is given. Those about covers go once every hold box in the list is under one, so a list with only deck boxes has none.
+
+### The totals
+
+The Coming off table has one line of totals, such as “4 containers, 2 buried, 3 extra moves”. The other tables and the downloads have none.
+
+- It's always for exactly the containers that Download would save: those that match the search, from every page. Sorting, turning the page and hiding a column don't change it.
+- Its extra moves are the boxes that need reloading to reach those containers, including those on a hatch cover. **A box that blocks several of them counts once,** as it does everywhere else. So the total can be less than the sum of the column “Need reloading”, and with no search the line agrees with the first three figures under the ship.
+- A box that blocks two shipping lines' containers is in the total of each, so the totals of separate searches can add up to more than the port's.
+- A search never changes the figures under the ship, or the numbers in a container's own row.
 
 ### Where the brief was silent
 
