@@ -1,5 +1,6 @@
 import ./covers { Cover }
-import ./helpers { SmallBay, SmallBox, SmallRow, in_order, small_stow, stow_of }
+import ./helpers { SmallBay, SmallBox, SmallRow, in_order, plan_of, small_stow, stow_of }
+import ./reports { Totals, discharges, totals }
 
 fn dig_alone(stow: Stow, target: Size, call: Size) -> Dig {
   var loads = Loads()
@@ -93,5 +94,35 @@ test "the lifts are a crane's, and the extra moves are their reloads" (
     }
 
     expect in_order(extra_moves(stow, call)) == in_order(reloaded)
+  }
+}
+
+test "the totals of any rows are what one crane reloads to reach them all" (
+  cargo: List<(SmallBox, Bool)>,
+  hatches: List<(SmallBay, SmallRow, SmallRow)>,
+) {
+  ports = ["Singapore", "Colombo", "Jeddah"]
+  var lines = hatches.map(((bay, row, other)) => "Cover: bay {bay}, rows {row} {other}")
+  for at, (box, _) in cargo { lines.push("{at},40,{box.slot().code()},{ports[box.call]}") }
+  plan = plan_of([lines.join("\n")])
+
+  // A crowded slot's last boxes are left out, so each box is found by its number.
+  read = plan.stow.containers.map(box => cargo[box.number.to_int() else panic("it's a number")])
+  boxes = read.map(((box, _)) => box)
+  for call in plan.calls {
+    fresh = Crane { call: call.index, covers: plan.stow.covers.all }
+    var crane = copy fresh, containers = 0, buried = 0
+    for (box, is_wanted) in read {
+      if box.call != call.index or not is_wanted { continue }
+      var alone = copy fresh
+      alone.clear_above(boxes, box)
+      crane.clear_above(boxes, box)
+      containers += 1
+      if alone.lifted.any(id => boxes[id].call != call.index) { buried += 1 }
+    }
+
+    reloaded = crane.lifted.count(id => boxes[id].call != call.index)
+    rows = discharges(plan, call).filter(row => read[row.id].1)
+    expect totals(plan, call, rows) == Totals { containers, buried, extra_moves: reloaded }
   }
 }

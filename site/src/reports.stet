@@ -1,4 +1,4 @@
-// The rows of the page's three tables.
+// The rows of the page's three tables, and the totals of the first.
 import fields
 import ./faults { Fault }
 import ./lifts { Dig }
@@ -7,6 +7,8 @@ import ./wording { fault_detail, fault_title }
 
 pub data Discharge { id: Size, container: Text, slot: Text, feet: Int, above: Int, reloads: Int }
 pub Discharge is fields.Fields
+
+pub data Totals { containers: Int, buried: Int, extra_moves: Int }
 
 pub data ExtraMove {
   id: Size,
@@ -43,6 +45,22 @@ pub fn discharges(plan: Plan, call: Call) -> List<Discharge> {
       reloads: dig.reload_count,
     }
   })
+}
+
+// What it takes to get these rows' containers off. Their reloads can't just be added up, since a
+// box that blocks several of them is one extra move.
+pub fn totals(plan: Plan, call: Call, rows: [Discharge]) -> Totals {
+  var is_lifted = List.filled(plan.stow.size(), false)
+  for row in rows {
+    dig = call.digs.get(row.id) else panic("the row is for another port")
+    for lift in dig.lifts { is_lifted[lift] = true }
+  }
+
+  Totals {
+    containers: rows.size,
+    buried: rows.count(row => call.is_buried(row.id)),
+    extra_moves: call.extra_moves.count(id => is_lifted[id]),
+  }
 }
 
 pub fn extra_moves(plan: Plan, call: Call) -> List<ExtraMove> {
