@@ -7,7 +7,7 @@ import widgets/tabs
 import ./desk
 import ./reports
 import ./tags_view { PortTag }
-import ./wording { cover_advice, floor_example }
+import ./wording { cover_advice, floor_example, totals_line }
 
 pub table Report | title: Str {
   discharges     | "Coming off"
@@ -54,10 +54,14 @@ view Discharges() {
   ]
   live rows = reports.discharges(desk.plan, desk.call)
   live table = data_table.table(@rows, row => "{row.id}", @columns, default_sort: "-reloads,-above")
+  live totals = reports.totals(desk.plan, desk.call, @table.matching_rows())
 
   <p class="muted">
     "A box that blocks several of these shows against each, but is only one extra move."
   </p>
+
+  // It's above the search, where a phone's keyboard can't cover it.
+  <p class="totals" role="status">{totals_line(@totals)}</p>
   <DataTable table={@table} label="Coming off" empty="Nothing comes off at {desk.call.place.name}.">
     view cell(row, field) {
       match field {

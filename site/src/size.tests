@@ -1,6 +1,6 @@
 // Lists as large as real ones get.
 import test_tabs { css, open_tab }
-import ./steps { cell, drop_list }
+import ./steps { cell, drop_list, search_table, totals }
 
 with test_tabs
 
@@ -37,6 +37,7 @@ test "the largest ship afloat is read and drawn" {
   drop_list(tab, largest_ship())
   expect tab.texts(css(".ship span")) == ["13,824 containers"]
   expect tab.texts(css(".figures .count")) == ["2,304", "2,304", "11,520", "0", "0"]
+  expect totals(tab) == "2,304 containers, 2,304 buried, 11,520 extra moves"
   tab.click(css(cell("032404")))
   expect tab.texts(css(".verdict"))
     == ["Buried. 20 boxes must be lifted first, and 20 need reloading."]
@@ -54,6 +55,10 @@ test "the largest ship is read and drawn with its covers too" {
   tab.click(css(cell("032404")))
   expect tab.texts(css(".verdict"))
     == ["Buried. 90 boxes must be lifted first, and 90 need reloading."]
+
+  // These two are in one stack, under 10 boxes in the hold and the 80 on their cover.
+  search_table(tab, "MRLU03240")
+  expect totals(tab) == "2 containers, 2 buried, 90 extra moves"
 }
 
 test "a slot that was filled down thousands of lines is reported, and doesn't hang the page" {

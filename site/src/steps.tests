@@ -28,3 +28,9 @@ pub fn cell(code: Str) -> Text { "[data-slot='{code}']" }
 
 // Coming off, buried, extra moves, unsupported and double-booked.
 pub fn figures(tab: BrowserTab) -> Text { tab.texts(css(".figures .count")).join(" ") }
+
+pub const table_search = ".reports input[type=search]"
+
+pub fn search_table(tab: BrowserTab, words: Str) { tab.type(css(table_search), words) }
+
+pub fn totals(tab: BrowserTab) -> Text { tab.texts(css(".totals")).join("|") }

@@ -5,6 +5,7 @@ import ./floors { Floors }
 import ./lifts { Dig }
 import ./manifest { Reason, most_in_one_slot }
 import ./plan { Call, Plan }
+import ./reports { Totals }
 import ./slot { Bay, Row, Slot, SlotError, Tier, all_rows, lowest_deck_tier }
 import ./support { Support }
 
@@ -126,6 +127,12 @@ fn dig_summary(dig: Dig) -> Text {
     1 => "{lifts}, and 1 needs reloading."
     else => "{lifts}, and {dig.reload_count} need reloading."
   }
+}
+
+pub fn totals_line(totals: Totals) -> Text {
+  containers = totals.containers.with_noun("container", "containers")
+  moves = totals.extra_moves.with_noun("extra move", "extra moves")
+  "{containers}, {totals.buried.with_commas()} buried, {moves}"
 }
 
 // Its rows are given from port to starboard, as they're drawn.
