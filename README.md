@@ -142,6 +142,7 @@ One box *blocks* another if it's above it, or on a cover that the other is under
 
 - The first five figures count exactly the boxes above: coming off, buried, extra moves, unsupported and double-booked. The sixth counts each cover over a box that comes off or is an extra move, once. Of the boxes that are put down to a bay, its counts are exactly those coming off, buried and with any fault.
 - The tables have one row for each box coming off, each extra move and each fault, with that box's own number, slot and counts.
+- For any rows of the Coming off table, the totals count those rows, the buried ones, and once each extra move that's among their lifts. That's never more than the port's extra moves, and is none just when no row is buried. For all the rows, in any order, they're the first three figures. Which rows match a search is only tested.
 - The alert's ports aren't on the route, and those with the most boxes come first. Each has the count of its own boxes, and those add up to all the boxes for unknown ports.
 
 ## What's checked in other ways
@@ -156,9 +157,10 @@ One box *blocks* another if it's above it, or on a cover that the other is under
 - Laying out the drawings, which of two boxes in a slot is drawn, which bay a box is put down to, the ports' short codes, and how many other boxes a double booking names.
 - That the alert names each unknown port once, as first spelled, and how it orders ties.
 - That the views draw the proved values, for the chosen port and the open list. Page tests read back the figures, the lists, the "Reload" marks, and where boxes are drawn. Two load a ship of 13,824 containers, with and without covers. Where a cover is named among the lifts, and when the cautions show, are only tested too.
+- That the totals are for the rows that Download saves, and that a search leaves the figures and each row's numbers alone.
 - All the wording, the search, the controls, the downloads, and keeping the list.
 
-Generated lists are tried with lines repeated further down, which has to change no figure at any port. They're also compared with slow models of the port order, the covers, the faults and a crane (the last two with and without a shape), and the sample's counts at each port with those from a separate program. Others are saved as a spreadsheet would, with each separator and kind of quoting, and read back.
+Generated lists are tried with lines repeated further down, which has to change no figure at any port. They're also compared with slow models of the port order, the covers, the faults and a crane (the last two with and without a shape, and the crane for the totals of any rows too), and the sample's counts at each port with those from a separate program. Others are saved as a spreadsheet would, with each separator and kind of quoting, and read back.
 
 No list from a real ship has been tried, and BAPLIE files aren't read.
 

@@ -50,10 +50,37 @@ pub fn discharges(plan: Plan, call: Call) -> List<Discharge> {
 // What it takes to get these rows' containers off. Their reloads can't just be added up, since a
 // box that blocks several of them is one extra move.
 pub fn totals(plan: Plan, call: Call, rows: [Discharge]) -> Totals {
-  var is_lifted = List.filled(plan.stow.size(), false)
-  for row in rows {
-    dig = call.digs.get(row.id) else panic("the row is for another port")
-    for lift in dig.lifts { is_lifted[lift] = true }
+  claim result.containers == rows.size
+  claim result.buried == rows.count(row => call.is_buried(row.id))
+  claim result.extra_moves == call.extra_moves.keys().count(id => is_lifted_for(call, rows, id))
+
+  // A shipping line is never told of more moves than the whole port has, or of none while one of
+  // its boxes is buried.
+  claim result.extra_moves <= call.extra_moves.size
+  claim (result.extra_moves == 0) == (result.buried == 0)
+
+  // With no search, these are the figures under the ship, whatever the rows' order.
+  claim if is_permutation(rows.map(row => row.id), call.digs.keys()) {
+    result.containers == call.digs.size
+      and result.buried == call.digs.keys().count(id => call.is_buried(id))
+      and result.extra_moves == call.extra_moves.size
+  }
+
+  is_lifted = mark_lifts(plan.stow.size(), call, rows)
+  prove every row in rows {
+    if call.is_buried(row.id) {
+      any id in call.extra_moves { is_lifted_for(call, rows, id) }
+    }
+  }
+
+  spec ids = rows.map(row => row.id)
+  prove rows.count(row => call.is_buried(row.id)) == ids.count(id => call.is_buried(id))
+  prove if is_permutation(ids, call.digs.keys()) {
+    every target, _ in call.digs { ids.has(target) }
+  }
+
+  prove if is_permutation(ids, call.digs.keys()) {
+    every id in call.extra_moves { is_lifted_for(call, rows, id) }
   }
 
   Totals {
@@ -61,6 +88,32 @@ pub fn totals(plan: Plan, call: Call, rows: [Discharge]) -> Totals {
     buried: rows.count(row => call.is_buried(row.id)),
     extra_moves: call.extra_moves.count(id => is_lifted[id]),
   }
+}
+
+// For each container, whether it's lifted to reach any of the rows.
+fn mark_lifts(container_count: Size, call: Call, rows: [Discharge]) -> List<Bool> {
+  claim result.size == container_count
+  claim every id in 0..container_count { result[id] == is_lifted_for(call, rows, id) }
+
+  var marks = List.filled(container_count, false)
+  for at, row in rows {
+    invariant every id in 0..container_count { marks[id] == is_lifted_for(call, rows[..at], id) }
+
+    dig = call.digs.get(row.id) else panic("the row is for another port")
+    for turn, lift in dig.lifts {
+      invariant every id in 0..container_count {
+        marks[id] == (is_lifted_for(call, rows[..at], id) or dig.lifts[..turn].has(id))
+      }
+
+      marks[lift] = true
+    }
+  }
+
+  marks
+}
+
+spec fn is_lifted_for(call: Call, rows: [Discharge], id: Size) -> Bool {
+  any row in rows { call.digs.get(row.id) is some(dig) and dig.lifts.has(id) }
 }
 
 pub fn extra_moves(plan: Plan, call: Call) -> List<ExtraMove> {
