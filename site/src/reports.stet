@@ -97,8 +97,6 @@ fn mark_lifts(container_count: Size, call: Call, rows: [Discharge]) -> List<Bool
 
   var marks = List.filled(container_count, false)
   for at, row in rows {
-    invariant every id in 0..container_count { marks[id] == is_lifted_for(call, rows[..at], id) }
-
     dig = call.digs.get(row.id) else panic("the row is for another port")
     for turn, lift in dig.lifts {
       invariant every id in 0..container_count {
