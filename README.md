@@ -100,50 +100,54 @@ The Coming off table has one line of totals, such as “4 containers, 2 buried, 
 
 ## What's proved
 
-These hold for any list, from its lines and cells up to the values that the views draw. They don't say that the code never panics or always finishes. "The same port", and a repeat's same number, rely on Stet's `unicode.name_key`.
+These hold for any list, once it has been split into lines and cells and its headings have been read. Those first steps are only tested, as is drawing the answers. So a list can still be misread, and the rules then hold for what was read: REVIEWS.md has cases where a port is lost or a good line is left out.
+
+The proofs don't say that the code never panics or always finishes. They trust Stet's `unicode.name_key` to say when two ports' names, or a repeat's numbers, are the same.
 
 **Reading** (`slot.stet`, `cells.stet`, `line.stet`, `manifest.stet`)
 
 - A code is accepted just when it's six digits with a bay from 01 and an even tier from 02, and its three pairs are the bay, the row and the tier. A slot is written back the same way, and a five-digit one in a list is read with a leading zero.
-- Each line becomes one container, is counted as one repeat or is reported once, unless it's empty, a comment or a heading. A line with a length and a slot is never taken for a heading.
-- A container's number, length, slot and destination are its own line's, in the columns last named. A container's line that has all four right is only reported if it's below its floor or deck, or its slot already has ten other boxes.
-- No box is read twice, and a line is counted as a repeat only if an earlier line gave that same box.
+- Each line becomes one container, is counted as one repeat or is reported once, unless it's empty, a comment or a heading. A line with a length and a slot is never taken for a heading, but it's a comment if it starts with `# `.
+- A container's number, length, slot and destination come from its own line, in the columns last named. If those four cells are valid, the box is left out only if it's below its floor or deck, or its slot already has ten other boxes.
+- No two boxes that were read have the same number, length, slot and port. A line is counted as a repeat only if an earlier line gave that same box.
 - The deck starts at the first deck tier that can be read, or else at 82. A line that gives another is reported, and one that agrees isn't.
 
 **Shape** (`floors.stet`, `covers.stet`, `manifest.stet`)
 
 - Each place's floor, and its deck, is the highest that any line gives it, or else tier 02 or the deck tier. No box that was read has a half below that.
-- No two covers overlap, and each is from a line that counts in full. A cover's line that was understood is reported only if it overlaps a different cover, of its own or among those that count.
+- No two covers overlap, and each comes from a line of the list. Deciding which lines count is only tested: that a line is turned away only for a real overlap, and that the earlier of two counts.
 
 **Ports** (`route.stet`, `manifest.stet`)
 
-- The calls are the listed ports from Singapore on, and then those before it, each at its first call. No listed port is lost. Singapore is put ahead of them just when it isn't listed and a box that was read is for it.
+- The ship calls once at each port that was read from the port order: first those from Singapore on, and then those before it. Singapore is put ahead of them just when it isn't listed and a box that was read is for it.
 - Every box for Singapore that was read comes off at the first call, and is never an extra move at any port.
-- Each container has its destination's call. Two get the same call just when they're for the same port, or when neither's port is on the route. Those come after the last call.
+- Each container comes off at its own destination. If that isn't on the route, it stays aboard past the last port.
 
 **Faults** (`stow.stet`, `support.stet`, `faults.stet`, `plan.stet`)
 
 - A box is marked double-booked just when another shares an odd bay, row and tier with it, and the box that the fault names is such a one.
 - A box is marked unsupported just when the rule above says so, by the list's own floors and deck tier. Nothing that passes has an empty slot directly under either half, unless that half is on its floor or deck.
-- It's marked for a wrong bay just when its length doesn't suit its bay, for an unknown port just when its port isn't on the route, and as listed twice just when an earlier box has its number.
+- A box is marked for a wrong bay just when its length doesn't suit its bay, and for an unknown port just when its port isn't on the route.
+- It's marked as listed twice just when an earlier box has its number, in any case. Spaces count, so `MRLU 204691 1` isn't `MRLU2046911`.
 
 **Lifts** (`lifts.stet`, `plan.stet`)
 
-One box *blocks* another if it's above it, or on a cover that the other is under.
+One box *blocks* another if it's above it, or on a cover that the other is under. Only the covers that the list gives count.
 
 - At each port, the boxes coming off are exactly those for that port, and none of them is reloaded there.
 - A container's lifts are exactly the boxes still aboard that block it or another of its lifts. None comes twice, and none is blocked by a later one.
 - Its covers are exactly those over it or one of its lifts, each once. No box is lifted from under a cover until every box still aboard on that cover has been.
-- A port's extra moves are exactly the boxes for later ports that block one that's leaving or another extra move. They're a set, so each counts once.
-- The two agree. A container's count of reloads is the number of its lifts that are extra moves, which are those marked "Reload". Its other lifts come off at that port, and every extra move is among some container's lifts.
+- A port's extra moves are exactly the boxes for later ports that block one that's leaving or another extra move. Each counts once.
+- A container's count of reloads is the number of its lifts that are extra moves. Its other lifts come off at that port, and every extra move is among some container's lifts.
 - A container is buried just when one of its lifts is an extra move. So it always is if a box for a later or unknown port is above it.
 
 **Counts** (`plan.stet`, `reports.stet`, `profile.stet`, `unknown_ports.stet`)
 
-- The first five figures count exactly the boxes above: coming off, buried, extra moves, unsupported and double-booked. The sixth counts each cover over a box that comes off or is an extra move, once. Of the boxes that are put down to a bay, its counts are exactly those coming off, buried and with any fault.
+- The first five figures count exactly the boxes that are coming off, buried, extra moves, unsupported and double-booked. The sixth counts, once each, the covers over a box that comes off or is an extra move.
+- In the side view, a bay's counts are exactly its boxes that are coming off, buried or have a fault. Which bay a box is counted in is only tested.
 - The tables have one row for each box coming off, each extra move and each fault, with that box's own number, slot and counts.
-- For any rows of the Coming off table, the totals count those rows, the buried ones, and once each extra move that's among their lifts. That's never more than the port's extra moves, and is none just when no row is buried. For all the rows, in any order, they're the first three figures. Which rows match a search is only tested.
-- The alert's ports aren't on the route, and those with the most boxes come first. Each has the count of its own boxes, and those add up to all the boxes for unknown ports.
+- For any rows of the Coming off table, the totals count those rows, the buried ones, and the extra moves among their lifts, once each. Those moves are never more than the port's, and are zero just when no row is buried. For all the rows, the totals are the first three figures. Which rows match a search is only tested.
+- The alert about unknown ports counts all their boxes. Each port that it names is off the route and has the count of its own boxes, and those with the most come first.
 
 ## What's checked in other ways
 
@@ -153,8 +157,8 @@ One box *blocks* another if it's above it, or on a cover that the other is under
 
 ## What's only tested
 
-- Splitting a list into lines and cells. Recognizing a heading, and reading the ports, the deck tier, a floor, the covers or the column names from it. That the earlier of two overlapping covers is the one that counts. Which reason an unread line is given, the count of padded slots, and which repeat the notice gives as the first.
-- Laying out the drawings, which of two boxes in a slot is drawn, which bay a box is put down to, the ports' short codes, and how many other boxes a double booking names.
+- Turning a file into text, and splitting that into lines and cells. Recognizing a heading, and reading the ports, the deck tier, a floor, the covers or the column names from it. Which of the covers' lines count. Which reason an unread line is given, the count of padded slots, and which repeat the notice gives as the first.
+- Laying out the drawings, which of two boxes in a slot is drawn, which bay of the side view a box is counted in, the ports' short codes, and how many other boxes a double booking names.
 - That the alert names each unknown port once, as first spelled, and how it orders ties.
 - That the views draw the proved values, for the chosen port and the open list. Page tests read back the figures, the lists, the "Reload" marks, and where boxes are drawn. Two load a ship of 13,824 containers, with and without covers. Where a cover is named among the lifts, and when the cautions show, are only tested too.
 - That the totals are for the rows that Download saves, and that a search leaves the figures and each row's numbers alone.
