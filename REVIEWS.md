@@ -51,3 +51,42 @@ Each of these follows README.md, and could still hurt a planner.
 - **Downloads write slot 020102 as `'020102`.** That protects the zero in a spreadsheet, but the ticket says that they go into other programs, and this page itself refuses such a slot.
 
 The misread port orders that README.md lists under Limits each raised an alert when I tried them: a title, `SGSIN LKCMB, NLRTM` and `"Singapore, Colombo", Jeddah`.
+
+## 2027-01-09, a second look, at 05d4c5f
+
+The code hasn't changed since the review above. I ran the built page in Chromium, mostly on what happens after a list is in, and found two more bugs. Neither gives a wrong figure.
+
+- I made some 3,000 random clicks, arrow keys and lookups on 120 small ships, opened one after another, with bays up to 99, rows 00 to 99 and decks from tier 70. The verdicts, the boxes that a box blocks, each drawn box's color, marks and turn, the covers to open, the side view's counts, and the downloads of the extra moves and the double bookings agreed with a separate model. One ship differed, since it had over ten boxes in a slot, and the page reported that.
+- In the editor I tried Escape, Tab, undo, pasting 21,120 boxes, dragging text in, double clicks, and two tabs editing at once.
+- I tried 10,560 lines that are all unreadable, all for unknown ports or all of one number, a 3 MB sheet, and a BAPLIE file. None took over 3 s to open.
+- I tried about 45 more lists, such as ones with a byte order mark, ranges in a cover's line or a port listed twice, and 30 odd entries in the two searches.
+
+### Bugs
+
+These are numbered on from those above.
+
+**5. One key in the editor can freeze the page for minutes.** Open this list of 8,000 boxes, choose “Edit list”, and press Ctrl+A and then Tab.
+
+    { echo 'Ports: Singapore, Colombo'
+      for b in $(seq -w 2 4 78); do for r in $(seq -w 1 20); do
+        for t in $(seq -w 2 2 22) $(seq 82 2 98); do echo "MRLU$b$r${t}0,40,$b$r$t,Singapore"; done
+      done; done; } > list.csv
+
+Selecting all is how a planner copies a corrected list out, and Tab is the usual key for going on to the buttons. Moving the focus or indenting the lines should take a second or two, as pasting 21,120 boxes does. The page answered nothing for 216 s, and then had indented every line. It took 15 s for 2,000 boxes and 46 s for 4,000, and with 21,120 I gave up after four minutes. Closing the frozen tab would lose the unsaved corrections.
+
+**6. Opening a shorter list during “Play the lifts” panics.** On the sample ship, click “Play the lifts”, and at once drop this on the page.
+
+    Ports: Singapore, Colombo
+    A,40,020182,Singapore
+    B,40,020184,Colombo
+    C,40,020186,Colombo
+
+The lifts should stop and the list open, with no error. The list does open, with the right figures, but then the page shows “Something went wrong.”, which stays up, and the console has `require is false`. So the planner can't tell whether to trust what was read. It also happens if another box or port is chosen before the drop, and if the shorter list comes back by Undo. It doesn't happen without line C, or once the lifts have played out.
+
+### For the owner to decide
+
+- **A second box on one line is dropped with no notice.** Under `Container,Length,Slot,POD,Weight`, let a file end with `A,40,020182,Singapore,18500` and a line break. The editor opens without that break, with the caret after `18500`, so pasting `B,40,020184,Colombo,21000` joins the two lines. B is then ignored as extra columns, and A shows as not buried. A sheet with two tables side by side loses its second table in the same way. Should a line with two lengths and two slots get a notice?
+- **A ship that calls at Singapore twice is always taken to be at the first call,** and nothing says so. With `Ports: Singapore, Rotterdam, Jeddah, Singapore, Busan`, a ship on its way back is bound for Busan next, but the page puts Rotterdam first. So at Busan, a box under one for Rotterdam shows as free. The work at Singapore itself is right.
+- **An open editor overwrites another tab's corrections.** Edit the list in two tabs, add a different box in each, and read both. The first box is gone from both tabs, and the second editor never said that the list had changed.
+- **Tab in the editor types spaces.** So a list that was pasted from a spreadsheet can't be given a new cell that way. With lines selected it indents them, which turns `# D,40,020188,Colombo` into a box, as the review above found of indented comments. To reach “Read this list” by keyboard, one has to press Escape, answer “Keep editing”, and then press Tab.
+- **Searching Coming off for `buried` gives “0 containers, 0 buried, 0 extra moves”,** though nine of the sample's rows show that word.
