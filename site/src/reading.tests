@@ -1,13 +1,11 @@
 // Lists that are easily misread, and the figures and notices that the page gives for them.
 import random
 import test_tabs { BrowserTab, css, open_tab, role }
-import ./steps { cargo, drop_list, figures, open_list }
+import ./steps { cargo, drop_list, figures, notices, open_list, ports }
 
 with test_tabs
 
 const two_ports = "Ports: Singapore, Colombo"
-
-fn notices(tab: BrowserTab) -> List<Text> { tab.texts(css(".notice")) }
 
 // The kind of each row in the table of problems.
 fn problems(tab: BrowserTab) -> List<Text> {
@@ -40,8 +38,6 @@ test "a number that comes again for another port is a second box" {
   expect cargo(tab) == "3 containers" and figures(tab) == "2 1 1 0 2" and notices(tab) == []
   expect problems(tab) == ["Double-booked", "Double-booked", "Listed twice"]
 }
-
-fn ports(tab: BrowserTab) -> List<Text> { tab.texts(css(".ports b")) }
 
 fn coming_off(tab: BrowserTab) -> List<Text> {
   tab.click(role(:tab, "Coming off"))

@@ -3,7 +3,11 @@ import test_tabs { BrowserTab, css, open_tab }
 import ./helpers { list_of }
 
 pub fn drop_list(tab: BrowserTab, text: Str, name: Str = "list.csv") {
-  tab.add_file(name, "text/csv", text.bytes)
+  drop_bytes(tab, text.bytes, name: name)
+}
+
+pub fn drop_bytes(tab: BrowserTab, bytes: [u8], name: Str = "list.csv") {
+  tab.add_file(name, "text/csv", bytes)
   tab.drop_files(css("main"), [name])
 }
 
@@ -28,6 +32,10 @@ pub fn cell(code: Str) -> Text { "[data-slot='{code}']" }
 
 // Coming off, buried, extra moves, unsupported and double-booked.
 pub fn figures(tab: BrowserTab) -> Text { tab.texts(css(".figures .count")).join(" ") }
+
+pub fn notices(tab: BrowserTab) -> List<Text> { tab.texts(css(".notice")) }
+
+pub fn ports(tab: BrowserTab) -> List<Text> { tab.texts(css(".ports b")) }
 
 pub const table_search = ".reports input[type=search]"
 
