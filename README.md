@@ -22,6 +22,8 @@ The page opens on a made-up ship. Drop your own list anywhere, or open or paste 
 
 Only the ports and the containers are needed. Cells may be separated by commas, semicolons or tabs, or by spaces if there are just these four. A line that starts with `# ` is a comment.
 
+A file whose port order isn't UTF-8 is refused, since two ports could become one. Save it as “CSV UTF-8”. The open list, and any text in the editor, stay as they were.
+
 A line of column names may put the cells in any order, and other columns are ignored. Where a list has two names from one row of this table, the earlier one counts.
 
 | Column | Its names |
@@ -96,6 +98,7 @@ The Coming off table has one line of totals, such as “4 containers, 2 buried, 
 - **The planner doesn't confirm the columns or the ports.** A column named `Port` is taken for the destination if no better name is known, even if it's the port of loading. With no `Ports:` label, a title such as `Arrival list, Singapore` is taken for the port order.
 - **Spaces in a port order can still be misread.** `NHAVA SHEVA` alone is taken for two ports, `SGSIN NHAVA SHEVA` for three, and `SGSIN LKCMB, NLRTM` for two. Put a comma between every two ports.
 - **So can quotes.** `"Singapore, Colombo", Jeddah` is taken for two ports. `"Portland, OR"` is cut in two if it's the only port, or if a spreadsheet has put the whole order in one pair of quotes. In a port order, a name with a comma or a semicolon needs its quotes whatever the list's separator, and a quote inside a name is dropped.
+- **Only the port order has to be UTF-8.** The encoding is never guessed, so on any other line a letter that isn't UTF-8 becomes “�”, with no notice, and two containers' numbers or two unknown ports can then be taken for one. A file in which no port order is found opens in the editor like that, so type such names again there.
 - **One list is kept,** for all of a browser's tabs. Opening another can be undone for ten seconds, and then any corrections to the old one are gone.
 
 ## What's proved
@@ -157,7 +160,7 @@ One box *blocks* another if it's above it, or on a cover that the other is under
 
 ## What's only tested
 
-- Turning a file into text, and splitting that into lines and cells. Recognizing a heading, and reading the ports, the deck tier, a floor, the covers or the column names from it. Which of the covers' lines count. Which reason an unread line is given, the count of padded slots, and which repeat the notice gives as the first.
+- Turning a file into text, or refusing it for its encoding, and splitting that into lines and cells. Recognizing a heading, and reading the ports, the deck tier, a floor, the covers or the column names from it. Which of the covers' lines count. Which reason an unread line is given, the count of padded slots, and which repeat the notice gives as the first.
 - Laying out the drawings, which of two boxes in a slot is drawn, which bay of the side view a box is counted in, the ports' short codes, and how many other boxes a double booking names.
 - That the alert names each unknown port once, as first spelled, and how it orders ties.
 - That the views draw the proved values, for the chosen port and the open list. Page tests read back the figures, the lists, the "Reload" marks, and where boxes are drawn. Two load a ship of 13,824 containers, with and without covers. Where a cover is named among the lifts, and when the cautions show, are only tested too.

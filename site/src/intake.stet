@@ -3,7 +3,7 @@ import widgets/dialog
 import widgets/toasts
 import ./cells { lines_of }
 import ./desk
-import ./manifest { Manifest }
+import ./manifest { Manifest, listed_ports }
 
 // That's several times the list of the largest ship afloat.
 const max_file_bytes = 4_000_000
@@ -26,8 +26,8 @@ pub action open_files(files: List<File>, draft: Text? = none) {
     return
   }
 
-  text = await text_of(file) else {
-    toasts.show("{name} isn't a list in plain text. Save it as CSV, and try again.", kind: :error)
+  text = await text_of(file) catch reason {
+    toasts.show(refusal(name, reason), kind: :error)
     return
   }
 
@@ -41,10 +41,34 @@ pub action open_files(files: List<File>, draft: Text? = none) {
   }
 }
 
-// A spreadsheet's CSV may not be UTF-8, which only costs a port's name its accents.
-fn text_of(file: File) -> Text? {
-  bytes = try await Files.read_bytes(file)
-  if bytes.has(0) { none } else { lines_of(bytes.utf8_lossy()).join("\n") }
+type Unreadable = not_text | not_utf8
+
+// A spreadsheet's CSV may not be UTF-8. Its invalid bytes all become the same mark, which does no
+// harm in a remark, but would give two ports one name.
+fn text_of(file: File) -> Text {
+  bytes = await Files.read_bytes(file) else fail Unreadable.not_text
+  is_utf16 = bytes is [0xff, 0xfe, ..] | [0xfe, 0xff, ..]
+  if is_utf16 { fail Unreadable.not_utf8 }
+  if bytes.has(0) { fail Unreadable.not_text }
+  if has_invalid_port(bytes) { fail Unreadable.not_utf8 }
+  lines_of(bytes.utf8_lossy()).join("\n")
+}
+
+const invalid_mark = "\u{fffd}"
+
+fn has_invalid_port(bytes: [u8]) -> Bool {
+  if bytes.utf8() is not none { return false }
+
+  // A mark that's written in the file is valid UTF-8.
+  marked = bytes.replace(invalid_mark, "?").utf8_lossy()
+  listed_ports(marked).any(name => name.contains(invalid_mark))
+}
+
+fn refusal(name: Str, reason: Unreadable) -> Text {
+  match reason {
+    :not_text => "{name} isn't a list in plain text. Save it as CSV, and try again."
+    :not_utf8 => "The port order in {name} isn't UTF-8. Save it as “CSV UTF-8”, and try again."
+  }
 }
 
 fn is_usable(text: Str) -> Bool {

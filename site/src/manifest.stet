@@ -210,6 +210,11 @@ fn Manifest.add_lines(edit self, lines: [Line], order_at: Size) {
   }
 }
 
+// The names in a list's port order, if it has one.
+pub fn listed_ports(text: Str) -> List<Text> {
+  port_order(lines_of(text), read_lines(text))?.names else []
+}
+
 // The port order needs no label if it comes before the column names and the containers.
 fn port_order(contents: [Text], lines: [Line]) -> PortOrder? {
   require contents.size == lines.size
