@@ -197,3 +197,53 @@ test "a later deck tier that agrees is no fault" {
   tab = open_with_deck_tiers(80)
   expect cargo(tab) == "2 containers" and figures(tab) == "1 1 1 0 0" and notices(tab) == []
 }
+
+const column_names = "Container,Length,Slot,Destination,Remarks"
+const box_a = "A,40,020182,Singapore,"
+
+fn unread(tab: BrowserTab) -> List<Text> { tab.texts(css(".unread[role=alert] li")) }
+
+test "a remark's semicolons neither knock out its box nor make up another" {
+  (separator, last) = each(
+    (",", "B,40,020184,Colombo,DG; 20 drums; 18500"),
+    (",", "B,40,020184,Colombo,was; 40; 020186; x"),
+    (",", `B,40,020184,Colombo,"was; 40; 020186; x"`),
+    ("\t", "B,40,020184,Colombo"),
+  )
+  tab = open_list([two_ports, "{column_names}\n{box_a}".replace(",", separator), last])
+  expect cargo(tab) == "2 containers" and figures(tab) == "1 1 1 0 0" and notices(tab) == []
+}
+
+test "a remark may have a line break, and the lines after it keep their numbers" {
+  text = """
+    Ports: Singapore, Colombo
+    Container,Length,Slot,Remarks,Destination
+    A,40,020182,,Singapore
+    B,40,020184,"keep
+    dry",Colombo
+    """
+  tab = open_list([text])
+  expect cargo(tab) == "2 containers" and figures(tab) == "1 1 1 0 0" and notices(tab) == []
+  drop_list(tab, "{text}\nC,40,0201,,Colombo", name: "more.csv")
+  expect unread(tab)
+    == ["Line 6: “0201” isn't a slot. A slot has six digits: two each for its bay, row and tier."]
+  tab.click("Correct the list")
+  expect tab.texts(css(".editor [class*=mark]")) == ["C,40,0201,,Colombo"]
+}
+
+fn open_with_open_quote(last: Str) -> BrowserTab {
+  open_list([two_ports, column_names, box_a, `B,40,020184,Colombo,"was`, last])
+}
+
+test "a line of a remark that would be a box is reported, and isn't one" {
+  tab = open_with_open_quote(`X,40,020186,Colombo"`)
+  expect cargo(tab) == "2 containers" and figures(tab) == "1 1 1 0 0" and notices(tab).size == 1
+  expect unread(tab) == [
+    "Line 5: It would be a box, but a quote makes it part of line 4. If it's a box, take that quote out.",
+  ]
+}
+
+test "a quote that no cell's end closes stops at its own line" {
+  tab = open_with_open_quote(each("X,40,020186,Colombo", `X,40,020186,Colombo,"dry"`))
+  expect cargo(tab) == "3 containers" and figures(tab) == "1 1 2 0 0" and notices(tab) == []
+}
