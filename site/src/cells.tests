@@ -49,7 +49,7 @@ fn saved(rows: [List<Text>], separator: Separator, quoting: Quoting) -> Text {
 }
 
 fn written(cell: Str, separator: Separator, quoting: Quoting) -> Text {
-  is_quoted = cell.contains(separator.mark) or match quoting {
+  is_quoted = cell.contains(separator.mark) or cell.has('\n') or match quoting {
     :by_hand => cell == "Port Klang"
     :where_needed => cell.has('"')
     :always => true
@@ -105,4 +105,121 @@ test "ports that are set apart are read back whole, however they're written" (
   cells = names.map(name => if is_all_quoted or name.has(',') { "\"{name}\"" } else { name })
   line = "{label}{cells.join(separator)}{each("", ",,,", `;"";""`)}"
   expect Manifest.read(line).route.ports.map(stop => stop.name) == names[1..] + names[..1]
+}
+
+// What an ignored cell is made of: anything that has a meaning elsewhere in a list.
+table Piece     | text: Str {
+  words         | "keep dry"
+  comma         | ","
+  semicolon     | ";"
+  tab           | "\t"
+  quote         | `"`
+  line_break    | "\n"
+  windows_break | "\r\n"
+  drums         | "DG; 20 drums; 18500"
+  comma_box     | "X,40,020186,Colombo,"
+  semicolon_box | "X;40;020186;Colombo;"
+  tab_box       | "X\t40\t020186\tColombo\t"
+  spaced_box    | "\nX 40 020186 Colombo\n"
+  comment       | "\n# "
+  deck_tier     | "\nDeck tier: 90\n"
+  port_order    | "\nPorts: Oslo\n"
+  column_names  | "\nSlot,Size,POD,Box\n"
+}
+
+// A row of a sheet that has two ignored columns.
+data Entered { first: List<Piece>, second: List<Piece>, has_mistake: Bool }
+type Place = Int where 0 <= it <= 4
+
+fn Entered.among(self, cells: [Text], places: (Place, Place)) -> List<Text> {
+  var row: List<Text> = cells
+  row.insert(places.0, @first.map(piece => piece.text).join(""))
+  row.insert(places.1, @second.map(piece => piece.text).join(""))
+  row
+}
+
+fn saved_row(cells: [Text], separator: Separator, quoting: Quoting) -> Text {
+  "{cells.map(cell => written(cell, separator, quoting)).join(separator.mark)}\n"
+}
+
+test "whatever a sheet has in its ignored columns, it gives the same boxes, on their own lines" (
+  title: List<Piece>,
+  rows: List<Entered>,
+  places: (Place, Place),
+) {
+  separator = each(Separator.comma, Separator.semicolon, Separator.tab)
+  quoting = each(Quoting.where_needed, Quoting.always)
+
+  // A line break in a column's name is in an ignored column too.
+  names = Entered {
+    first: [:words],
+    second: title.filter(piece => piece.text.size <= 2),
+    has_mistake: false,
+  }
+
+  var text = "Ports: Singapore, Colombo\n"
+  text.add(
+    saved_row(names.among(["Container", "Length", "Slot", "POD"], places), separator, quoting)
+  )
+  var boxes = List<Text>(), starts = List<Size>(), mistakes = List<Size>()
+  for index, row in rows {
+    line = text.lines().size + 1
+    slot = if row.has_mistake {
+      "0201"
+    } else {
+      "{(index / 50 + 1).zero_pad(2)}{(index % 50).zero_pad(2)}82"
+    }
+
+    text.add(saved_row(row.among(["A{index}", "40", slot, "Colombo"], places), separator, quoting))
+    starts.push(line)
+    if row.has_mistake {
+      mistakes.push(line)
+    } else {
+      boxes.push("{line} A{index} 40 {slot} Colombo")
+    }
+  }
+
+  manifest = Manifest.read(text)
+  expect manifest.containers.map(
+    box => "{box.line} {box.number} {box.feet} {box.slot.code()} {box.destination}"
+  ) == boxes
+  reported = manifest.skipped.map(bad => bad.line)
+  expect reported.filter(line => starts.has(line)) == mistakes and manifest.repeats == []
+
+  // Any other line that's reported is a box in a remark.
+  for line in reported {
+    expect starts.has(line) or text.lines()[line - 1].contains("020186")
+  }
+}
+
+// Ways to spoil a line with a quote. N stands for a number of its own.
+table Spoiled     | text: Str {
+  plain           | "AN,40,020N82,Colombo,"
+  open_remark     | `AN,40,020N82,Colombo,"was`
+  open_port       | `AN,40,020N82,"Colombo`
+  open_number     | `"AN,40,020N82,Colombo`
+  inch_length     | `AN,40",020N82,Colombo`
+  inch_remark     | `AN,40,020N82,Colombo,12"`
+  closed_and_open | `AN,40",020N82,Colombo,"was`
+  all_quoted      | `"AN","40","020N82","Colombo",""`
+  semicolons      | `AN;40;020N82;Colombo;"was`
+  tabs            | "AN\t40\t020N82\tColombo\t12\""
+  spaced          | "AN 40 020N82 Colombo"
+  lone_quote      | `"`
+  open_comment    | `"# checked`
+  open_ship       | `Vessel,"Kota`
+  open_ports      | `Ports: Singapore,"Colombo`
+  empty           | ""
+}
+
+type FewLines = List<Spoiled> where it.size <= 10
+
+test "no quote makes a line vanish that would by itself be a box" (spoiled: FewLines) {
+  above = "Ports: Singapore, Colombo\n{each("", "Container,Length,Slot,POD,Remarks", "Box;Size;Slot;POD")}\n"
+  lines = List.filled_by(spoiled.size, index => spoiled[index].text.replace("N", "{index}"))
+  manifest = Manifest.read(above + lines.join("\n"))
+  listed = manifest.containers.map(box => box.line) + manifest.skipped.map(bad => bad.line)
+  for index, line in lines {
+    if Manifest.read(above + line).containers.size == 1 { expect listed.has(index + 3) }
+  }
 }
