@@ -33,6 +33,8 @@ A line of column names may put the cells in any order, and other columns are ign
 | Slot | Slot, Position, Stowage, Cell |
 | Destination | POD, Discharge port, Port of discharge, Destination, Port |
 
+Under column names, a line is read by their comma, semicolon or tab if that gives a box. Otherwise it's read by its own, so a typed line with commas still works under a pasted table. But a line that has a cell for each name never gets a box from its ignored cells: if it has a mistake, it's reported.
+
 - **Choose a bay** in the side view of the ship, to see its cross sections.
 - **Select a slot** by a click or the arrow keys, or type any code or container number. You get what the digits mean, what's wrong there, and the boxes to lift and covers to open first, in order.
 - **The tables** list what comes off, the extra moves and the problems. Each can be downloaded.

@@ -1,6 +1,7 @@
 // Splits a list into lines and cells, whether it came from a spreadsheet or was typed.
 import csv
 import unicode
+import ./slot { Slot, SlotError, is_slot_code }
 
 // Some spreadsheets end their lines with a bare CR.
 pub fn lines_of(text: Str) -> List<Text> {
@@ -8,7 +9,7 @@ pub fn lines_of(text: Str) -> List<Text> {
 }
 
 // Those that are least likely to be in a cell's own text come first.
-const separators: List<csv.Separator> = ['\t', ';', ',']
+pub const separators: List<csv.Separator> = ['\t', ';', ',']
 
 // Each line has its own separator, since the port order is often typed above a pasted table. A
 // remark may be full of the other ones, so a container's is the one that sets its length and its
@@ -17,16 +18,14 @@ pub fn cells_of(line: Str, port_column: Size = 3) -> List<Text> {
   for separator in separators {
     if not line.has(separator) { continue }
     cells = split_at(line, separator)
-    if cells.any(cell => is_like_a_length(cell)) and cells.any(cell => is_like_a_slot(cell)) {
-      return cells
-    }
+    if are_like_cargo(cells) { return cells }
   }
 
   split_at(line, likeliest_separator(line) else return spaced_cells(line, port_column))
 }
 
 // A quote that's left open, as by a remark with a line break in it, is closed at the line's end.
-fn split_at(line: Str, separator: csv.Separator) -> List<Text> {
+pub fn split_at(line: Str, separator: csv.Separator) -> List<Text> {
   if line.has('"') {
     if (csv_cells(line, separator) else csv_cells("{line}\"", separator)) is some(cells) {
       return cells
@@ -119,6 +118,10 @@ fn cut_port(listed: Str) -> (Str, Str) {
   (listed, "")
 }
 
+pub fn are_like_cargo(cells: [Text]) -> Bool {
+  cells.any(cell => is_like_a_length(cell)) and cells.any(cell => is_like_a_slot(cell))
+}
+
 pub fn is_like_a_slot(cell: Str) -> Bool {
   cell.size is 5 | 6 and cell.bytes.all(byte => byte.is_digit())
 }
@@ -136,4 +139,18 @@ pub fn read_feet(length: Str) -> Int? {
 
   if length.size < 2 or length.bytes[2..].any(byte => byte.is_digit()) { return none }
   [20, 40, 45].first_where(feet => length.starts_with("{feet}"))
+}
+
+// A spreadsheet drops the leading zero of a slot in the first nine bays.
+pub fn read_slot(code: Str) -> Slot fails SlotError {
+  spec whole = if code.size == 5 { "0".bytes + code.bytes } else { code.bytes }
+  claim succeeds == is_slot_code(whole)
+  claim if succeeds { result.has_code(whole) }
+
+  if code.size != 5 { return Slot.read(code) }
+  Slot.read("0{code}") catch _ { fail SlotError.not_six_digits }
+}
+
+pub fn slot_in(code: Str) -> Slot? {
+  read_slot(code) catch _ { return none }
 }

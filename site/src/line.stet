@@ -1,10 +1,11 @@
-// What one line of a list is, judged by that line alone.
+// What each line of a list is.
 import unicode
 import ./cells {
   after_label, cells_of, has_colon_label, is_like_a_length, is_like_a_slot, labeled, lines_of,
   port_order_cells, read_feet,
 }
 import ./covers { CoverLine }
+import ./entry { Columns, Entry, is_like_column_names, named_columns }
 import ./floors { Floor }
 import ./route { is_locode }
 import ./slot { Bay, Row, Tier, all_rows, lowest_deck_tier }
@@ -17,33 +18,50 @@ pub type Line =
   | floor(Floor?)       // It's none if any part of it can't be read.
   | covers(CoverLine?)  // So is this.
   | columns(Columns)
-  | cargo(content: Text)  // Any other line is meant for a container.
-
-// Where each field is among a line's cells.
-pub data Columns { number: Size = 0, length: Size = 1, slot: Size = 2, destination: Size = 3 }
+  | cargo(Entry)  // Any other line is meant for a container.
 
 pub fn read_lines(text: Str) -> List<Line> {
   spec contents = lines_of(text)
   claim result.size == contents.size
-  claim every index, line in result { is_reading_of(line, contents[index]) }
+  claim every index, line in result {
+    is_reading_of(line, Entry.read(contents[index], columns_before(result, index)))
+  }
 
-  lines_of(text).map(content => Line.read(content))
+  var lines = List<Line>(), columns = Columns {}
+  for content in lines_of(text) {
+    line = Line.read(Entry.read(content, columns))
+    if line is :columns(named) { columns = named }
+    lines.push(line)
+  }
+
+  lines
+}
+
+pub spec fn columns_before(lines: [Line], index: Int) -> Columns {
+  decreases max(index, 0)
+
+  if not (0 < index <= lines.size) {
+    return Columns { number: 0, length: 1, slot: 2, destination: 3 }
+  }
+
+  if lines[index - 1] is :columns(named) { named } else { columns_before(lines, index - 1) }
 }
 
 // Only a comment or an empty line is a remark, and only a line that says so is a heading. Finding
 // the cells and the label, and reading a heading's values, are only tested.
-pub spec fn is_reading_of(line: Line, content: Str) -> Bool {
+pub spec fn is_reading_of(line: Line, entry: Entry) -> Bool {
+  content = entry.content
   if is_remark(content) { return line is :remark }
   if has_length_and_slot(cells_of(content)) and line is not :cargo(_) { return false }
   match line {
     :remark => false
-    :cargo(kept) => kept == content
+    :cargo(kept) => kept == entry
     :ship(_) => labeled(content).0 is "ship" | "vessel"
     :ports(_) => labeled(content).0 is "ports" | "port order" | "rotation"
     :deck_tier(_) => labeled(content).0 == "deck tier"
     :floor(_) => labeled(content).0 is "floor" | "floors"
     :covers(_) => labeled(content).0 is "cover" | "covers"
-    :columns(columns) => named_columns(cells_of(content)) == columns
+    :columns(columns) => named_columns(entry) == columns
   }
 }
 
@@ -61,9 +79,10 @@ pub spec fn has_length_and_slot(cells: [Text]) -> Bool {
     and cells.any(cell => 5 <= cell.size <= 6 and cell.bytes.all(byte => byte is '0'..='9'))
 }
 
-fn Line.read(content: Str) -> Line {
-  claim is_reading_of(result, content)
+fn Line.read(entry: Entry) -> Line {
+  claim is_reading_of(result, entry)
 
+  content = entry.content
   if content.starts_with("# ") or content.chars.all(is_filler) { return :remark }
 
   // A spreadsheet puts quotes round a comment that has its separator in it.
@@ -73,9 +92,9 @@ fn Line.read(content: Str) -> Line {
   cells = cells_of(content)
   has_length = cells.any(cell => is_like_a_length(cell))
   has_slot = cells.any(cell => is_like_a_slot(cell))
-  if has_length and has_slot { return :cargo(content) }
-  if named_columns(cells) is some(columns) { return :columns(columns) }
-  if (has_length or has_slot) and not has_colon_label(content) { return :cargo(content) }
+  if has_length and has_slot { return :cargo(entry) }
+  if named_columns(entry) is some(columns) { return :columns(columns) }
+  if (has_length or has_slot) and not has_colon_label(content) { return :cargo(entry) }
 
   (label, values) = labeled(content)
   match label {
@@ -84,7 +103,7 @@ fn Line.read(content: Str) -> Line {
     "deck tier" => :deck_tier(read_deck_tier(values))
     "floor" | "floors" => :floor(read_floor(words_in(values)))
     "cover" | "covers" => :covers(read_covers(words_in(values)))
-    else => :cargo(content)
+    else => :cargo(entry)
   }
 }
 
@@ -163,43 +182,4 @@ fn port_names(listed: Str) -> List<Text> {
   } else {
     names
   }
-}
-
-// What each column may be called, with the best name first. A box leaves this ship at its port of
-// discharge, even if a sheet gives it a destination beyond that.
-const number_names: List<Text> = [
-  "container", "container number", "container no", "number", "box", "id",
-]
-
-const length_names: List<Text> = ["length", "size", "feet", "ft"]
-const slot_names: List<Text> = ["slot", "position", "stowage", "cell"]
-
-const port_column_names: List<Text> = [
-  "pod", "discharge port", "port of discharge", "destination", "port",
-]
-
-// Gives none unless the line names all four columns.
-fn named_columns(cells: [Text]) -> Columns? {
-  Columns {
-    number: try column_named(cells, number_names),
-    length: try column_named(cells, length_names),
-    slot: try column_named(cells, slot_names),
-    destination: try column_named(cells, port_column_names),
-  }
-}
-
-// Whether the line is plainly meant to name the columns, even if it doesn't name all four.
-pub fn is_like_column_names(cells: [Text]) -> Bool {
-  [number_names, length_names, slot_names, port_column_names].count(
-    names => column_named(cells, names) is not none
-  ) >= 2
-}
-
-fn column_named(cells: [Text], names: [Text]) -> Size? {
-  for name in names {
-    column = cells.find_where(cell => (cell.strip_suffix(".") else cell).equals_no_case_ascii(name))
-    if column is not none { return column }
-  }
-
-  none
 }

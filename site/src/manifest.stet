@@ -1,13 +1,12 @@
 // Reads a stowage list: a few heading lines, and then a line for each container.
 import unicode
-import ./cells { cells_of, lines_of, read_feet }
+import ./cells { cells_of, lines_of, read_feet, read_slot, slot_in }
 import ./covers { Covers }
+import ./entry { Columns, is_like_column_names }
 import ./floors { Floor, Floors }
-import ./line {
-  Columns, Line, has_length_and_slot, is_like_column_names, is_remark, read_lines, unlabeled_ports,
-}
+import ./line { Line, columns_before, has_length_and_slot, is_remark, read_lines, unlabeled_ports }
 import ./route { Route, is_same_port, is_singapore, key_for, means_singapore }
-import ./slot { Slot, SlotError, Tier, is_slot_code }
+import ./slot { Slot, SlotError, Tier }
 import ./stow { Container }
 
 const usual_deck_tier = 82
@@ -188,8 +187,8 @@ fn Manifest.add_lines(edit self, lines: [Line], order_at: Size) {
 
     line = index + 1
     match kind {
-      :cargo(content) if index != order_at => {
-        cells = cells_of(content, port_column: columns.destination)
+      :cargo(entry) if index != order_at => {
+        cells = entry.cells
         @add(line, cells, columns, edit listed_in) catch error {
           prove @has_cause_to_skip(lines, index)
           reason = if is_like_column_names(cells) { Reason.unclear_columns } else { error }
@@ -343,16 +342,6 @@ fn is_listed_again(a: Container, b: Container) -> Bool {
     and key_for(a.destination) == key_for(b.destination)
 }
 
-// A spreadsheet drops the leading zero of a slot in the first nine bays.
-fn read_slot(code: Str) -> Slot fails SlotError {
-  spec whole = if code.size == 5 { "0".bytes + code.bytes } else { code.bytes }
-  claim succeeds == is_slot_code(whole)
-  claim if succeeds { result.has_code(whole) }
-
-  if code.size != 5 { return Slot.read(code) }
-  Slot.read("0{code}") catch _ { fail SlotError.not_six_digits }
-}
-
 // The rest of this file is the terms that the claims are written in.
 
 spec fn is_same_box(a: Container, b: Container) -> Bool {
@@ -405,8 +394,8 @@ proof fn calls_change_no_reading(before: Manifest, after: Manifest, lines: [Line
 
 spec fn is_from_its_line(container: Container, lines: [Line]) -> Bool {
   columns = columns_before(lines, container.line - 1)
-  lines.get(container.line - 1) is some(:cargo(content))
-    and is_as_written(container, cells_of(content, port_column: columns.destination), columns)
+  lines.get(container.line - 1) is some(:cargo(entry))
+    and is_as_written(container, entry.cells, columns)
 }
 
 spec fn is_as_written(container: Container, cells: [Text], columns: Columns) -> Bool {
@@ -421,9 +410,8 @@ spec fn is_as_written(container: Container, cells: [Text], columns: Columns) -> 
 // The line gives a container that was read further up.
 spec fn Manifest.is_repeat(self, lines: [Line], index: Int) -> Bool {
   columns = columns_before(lines, index)
-  lines.get(index) is some(:cargo(content)) and any container in @containers {
-    container.line <= index
-      and is_box_in(cells_of(content, port_column: columns.destination), columns, container)
+  lines.get(index) is some(:cargo(entry)) and any container in @containers {
+    container.line <= index and is_box_in(entry.cells, columns, container)
   }
 }
 
@@ -442,10 +430,8 @@ spec fn is_box_in(cells: [Text], columns: Columns, container: Container) -> Bool
 // A line that has all that a container needs is only left out if its slot has ten other boxes.
 spec fn Manifest.has_cause_to_skip(self, lines: [Line], index: Int) -> Bool {
   if not (0 <= index < lines.size) { return false }
-  :cargo(content) = lines[index] else return true
-  columns = columns_before(lines, index)
-  cells = cells_of(content, port_column: columns.destination)
-  slot = slot_if_valid(cells, columns, @floors) else return true
+  :cargo(entry) = lines[index] else return true
+  slot = slot_if_valid(entry.cells, columns_before(lines, index), @floors) else return true
   @containers.count(container => container.slot == slot) >= 10 and not @is_repeat(lines, index)
 }
 
@@ -457,16 +443,6 @@ spec fn slot_if_valid(cells: [Text], columns: Columns, floors: Floors) -> Slot? 
   if read_feet(try cells.get(columns.length)) is none { return none }
   slot = try slot_in(try cells.get(columns.slot))
   if floors.is_below(slot) { none } else { slot }
-}
-
-spec fn columns_before(lines: [Line], index: Int) -> Columns {
-  decreases max(index, 0)
-
-  if not (0 < index <= lines.size) {
-    return Columns { number: 0, length: 1, slot: 2, destination: 3 }
-  }
-
-  if lines[index - 1] is :columns(named) { named } else { columns_before(lines, index - 1) }
 }
 
 spec fn stated_deck_tier(lines: [Line]) -> Tier {
@@ -501,8 +477,4 @@ spec fn is_tally_of(listed_in: Map<Slot, List<Container>>, containers: [Containe
   every slot: Slot {
     (listed_in.get(slot) else []) == containers.filter(container => container.slot == slot)
   }
-}
-
-fn slot_in(code: Str) -> Slot? {
-  read_slot(code) catch _ { return none }
 }

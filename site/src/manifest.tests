@@ -439,3 +439,21 @@ test "no text makes the reader panic" (text: Text) {
   _ = Manifest.read(text) catch _ { return }
   _ = Manifest.read("Ports: Singapore, {text}")
 }
+
+const with_remarks = "Container,Length,Slot,POD,Remarks\n"
+
+test "a row with a mistake is reported for it, whatever its remark could be taken for" {
+  remark = each("DG; 20 drums; 18500", "was; 40; 020186; x", "x;Box;Size;Slot;POD;y;z")
+  expect reasons("{with_remarks}B,40,0201,Colombo,{remark}") == [:bad_slot("0201", :not_six_digits)]
+  expect reasons("{with_remarks},,,,{remark}") == [:no_number]
+}
+
+test "a typed line is read under column names that have another separator" {
+  (names, line) = each(
+    (with_remarks, "A;40;020182;Colombo;Bolts, nuts, screws, washers, nails"),
+    (with_remarks, "A 40 020182 Colombo"),
+    (with_remarks.replace(",", "\t"), "A,40,020182,Colombo\t\t\t\t"),
+    ("Container Length Port Slot\n", "A, 40, Colombo, 020182"),
+  )
+  expect summary(heading + names + line) == ["A 40 020182 2"]
+}
