@@ -35,6 +35,8 @@ A line of column names may put the cells in any order, and other columns are ign
 
 Under column names, a line is read by their comma, semicolon or tab if that gives a box. Otherwise it's read by its own, so a typed line with commas still works under a pasted table. But a line that has a cell for each name never gets a box from its ignored cells: if it has a mistake, it's reported.
 
+A cell that starts with a quote runs on over line breaks, which are read as spaces, if its closing quote ends a cell. Otherwise it ends with its own line. If a line that it takes in would by itself be another box, it's no box, and the alert for unread lines gives it. Line numbers are those in the editor, and a box is on the line where its first cell starts.
+
 - **Choose a bay** in the side view of the ship, to see its cross sections.
 - **Select a slot** by a click or the arrow keys, or type any code or container number. You get what the digits mean, what's wrong there, and the boxes to lift and covers to open first, in order.
 - **The tables** list what comes off, the extra moves and the problems. Each can be downloaded.
@@ -100,6 +102,8 @@ The Coming off table has one line of totals, such as “4 containers, 2 buried, 
 - **The planner doesn't confirm the columns or the ports.** A column named `Port` is taken for the destination if no better name is known, even if it's the port of loading. With no `Ports:` label, a title such as `Arrival list, Singapore` is taken for the port order.
 - **Spaces in a port order can still be misread.** `NHAVA SHEVA` alone is taken for two ports, `SGSIN NHAVA SHEVA` for three, and `SGSIN LKCMB, NLRTM` for two. Put a comma between every two ports.
 - **So can quotes.** `"Singapore, Colombo", Jeddah` is taken for two ports. `"Portland, OR"` is cut in two if it's the only port, or if a spreadsheet has put the whole order in one pair of quotes. In a port order, a name with a comma or a semicolon needs its quotes whatever the list's separator, and a quote inside a name is dropped.
+- **A remark is only sure to be ignored under column names,** in a line with their separator. With no names, in a typed line, or in a short line that has a mistake, a remark such as `DG; 20 drums; 18500` can still knock out its box or be taken for one. Names with only spaces between them have no separator.
+- **A stray quote can't be told from a remark's.** It takes in every line up to an inch mark that ends a cell, as in `40",`. Those that would be boxes are reported, but a heading, such as a floor or a cover, or a box's line with a mistake in it, is dropped with no notice. A real remark's line that looks like a box is reported too. Quotes don't run on from a comment, or from the middle of a line that has only spaces between its cells, and a port order with no label has to be on one line.
 - **Only the port order has to be UTF-8.** The encoding is never guessed, so on any other line a letter that isn't UTF-8 becomes “�”, with no notice, and two containers' numbers or two unknown ports can then be taken for one. A file in which no port order is found opens in the editor like that, so type such names again there.
 - **One list is kept,** for all of a browser's tabs. Opening another can be undone for ten seconds, and then any corrections to the old one are gone.
 

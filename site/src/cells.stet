@@ -24,7 +24,7 @@ pub fn cells_of(line: Str, port_column: Size = 3) -> List<Text> {
   split_at(line, likeliest_separator(line) else return spaced_cells(line, port_column))
 }
 
-// A quote that's left open, as by a remark with a line break in it, is closed at the line's end.
+// A quote that's left open is closed at the line's end.
 pub fn split_at(line: Str, separator: csv.Separator) -> List<Text> {
   if line.has('"') {
     if (csv_cells(line, separator) else csv_cells("{line}\"", separator)) is some(cells) {
@@ -41,6 +41,41 @@ fn csv_cells(line: Str, separator: csv.Separator) -> List<Text>? {
   rows = csv.rows(csv.repair(line, separator, leniency), separator) catch _ { return none }
   rows.flat_map(row => row.map(cell => Text(unicode.trim(cell))))
 }
+
+// How many lines the first one takes up. A cell that starts with a quote runs on over line breaks,
+// if its closing quote ends a cell. A comment has no cells.
+pub fn run_length(lines: [Text], separator: csv.Separator) -> Size {
+  require not lines.is_empty()
+  claim 1 <= result <= lines.size
+
+  if lines[0].starts_with("# ") or not ends_in_quotes(undoubled(lines[0]), separator) { return 1 }
+  var length: Size = 1
+  for at in 1..lines.size {
+    line = undoubled(lines[at])
+    after_quote = line.cut('"').1 else continue
+    (stray, rest) = after_quote.cut(separator)
+    if not stray.is_blank() { break }
+    length = at + 1
+    if not ends_in_quotes(rest else "", separator) { break }
+  }
+
+  length
+}
+
+// Whether the last of these cells starts with a quote that isn't closed.
+fn ends_in_quotes(cells: Str, separator: csv.Separator) -> Bool {
+  var rest = cells
+  loop {
+    if unicode.trim(rest.cut(separator).0).starts_with("\"") {
+      rest = rest.cut('"').1?.cut('"').1 else return true
+    }
+
+    rest = rest.cut(separator).1 else return false
+  }
+}
+
+// A doubled quote neither opens a cell nor closes one.
+fn undoubled(cells: Str) -> Text { cells.replace("\"\"", "") }
 
 fn likeliest_separator(line: Str) -> csv.Separator? {
   if line.has('\t') { return '\t' }
@@ -89,8 +124,8 @@ const port_separators: List<Text> = [",", ";", "\t", "->", "→", ">"]
 // The cells of a port order that aren't empty, without their quotes. A typed order may have a
 // spreadsheet's separators after its own, so every kind counts, except inside a quoted cell.
 pub fn port_order_cells(listed: Str) -> List<Text> {
-  undoubled = listed.replace("\"\"", "")
-  var cells = List<Text>(), rest = unicode.trim(undoubled)
+  plain = undoubled(listed)
+  var cells = List<Text>(), rest = unicode.trim(plain)
   while not rest.is_empty() {
     (cell, after) = cut_quoted_port(rest) else cut_port(rest)
     name = Text(unicode.trim(cell.replace("\"", "")))

@@ -1,5 +1,6 @@
 // A list has to read the same however a spreadsheet saves it.
 import ./manifest { Manifest }
+import ./stow { Container }
 
 table Separator | mark: Str | space: Str {
   comma         | ","       | ""
@@ -161,6 +162,7 @@ test "whatever a sheet has in its ignored columns, it gives the same boxes, on t
   text.add(
     saved_row(names.among(["Container", "Length", "Slot", "POD"], places), separator, quoting)
   )
+  above = copy text
   var boxes = List<Text>(), starts = List<Size>(), mistakes = List<Size>()
   for index, row in rows {
     line = text.lines().size + 1
@@ -180,17 +182,20 @@ test "whatever a sheet has in its ignored columns, it gives the same boxes, on t
   }
 
   manifest = Manifest.read(text)
-  expect manifest.containers.map(
-    box => "{box.line} {box.number} {box.feet} {box.slot.code()} {box.destination}"
-  ) == boxes
+  expect manifest.containers.map(box => "{box.line} {fields_of(box)}") == boxes
   reported = manifest.skipped.map(bad => bad.line)
   expect reported.filter(line => starts.has(line)) == mistakes and manifest.repeats == []
 
-  // Any other line that's reported is a box in a remark.
-  for line in reported {
-    expect starts.has(line) or text.lines()[line - 1].contains("020186")
+  // A remark's later line is reported just if it would by itself be a box that wasn't entered.
+  for index, content in text.lines() {
+    if index < above.lines().size or starts.has(index + 1) { continue }
+    alone = Manifest.read(above + content).containers.first()
+    is_another = alone is some(box) and not boxes.any(entered => entered.ends_with(" {fields_of(box)}"))
+    expect reported.has(index + 1) == is_another
   }
 }
+
+fn fields_of(box: Container) -> Text { "{box.number} {box.feet} {box.slot.code()} {box.destination}" }
 
 // Ways to spoil a line with a quote. N stands for a number of its own.
 table Spoiled     | text: Str {

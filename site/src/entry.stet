@@ -1,6 +1,6 @@
 // An entry is what a spreadsheet saves as one row. The column names above it say how it's split.
 import csv
-import ./cells { are_like_cargo, cells_of, is_like_a_length, separators, slot_in, split_at }
+import ./cells { are_like_cargo, cells_of, is_like_a_length, run_length, separators, slot_in, split_at }
 
 // Where each field is among an entry's cells, what separates the names, and how many there are.
 pub data Columns {
@@ -12,27 +12,41 @@ pub data Columns {
   count: Size = 4,
 }
 
-// It has no separator if it's split as a typed line is.
-pub data Entry { content: Text, separator: csv.Separator?, cells: List<Text> }
+// `content` has a space for each line break. There's no separator if it's split as a typed line is.
+pub data Entry { content: Text, line_count: Size, separator: csv.Separator?, cells: List<Text> }
 
-pub fn Entry.read(line: Str, columns: Columns) -> Entry {
-  claim result.content == line
+// Reads the entry that starts on the first of these lines.
+pub fn Entry.read(lines: [Text], columns: Columns) -> Entry {
+  require not lines.is_empty()
+  claim 1 <= result.line_count <= lines.size
+  claim if result.line_count == 1 { result.content == lines[0] }
 
   if columns.separator is some(separator) {
-    entry = split_by(line, separator)
+    entry = split_by(lines, separator)
     if columns.box_in(entry.cells) is not none or columns.is_full_row(entry.cells) { return entry }
   }
 
   for separator in separators {
-    entry = split_by(line, separator)
+    entry = split_by(lines, separator)
     if are_like_cargo(entry.cells) or named_columns(entry) is not none { return entry }
   }
 
-  Entry { content: line, separator: none, cells: cells_of(line, port_column: columns.destination) }
+  // Nothing says which separator this line has, and a closing quote may well follow one of the
+  // others. So it only runs on if its quotes don't pair up.
+  line = lines[0]
+  if line.bytes.count(byte => byte == '"') % 2 == 1
+      and separators.first_where(mark => run_length(lines, mark) > 1) is some(separator) {
+    return split_by(lines, separator)
+  }
+
+  cells = cells_of(line, port_column: columns.destination)
+  Entry { content: line, line_count: 1, separator: none, cells }
 }
 
-fn split_by(line: Str, separator: csv.Separator) -> Entry {
-  Entry { content: line, separator, cells: split_at(line, separator) }
+fn split_by(lines: [Text], separator: csv.Separator) -> Entry {
+  line_count = run_length(lines, separator)
+  content = lines[..line_count].join(" ")
+  Entry { content, line_count, separator, cells: split_at(content, separator) }
 }
 
 // The number, the length, the slot and the destination, if they make a box.

@@ -1,7 +1,7 @@
 // What each line of a list is.
 import unicode
 import ./cells {
-  after_label, cells_of, has_colon_label, is_like_a_length, is_like_a_slot, labeled, lines_of,
+  after_label, are_like_cargo, cells_of, has_colon_label, is_like_a_length, is_like_a_slot, labeled, lines_of,
   port_order_cells, read_feet,
 }
 import ./covers { CoverLine }
@@ -18,23 +18,43 @@ pub type Line =
   | floor(Floor?)       // It's none if any part of it can't be read.
   | covers(CoverLine?)  // So is this.
   | columns(Columns)
+  | taken_in(start: Size, hides_box: Bool)  // It's part of the entry that starts at that index.
   | cargo(Entry)  // Any other line is meant for a container.
 
 pub fn read_lines(text: Str) -> List<Line> {
-  spec contents = lines_of(text)
-  claim result.size == contents.size
-  claim every index, line in result {
-    is_reading_of(line, Entry.read(contents[index], columns_before(result, index)))
-  }
-
+  contents = lines_of(text)
   var lines = List<Line>(), columns = Columns {}
-  for content in lines_of(text) {
-    line = Line.read(Entry.read(content, columns))
+  while lines.size < contents.size {
+    start = lines.size
+    entry = Entry.read(contents[start..], columns)
+    line = Line.read(contents[start], entry)
     if line is :columns(named) { columns = named }
+    own_box = if line is :cargo(_) { columns.box_in(entry.cells) } else { none }
     lines.push(line)
+    lines.append(taken_in(contents[start + 1..start + entry.line_count], start, own_box, columns))
   }
 
   lines
+}
+
+// The lines that a quote takes in. The last may well give the entry's own box, if the quoted cell
+// is in the first column.
+fn taken_in(contents: [Text], start: Size, own_box: List<Text>?, columns: Columns) -> List<Line> {
+  // A stray quote may take in a table along with its column names.
+  var lines = List<Line>(), inner = columns
+  for content in contents {
+    hides_box =
+      [columns, inner].any(names => box_on(content, names) is some(box) and box != own_box)
+    lines.push(:taken_in(start, hides_box))
+    inner = named_columns(Entry.read([content], inner)) else inner
+  }
+
+  lines
+}
+
+// The box that a line would be by itself.
+pub fn box_on(content: Text, columns: Columns) -> List<Text>? {
+  if is_passed_over(content) { none } else { columns.box_in(Entry.read([content], columns).cells) }
 }
 
 pub spec fn columns_before(lines: [Line], index: Int) -> Columns {
@@ -54,7 +74,7 @@ pub spec fn is_reading_of(line: Line, entry: Entry) -> Bool {
   if is_remark(content) { return line is :remark }
   if has_length_and_slot(cells_of(content)) and line is not :cargo(_) { return false }
   match line {
-    :remark => false
+    :remark | :taken_in(_, _) => false
     :cargo(kept) => kept == entry
     :ship(_) => labeled(content).0 is "ship" | "vessel"
     :ports(_) => labeled(content).0 is "ports" | "port order" | "rotation"
@@ -79,14 +99,15 @@ pub spec fn has_length_and_slot(cells: [Text]) -> Bool {
     and cells.any(cell => 5 <= cell.size <= 6 and cell.bytes.all(byte => byte is '0'..='9'))
 }
 
-fn Line.read(entry: Entry) -> Line {
-  claim is_reading_of(result, entry)
+// Reads the line that an entry starts on.
+fn Line.read(first: Str, entry: Entry) -> Line {
+  // No quote turns a container's line into a heading.
+  if entry.line_count > 1 and are_like_cargo(cells_of(first)) and not is_passed_over(first) {
+    return :cargo(entry)
+  }
 
   content = entry.content
-  if content.starts_with("# ") or content.chars.all(is_filler) { return :remark }
-
-  // A spreadsheet puts quotes round a comment that has its separator in it.
-  if content.starts_with("\"# ") and is_one_quoted_cell(content) { return :remark }
+  if is_passed_over(content) { return :remark }
 
   // A container's number may be any word, even one of the labels below.
   cells = cells_of(content)
@@ -105,6 +126,13 @@ fn Line.read(entry: Entry) -> Line {
     "cover" | "covers" => :covers(read_covers(words_in(values)))
     else => :cargo(entry)
   }
+}
+
+// A spreadsheet puts quotes round a comment that has its separator in it.
+fn is_passed_over(content: Str) -> Bool {
+  content.starts_with("# ")
+    or content.chars.all(is_filler)
+    or (content.starts_with("\"# ") and is_one_quoted_cell(content))
 }
 
 // A spreadsheet's empty row still has its separators, and may have quotes or a byte order mark.

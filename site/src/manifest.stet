@@ -54,6 +54,7 @@ pub type Reason =
   | bad_cover
   | overlapping_covers
   | second_port_order
+  | in_quotes(of_line: Size)
 
 pub type NoPortOrder {}
 
@@ -195,6 +196,7 @@ fn Manifest.add_lines(edit self, lines: [Line], order_at: Size) {
           @skipped.push(Skipped { line, reason })
         }
       }
+      :taken_in(start, true) => @skipped.push(Skipped { line, reason: :in_quotes(start + 1) })
       :columns(named) => columns = named
       :ports(_) if index > order_at => @skipped.push(Skipped { line, reason: :second_port_order })
       :deck_tier(none) => @skipped.push(Skipped { line, reason: :bad_deck_tier })
@@ -237,7 +239,8 @@ fn port_order(contents: [Text], lines: [Line]) -> PortOrder? {
   }
 
   at = try lines.find_where(line => line is :cargo(_) | :columns(_))
-  if lines[at] is :columns(_) { return none }
+  :cargo(entry) = lines[at] else return none
+  if entry.line_count > 1 { return none }
   PortOrder { at, names: try unlabeled_ports(contents[at]) }
 }
 
@@ -365,6 +368,7 @@ spec fn Manifest.is_remark_or_heading(self, lines: [Line], index: Int, order_at:
     :deck_tier(tier) => tier == @floors.deck_tier
     :floor(floor) => floor is not none
     :covers(line) => line is some(given) and @covers.has_all(given)
+    :taken_in(_, hides_box) => not hides_box
     :cargo(_) => index == order_at
   }
 }

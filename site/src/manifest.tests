@@ -457,3 +457,45 @@ test "a typed line is read under column names that have another separator" {
   )
   expect summary(heading + names + line) == ["A 40 020182 2"]
 }
+
+fn reported(lines: Str) -> List<Size> {
+  Manifest.read(heading + lines).skipped.map(bad => bad.line)
+}
+
+test "a quoted cell may have line breaks wherever it is, with or without column names" {
+  lines = each(
+    "A,40,020182,\"Port\nKlang\"",
+    "A; 40; 020182; Port Klang; \"keep\n\n\"\"dry\"\"\" ; \"and\ncool\"",
+    "A,40,020182,Port Klang,\"keep\nDG; 20 drums; 18500\nCover: torn\n\"",
+    "\"Gross\nweight\",Container,Length,Slot,POD\n\"\n9\",A,40,020182,Port Klang",
+    "\"Container\nnumber\"\tLength\tSlot\tPOD\nA\t40\t020182\tPort Klang",
+    "\"# Checked, and\nsigned\";;;\nA,40,020182,Port Klang",
+  )
+  expect summary(heading + lines) == ["A 40 020182 1"] and reported(lines) == []
+}
+
+test "a box that a quote takes in is reported, whatever its separator" {
+  box = each(
+    "X,40,020186,Colombo",
+    "X;40;020186;Colombo",
+    "X\t40\t020186\tColombo",
+    "X 40 020186 Colombo",
+  )
+  lines = "{each("\n", with_remarks)}A,40,020182,Colombo,\"was\n{box}\nB,40,020184,Colombo,12\""
+  expect summary(heading + lines) == ["A 40 020182 2"] and reported(lines) == [4, 5]
+}
+
+// So is one whose column names are taken in with it.
+expect reported("Vessel,\"Kota\nSlot,Size,POD,Box\n020182,40,Colombo,A\"") == [4]
+
+// And the first line's own box is never taken for a heading.
+expect reported("Box,POD,Size,Slot\nShip: A,Colombo,40,\"020182\nx\"") == [3]
+
+test "a quote that's in a comment, in the middle of a cell or already closed takes nothing in" {
+  first = each(`# sizes,"see below`, `Ship: Kota "Test`, `Vessel,"Kota;"`)
+  lines = "{first}\nA,40,020182,Colombo,12\""
+  expect summary(heading + lines) == ["A 40 020182 2"] and reported(lines) == []
+}
+
+// Its later lines would be lost, so a port order with no label has to be on one line.
+expect Manifest.read("Singapore,\"Port\nKlang\",Colombo") fails NoPortOrder {}

@@ -94,6 +94,7 @@ pub fn skip_reason(reason: Reason) -> Text {
       "A cover needs its bays (01 to 99) and its rows (00 to 99, or all), as in “{cover_example}”."
     :overlapping_covers => "It would make two different covers overlap, so none of it counts."
     :second_port_order => "The list already has a port order."
+    :in_quotes(line) => "It would be a box, but a quote makes it part of line {line}. If it's a box, take that quote out."
   }
 }
 
