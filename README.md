@@ -41,7 +41,7 @@ A cell that starts with a quote runs on over line breaks, which are read as spac
 - **Select a slot** by a click or the arrow keys, or type any code or container number. You get what the digits mean, what's wrong there, and the boxes to lift and covers to open first, in order.
 - **The tables** list what comes off, the extra moves and the problems. Each can be downloaded.
 - **Search the Coming off table,** say for a shipping line's prefix, and the line above the search totals the rows that match.
-- **Edit the list** to correct it. The page asks before it throws your changes away.
+- **Edit the list** to correct it. Tab and Shift+Tab move the focus out of the text, and never change it. The page asks before it throws your changes away.
 - **Choose a later port** to look ahead, as if nothing new were loaded and each reloaded box went back in its slot.
 
 ## The rules

@@ -42,7 +42,14 @@ pub view Editor(initial: Text) {
       ". Then give each container a line with its number, length, slot and destination, as in "
       <code>"MRLU2046911, 40, 140282, Colombo"</code> ". You can paste from a spreadsheet."
     </p>
-    <CodeField aria-label="List" autofocus value={edit @draft} marks={marks_for(@draft, @skipped)}/>
+    <div on.mount={leave_tab_to_browser(element)}>
+      <CodeField
+        aria-label="List"
+        autofocus
+        value={edit @draft}
+        marks={marks_for(@draft, @skipped)}
+      />
+    </div>
     <div class="verdict" role="status">
       if @manifest is some(manifest) {
         <p>
@@ -61,6 +68,15 @@ pub view Editor(initial: Text) {
       </button>
     </footer>
   </dialog.AlertDialog>
+}
+
+// The code field would take Tab for indenting, so the key is stopped on its way there. The browser
+// still moves the focus.
+fn leave_tab_to_browser(around_field: HTMLElement) {
+  around_field.on_keydown(
+    press => if press.key == "Tab" { press.stop_propagation() },
+    capture: true,
+  )
 }
 
 fn try_reading(text: Str) -> Manifest? {
