@@ -1,5 +1,5 @@
-import test_tabs { BrowserTab, css, wait }
-import ./steps { cell, open_with }
+import test_tabs { BrowserTab, css, open_tab, wait }
+import ./steps { cell, drop_list, figures, open_with }
 
 with test_tabs
 
@@ -50,4 +50,39 @@ test "a lift in another row takes no room and no time" {
   expect tab.texts(css(".stack-side svg > text")).join(" ") == "82 06 04 02 01"
   tab.click("Play the lifts")
   expect lifted(tab) == ["2"]
+}
+
+const three_boxes = """
+  Ports: Singapore, Colombo
+  A,40,020182,Singapore,
+  B,40,020184,Colombo
+  C,40,020186,Colombo
+  """
+
+// A panic would fail the test too.
+fn expect_no_lifts_for_ten_seconds(tab: BrowserTab) {
+  for _ in 0..20 {
+    expect lifted(tab) == [] and not tab.is_visible("Something went wrong.")
+    wait(500ms)
+  }
+}
+
+test "a shorter list that's dropped during the lifts stops them, and opens" {
+  tab = open_tab("/")
+  tab.click("Play the lifts")
+  expect lifted(tab) != []
+  drop_list(tab, three_boxes)
+  expect_no_lifts_for_ten_seconds(tab)
+  expect figures(tab) == "1 1 2 0 0"
+}
+
+test "so does one that comes back by Undo" {
+  tab = open_tab("/")
+  drop_list(tab, three_boxes)
+  for button in ["Paste a list", "Fill in the sample", "Read this list", "Play the lifts", "Undo"] {
+    tab.click(button)
+  }
+
+  expect_no_lifts_for_ten_seconds(tab)
+  expect figures(tab) == "1 1 2 0 0"
 }
