@@ -1,5 +1,5 @@
 import test_tabs { BrowserTab, css, open_tab, wait }
-import ./steps { cell, drop_list, figures, open_with }
+import ./steps { cell, drop_list, figures, open_with, search_table }
 
 with test_tabs
 
@@ -85,4 +85,47 @@ test "so does one that comes back by Undo" {
 
   expect_no_lifts_for_ten_seconds(tab)
   expect figures(tab) == "1 1 2 0 0"
+}
+
+type Meanwhile = nothing | second_lift | other_box | other_port | lookup | search
+type Arrival = dropped | pasted | undone | from_another_tab
+
+// The new list has fewer boxes, bays and ports, so whatever still points into the old one is
+// caught.
+test "whatever is under way, and however the list changes, the page is as if it were opened afresh" {
+  set_time_limit(5m)
+  tab = open_tab("/")
+  drop_list(tab, three_boxes)
+  afresh = tab.texts(css(".workspace"))
+  saved = tab.stored(:local, "stowage")
+  arrival = each(Arrival.all)
+  for meanwhile in Meanwhile.all {
+    for button in ["Paste a list", "Fill in the sample", "Read this list", "Play the lifts"] {
+      tab.click(button)
+    }
+
+    match meanwhile {
+      :nothing => {}
+      :second_lift => wait(700ms)
+      :other_box => tab.click(css(".lifts li:first-child button"))
+      :other_port => tab.click("At Rotterdam")
+      :lookup => tab.type("Find a slot or a container", "MRLU")
+      :search => search_table(tab, "MRLU")
+    }
+
+    match arrival {
+      :dropped => drop_list(tab, three_boxes, name: "{meanwhile.name}.csv")
+      :pasted => {
+        tab.click("Paste a list")
+        tab.paste("List", three_boxes)
+        tab.click("Read this list")
+      }
+      :undone => tab.click("Undo")
+      :from_another_tab => tab.store(:local, "stowage", saved)
+    }
+
+    expect_no_lifts_for_ten_seconds(tab)
+    if meanwhile is :lookup { tab.type("Find a slot or a container", "") }
+    expect tab.texts(css(".workspace")) == afresh
+  }
 }
