@@ -38,7 +38,7 @@ Under column names, a line is read by their comma, semicolon or tab if that give
 A cell that starts with a quote runs on over line breaks, which are read as spaces, if its closing quote ends a cell. Otherwise it ends with its own line. If a line that it takes in would by itself be another box, it's no box, and the alert for unread lines gives it. Line numbers are those in the editor, and a box is on the line where its first cell starts.
 
 - **Choose a bay** in the side view of the ship, to see its cross sections.
-- **Select a slot** by a click or the arrow keys, or type any code or container number. You get what the digits mean, what's wrong there, and the boxes to lift and covers to open first, in order.
+- **Select a slot** by a click or the arrow keys, or type any code or container number. You get what the digits mean, what's wrong there, and the boxes to lift and covers to open first, in order. “Play the lifts” stops when the box, the port or the list changes.
 - **The tables** list what comes off, the extra moves and the problems. Each can be downloaded.
 - **Search the Coming off table,** say for a shipping line's prefix, and the line above the search totals the rows that match.
 - **Edit the list** to correct it. Tab and Shift+Tab move the focus out of the text, and never change it. The page asks before it throws your changes away.

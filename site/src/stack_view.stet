@@ -27,11 +27,13 @@ fn length_of(slot: Slot) -> Int {
 pub view StackSide(id: Size) {
   // How many boxes the crane has taken away so far. The selected one goes last.
   var lifted_count = 0
+  var is_playing = false
   live lifts = desk.dig?.lifts else []
   live stack = stack_around(desk.plan.stow, desk.frame, id, @lifts)
 
-  action play() {
-    skip if running
+  // A task stops when its view goes. An action would carry on, with an id from the old list.
+  task play {
+    run while @is_playing
 
     for count in 1..=@lifts.size + 1 {
       // A lift in another row isn't in this picture, so there's nothing to wait for.
@@ -41,7 +43,7 @@ pub view StackSide(id: Size) {
     }
 
     await sleep(time_per_lift)
-    @lifted_count = 0
+    (@lifted_count, @is_playing) = (0, false)
   }
 
   own = desk.plan.stow.slot(id)
@@ -80,7 +82,9 @@ pub view StackSide(id: Size) {
     </svg>
     <figcaption>"Row {own.row.zero_pad(2)} from the side"</figcaption>
     if not @lifts.is_empty() {
-      <button class="small" on.click={play()}><Icon name={icons.play}/>"Play the lifts"</button>
+      <button class="small" on.click={@is_playing = true}>
+        <Icon name={icons.play}/>"Play the lifts"
+      </button>
     }
   </figure>
 }

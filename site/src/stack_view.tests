@@ -129,3 +129,15 @@ test "whatever is under way, and however the list changes, the page is as if it 
     expect tab.texts(css(".workspace")) == afresh
   }
 }
+
+test "a second click doesn't start the lifts over, and once they're done they can be played again" {
+  tab = open_with(cargo)
+  for _ in 0..2 {
+    tab.click("Play the lifts")
+    wait(700ms)
+    tab.click("Play the lifts")
+    expect lifted(tab) == ["1", "2"]
+    wait(2s)
+    expect lifted(tab) == []
+  }
+}
