@@ -247,3 +247,16 @@ test "a quote that no cell's end closes stops at its own line" {
   tab = open_with_open_quote(each("X,40,020186,Colombo", `X,40,020186,Colombo,"dry"`))
   expect cargo(tab) == "3 containers" and figures(tab) == "1 1 2 0 0" and notices(tab) == []
 }
+
+test "a port that's called at again after Singapore isn't said to have been left" {
+  boxes = "A,40,020182,Port Klang\nB,40,020184,Busan"
+  tab = open_list(["Ports: Port Klang, Singapore, Colombo, Port Klang, Busan", boxes])
+  expect notices(tab) == [] and ports(tab) == ["Singapore", "Colombo", "Port Klang", "Busan"]
+  tab.click("At Port Klang")
+  expect figures(tab) == "1 1 1 0 0"
+  order = "Ports: Busan, Port Klang, Busan, Singapore, Colombo, PORT KLANG"
+  drop_list(tab, "{order}\n{boxes}", name: "other.csv")
+  expect notices(tab) == [
+    "The ship has already left Busan. Any boxes for there stay aboard until it comes round again.",
+  ]
+}
