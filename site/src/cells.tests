@@ -190,12 +190,15 @@ test "whatever a sheet has in its ignored columns, it gives the same boxes, on t
   for index, content in text.lines() {
     if index < above.lines().size or starts.has(index + 1) { continue }
     alone = Manifest.read(above + content).containers.first()
-    is_another = alone is some(box) and not boxes.any(entered => entered.ends_with(" {fields_of(box)}"))
+    is_another =
+      alone is some(box) and not boxes.any(entered => entered.ends_with(" {fields_of(box)}"))
     expect reported.has(index + 1) == is_another
   }
 }
 
-fn fields_of(box: Container) -> Text { "{box.number} {box.feet} {box.slot.code()} {box.destination}" }
+fn fields_of(box: Container) -> Text {
+  "{box.number} {box.feet} {box.slot.code()} {box.destination}"
+}
 
 // Ways to spoil a line with a quote. N stands for a number of its own.
 table Spoiled     | text: Str {

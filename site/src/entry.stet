@@ -1,6 +1,8 @@
 // An entry is what a spreadsheet saves as one row. The column names above it say how it's split.
 import csv
-import ./cells { are_like_cargo, cells_of, is_like_a_length, run_length, separators, slot_in, split_at }
+import ./cells {
+  are_like_cargo, cells_of, is_like_a_length, run_length, separators, slot_in, split_at,
+}
 
 // Where each field is among an entry's cells, what separates the names, and how many there are.
 pub data Columns {

@@ -1,8 +1,8 @@
 // What each line of a list is.
 import unicode
 import ./cells {
-  after_label, are_like_cargo, cells_of, has_colon_label, is_like_a_length, is_like_a_slot, labeled, lines_of,
-  port_order_cells, read_feet,
+  after_label, are_like_cargo, cells_of, has_colon_label, is_like_a_length, is_like_a_slot, labeled,
+  lines_of, port_order_cells, read_feet,
 }
 import ./covers { CoverLine }
 import ./entry { Columns, Entry, is_like_column_names, named_columns }
@@ -19,7 +19,7 @@ pub type Line =
   | covers(CoverLine?)  // So is this.
   | columns(Columns)
   | taken_in(start: Size, hides_box: Bool)  // It's part of the entry that starts at that index.
-  | cargo(Entry)  // Any other line is meant for a container.
+  | cargo(Entry)                            // Any other line is meant for a container.
 
 pub fn read_lines(text: Str) -> List<Line> {
   contents = lines_of(text)

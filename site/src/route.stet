@@ -23,6 +23,8 @@ pub spec fn means_singapore(name: Str) -> Bool {
   unicode.name_key(name) is "singapore" | "sgsin" | "sg sin" | "sin"
 }
 
+spec fn is_among(name: Str, names: [Text]) -> Bool { names.any(other => is_same_port(other, name)) }
+
 // The listed ports from Singapore on, and then those before it.
 spec fn sailing_order(names: [Text]) -> [Text] {
   here = names.find_where(name => means_singapore(name)) else 0
@@ -46,6 +48,22 @@ pub fn Route.new(names: [Text]) -> Route {
   claim every stop in result.ports { names.has(stop.name) }
   claim if names.any(name => means_singapore(name)) {
     result.ports.first() is some(first) and means_singapore(first.name)
+  }
+
+  // A port is passed just when it's listed before Singapore and not after it, and is named once.
+  spec start = names.find_where(name => means_singapore(name)) else 0
+  claim every left in result.passed {
+    names[..start].has(left) and not is_among(left, names[start..])
+  }
+
+  claim every name in names[..start] {
+    is_among(name, result.passed) or is_among(name, names[start..])
+  }
+
+  claim every later in 0..result.passed.size {
+    every earlier in 0..later {
+      not is_same_port(result.passed[earlier], result.passed[later])
+    }
   }
 
   here = names.find_where(name => is_singapore(name)) else 0
