@@ -83,7 +83,7 @@ The Coming off table has one line of totals, such as “4 containers, 2 buried, 
 
 - Tiers from 70 up are on deck, and the deck starts at 82 unless a line such as `Deck tier: 80` says otherwise. A box from tier 70 up that's below the deck's start is reported and left out.
 - In a floor's or a cover's line, the numbers may have a cell each, as in `Cover: bays 02, 06, rows 01, 03`. The drawings grow to take in the bays, rows and tiers that such lines name, though `rows all` makes them no broader.
-- The ship is at Singapore, and ports listed before it come round again at the end. If the port order leaves Singapore out but a box that was read is for it, Singapore is put first. With no such box, the ship is at its first port. A notice says which.
+- The ship is at Singapore, and ports listed before it come round again at the end. A notice names those, once each, unless they're also listed after it. If the port order leaves Singapore out but a box that was read is for it, Singapore is put first. With no such box, the ship is at its first port. A notice says which.
 - Two names are the same port if they differ only in case or in the spaces around them. SGSIN, SG SIN and SIN are Singapore too, but no other code is matched to a name.
 - Commas, semicolons, tabs and arrows separate ports. Spaces do only where nothing else does, and then only if every word is five capitals, like a UN/LOCODE. A spreadsheet's empty cells separate nothing. So `SGSIN, NHAVA SHEVA` is two ports, and `SGSIN LKCMB NLRTM,,,` is three.
 - Where the port order has two or more cells that aren't empty, apart from its label, a quoted one is one port, as in `Singapore, "Portland, OR"`. A whole port order inside one pair of quotes is split as if it had none.
@@ -129,6 +129,7 @@ The proofs don't say that the code never panics or always finishes. They trust S
 **Ports** (`route.stet`, `manifest.stet`)
 
 - The ship calls once at each port that was read from the port order: first those from Singapore on, and then those before it. Singapore is put ahead of them just when it isn't listed and a box that was read is for it.
+- The ports that the ship is said to have left are exactly those listed before Singapore and not after it, each once.
 - Every box for Singapore that was read comes off at the first call, and is never an extra move at any port.
 - Each container comes off at its own destination. If that isn't on the route, it stays aboard past the last port.
 

@@ -4,7 +4,7 @@ import unicode
 // `code` is the few letters that fit on a drawn box.
 pub data Port { name: Text, code: Text }
 
-// The first port is where the ship is now. `passed` names those that were listed before it. A
+// The first port is where the ship is now. `passed` names those that were only listed before it. A
 // port's place in `ports` is its call.
 pub type Route { pub readonly ports: List<Port>, pub readonly passed: List<Text>, keys: List<Text> }
   claim @keys.size == @ports.size
@@ -24,6 +24,12 @@ pub spec fn means_singapore(name: Str) -> Bool {
 }
 
 spec fn is_among(name: Str, names: [Text]) -> Bool { names.any(other => is_same_port(other, name)) }
+
+spec fn are_different_ports(names: [Text]) -> Bool {
+  every later in 0..names.size {
+    every earlier in 0..later { not is_same_port(names[earlier], names[later]) }
+  }
+}
 
 // The listed ports from Singapore on, and then those before it.
 spec fn sailing_order(names: [Text]) -> [Text] {
@@ -67,7 +73,7 @@ pub fn Route.new(names: [Text]) -> Route {
   }
 
   here = names.find_where(name => is_singapore(name)) else 0
-  var route = Route { ports: [], passed: names[..here], keys: [] }
+  var route = Route { ports: [], passed: [], keys: [] }
   sailing = names[here..] + names[..here]
   for at, name in sailing {
     invariant route.names() == first_calls(sailing[..at])
@@ -78,7 +84,29 @@ pub fn Route.new(names: [Text]) -> Route {
     route.add(name)
   }
 
+  route.passed = left_behind(names[..here], names[here..])
   route
+}
+
+fn left_behind(before: [Text], onward: [Text]) -> List<Text> {
+  claim every left in result { before.has(left) and not is_among(left, onward) }
+  claim every name in before { is_among(name, result) or is_among(name, onward) }
+  claim are_different_ports(result)
+
+  var passed = List<Text>()
+  for at, name in before {
+    invariant every left in passed { before.has(left) and not is_among(left, onward) }
+    invariant every done in before[..at] { is_among(done, passed) or is_among(done, onward) }
+    invariant are_different_ports(passed)
+
+    key = key_for(name)
+    if not onward.any(other => key_for(other) == key)
+        and not passed.any(other => key_for(other) == key) {
+      passed.push(name)
+    }
+  }
+
+  passed
 }
 
 // The ports are added afresh, so that none keeps a code that Singapore needs.
