@@ -109,15 +109,16 @@ The Coming off table has one line of totals, such as “4 containers, 2 buried, 
 
 ## What's proved
 
-These hold for any list, once it has been split into lines and cells and its headings have been read. Those first steps are only tested, as is drawing the answers. So a list can still be misread, and the rules then hold for what was read: REVIEWS.md has cases where a port is lost or a good line is left out.
+These hold for any list, once it has been split into lines and cells and its headings have been read. Those first steps are only tested, as is drawing the answers. So a list can still be misread, as Limits says, and the rules then hold for what was read.
 
 The proofs don't say that the code never panics or always finishes. They trust Stet's `unicode.name_key` to say when two ports' names, or a repeat's numbers, are the same.
 
-**Reading** (`slot.stet`, `cells.stet`, `line.stet`, `manifest.stet`)
+**Reading** (`slot.stet`, `cells.stet`, `entry.stet`, `line.stet`, `manifest.stet`)
 
 - A code is accepted just when it's six digits with a bay from 01 and an even tier from 02, and its three pairs are the bay, the row and the tier. A slot is written back the same way, and a five-digit one in a list is read with a leading zero.
-- Each line becomes one container, is counted as one repeat or is reported once, unless it's empty, a comment or a heading. A line with a length and a slot is never taken for a heading, but it's a comment if it starts with `# `.
-- A container's number, length, slot and destination come from its own line, in the columns last named. If those four cells are valid, the box is left out only if it's below its floor or deck, or its slot already has ten other boxes.
+- Each line becomes one container, is counted as one repeat or is reported once, unless it's empty, a comment, a heading or taken in by a quote on an earlier line. A line with a length and a slot is never taken for a heading, but it's a comment if it starts with `# `.
+- A line that a quote takes in, and that would by itself be a box in the columns last named, is reported. The one exception is a line that gives the very same four cells as the whole entry, whose first line is then read, counted as a repeat or reported. Where a quoted cell ends, and that no other line in it is reported, are only tested.
+- A container's number, length, slot and destination come from its own line and those that its quotes take in, in the columns last named. If those four cells are valid, the box is left out only if it's below its floor or deck, or its slot already has ten other boxes.
 - No two boxes that were read have the same number, length, slot and port. A line is counted as a repeat only if an earlier line gave that same box.
 - The deck starts at the first deck tier that can be read, or else at 82. A line that gives another is reported, and one that agrees isn't.
 
@@ -167,20 +168,21 @@ One box *blocks* another if it's above it, or on a cover that the other is under
 
 ## What's only tested
 
-- Turning a file into text, or refusing it for its encoding, and splitting that into lines and cells. Recognizing a heading, and reading the ports, the deck tier, a floor, the covers or the column names from it. Which of the covers' lines count. Which reason an unread line is given, the count of padded slots, and which repeat the notice gives as the first.
+- Turning a file into text, or refusing it for its encoding, and splitting that into lines and cells, including which separator is used. Recognizing a heading, and reading the ports, the deck tier, a floor, the covers or the column names from it. Which of the covers' lines count. Which reason an unread line is given, the count of padded slots, and which repeat the notice gives as the first.
 - Laying out the drawings, which of two boxes in a slot is drawn, which bay of the side view a box is counted in, the ports' short codes, and how many other boxes a double booking names.
 - That the alert names each unknown port once, as first spelled, and how it orders ties.
 - That the views draw the proved values, for the chosen port and the open list. Page tests read back the figures, the lists, the "Reload" marks, and where boxes are drawn. Two load a ship of 13,824 containers, with and without covers. Where a cover is named among the lifts, and when the cautions show, are only tested too.
 - That the totals are for the rows that Download saves, and that a search leaves the figures and each row's numbers alone.
+- That Tab leaves the editor, with 8,000 boxes selected too, and that nothing of the old list outlasts a change of list.
 - All the wording, the search, the controls, the downloads, and keeping the list.
 
-Generated lists are tried with lines repeated further down, which has to change no figure at any port. They're also compared with slow models of the port order, the covers, the faults and a crane (the last two with and without a shape, and the crane for the totals of any rows too), and the sample's counts at each port with those from a separate program. Others are saved as a spreadsheet would, with each separator and kind of quoting, and read back.
+Generated lists are tried with lines repeated further down, which has to change no figure at any port. They're also compared with slow models of the port order, the covers, the faults and a crane (the last two with and without a shape, and the crane for the totals of any rows too), and the sample's counts at each port with those from a separate program. Others are saved as a spreadsheet would, with each separator and kind of quoting, and read back: separators, quotes, line breaks and whole boxes in their ignored columns have to change no box. Lists are also tried with stray quotes, and as files in five older encodings.
 
 No list from a real ship has been tried, and BAPLIE files aren't read.
 
 ## The code
 
-It's all in site/src. The rules are in the files named above. `cells.stet` splits a line of a list, `line.stet` says what kind it is, and `manifest.stet` reads them all. `plan.stet` gathers the answers, `frame.stet` and `hull.stet` lay out the cross sections, `desk.stet` and `intake.stet` have the state, and the `_view` files draw it.
+It's all in site/src. The rules are in the files named above. `cells.stet` splits a line of a list, `entry.stet` chooses its separator and how far its quotes run on, `line.stet` says what kind it is, and `manifest.stet` reads them all. `plan.stet` gathers the answers, `frame.stet` and `hull.stet` lay out the cross sections, `desk.stet` and `intake.stet` have the state, and the `_view` files draw it.
 
 It uses Stet's look, data tables, code field, uploads, icons, dialogs, toasts, tabs and combobox. Four parts that might have fitted were left out:
 

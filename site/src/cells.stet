@@ -47,8 +47,11 @@ fn csv_cells(line: Str, separator: csv.Separator) -> List<Text>? {
 pub fn run_length(lines: [Text], separator: csv.Separator) -> Size {
   require not lines.is_empty()
   claim 1 <= result <= lines.size
+  claim if result > 1 { lines[0].has('"') }
 
-  if lines[0].starts_with("# ") or not ends_in_quotes(undoubled(lines[0]), separator) { return 1 }
+  first = lines[0]
+  if not first.has('"') or first.starts_with("# ") { return 1 }
+  if not ends_in_quotes(undoubled(first), separator) { return 1 }
   var length: Size = 1
   for at in 1..lines.size {
     line = undoubled(lines[at])

@@ -1,7 +1,7 @@
 // An entry is what a spreadsheet saves as one row. The column names above it say how it's split.
 import csv
 import ./cells {
-  are_like_cargo, cells_of, is_like_a_length, run_length, separators, slot_in, split_at,
+  are_like_cargo, cells_of, is_like_a_length, read_feet, run_length, separators, slot_in, split_at,
 }
 
 // Where each field is among an entry's cells, what separates the names, and how many there are.
@@ -21,7 +21,16 @@ pub data Entry { content: Text, line_count: Size, separator: csv.Separator?, cel
 pub fn Entry.read(lines: [Text], columns: Columns) -> Entry {
   require not lines.is_empty()
   claim 1 <= result.line_count <= lines.size
-  claim if result.line_count == 1 { result.content == lines[0] }
+  claim if result.line_count == 1 { result.content == lines[0] } else { lines[0].has('"') }
+
+  // Its cells are from its own lines.
+  claim result.content == lines[..result.line_count].join(" ")
+  claim result.cells
+    == if result.separator is some(separator) {
+      split_at(result.content, separator)
+    } else {
+      cells_of(result.content, port_column: columns.destination)
+    }
 
   if columns.separator is some(separator) {
     entry = split_by(lines, separator)
@@ -53,6 +62,18 @@ fn split_by(lines: [Text], separator: csv.Separator) -> Entry {
 
 // The number, the length, the slot and the destination, if they make a box.
 pub fn Columns.box_in(self, cells: [Text]) -> List<Text>? {
+  claim (result is not none)
+    == (cells.get(@number) is some(number)
+      and not number.is_empty()
+      and cells.get(@length) is some(length)
+      and read_feet(length) is not none
+      and cells.get(@slot) is some(code)
+      and slot_in(code) is not none
+      and cells.get(@destination) is not none)
+  claim if result is some(box) {
+    box == [cells[@number], cells[@length], cells[@slot], cells[@destination]]
+  }
+
   (number, length) = (try cells.get(@number), try cells.get(@length))
   (code, destination) = (try cells.get(@slot), try cells.get(@destination))
   if number.is_empty() or not is_like_a_length(length) or slot_in(code) is none { return none }

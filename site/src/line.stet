@@ -22,9 +22,17 @@ pub type Line =
   | cargo(Entry)                            // Any other line is meant for a container.
 
 pub fn read_lines(text: Str) -> List<Line> {
+  spec written = lines_of(text)
+  claim result.size == written.size
+  claim every index in 0..result.size { is_reading_at(result, written, index) }
+
   contents = lines_of(text)
   var lines = List<Line>(), columns = Columns {}
   while lines.size < contents.size {
+    invariant lines.size <= contents.size and columns == columns_before(lines, lines.size)
+    invariant every index in 0..lines.size { is_reading_at(lines, contents, index) }
+
+    spec before = lines
     start = lines.size
     entry = Entry.read(contents[start..], columns)
     line = Line.read(contents[start], entry)
@@ -32,6 +40,15 @@ pub fn read_lines(text: Str) -> List<Line> {
     own_box = if line is :cargo(_) { columns.box_in(entry.cells) } else { none }
     lines.push(line)
     lines.append(taken_in(contents[start + 1..start + entry.line_count], start, own_box, columns))
+    prove every index in 0..=start {
+      columns_before(lines, index) == columns_before(before, index)
+    } by {
+      later_lines_change_no_columns(before, lines, index)
+    }
+
+    prove every index in start + 1..=lines.size { columns_before(lines, index) == columns } by {
+      columns_last_until_named(lines, start + 1, index)
+    }
   }
 
   lines
@@ -40,6 +57,13 @@ pub fn read_lines(text: Str) -> List<Line> {
 // The lines that a quote takes in. The last may well give the entry's own box, if the quoted cell
 // is in the first column.
 fn taken_in(contents: [Text], start: Size, own_box: List<Text>?, columns: Columns) -> List<Line> {
+  claim result.size == contents.size
+  claim every at, line in result {
+    line is :taken_in(from, hides_box)
+      and from == start
+      and if box_on(contents[at], columns) is some(box) { hides_box or box == own_box }
+  }
+
   // A stray quote may take in a table along with its column names.
   var lines = List<Line>(), inner = columns
   for content in contents {
@@ -57,6 +81,41 @@ pub fn box_on(content: Text, columns: Columns) -> List<Text>? {
   if is_passed_over(content) { none } else { columns.box_in(Entry.read([content], columns).cells) }
 }
 
+// A line starts an entry or is inside one. If it's inside, and would by itself be a box, then it's
+// marked as hiding one, unless that's the very box that the entry gives.
+pub spec fn is_reading_at(lines: [Line], contents: [Text], index: Int) -> Bool {
+  columns = columns_before(lines, index)
+  if lines[index] is :taken_in(start, hides_box) {
+    start < index < start + Entry.read(contents[start..], columns_before(lines, start)).line_count
+      and if box_on(contents[index], columns) is some(box) {
+        hides_box or gives_box(lines, start, box)
+      }
+  } else {
+    is_reading_of(lines[index], contents[index], Entry.read(contents[index..], columns))
+  }
+}
+
+pub spec fn gives_box(lines: [Line], index: Int, box: [Text]) -> Bool {
+  lines[index] is :cargo(entry)
+    and entry.line_count > 1
+    and columns_before(lines, index).box_in(entry.cells) is some(given)
+    and given == box
+}
+
+proof fn later_lines_change_no_columns(before: [Line], after: [Line], index: Int) {
+  require 0 <= index <= before.size <= after.size and identical(after[..before.size], before)
+  claim columns_before(after, index) == columns_before(before, index)
+
+  if index > 0 { later_lines_change_no_columns(before, after, index - 1) }
+}
+
+proof fn columns_last_until_named(lines: [Line], from: Int, to: Int) {
+  require 0 <= from <= to <= lines.size and every at in from..to { lines[at] is not :columns(_) }
+  claim columns_before(lines, to) == columns_before(lines, from)
+
+  if to > from { columns_last_until_named(lines, from, to - 1) }
+}
+
 pub spec fn columns_before(lines: [Line], index: Int) -> Columns {
   decreases max(index, 0)
 
@@ -69,7 +128,11 @@ pub spec fn columns_before(lines: [Line], index: Int) -> Columns {
 
 // Only a comment or an empty line is a remark, and only a line that says so is a heading. Finding
 // the cells and the label, and reading a heading's values, are only tested.
-pub spec fn is_reading_of(line: Line, entry: Entry) -> Bool {
+pub spec fn is_reading_of(line: Line, first: Str, entry: Entry) -> Bool {
+  if has_length_and_slot(cells_of(first)) and not is_remark(first) {
+    return line is :cargo(kept) and kept == entry
+  }
+
   content = entry.content
   if is_remark(content) { return line is :remark }
   if has_length_and_slot(cells_of(content)) and line is not :cargo(_) { return false }
@@ -101,6 +164,9 @@ pub spec fn has_length_and_slot(cells: [Text]) -> Bool {
 
 // Reads the line that an entry starts on.
 fn Line.read(first: Str, entry: Entry) -> Line {
+  proved require if entry.line_count <= 1 { entry.content == first }
+  claim is_reading_of(result, first, entry)
+
   // No quote turns a container's line into a heading.
   if entry.line_count > 1 and are_like_cargo(cells_of(first)) and not is_passed_over(first) {
     return :cargo(entry)
@@ -130,6 +196,8 @@ fn Line.read(first: Str, entry: Entry) -> Line {
 
 // A spreadsheet puts quotes round a comment that has its separator in it.
 fn is_passed_over(content: Str) -> Bool {
+  claim result == is_remark(content)
+
   content.starts_with("# ")
     or content.chars.all(is_filler)
     or (content.starts_with("\"# ") and is_one_quoted_cell(content))

@@ -4,7 +4,10 @@ import ./cells { cells_of, lines_of, read_feet, read_slot, slot_in }
 import ./covers { Covers }
 import ./entry { Columns, is_like_column_names }
 import ./floors { Floor, Floors }
-import ./line { Line, columns_before, has_length_and_slot, is_remark, read_lines, unlabeled_ports }
+import ./line {
+  Line, box_on, columns_before, gives_box, has_length_and_slot, is_remark, read_lines,
+  unlabeled_ports,
+}
 import ./route { Route, is_same_port, is_singapore, key_for, means_singapore }
 import ./slot { Slot, SlotError, Tier }
 import ./stow { Container }
@@ -96,7 +99,19 @@ pub fn Manifest.read(text: Str) -> Manifest {
   claim if succeeds {
     every index, content in contents {
       if has_length_and_slot(cells_of(content)) and not is_remark(content) {
+        result.times_listed(index + 1) == 1 or lines[index] is :taken_in(_, _)
+      }
+    }
+  }
+
+  // Nor does a quote hide one. A line that it takes in, and that would by itself be a box, is
+  // reported, unless the line where its entry starts stands for that very box.
+  claim if succeeds {
+    every index, content in contents {
+      if lines[index] is :taken_in(start, _)
+          and box_on(content, columns_before(lines, index)) is some(box) {
         result.times_listed(index + 1) == 1
+          or (gives_box(lines, start, box) and result.times_listed(start + 1) == 1)
       }
     }
   }
@@ -222,7 +237,8 @@ fn port_order(contents: [Text], lines: [Line]) -> PortOrder? {
   claim if result is some(order) {
     order.at < lines.size and not order.names.is_empty() and match lines[order.at] {
       :ports(names) => names == order.names
-      :cargo(_) => not has_length_and_slot(cells_of(contents[order.at]))
+      :cargo(entry) =>
+        entry.line_count <= 1 and not has_length_and_slot(cells_of(contents[order.at]))
       else => false
     }
   }
