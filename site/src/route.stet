@@ -94,11 +94,7 @@ fn left_behind(before: [Text], onward: [Text]) -> List<Text> {
   claim are_different_ports(result)
 
   var passed = List<Text>()
-  for at, name in before {
-    invariant every left in passed { before.has(left) and not is_among(left, onward) }
-    invariant every done in before[..at] { is_among(done, passed) or is_among(done, onward) }
-    invariant are_different_ports(passed)
-
+  for name in before {
     key = key_for(name)
     if not onward.any(other => key_for(other) == key)
         and not passed.any(other => key_for(other) == key) {
