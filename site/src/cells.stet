@@ -65,6 +65,11 @@ pub fn run_length(lines: [Text], separator: csv.Separator) -> Size {
   length
 }
 
+// Whether these lines, which one run takes up, have more than one cell with a line break.
+pub fn is_chain(run: [Text]) -> Bool {
+  run is [_, _, ..] and run[1..run.size - 1].any(line => undoubled(line).has('"'))
+}
+
 // Whether the last of these cells starts with a quote that isn't closed.
 fn ends_in_quotes(cells: Str, separator: csv.Separator) -> Bool {
   var rest = cells
@@ -80,7 +85,7 @@ fn ends_in_quotes(cells: Str, separator: csv.Separator) -> Bool {
 // A doubled quote neither opens a cell nor closes one.
 fn undoubled(cells: Str) -> Text { cells.replace("\"\"", "") }
 
-fn likeliest_separator(line: Str) -> csv.Separator? {
+pub fn likeliest_separator(line: Str) -> csv.Separator? {
   if line.has('\t') { return '\t' }
   commas = line.bytes.count(byte => byte == ',')
   if line.bytes.count(byte => byte == ';') > commas { return ';' }

@@ -1,7 +1,8 @@
 // An entry is what a spreadsheet saves as one row. The column names above it say how it's split.
 import csv
 import ./cells {
-  are_like_cargo, cells_of, is_like_a_length, read_feet, run_length, separators, slot_in, split_at,
+  are_like_cargo, cells_of, is_chain, is_like_a_length, likeliest_separator, read_feet, run_length,
+  separators, slot_in, split_at,
 }
 
 // Where each field is among an entry's cells, what separates the names, and how many there are.
@@ -32,22 +33,33 @@ pub fn Entry.read(lines: [Text], columns: Columns) -> Entry {
       cells_of(result.content, port_column: columns.destination)
     }
 
+  // A chain settles the separator. If it were turned down, each of its lines would try all the rest
+  // again, and a long one would freeze the page.
   if columns.separator is some(separator) {
     entry = split_by(lines, separator)
-    if columns.box_in(entry.cells) is not none or columns.is_full_row(entry.cells) { return entry }
+    if columns.box_in(entry.cells) is not none
+        or columns.is_full_row(entry.cells)
+        or is_chain(lines[..entry.line_count]) {
+      return entry
+    }
   }
 
-  for separator in separators {
-    entry = split_by(lines, separator)
-    if are_like_cargo(entry.cells) or named_columns(entry) is not none { return entry }
-  }
-
-  // Nothing says which separator this line has, and a closing quote may well follow one of the
-  // others. So it only runs on if its quotes don't pair up.
   line = lines[0]
-  if line.bytes.count(byte => byte == '"') % 2 == 1
-      and separators.first_where(mark => run_length(lines, mark) > 1) is some(separator) {
-    return split_by(lines, separator)
+  for separator in separators {
+    if not line.has(separator) and run_length(lines, separator) == 1 { continue }
+    entry = split_by(lines, separator)
+    if are_like_cargo(entry.cells)
+        or named_columns(entry) is not none
+        or is_chain(lines[..entry.line_count]) {
+      return entry
+    }
+  }
+
+  // A closing quote may follow any separator, so a line whose quotes pair up only tries its own.
+  has_odd_quote = line.bytes.count(byte => byte == '"') % 2 == 1
+  for separator in separators {
+    is_tried = has_odd_quote or separator == likeliest_separator(line)
+    if is_tried and run_length(lines, separator) > 1 { return split_by(lines, separator) }
   }
 
   cells = cells_of(line, port_column: columns.destination)

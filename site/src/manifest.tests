@@ -485,6 +485,9 @@ test "a box that a quote takes in is reported, whatever its separator" {
   expect summary(heading + lines) == ["A 40 020182 2"] and reported(lines) == [4, 5]
 }
 
+// So is one under a line that has a mistake and an inch mark.
+expect reported("A,40\",0201,Colombo,\"was\nX,40,020186,Colombo\"") == [2, 3]
+
 // So is one whose column names are taken in with it.
 expect reported("Vessel,\"Kota\nSlot,Size,POD,Box\n020182,40,Colombo,A\"") == [4]
 
@@ -499,3 +502,10 @@ test "a quote that's in a comment, in the middle of a cell or already closed tak
 
 // Its later lines would be lost, so a port order with no label has to be on one line.
 expect Manifest.read("Singapore,\"Port\nKlang\",Colombo") fails NoPortOrder {}
+
+test "thousands of lines that each close a quote and open another are read at once" {
+  line = each(`a","b;;`, `A;40;020182;Colombo;12","b`, `A,40,020182,Colombo,12";"b`)
+  manifest = Manifest.read(heading + each("", with_remarks) + "{line}\n".repeat(20_000))
+  listed = manifest.containers.size + manifest.repeats.size + manifest.skipped.size
+  expect listed == if line.starts_with("A") { 20_000 } else { 1 }
+}
