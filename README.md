@@ -98,14 +98,22 @@ The Coming off table has one line of totals, such as “4 containers, 2 buried, 
 
 ## Limits
 
-- **The page only knows the shape that a list gives.** Without a floor, a box on a step in the hull shows as unsupported. Without a cover, the extra moves are too few if it carries boxes in other rows. The page says both, but one hold floor ends the first caution for the whole ship. The side view of the ship draws no steps or covers, and “Play the lifts” shows only the container's own row. A 45-footer is treated as a forty-footer, and its overhang isn't checked.
-- **The planner doesn't confirm the columns or the ports.** A column named `Port` is taken for the destination if no better name is known, even if it's the port of loading. With no `Ports:` label, a title such as `Arrival list, Singapore` is taken for the port order.
+- **The page only knows the shape that a list gives.** Without a floor, a box on a step in the hull shows as unsupported. Without a cover, the extra moves are too few if it carries boxes in other rows. The page says both, but one hold floor ends the first caution for the whole ship, and a cover over just half of a forty-footer can end the second. The side view of the ship draws no steps or covers, and “Play the lifts” shows only the container's own row. A 45-footer is treated as a forty-footer, and its overhang isn't checked.
+- **The planner doesn't confirm the columns or the ports.** A column named `Port` is taken for the destination if no better name is known, even if it's the port of loading, and so is the fourth cell if there are no column names or they're in a comment. `Destination` wins over a name that isn't known, such as `Disch Port` or `P.O.D.`, and `Number` over `Container ID`, with no notice. With no `Ports:` label, a title such as `Arrival list, Singapore` is taken for the port order.
+- **A ship that calls at Singapore twice is taken to be at the first call,** with no notice, so on its way back the later ports' order and figures are wrong.
 - **Spaces in a port order can still be misread.** `NHAVA SHEVA` alone is taken for two ports, `SGSIN NHAVA SHEVA` for three, and `SGSIN LKCMB, NLRTM` for two. Put a comma between every two ports.
 - **So can quotes.** `"Singapore, Colombo", Jeddah` is taken for two ports. `"Portland, OR"` is cut in two if it's the only port, or if a spreadsheet has put the whole order in one pair of quotes. In a port order, a name with a comma or a semicolon needs its quotes whatever the list's separator, and a quote inside a name is dropped.
 - **A remark is only sure to be ignored under column names,** in a line with their separator. With no names, in a typed line, or in a short line that has a mistake, a remark such as `DG; 20 drums; 18500` can still knock out its box or be taken for one. Names with only spaces between them have no separator.
-- **A stray quote can't be told from a remark's.** It takes in every line up to an inch mark that ends a cell, as in `40",`. Those that would be boxes are reported, but a heading, such as a floor or a cover, or a box's line with a mistake in it, is dropped with no notice. A real remark's line that looks like a box is reported too. Quotes don't run on from a comment, or from the middle of a line that has only spaces between its cells, and a port order with no label has to be on one line.
+- **A stray quote can't be told from a remark's.** It takes in the rest of its line, and every line up to an inch mark that ends a cell, as in `40",`. The lines that would be boxes are reported, but there's no notice for a heading, such as a floor or a cover, for a box's line with a mistake in it, or for a box's cells that follow the quote on its own line. A real remark's line that looks like a box is reported too. Quotes don't run on from a comment, or from the middle of a line that has only spaces between its cells, and a port order with no label has to be on one line.
+- **A box whose line starts with `# ` is dropped with no notice,** even if that's a remark in the first column, while `#C,40,…` and an indented comment are read as boxes.
+- **A second box on one line is dropped with no notice,** as when two tables are side by side, or a line is pasted at the editor's end without a line break before it.
+- **One number in two spellings is two boxes,** so `MRLU 204691 1` and `MRLU2046911` aren't reported as listed twice.
 - **Only the port order has to be UTF-8.** The encoding is never guessed, so on any other line a letter that isn't UTF-8 becomes “�”, with no notice, and two containers' numbers or two unknown ports can then be taken for one. A file in which no port order is found opens in the editor like that, so type such names again there.
-- **One list is kept,** for all of a browser's tabs. Opening another can be undone for ten seconds, and then any corrections to the old one are gone.
+- **One list is kept,** for all of a browser's tabs. Opening another can be undone for ten seconds, and then any corrections to the old one are gone. Opening the original file again doesn't ask first, and a corrected list can only be copied out of the editor.
+- **An open editor overwrites another tab's corrections** when its list is read, with no notice.
+- **“Discard” keeps what was typed** if the file that's dropped on the editor is the one that opened it, and still can't be read.
+- **Searching Coming off for `buried` finds nothing,** though rows show that word, so its totals are then zero.
+- **Downloads write slot 020102 as `'020102`,** which keeps the zero in a spreadsheet, but another program may refuse it, as this page does.
 
 ## What's proved
 

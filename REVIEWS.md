@@ -1,5 +1,7 @@
 # Reviews
 
+Bugs 1, 2, 3, 5 and 6 have since been fixed, and Tab no longer types in the editor. README.md gives the other findings under Limits, apart from the totals' one extra move, which is a rule.
+
 ## 2027-01-09, at 41a39e4
 
 I ran the built page in Chromium, and found four bugs, all in how a list comes in. I found none in the lifts, the faults or the totals.
