@@ -80,6 +80,8 @@ pub fn Manifest.read(text: Str) -> Manifest {
     result.route.names() == if result.is_singapore_added { ["Singapore"] + ports } else { ports }
   }
 
+  claim if succeeds and order is some(listed) { result.route.passed == Route(listed.names).passed }
+
   // No box for Singapore is carried on.
   claim if succeeds {
     every container in result.containers {
@@ -149,6 +151,8 @@ pub fn Manifest.read(text: Str) -> Manifest {
   manifest.add_lines(kinds, found.at)
   if not manifest.route.starts_at_singapore()
       and manifest.containers.any(container => is_singapore(container.destination)) {
+    prove not found.names.any(name => means_singapore(name))
+    prove manifest.route.passed.is_empty()
     spec before = manifest
     manifest.put_singapore_first()
     proof calls_change_no_reading(before, manifest, kinds)
@@ -161,7 +165,7 @@ pub fn Manifest.read(text: Str) -> Manifest {
 fn Manifest.put_singapore_first(edit self) {
   proved require every stop in @route.ports { not means_singapore(stop.name) }
   claim @route.names() == ["Singapore"] + old @route.names() and @route.starts_at_singapore()
-  claim @is_singapore_added and @has_shape_of(old self)
+  claim @is_singapore_added and @has_shape_of(old self) and @route.passed.is_empty()
   claim @repeats == old @repeats and @skipped == old @skipped
   claim @containers.size == old @containers.size
   claim every id, container in @containers {

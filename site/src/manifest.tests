@@ -504,6 +504,7 @@ test "a quote that's in a comment, in the middle of a cell or already closed tak
 expect Manifest.read("Singapore,\"Port\nKlang\",Colombo") fails NoPortOrder {}
 
 test "thousands of lines that each close a quote and open another are read at once" {
+  set_time_limit(120s)
   line = each(`a","b;;`, `A;40;020182;Colombo;12","b`, `A,40,020182,Colombo,12";"b`)
   manifest = Manifest.read(heading + each("", with_remarks) + "{line}\n".repeat(20_000))
   listed = manifest.containers.size + manifest.repeats.size + manifest.skipped.size

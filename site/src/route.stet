@@ -110,6 +110,7 @@ pub fn Route.with_singapore_first(self) -> Route {
   require is_singapore("Singapore")  // The prover can't work out a name's key, so this is checked.
   proved require every stop in @ports { not means_singapore(stop.name) }
   claim result.names() == ["Singapore"] + @names() and result.starts_at_singapore()
+  claim result.passed.is_empty()
 
   var route = Route { ports: [], passed: [], keys: [] }
   route.add("Singapore")
