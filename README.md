@@ -147,7 +147,7 @@ The proofs don't say that the code never panics or always finishes. They trust S
 - A box is marked double-booked just when another shares an odd bay, row and tier with it, and the box that the fault names is such a one.
 - A box is marked unsupported just when the rule above says so, by the list's own floors and deck tier. Nothing that passes has an empty slot directly under either half, unless that half is on its floor or deck.
 - A box is marked for a wrong bay just when its length doesn't suit its bay, and for an unknown port just when its port isn't on the route.
-- It's marked as listed twice just when an earlier box has its number, in any case. Spaces count, so `MRLU 204691 1` isn't `MRLU2046911`.
+- It's marked as listed twice just when an earlier box has its number, with the letters A to Z in either case. Any other letter has to match exactly, so `Ä1` isn't `ä1`. Spaces count too, so `MRLU 204691 1` isn't `MRLU2046911`.
 
 **Lifts** (`lifts.stet`, `plan.stet`)
 

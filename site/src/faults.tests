@@ -62,3 +62,10 @@ test "each repeat of a number names the first container that has it" {
   expected: List<List<Fault>> = [[], [], [:repeated_number(1)], [:repeated_number(1)]]
   expect plan.faults == expected
 }
+
+test "a number is listed twice in either case, but only of the letters A to Z" {
+  plan = plan_of(["a1,40,020182,Singapore", "A1,40,060182,Singapore"])
+  expect plan.faults[0] == [] and plan.faults[1] == [:repeated_number(0)]
+  accented = plan_of(["Ä1,40,020182,Singapore", "ä1,40,060182,Singapore"])
+  expect accented.faults[0] == [] and accented.faults[1] == []
+}
