@@ -1,35 +1,33 @@
 import test_tabs { BrowserTab, css, open_tab, role, wait }
 import ./helpers { list_of }
-import ./steps { drop_list, open_with }
+import ./steps { container_count, drop_list, figures, notices, open_under_three_ports, unread }
 
 with test_tabs
 
 const two_boxes = ["A,40,020182,Singapore", "B,40,020184,Colombo"]
 
-fn cargo(tab: BrowserTab) -> Text { tab.texts(css(".ship span")).join("") }
-
 test "a dropped list takes the sample's place, and is still there after a reload" {
   tab = open_tab("/")
-  expect cargo(tab) == "421 containers" and tab.is_visible("Drop your own list anywhere")
+  expect container_count(tab) == "421 containers" and tab.is_visible("Drop your own list anywhere")
   drop_list(tab, "Ship: Kota Test\n{list_of(two_boxes)}")
   tab.reload()
-  expect cargo(tab) == "2 containers" and tab.is_visible("Kota Test")
+  expect container_count(tab) == "2 containers" and tab.is_visible("Kota Test")
   expect not tab.is_visible("Drop your own list anywhere")
 }
 
 test "Undo brings back the list before the latest one" {
-  tab = open_with(two_boxes)
+  tab = open_under_three_ports(two_boxes)
   drop_list(tab, list_of(two_boxes[..1]), name: "other.csv")
-  expect cargo(tab) == "1 container"
+  expect container_count(tab) == "1 container"
   tab.click("Undo")
-  expect cargo(tab) == "2 containers"
+  expect container_count(tab) == "2 containers"
 }
 
 test "a file that's dropped twice can still be undone" {
-  tab = open_with(two_boxes)
+  tab = open_under_three_ports(two_boxes)
   for _ in 0..2 { drop_list(tab, list_of(two_boxes[..1]), name: "other.csv") }
   tab.click("Undo")
-  expect cargo(tab) == "2 containers"
+  expect container_count(tab) == "2 containers"
 }
 
 fn bring_in(tab: BrowserTab, size: Int, is_pasted: Bool) {
@@ -54,24 +52,24 @@ test "however lists come in, Undo goes back to the last one that was different" 
       bring_in(tab, second.0, second.1)
       tab.click("Undo")
       before = if first.0 == second.0 { 421 } else { first.0 }
-      expect cargo(tab) == before.with_noun("container", "containers")
+      expect container_count(tab) == before.with_noun("container", "containers")
     }
   }
 }
 
 test "Undo leaves alone a list that another tab has opened since" {
-  tab = open_with(two_boxes)
+  tab = open_under_three_ports(two_boxes)
   other = open_tab("/")
   drop_list(other, list_of(two_boxes[..1]), name: "other.csv")
   tab.click("Undo")
-  expect cargo(tab) == "1 container" and cargo(other) == "1 container"
+  expect container_count(tab) == "1 container" and container_count(other) == "1 container"
 }
 
 test "a list is shown even if the browser can't save it" {
   tab = open_tab("/")
   tab.set_storage_full(true)
   drop_list(tab, list_of(two_boxes))
-  expect cargo(tab) == "2 containers"
+  expect container_count(tab) == "2 containers"
 }
 
 test "a file with no port order opens in the editor, where one can be added" {
@@ -82,29 +80,29 @@ test "a file with no port order opens in the editor, where one can be added" {
   tab.type("List", list_of(two_boxes))
   expect tab.is_visible("2 containers and 3 ports")
   tab.click("Read this list")
-  expect cargo(tab) == "2 containers" and tab.count(role(:dialog)) == 0
+  expect container_count(tab) == "2 containers" and tab.count(role(:dialog)) == 0
 }
 
 test "a workbook is turned away, and the list stays" {
-  tab = open_with(two_boxes)
+  tab = open_under_three_ports(two_boxes)
   drop_list(tab, "PK\u{3}\u{4}\u{0}\u{0}", name: "stow.xlsx")
   expect tab.is_visible("stow.xlsx isn't a list in plain text. Save it as CSV, and try again.")
-  expect cargo(tab) == "2 containers"
+  expect container_count(tab) == "2 containers"
 }
 
 test "lines that can't be read are named until they're corrected" {
-  tab = open_with(["A,40,020182,Singapore", "B,40,020183,Colombo"])
+  tab = open_under_three_ports(["A,40,020182,Singapore", "B,40,020183,Colombo"])
   expect tab.is_visible("The drawings and counts leave out 1 line that couldn't be read.")
-  expect tab.texts(css(".unread li"))
+  expect unread(tab)
     == ["Line 3: “020183” isn't a slot. Tiers go up in twos, so they're always even."]
   tab.click("Correct the list")
   tab.type("List", list_of(two_boxes))
   tab.click("Read this list")
-  expect tab.count(css(".notice")) == 0 and cargo(tab) == "2 containers"
+  expect notices(tab) == [] and container_count(tab) == "2 containers"
 }
 
 test "the editor asks before it throws changes away" {
-  tab = open_with(two_boxes)
+  tab = open_under_three_ports(two_boxes)
   tab.click("Edit list")
   tab.click("Cancel")
   expect tab.count(css("dialog")) == 0
@@ -117,11 +115,11 @@ test "the editor asks before it throws changes away" {
   expect tab.value("List") == "Ports: Singapore"
   tab.click("Cancel")
   tab.click("Discard")
-  expect tab.count(css("dialog")) == 0 and cargo(tab) == "2 containers"
+  expect tab.count(css("dialog")) == 0 and container_count(tab) == "2 containers"
 }
 
 fn open_with_changes() -> BrowserTab {
-  tab = open_with(two_boxes)
+  tab = open_under_three_ports(two_boxes)
   tab.click("Edit list")
   tab.type("List", list_of(two_boxes + ["C,40,020186,Jeddah"]))
   tab
@@ -132,12 +130,12 @@ test "a file can be dropped on the editor, which asks first if it has changes" {
   tab.add_file("other.csv", "text/csv", list_of(two_boxes[..1]).bytes)
   tab.drop_files("List", ["other.csv"])
   tab.click("Discard")
-  expect cargo(tab) == "1 container" and tab.count(css("dialog")) == 0
+  expect container_count(tab) == "1 container" and tab.count(css("dialog")) == 0
 
   tab.click("Paste a list")
   tab.add_file("third.csv", "text/csv", list_of(two_boxes).bytes)
   tab.drop_files("List", ["third.csv"])
-  expect cargo(tab) == "2 containers" and tab.count(css("dialog")) == 0
+  expect container_count(tab) == "2 containers" and tab.count(css("dialog")) == 0
 }
 
 test "the sample takes the place of changes only once they're discarded" {
@@ -186,12 +184,12 @@ test "whatever is done in the editor, its changes are read or kept unless they'r
 test "the page says what it has assumed" {
   tab = open_tab("/")
   drop_list(tab, "Ports: Busan, Singapore\nA,40,20182,Busan")
-  expect tab.texts(css(".notice")) == [
+  expect notices(tab) == [
     "A leading zero was added to 1 slot with only five digits, since spreadsheets drop it.",
     "The ship has already left Busan. Any boxes for there stay aboard until it comes round again.",
   ]
   drop_list(tab, "Ports: Colombo, Jeddah\nA,40,020182,Jeddah", name: "other.csv")
-  expect tab.texts(css(".notice"))
+  expect notices(tab)
     == ["Singapore isn't in the port order, so the ship is taken to be at Colombo."]
 }
 
@@ -206,7 +204,7 @@ test "the page fits a phone" {
 
 test "nothing that someone does at random breaks the page" {
   set_time_limit(120s)
-  tab = open_with(two_boxes + ["C,20,030184,Busan", "C,40,050106,Singapore", "D,40"])
+  tab = open_under_three_ports(two_boxes + ["C,20,030184,Busan", "C,40,050106,Singapore", "D,40"])
   tab.run_random_steps(60)
 }
 
@@ -214,32 +212,34 @@ test "a file can be chosen with the button, even if its lines end in CR" {
   tab = open_tab("/")
   tab.add_file("old.csv", "text/csv", "Ports: Singapore\rA,40,020182,Singapore\rB".bytes)
   tab.type(css("input[type=file]"), "old.csv")
-  expect cargo(tab) == "1 container"
+  expect container_count(tab) == "1 container"
   tab.click("Correct the list")
   expect tab.value("List") == "Ports: Singapore\nA,40,020182,Singapore\nB"
 }
 
 test "the sample can be brought back" {
-  tab = open_with(two_boxes)
+  tab = open_under_three_ports(two_boxes)
   tab.click("Paste a list")
   tab.click("Fill in the sample")
   tab.click("Read this list")
-  expect cargo(tab) == "421 containers" and tab.is_visible("Drop your own list anywhere")
+  expect container_count(tab) == "421 containers" and tab.is_visible("Drop your own list anywhere")
 }
 
 test "a container that's numbered like a label is counted, and the ship keeps its name" {
-  tab = open_with(["Ship: Kota Test", "A,40,020182,Singapore", "Vessel,40,020184,Colombo"])
-  expect tab.texts(css(".ship b")) == ["Kota Test"] and cargo(tab) == "2 containers"
-  expect tab.texts(css(".figures .count")) == ["1", "1", "1", "0", "0"]
+  tab = open_under_three_ports([
+    "Ship: Kota Test", "A,40,020182,Singapore", "Vessel,40,020184,Colombo",
+  ])
+  expect tab.texts(css(".ship b")) == ["Kota Test"] and container_count(tab) == "2 containers"
+  expect figures(tab) == "1 1 1 0 0"
 }
 
 test "every line that's left out is counted, and the first five say why" {
-  tab = open_with([
+  tab = open_under_three_ports([
     "A,40,020182,Singapore", ",40,020184,Colombo", "C,30,020184,Colombo", "D,40,020180,Colombo",
     "Deck tier: 9", "Ports: Busan", "E,40", "F,40",
   ])
   expect tab.is_visible("The drawings and counts leave out 7 lines that couldn't be read.")
-  expect tab.texts(css(".unread li")) == [
+  expect unread(tab) == [
     "Line 3: The container has no number.",
     "Line 4: “30” isn't a length of 20, 40 or 45 feet.",
     "Line 5: The deck starts at tier 82. If this ship's starts lower, add a line such as “Deck tier: 80”.",
@@ -250,8 +250,8 @@ test "every line that's left out is counted, and the first five say why" {
 }
 
 test "column names that aren't all known are reported as such, and aren't taken for ports" {
-  tab = open_with(["Unit,Size,Slot,POL,POD", "A,40,020182,Colombo,Singapore"])
-  expect tab.texts(css(".unread li")) == [
+  tab = open_under_three_ports(["Unit,Size,Slot,POL,POD", "A,40,020182,Colombo,Singapore"])
+  expect unread(tab) == [
     "Line 2: It doesn't name all of Container, Length, Slot and Destination, so the lines under it may be read from the wrong columns.",
   ]
   drop_list(tab, "Unit,Size,Slot,POD\nA,40,020182,Singapore", name: "other.csv")
@@ -259,13 +259,13 @@ test "column names that aren't all known are reported as such, and aren't taken 
 }
 
 test "two files at once, or one that's too large, leave the list as it was" {
-  tab = open_with(two_boxes)
+  tab = open_under_three_ports(two_boxes)
   tab.add_file("other.csv", "text/csv", list_of(two_boxes[..1]).bytes)
   tab.drop_files(css("main"), ["other.csv", "list.csv"])
-  expect tab.is_visible("Drop one list at a time.") and cargo(tab) == "2 containers"
+  expect tab.is_visible("Drop one list at a time.") and container_count(tab) == "2 containers"
   drop_list(tab, list_of([two_boxes[0], "# {"x".repeat(4_000_000)}"]), name: "huge.csv")
   expect tab.is_visible("huge.csv is too large to be a stowage list.")
-  expect cargo(tab) == "2 containers"
+  expect container_count(tab) == "2 containers"
 }
 
 test "a saved list that was changed by hand doesn't break the page" {
@@ -274,5 +274,5 @@ test "a saved list that was changed by hand doesn't break the page" {
   tab = open_tab("/")
   tab.store(:local, "stowage", saved)
   tab.reload()
-  expect cargo(tab) == shown
+  expect container_count(tab) == shown
 }

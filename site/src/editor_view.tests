@@ -1,6 +1,6 @@
-import test_tabs { BrowserTab, css, open_tab }
+import test_tabs { BrowserTab, css }
 import ./helpers { list_of }
-import ./steps { open_with }
+import ./steps { open_under_three_ports }
 
 with test_tabs
 
@@ -13,7 +13,7 @@ test "Tab goes on to the buttons with 8,000 boxes selected, and changes nothing"
     "MRLU{slot}0,40,{slot},Singapore"
   })
 
-  tab = open_with([boxes.join("\n")])
+  tab = open_under_three_ports([boxes.join("\n")])
   tab.click("Edit list")
   tab.press("ctrl+a")
   tab.press("tab")
@@ -27,7 +27,7 @@ test "a key that only moves the caret or the focus never changes the text, whate
 
   // Indenting would make a box of the comment, and unindenting a comment of the box.
   lines = ["# A,40,020182,Singapore", "  # B,40,020182,Colombo", "\tC,40"]
-  tab = open_with(lines)
+  tab = open_under_three_ports(lines)
   tab.click("Edit list")
   selections: List<List<Text>> = [[], ["ctrl+a"], ["shift+left"], ["shift+up", "shift+up"]]
   for selection in selections {

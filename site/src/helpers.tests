@@ -45,6 +45,8 @@ pub fn small_stow(boxes: [SmallBox], cover_lines: Str = "") -> Stow {
   Stow(boxes.map(box => container_at(box.slot(), box.call)), covers_of(cover_lines))
 }
 
+pub const two_ports = "Ports: Singapore, Colombo"
+
 // A plan for these lines, on a ship that calls at Singapore, Colombo and Jeddah.
 pub fn plan_of(lines: [Str]) -> Plan {
   Plan(Manifest.read(list_of(lines)) catch _ { panic("the list has its ports") })

@@ -1,6 +1,6 @@
 import test_tabs { BrowserTab, css, open_tab }
 import ./helpers { list_of }
-import ./steps { cell, drop_list, open_with }
+import ./steps { cell, drop_list, figures, open_under_three_ports }
 
 with test_tabs
 
@@ -21,7 +21,7 @@ test "the page opens on the sample's most deeply buried container" {
 }
 
 test "a buried container's lifts are listed and drawn in order" {
-  tab = open_with(stack)
+  tab = open_under_three_ports(stack)
   tab.click(css(cell("010102")))
   expect verdict(tab) == "Buried. 2 boxes must be lifted first, and 1 needs reloading."
   expect tab.texts(css(".lifts button")) == ["D", "C"]
@@ -34,7 +34,7 @@ test "a buried container's lifts are listed and drawn in order" {
 }
 
 test "a container under boxes for the same port isn't buried" {
-  tab = open_with(["A,40,020182,Singapore", "B,40,020184,Singapore"])
+  tab = open_under_three_ports(["A,40,020182,Singapore", "B,40,020184,Singapore"])
   expect verdict(tab)
     == "Comes off at Singapore. 1 box must be lifted first, and none needs reloading."
   tab.click(css(".lifts button"))
@@ -42,7 +42,7 @@ test "a container under boxes for the same port isn't buried" {
 }
 
 test "either half of a forty-footer selects its even bay, and it names the boxes that it blocks" {
-  tab = open_with(stack)
+  tab = open_under_three_ports(stack)
   tab.click(css(cell(each("010104", "030104"))))
   expect code(tab) == "020104" and tab.count(css(".section .ring")) == 2
   expect tab.texts(css(".decoded dd")) == [
@@ -56,13 +56,13 @@ test "either half of a forty-footer selects its even bay, and it names the boxes
 }
 
 test "an empty slot is explained too" {
-  tab = open_with(stack)
+  tab = open_under_three_ports(stack)
   tab.click(css(cell("030284")))
   expect code(tab) == "030284" and tab.is_visible("No container is listed in this slot.")
 }
 
 test "both boxes in a double-booked slot can be reached" {
-  tab = open_with(["A,40,020182,Colombo", "B,20,030182,Colombo"])
+  tab = open_under_three_ports(["A,40,020182,Colombo", "B,20,030182,Colombo"])
   tab.click(css(cell("030182")))
   expect verdict(tab) == "Stays aboard. It's in nobody's way at Singapore."
   tab.click("B")
@@ -72,7 +72,7 @@ test "both boxes in a double-booked slot can be reached" {
 }
 
 test "the arrow keys move the selection, and stop at the edge" {
-  tab = open_with(stack)
+  tab = open_under_three_ports(stack)
   tab.focus(css(".sections figure:first-child .section"))
   var visited = List<Text>()
   for key in ["down", "up", "left", "left", "up", "up", "right"] {
@@ -91,12 +91,12 @@ test "a selection doesn't outlive its list, even if another tab replaces that" {
 }
 
 test "the Reload marks add up to each container's count, and together to the port's total" {
-  tab = open_with([
+  tab = open_under_three_ports([
     "A,20,010182,colombo", "B,20,030182,COLOMBO", "C,40,020184,Jeddah", "D,40,020186,Colombo",
     "E,40,020188,Singapore", "F,40,020190,Busan",
   ])
   tab.click("At Colombo")
-  expect tab.texts(css(".figures .count")) == ["3", "3", "2", "0", "0"]
+  expect figures(tab) == "3 3 2 0 0"
 
   tab.click(css(cell(each("010182", "030182"))))
   expect verdict(tab) == "Buried. 3 boxes must be lifted first, and 2 need reloading."

@@ -2,7 +2,9 @@
 import codec
 import random
 import test_tabs { BrowserTab, css, open_tab }
-import ./steps { cargo, drop_bytes, drop_list, figures, notices, open_with, ports }
+import ./steps {
+  container_count, drop_bytes, drop_list, figures, notices, open_under_three_ports, ports,
+}
 
 with test_tabs
 
@@ -35,9 +37,9 @@ fn is_refused(tab: BrowserTab, name: Str) -> Bool {
 const chinese_list = "Ports: Singapore,厦门,宁波\nA,40,020182,厦门\nB,40,020184,宁波"
 
 test "a file whose port order is in GBK is refused, and opens once it's saved in UTF-8" {
-  tab = open_with(["A,40,020182,Singapore"])
+  tab = open_under_three_ports(["A,40,020182,Singapore"])
   drop_bytes(tab, in_old_encoding(chinese_list), name: "gbk.csv")
-  expect ports(tab) == ["Singapore", "Colombo", "Jeddah"] and cargo(tab) == "1 container"
+  expect ports(tab) == ["Singapore", "Colombo", "Jeddah"] and container_count(tab) == "1 container"
   expect is_refused(tab, "gbk.csv")
   drop_list(tab, chinese_list, name: "utf8.csv")
   expect ports(tab) == ["Singapore", "厦门", "宁波"]
@@ -46,13 +48,13 @@ test "a file whose port order is in GBK is refused, and opens once it's saved in
 }
 
 test "it's refused on the editor too, which keeps what was typed and asks nothing" {
-  tab = open_with(["A,40,020182,Singapore"])
+  tab = open_under_three_ports(["A,40,020182,Singapore"])
   tab.click("Edit list")
   tab.type("List", "Ports: Busan")
   tab.add_file("gbk.csv", "text/csv", in_old_encoding(chinese_list))
   tab.drop_files("List", ["gbk.csv"])
   expect is_refused(tab, "gbk.csv") and tab.count(css("dialog")) == 1
-  expect tab.value("List") == "Ports: Busan" and cargo(tab) == "1 container"
+  expect tab.value("List") == "Ports: Busan" and container_count(tab) == "1 container"
 }
 
 test "a file in Windows-1252 opens, unless that shows in its port order" {
@@ -107,5 +109,5 @@ test "a file in UTF-16 gets the same advice" {
   units = text.bytes.flat_map(byte => if is_low_first { [byte, 0] } else { [0, byte] })
   tab = open_tab("/")
   drop_bytes(tab, concat([mark, units]))
-  expect is_refused(tab, "list.csv") and cargo(tab) == "421 containers"
+  expect is_refused(tab, "list.csv") and container_count(tab) == "421 containers"
 }

@@ -1,10 +1,10 @@
 import test_tabs { css }
-import ./steps { open_with }
+import ./steps { open_under_three_ports }
 
 with test_tabs
 
 test "the side view sums up each bay, and a click opens its cross sections" {
-  tab = open_with([
+  tab = open_under_three_ports([
     "A,40,020182,Singapore", "B,40,020184,Jeddah", "C,20,110184,Singapore", "D,40,100282,Singapore",
   ])
   expect tab.texts(css(".profile .label")) == ["02 · 1 off", "06", "10 · 2 off"]
@@ -15,7 +15,7 @@ test "the side view sums up each bay, and a click opens its cross sections" {
 }
 
 test "each block is at its bay and tier, in its port's color" {
-  tab = open_with(["A,40,020182,Singapore", "B,20,070102,Jeddah"])
+  tab = open_under_three_ports(["A,40,020182,Singapore", "B,20,070102,Jeddah"])
   (first, second) = (".column[aria-label^='Bay 02']", ".column[aria-label^='Bay 06']")
   expect tab.attribute(css(first), "transform") == "translate(392 0)"
   expect tab.attribute(css(second), "transform") == "translate(500 0)"

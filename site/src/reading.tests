@@ -1,27 +1,24 @@
 // Lists that are easily misread, and the figures and notices that the page gives for them.
 import random
 import test_tabs { BrowserTab, css, open_tab, role }
-import ./steps { cargo, drop_list, figures, notices, open_list, ports }
+import ./helpers { two_ports }
+import ./steps {
+  container_count, drop_list, figures, notices, open_whole_list, ports, table_column, unread,
+}
 
 with test_tabs
 
-const two_ports = "Ports: Singapore, Colombo"
-
-// The kind of each row in the table of problems.
-fn problems(tab: BrowserTab) -> List<Text> {
-  tab.click(role(:tab, "Problems"))
-  tab.texts(css("tbody .badge"))
-}
-
 test "a line that's repeated is one box, and a notice says so" {
-  tab = open_list([
+  tab = open_whole_list([
     two_ports,
     "A,40,020182,Singapore",
     "B,40,020184,Colombo",
     "B,40,020184,Colombo",
     "b,40HC,020184,COLOMBO",
   ])
-  expect cargo(tab) == "2 containers" and figures(tab) == "1 1 1 0 0" and problems(tab) == []
+  expect container_count(tab) == "2 containers"
+    and figures(tab) == "1 1 1 0 0"
+    and table_column(tab, "Problem", of: "Problems") == []
   expect notices(tab) == [
     "2 lines repeat what's already listed, and each box is counted once. The first repeat is on line 4.",
   ]
@@ -29,33 +26,41 @@ test "a line that's repeated is one box, and a notice says so" {
 }
 
 test "a number that comes again for another port is a second box" {
-  tab = open_list([
+  tab = open_whole_list([
     two_ports,
     "A,40,020182,Singapore",
     "B,40,020184,Colombo",
     "B,40,020184,Singapore",
   ])
-  expect cargo(tab) == "3 containers" and figures(tab) == "2 1 1 0 2" and notices(tab) == []
-  expect problems(tab) == ["Double-booked", "Double-booked", "Listed twice"]
-}
-
-fn coming_off(tab: BrowserTab) -> List<Text> {
-  tab.click(role(:tab, "Coming off"))
-  tab.texts(css("tbody .row-link"))
+  expect container_count(tab) == "3 containers"
+    and figures(tab) == "2 1 1 0 2"
+    and notices(tab) == []
+  expect table_column(tab, "Problem", of: "Problems")
+    == ["Double-booked", "Double-booked", "Listed twice"]
 }
 
 test "Singapore is put first if the port order leaves it out, and a box is for it" {
-  tab = open_list(["Ports: Port Klang, Colombo", "A,40,020182,SGSIN", "B,40,020184,Port Klang"])
+  tab = open_whole_list([
+    "Ports: Port Klang, Colombo",
+    "A,40,020182,SGSIN",
+    "B,40,020184,Port Klang",
+  ])
   expect ports(tab) == ["Singapore", "Port Klang", "Colombo"]
   expect notices(tab)
     == ["Singapore isn't in the port order, but the list has cargo for it, so it was put first."]
-  expect figures(tab) == "1 1 1 0 0" and coming_off(tab) == ["A"] and problems(tab) == []
+  expect figures(tab) == "1 1 1 0 0"
+    and table_column(tab, "Container", of: "Coming off") == ["A"]
+    and table_column(tab, "Problem", of: "Problems") == []
   tab.click("At Port Klang")
-  expect figures(tab) == "1 0 0 0 0" and coming_off(tab) == ["B"]
+  expect figures(tab) == "1 0 0 0 0" and table_column(tab, "Container", of: "Coming off") == ["B"]
 }
 
 test "with no box for Singapore, the ship is at the first port that's listed" {
-  tab = open_list(["Ports: Port Klang, Colombo", "A,40,020182,Port Klang", "B,40,020184,Colombo"])
+  tab = open_whole_list([
+    "Ports: Port Klang, Colombo",
+    "A,40,020182,Port Klang",
+    "B,40,020184,Colombo",
+  ])
   expect ports(tab) == ["Port Klang", "Colombo"] and figures(tab) == "1 1 1 0 0"
   expect notices(tab)
     == ["Singapore isn't in the port order, so the ship is taken to be at Port Klang."]
@@ -71,8 +76,9 @@ test "boxes for unknown ports raise an alert at every port, until they're correc
     "B,40,020184,Singapor",
     "C,40,060182,SINGAPOR",
   ]
-  tab = open_list(lines)
-  expect figures(tab) == "1 1 1 0 0" and problems(tab) == List.filled(3, Text("Unknown port"))
+  tab = open_whole_list(lines)
+  expect figures(tab) == "1 1 1 0 0"
+    and table_column(tab, "Problem", of: "Problems") == List.filled(3, Text("Unknown port"))
   for port_name in ["Singapore", "Colombo"] {
     tab.click("At {port_name}")
     expect tab.texts(css("{alert} > div > b"))
@@ -149,7 +155,7 @@ fn first_number(text: Text) -> Int {
 test "the alert names five ports, and says how many more there are" {
   names = ["Oslo", "", "Aden", "Busan", "Kobe", "Lima", "Suez", "suez"]
   lines = List.filled_by(names.size, row => "A{row},20,010{row}02,{names[row]}")
-  tab = open_list([two_ports, lines.join("\n")])
+  tab = open_whole_list([two_ports, lines.join("\n")])
   expect tab.is_visible("8 boxes have an unknown port, and are taken to stay aboard.")
   expect tab.texts(css("{alert} li")) == [
     "“Suez”: 2 boxes",
@@ -170,14 +176,16 @@ test "a port's name isn't cut at its spaces, or at a comma inside its quotes" {
     ("Ports: SGSIN, NHAVA SHEVA", "SGSIN", "Nhava Sheva", "NHAVA SHEVA"),
     (`Ports: Singapore, "Portland, OR"`, "Singapore", `"Portland, OR"`, "Portland, OR"),
   )
-  tab = open_list([order, "A,40,020182,{first}", "B,40,020184,{destination}"])
-  expect ports(tab) == [first, second] and notices(tab) == [] and problems(tab) == []
+  tab = open_whole_list([order, "A,40,020182,{first}", "B,40,020184,{destination}"])
+  expect ports(tab) == [first, second]
+    and notices(tab) == []
+    and table_column(tab, "Problem", of: "Problems") == []
   tab.click("At {second}")
-  expect coming_off(tab) == ["B"]
+  expect table_column(tab, "Container", of: "Coming off") == ["B"]
 }
 
 fn open_with_deck_tiers(second: Int) -> BrowserTab {
-  open_list([
+  open_whole_list([
     two_ports,
     "Deck tier: 80",
     "A,40,020180,Singapore",
@@ -188,20 +196,19 @@ fn open_with_deck_tiers(second: Int) -> BrowserTab {
 
 test "the first deck tier counts, and a later one that differs is reported" {
   tab = open_with_deck_tiers(82)
-  expect cargo(tab) == "2 containers" and figures(tab) == "1 1 1 0 0"
-  expect tab.texts(css(".unread[role=alert] li"))
-    == ["Line 4: The list already has a deck tier. The first one counts."]
+  expect container_count(tab) == "2 containers" and figures(tab) == "1 1 1 0 0"
+  expect unread(tab) == ["Line 4: The list already has a deck tier. The first one counts."]
 }
 
 test "a later deck tier that agrees is no fault" {
   tab = open_with_deck_tiers(80)
-  expect cargo(tab) == "2 containers" and figures(tab) == "1 1 1 0 0" and notices(tab) == []
+  expect container_count(tab) == "2 containers"
+    and figures(tab) == "1 1 1 0 0"
+    and notices(tab) == []
 }
 
 const column_names = "Container,Length,Slot,Destination,Remarks"
 const box_a = "A,40,020182,Singapore,"
-
-fn unread(tab: BrowserTab) -> List<Text> { tab.texts(css(".unread[role=alert] li")) }
 
 test "a remark's semicolons neither knock out its box nor make up another" {
   (separator, last) = each(
@@ -210,8 +217,10 @@ test "a remark's semicolons neither knock out its box nor make up another" {
     (",", `B,40,020184,Colombo,"was; 40; 020186; x"`),
     ("\t", "B,40,020184,Colombo"),
   )
-  tab = open_list([two_ports, "{column_names}\n{box_a}".replace(",", separator), last])
-  expect cargo(tab) == "2 containers" and figures(tab) == "1 1 1 0 0" and notices(tab) == []
+  tab = open_whole_list([two_ports, "{column_names}\n{box_a}".replace(",", separator), last])
+  expect container_count(tab) == "2 containers"
+    and figures(tab) == "1 1 1 0 0"
+    and notices(tab) == []
 }
 
 test "a remark may have a line break, and the lines after it keep their numbers" {
@@ -222,8 +231,10 @@ test "a remark may have a line break, and the lines after it keep their numbers"
     B,40,020184,"keep
     dry",Colombo
     """
-  tab = open_list([text])
-  expect cargo(tab) == "2 containers" and figures(tab) == "1 1 1 0 0" and notices(tab) == []
+  tab = open_whole_list([text])
+  expect container_count(tab) == "2 containers"
+    and figures(tab) == "1 1 1 0 0"
+    and notices(tab) == []
   drop_list(tab, "{text}\nC,40,0201,,Colombo", name: "more.csv")
   expect unread(tab)
     == ["Line 6: “0201” isn't a slot. A slot has six digits: two each for its bay, row and tier."]
@@ -232,12 +243,14 @@ test "a remark may have a line break, and the lines after it keep their numbers"
 }
 
 fn open_with_open_quote(last: Str) -> BrowserTab {
-  open_list([two_ports, column_names, box_a, `B,40,020184,Colombo,"was`, last])
+  open_whole_list([two_ports, column_names, box_a, `B,40,020184,Colombo,"was`, last])
 }
 
 test "a line of a remark that would be a box is reported, and isn't one" {
   tab = open_with_open_quote(`X,40,020186,Colombo"`)
-  expect cargo(tab) == "2 containers" and figures(tab) == "1 1 1 0 0" and notices(tab).size == 1
+  expect container_count(tab) == "2 containers"
+    and figures(tab) == "1 1 1 0 0"
+    and notices(tab).size == 1
   expect unread(tab) == [
     "Line 5: It would be a box, but a quote makes it part of line 4. If it's a box, take that quote out.",
   ]
@@ -245,12 +258,14 @@ test "a line of a remark that would be a box is reported, and isn't one" {
 
 test "a quote that no cell's end closes stops at its own line" {
   tab = open_with_open_quote(each("X,40,020186,Colombo", `X,40,020186,Colombo,"dry"`))
-  expect cargo(tab) == "3 containers" and figures(tab) == "1 1 2 0 0" and notices(tab) == []
+  expect container_count(tab) == "3 containers"
+    and figures(tab) == "1 1 2 0 0"
+    and notices(tab) == []
 }
 
 test "a port that's called at again after Singapore isn't said to have been left" {
   boxes = "A,40,020182,Port Klang\nB,40,020184,Busan"
-  tab = open_list(["Ports: Port Klang, Singapore, Colombo, Port Klang, Busan", boxes])
+  tab = open_whole_list(["Ports: Port Klang, Singapore, Colombo, Port Klang, Busan", boxes])
   expect notices(tab) == [] and ports(tab) == ["Singapore", "Colombo", "Port Klang", "Busan"]
   tab.click("At Port Klang")
   expect figures(tab) == "1 1 1 0 0"

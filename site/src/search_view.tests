@@ -1,10 +1,10 @@
 import test_tabs { BrowserTab, css, role }
-import ./steps { open_with }
+import ./steps { open_under_three_ports }
 
 with test_tabs
 
 const field = "Find a slot or a container"
-const cargo = ["MRLU1,40,020182,Singapore", "KTAU2,20,050182,Colombo", "KTAU3,20,070182,Jeddah"]
+const boxes = ["MRLU1,40,020182,Singapore", "KTAU2,20,050182,Colombo", "KTAU3,20,070182,Jeddah"]
 
 // The slot's digits, and the container that's explained.
 fn look_up(tab: BrowserTab, typed: Str) -> Text {
@@ -14,7 +14,7 @@ fn look_up(tab: BrowserTab, typed: Str) -> Text {
 }
 
 test "a code is explained whatever is in its slot" {
-  tab = open_with(cargo)
+  tab = open_under_three_ports(boxes)
   expect look_up(tab, "07-01-82") == "07 01 82 KTAU3"
   expect tab.texts(css(".sections figcaption b")) == ["Bay 05", "Bay 07"]
 
@@ -30,7 +30,7 @@ test "a code is explained whatever is in its slot" {
 }
 
 test "a container is found by any part of its number" {
-  tab = open_with(cargo)
+  tab = open_under_three_ports(boxes)
   tab.type(field, "ktau")
   expect tab.texts(role(:option)).filter(text => text.starts_with("KTAU"))
     == ["KTAU2 050182 Colombo", "KTAU3 070182 Jeddah"]
@@ -38,7 +38,7 @@ test "a container is found by any part of its number" {
 }
 
 test "what isn't a code is told why not, and the selection stays" {
-  tab = open_with(cargo)
+  tab = open_under_three_ports(boxes)
   expect look_up(tab, "140283") == "02 01 82 MRLU1"
   expect tab.is_visible("Tiers go up in twos, so they're always even.")
   tab.type(field, "1402")
@@ -48,6 +48,6 @@ test "what isn't a code is told why not, and the selection stays" {
 }
 
 test "a container is found by its whole number, even if that's part of other numbers" {
-  tab = open_with(["C12,20,010182,Singapore", "C1,20,010282,Singapore"])
+  tab = open_under_three_ports(["C12,20,010182,Singapore", "C1,20,010282,Singapore"])
   expect look_up(tab, "C1") == "01 02 82 C1"
 }

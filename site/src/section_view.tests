@@ -1,11 +1,11 @@
 import test_tabs { css, open_tab }
 import ./helpers { list_of }
-import ./steps { cell, drop_list, open_with }
+import ./steps { cell, drop_list, open_under_three_ports }
 
 with test_tabs
 
 test "a forty-footer is drawn in both of its odd bays, and a twenty-footer in one" {
-  tab = open_with(["A,40,020182,Colombo", "B,20,030202,Jeddah"])
+  tab = open_under_three_ports(["A,40,020182,Colombo", "B,20,030202,Jeddah"])
   expect tab.count(css(".cell .box")) == 3
   expect tab.texts(css("{cell("010182")} text")) == ["COL", "40′"]
   expect tab.texts(css("{cell("030182")} text")) == ["COL", "40′"]
@@ -15,7 +15,7 @@ test "a forty-footer is drawn in both of its odd bays, and a twenty-footer in on
 }
 
 test "buried boxes, extra moves and problems each have their mark" {
-  tab = open_with([
+  tab = open_under_three_ports([
     "A,20,010182,Singapore", "B,20,010184,Colombo", "C,20,010186,Singapore", "D,20,010284,Jeddah",
     "E,20,030182,Jeddah", "F,20,030182,Jeddah",
   ])
@@ -44,7 +44,7 @@ test "the buttons go from bay to bay, and stop at the ends" {
 }
 
 test "a box has the color of its port's button, and none if its port is unknown" {
-  tab = open_with(["A,20,010182,Singapore", "B,20,010282,Jeddah", "C,20,010102,Busan"])
+  tab = open_under_three_ports(["A,20,010182,Singapore", "B,20,010282,Jeddah", "C,20,010102,Busan"])
   expect tab.attribute(css("{cell("010182")} .box"), "data-color") == "0"
   expect tab.attribute(css("{cell("010282")} .box"), "data-color") == "2"
   expect tab.attribute("At Jeddah", "data-color") == "2"
@@ -52,19 +52,23 @@ test "a box has the color of its port's button, and none if its port is unknown"
 }
 
 test "the ring goes round the selected box" {
-  tab = open_with(["A,20,010102,Singapore", "B,20,030282,Jeddah"])
+  tab = open_under_three_ports(["A,20,010102,Singapore", "B,20,030282,Jeddah"])
   tab.click(css(cell("030282")))
   expect tab.attribute(css(".sections figure:last-child .ring"), "transform") == "translate(26 98)"
 }
 
 test "a double-booked slot isn't drawn as cleared while one of its boxes is still aboard" {
-  tab = open_with(["A,40,020182,Singapore", "B,40,020182,Jeddah", "C,40,020282,Colombo"])
+  tab = open_under_three_ports([
+    "A,40,020182,Singapore", "B,40,020182,Jeddah", "C,40,020282,Colombo",
+  ])
   tab.click("At Colombo")
   expect tab.texts(css("{cell("010182")} .code")) == ["JED"]
 }
 
 test "a click on a double-booked slot explains the box that's drawn there" {
-  tab = open_with(["A,20,010182,Singapore", "B,20,030184,Colombo", "C,40,020184,Jeddah"])
+  tab = open_under_three_ports([
+    "A,20,010182,Singapore", "B,20,030184,Colombo", "C,40,020184,Jeddah",
+  ])
   expect tab.texts(css("{cell("030184")} .lift text")) == ["1"]
   tab.click(css(cell("030184")))
   expect tab.texts(css(".container h3")) == ["C"]
@@ -93,7 +97,7 @@ test "of any two boxes in a slot, one that's aboard is drawn, and a click explai
 }
 
 test "the key shows the boxes that stay aboard in the later ports' colors" {
-  tab = open_with(["A,40,020182,Singapore"])
+  tab = open_under_three_ports(["A,40,020182,Singapore"])
   swatch = ".legend .staying .box[data-stage=staying]"
   expect [0, 1, 2].map(color => tab.count(css("{swatch}[data-color='{color}']"))) == [0, 1, 1]
   tab.click("At Jeddah")

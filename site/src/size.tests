@@ -1,6 +1,6 @@
 // Lists as large as real ones get.
 import test_tabs { css, open_tab }
-import ./steps { cell, drop_list, search_table, totals }
+import ./steps { cell, container_count, drop_list, figures, search_table, totals }
 
 with test_tabs
 
@@ -35,8 +35,8 @@ test "the largest ship afloat is read and drawn" {
   set_time_limit(120s)
   tab = open_tab("/")
   drop_list(tab, largest_ship())
-  expect tab.texts(css(".ship span")) == ["13,824 containers"]
-  expect tab.texts(css(".figures .count")) == ["2,304", "2,304", "11,520", "0", "0"]
+  expect container_count(tab) == "13,824 containers"
+  expect figures(tab) == "2,304 2,304 11,520 0 0"
   expect totals(tab) == "2,304 containers, 2,304 buried, 11,520 extra moves"
   tab.click(css(cell("032404")))
   expect tab.texts(css(".verdict"))
@@ -51,7 +51,7 @@ test "the largest ship is read and drawn with its covers too" {
   )
   tab = open_tab("/")
   drop_list(tab, "{largest_ship()}{covers.join("")}Floor: bays {bays}, rows all, tier 72")
-  expect tab.texts(css(".figures .count")) == ["2,304", "2,304", "11,520", "0", "0", "72"]
+  expect figures(tab) == "2,304 2,304 11,520 0 0 72"
   tab.click(css(cell("032404")))
   expect tab.texts(css(".verdict"))
     == ["Buried. 90 boxes must be lifted first, and 90 need reloading."]
@@ -65,7 +65,7 @@ test "a slot that was filled down thousands of lines is reported, and doesn't ha
   tab = open_tab("/")
   lines = List.filled_by(5000, number => "MRLU{number},40,020182,Singapore")
   drop_list(tab, "Ports: Singapore\n{lines.join("\n")}")
-  expect tab.texts(css(".figures .count")) == ["10", "0", "0", "0", "10"]
+  expect figures(tab) == "10 0 0 0 10"
   expect tab.is_visible("Line 12: Slot 020182 is already booked 10 times over.")
   expect tab.is_visible("The drawings and counts leave out 4,990 lines that couldn't be read.")
 }

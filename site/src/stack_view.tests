@@ -1,9 +1,9 @@
 import test_tabs { BrowserTab, css, open_tab, wait }
-import ./steps { cell, drop_list, figures, open_with, search_table }
+import ./steps { cell, drop_list, figures, open_under_three_ports, search_table }
 
 with test_tabs
 
-const cargo = [
+const boxes = [
   "A,20,010104,Singapore", "B,40,020106,Colombo", "C,20,030182,Singapore", "D,20,010102,Jeddah",
   "E,20,030102,Jeddah", "F,20,030104,Jeddah", "G,40,020282,Jeddah", "H,40,060182,Jeddah",
 ]
@@ -11,7 +11,7 @@ const cargo = [
 fn lifted(tab: BrowserTab) -> List<Text> { tab.texts(css(".lifted text")).sorted() }
 
 test "the side view has the container's own row, with each box at its bay and tier" {
-  tab = open_with(cargo)
+  tab = open_under_three_ports(boxes)
   expect tab.texts(css(".stack-side svg > text")).join(" ") == "82 06 04 02 01 03"
   expect tab.count(css(".hoist")) == 6
   expect tab.texts(css(".hoist [transform='translate(66 4)'] text")) == ["1"]
@@ -20,7 +20,7 @@ test "the side view has the container's own row, with each box at its bay and ti
 }
 
 test "the lifts play from the top down, and then the stack is put back" {
-  tab = open_with(cargo)
+  tab = open_under_three_ports(boxes)
   tab.click("Play the lifts")
   expect lifted(tab) == ["1"]
   wait(700ms)
@@ -32,7 +32,7 @@ test "the lifts play from the top down, and then the stack is put back" {
 }
 
 test "choosing another box stops the lifts" {
-  tab = open_with(cargo)
+  tab = open_under_three_ports(boxes)
   tab.click("Play the lifts")
   tab.click(css(cell("030182")))
   expect lifted(tab) == []
@@ -41,7 +41,7 @@ test "choosing another box stops the lifts" {
 }
 
 test "a lift in another row takes no room and no time" {
-  tab = open_with([
+  tab = open_under_three_ports([
     "Cover: bay 01, rows all",
     "A,20,010102,Singapore",
     "B,40,020384,Colombo",
@@ -131,7 +131,7 @@ test "whatever is under way, and however the list changes, the page is as if it 
 }
 
 test "a second click doesn't start the lifts over, and once they're done they can be played again" {
-  tab = open_with(cargo)
+  tab = open_under_three_ports(boxes)
   for _ in 0..2 {
     tab.click("Play the lifts")
     wait(700ms)

@@ -1,10 +1,13 @@
 // The line of totals with the Coming off table.
 import test_tabs { BrowserTab, css, open_tab, role }
-import ./steps { drop_list, figures, open_list, open_with, search_table, table_search, totals }
+import ./steps {
+  download, drop_list, figures, open_under_three_ports, open_whole_list, search_table, table_column,
+  table_search, totals,
+}
 
 with test_tabs
 
-const ports = "Ports: Singapore, Colombo, Jeddah, Busan"
+const four_ports = "Ports: Singapore, Colombo, Jeddah, Busan"
 const boxes = """
   MRLU1,40,020102,Singapore
   KTAU1,40,020104,Colombo
@@ -18,31 +21,24 @@ const boxes = """
 const all_four = "4 containers, 2 buried, 3 extra moves"
 const nothing = "0 containers, 0 buried, 0 extra moves"
 
-fn numbers(tab: BrowserTab) -> List<Text> { tab.texts(css("tbody td:first-child")) }
-
 fn hide_column(tab: BrowserTab, label: Str) {
   tab.click("Columns")
   tab.click(css(".reports label", text: label))
   expect not tab.has_text(css("thead"), label)
 }
 
-fn download(tab: BrowserTab) -> List<Text> {
-  tab.click("Download")
-  file = tab.downloads().last() else panic("nothing was saved")
-  file.text().replace("\"", "").lines().map(line => copy line)
-}
-
 test "with no search the totals are for every row, whatever the order and the columns" {
-  tab = open_list([ports, boxes])
+  tab = open_whole_list([four_ports, boxes])
   expect totals(tab) == all_four
   tab.click(css("th button", text: "Slot"))
-  expect numbers(tab) == ["MRLU1", "MRLU2", "PDRU1", "PDRU2"] and totals(tab) == all_four
+  expect table_column(tab, "Container") == ["MRLU1", "MRLU2", "PDRU1", "PDRU2"]
+    and totals(tab) == all_four
   hide_column(tab, "Need reloading")
   expect totals(tab) == all_four
 }
 
 test "a search changes the totals and the download, but not the figures or the rows" {
-  tab = open_list([ports, boxes])
+  tab = open_whole_list([four_ports, boxes])
   search_table(tab, "mrlu")
   expect totals(tab) == "2 containers, 1 buried, 2 extra moves" and figures(tab) == "4 2 3 0 0"
   expect tab.texts(css("tbody tr")) == ["MRLU1 020102 40 2 Buried 2", "MRLU2 060102 40 1 0"]
@@ -57,7 +53,7 @@ test "a search changes the totals and the download, but not the figures or the r
 }
 
 test "the totals follow each search, and hiding the column that it matched changes nothing" {
-  tab = open_list([ports, boxes])
+  tab = open_whole_list([four_ports, boxes])
   search_table(tab, "PDRU")
   expect totals(tab) == "2 containers, 1 buried, 1 extra move"
   search_table(tab, "MRLU1")
@@ -69,7 +65,7 @@ test "the totals follow each search, and hiding the column that it matched chang
 }
 
 test "the totals follow the port, and are zeros if there are no rows" {
-  tab = open_list([ports, boxes])
+  tab = open_whole_list([four_ports, boxes])
   search_table(tab, "KTAU")
   expect totals(tab) == nothing
   tab.click("At Colombo")
@@ -80,9 +76,9 @@ test "the totals follow the port, and are zeros if there are no rows" {
 }
 
 test "the totals follow an edit, and include the reloads that a cover causes" {
-  tab = open_list([ports, boxes])
+  tab = open_whole_list([four_ports, boxes])
   tab.click("Edit list")
-  tab.type("List", "{ports}\n{boxes}\nCover: bay 10, rows 01 03")
+  tab.type("List", "{four_ports}\n{boxes}\nCover: bay 10, rows 01 03")
   tab.click("Read this list")
   expect totals(tab) == "4 containers, 2 buried, 4 extra moves"
   search_table(tab, "PDRU")
@@ -95,22 +91,24 @@ test "the totals are for all of the table's pages, as the download is" {
     "S{row},40,02{row}02,Singapore\nC{row},40,02{row}04,Colombo"
   })
 
-  tab = open_list([ports, stacks.join("\n")])
-  expect numbers(tab).size == 25 and totals(tab) == "30 containers, 30 buried, 30 extra moves"
+  tab = open_whole_list([four_ports, stacks.join("\n")])
+  expect table_column(tab, "Container").size == 25
+    and totals(tab) == "30 containers, 30 buried, 30 extra moves"
   tab.click("Next page")
-  expect numbers(tab).size == 5 and totals(tab) == "30 containers, 30 buried, 30 extra moves"
+  expect table_column(tab, "Container").size == 5
+    and totals(tab) == "30 containers, 30 buried, 30 extra moves"
   expect download(tab).size == 1 + 30
 }
 
 test "a box that blocks several rows shows against each, but is one extra move in the totals" {
-  tab = open_with([
+  tab = open_under_three_ports([
     "MRLU1,20,010182,Singapore", "PDRU1,20,030182,Singapore", "MRLU2,40,020184,Singapore",
     "KTAU1,40,020186,Colombo",
   ])
   expect totals(tab) == "3 containers, 3 buried, 1 extra move" and figures(tab) == "3 3 1 0 0"
   search_table(tab, "MRLU")
   expect totals(tab) == "2 containers, 2 buried, 1 extra move"
-  expect tab.texts(css("tbody td:last-child")) == ["Buried 1", "Buried 1"]
+  expect table_column(tab, "Need reloading") == ["Buried 1", "Buried 1"]
   search_table(tab, "PDRU")
   expect totals(tab) == "1 container, 1 buried, 1 extra move"
 }
@@ -120,12 +118,12 @@ test "the totals follow a shorter list, whether it's opened here or in another t
   expect totals(tab) == "60 containers, 9 buried, 6 extra moves"
   tab.click("At Rotterdam")
   search_table(tab, "MRLU")
-  drop_list(if each(true, false) { copy tab } else { open_tab("/") }, "{ports}\n{boxes}")
+  drop_list(if each(true, false) { copy tab } else { open_tab("/") }, "{four_ports}\n{boxes}")
   expect totals(tab) == all_four
 }
 
 test "the other tables have no totals" {
-  tab = open_list([ports, boxes])
+  tab = open_whole_list([four_ports, boxes])
   tab.click(role(:tab, each("Extra moves", "Problems")))
   expect tab.count(css(".totals")) == 0
 }

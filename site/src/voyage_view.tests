@@ -1,6 +1,6 @@
 import test_tabs { css, open_tab }
 import ./helpers { list_of }
-import ./steps { cell, drop_list, figures, open_with }
+import ./steps { cell, drop_list, figures, open_under_three_ports }
 
 with test_tabs
 
@@ -13,7 +13,7 @@ test "the sample's figures follow the chosen port" {
 }
 
 test "one box over three is one extra move, and a box for this port is none" {
-  tab = open_with([
+  tab = open_under_three_ports([
     "A,20,010182,Singapore", "B,20,030182,Singapore", "C,40,020184,Singapore", "D,40,020186,Jeddah",
     "E,40,020188,Singapore",
   ])
@@ -21,7 +21,9 @@ test "one box over three is one extra move, and a box for this port is none" {
 }
 
 test "a container can be followed to the port where it's buried" {
-  tab = open_with(["A,40,020182,Colombo", "B,40,020184,Jeddah", "C,40,020186,Singapore"])
+  tab = open_under_three_ports([
+    "A,40,020182,Colombo", "B,40,020184,Jeddah", "C,40,020186,Singapore",
+  ])
   tab.click(css(cell("010182")))
   expect tab.has_text(css(".outlook"), "At Colombo it's buried under later cargo.")
   tab.click("See it at Colombo")
