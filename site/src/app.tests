@@ -1,10 +1,26 @@
 import test_tabs { BrowserTab, css, open_tab, role, wait }
 import ./helpers { list_of }
-import ./steps { container_count, drop_list, figures, notices, open_under_three_ports, unread }
+import ./steps {
+  container_count, drop_list, figures, notices, open_under_three_ports, open_whole_list, totals,
+  unread,
+}
 
 with test_tabs
 
 const two_boxes = ["A,40,020182,Singapore", "B,40,020184,Colombo"]
+
+test "the example in README.md gives the figures that it says" {
+  tab = open_whole_list([
+    "Ship: Merlion Star",
+    "Ports: Singapore, Port Klang, Colombo",
+    "Container, Length, Slot, Destination",
+    "KTAU9355541, 20, 130202, Singapore",
+    "PDRU3689735, 20, 150202, Singapore",
+    "KTAU5126315, 40, 140204, Colombo",
+  ])
+  expect container_count(tab) == "3 containers" and figures(tab) == "2 2 1 0 0"
+  expect totals(tab) == "2 containers, 2 buried, 1 extra move" and notices(tab) == []
+}
 
 test "a dropped list takes the sample's place, and is still there after a reload" {
   tab = open_tab("/")

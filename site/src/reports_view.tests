@@ -1,6 +1,8 @@
 import test_tabs { css, open_tab, role, wait }
-import ./helpers { list_of }
-import ./steps { download, drop_list, open_under_three_ports, search_table, table_column }
+import ./helpers { list_of, two_ports }
+import ./steps {
+  download, drop_list, open_under_three_ports, open_whole_list, search_table, table_column,
+}
 
 with test_tabs
 
@@ -67,4 +69,22 @@ test "a table can be downloaded for a spreadsheet" {
     "F,'050284,20,Jeddah,1",
   ]
   expect tab.downloads().map(file => file.name) == ["extra moves at Singapore.csv"]
+}
+
+test "the problems are downloaded in the table's order" {
+  tab = open_whole_list([
+    two_ports,
+    "A,40,020182,Singapore",
+    "B,20,030182,Colombo",
+    "C,40,060184,Oslo",
+  ])
+  tab.click(role(:tab, "Problems"))
+  expect download(tab) == [
+    "Container,Slot,Problem,Why",
+    "A,'020182,Double-booked,It and B, in slot 030182, both take up bay 03.",
+    "B,'030182,Double-booked,It and A, in slot 020182, both take up bay 03.",
+    "C,'060184,Unknown port,“Oslo” isn't in the port order, so it's taken to stay aboard.",
+    "C,'060184,Unsupported,Nothing is listed under it, in tier 82.",
+  ]
+  expect tab.downloads().map(file => file.name) == ["problems.csv"]
 }

@@ -1,5 +1,6 @@
 import test_tabs { BrowserTab, css, role }
-import ./steps { open_under_three_ports }
+import ./helpers { two_ports }
+import ./steps { notices, open_under_three_ports, open_whole_list }
 
 with test_tabs
 
@@ -50,4 +51,24 @@ test "what isn't a code is told why not, and the selection stays" {
 test "a container is found by its whole number, even if that's part of other numbers" {
   tab = open_under_three_ports(["C12,20,010182,Singapore", "C1,20,010282,Singapore"])
   expect look_up(tab, "C1") == "01 02 82 C1"
+}
+
+test "a slot with five digits gets its leading zero in a list, but not in the finder" {
+  tab = open_whole_list([two_ports, "A,40,20182,Singapore"])
+  expect notices(tab)
+    == ["A leading zero was added to 1 slot with only five digits, since spreadsheets drop it."]
+  tab.type(field, "20182")
+  expect tab.count(css("search [role=option]")) == 0
+  expect tab.is_visible("A slot has six digits: two each for its bay, row and tier.")
+  tab.type(field, "020182")
+  expect tab.count(css("search [role=option]")) == 1
+}
+
+test "a port's tag is bold where its box comes off, and pale both before and after" {
+  tab = open_under_three_ports(boxes)
+  tab.click("At Colombo")
+  for (number, stage) in [("MRLU1", "staying"), ("KTAU2", "leaving"), ("KTAU3", "staying")] {
+    expect look_up(tab, number).ends_with(number)
+    expect tab.attribute(css(".container header .port-tag"), "data-stage") == stage
+  }
 }

@@ -1,6 +1,6 @@
 import test_tabs { css, open_tab }
 import ./helpers { list_of }
-import ./steps { cell, drop_list, figures, open_under_three_ports }
+import ./steps { cell, drop_list, figures, open_under_three_ports, open_whole_list }
 
 with test_tabs
 
@@ -38,4 +38,15 @@ test "a new list starts at its own first port, though it has fewer" {
   tab.click("At Rotterdam")
   drop_list(if each(true, false) { tab } else { open_tab("/") }, list_of(["A,40,020182,Colombo"]))
   expect figures(tab) == "0 0 0 0 0" and tab.attribute("At Singapore", "aria-pressed") == "true"
+}
+
+test "the ninth port has the first one's color" {
+  tab = open_whole_list([
+    "Ports: Singapore, Port Klang, Colombo, Jeddah, Suez, Piraeus, Genoa, Valencia, Rotterdam",
+    "A,40,020182,Singapore",
+    "B,40,020184,Rotterdam",
+  ])
+  expect tab.attribute("At Singapore", "data-color") == "0"
+  expect tab.attribute("At Valencia", "data-color") == "7"
+  expect tab.attribute("At Rotterdam", "data-color") == "0" and figures(tab) == "1 1 1 0 0"
 }
