@@ -83,7 +83,7 @@ fn ends_in_quotes(cells: Str, separator: csv.Separator) -> Bool {
 }
 
 // A doubled quote neither opens a cell nor closes one.
-fn undoubled(cells: Str) -> Text { cells.replace("\"\"", "") }
+pub fn undoubled(cells: Str) -> Text { cells.replace("\"\"", "") }
 
 pub fn likeliest_separator(line: Str) -> csv.Separator? {
   if line.has('\t') { return '\t' }
@@ -100,65 +100,6 @@ fn spaced_cells(line: Str, port_column: Size) -> List<Text> {
   start = min(port_column, 3)
   end = start + words.size - 3
   words[..start] + [words[start..end].join(" ")] + words[end..]
-}
-
-// Whether the line's first cell has a colon, as in "Ship: Kota Test".
-pub fn has_colon_label(line: Str) -> Bool {
-  (label, rest) = line.cut(':')
-  rest is not none and likeliest_separator(label) is none
-}
-
-// A line such as "Ship: Kota Test, 012E" is a label, given in lower case, and its values. They
-// may be in one cell of a spreadsheet or in several, so every separator counts and quotes don't.
-pub fn labeled(line: Str) -> (Text, List<Text>) {
-  plain = line.replace("\"", "").replace("\t", ",").replace(";", ",")
-  (first, others) = plain.cut(',')
-  (label, rest) = first.cut(':')
-  values = "{rest else ""},{others else ""}".split(',').map(value => Text(unicode.trim(value)))
-  (unicode.name_key(label), values.filter(value => not value.is_empty()))
-}
-
-const label_ends = ascii_set(":,;\t")
-
-// The rest of a line. If the label is inside a cell's quotes, they're opened again.
-pub fn after_label(line: Str) -> Text {
-  end = line.bytes.find_in(label_ends) else return ""
-  is_in_quotes = line.bytes[..end].count(byte => byte == '"') % 2 == 1
-  "{if is_in_quotes { "\"" } else { "" }}{line[end + 1..]}"
-}
-
-const port_separators: List<Text> = [",", ";", "\t", "->", "→", ">"]
-
-// The cells of a port order that aren't empty, without their quotes. A typed order may have a
-// spreadsheet's separators after its own, so every kind counts, except inside a quoted cell.
-pub fn port_order_cells(listed: Str) -> List<Text> {
-  plain = undoubled(listed)
-  var cells = List<Text>(), rest = unicode.trim(plain)
-  while not rest.is_empty() {
-    (cell, after) = cut_quoted_port(rest) else cut_port(rest)
-    name = Text(unicode.trim(cell.replace("\"", "")))
-    if not name.is_empty() { cells.push(name) }
-    rest = unicode.trim(after)
-  }
-
-  cells
-}
-
-// Gives none unless the first cell both starts and ends with a quote.
-fn cut_quoted_port(listed: Str) -> (Str, Str)? {
-  (inside, after) = (try listed.strip_prefix("\"")).cut('"')
-  (stray, rest) = cut_port(try after)
-  if unicode.trim(stray).is_empty() { (inside, rest) } else { none }
-}
-
-fn cut_port(listed: Str) -> (Str, Str) {
-  for at in 0..listed.size {
-    if port_separators.first_where(mark => listed.bytes[at..].starts_with(mark)) is some(mark) {
-      return (listed[..at], listed[at + mark.size..])
-    }
-  }
-
-  (listed, "")
 }
 
 pub fn are_like_cargo(cells: [Text]) -> Bool {

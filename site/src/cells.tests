@@ -83,31 +83,6 @@ test "a sheet gives back what was entered in it" (entry: Entry, remarks: List<Li
   ) == entered
 }
 
-// Names that could be taken for two ports, and some that could make the others look like codes.
-table Name | text: Str {
-  locode   | "LKCMB"
-  capitals | "NHAVA SHEVA"
-  words    | "Port Klang"
-  comma    | "Portland, OR"
-  both     | "TANGA; TZTGT, MWANI"
-}
-
-test "ports that are set apart are read back whole, however they're written" (
-  first: Name,
-  others: List<Name>,
-) {
-  var names: List<Text> = [first.text, "SGSIN"]
-  for name in others {
-    if not names.has(name.text) { names.push(name.text) }
-  }
-
-  (separator, is_all_quoted) = (each(", ", ",", ";", "\t", ",,", " > "), each(false, true))
-  label = each("Ports: ", "Ports,", `"Ports:";`, "")
-  cells = names.map(name => if is_all_quoted or name.has(',') { "\"{name}\"" } else { name })
-  line = "{label}{cells.join(separator)}{each("", ",,,", `;"";""`)}"
-  expect Manifest.read(line).route.ports.map(stop => stop.name) == names[1..] + names[..1]
-}
-
 // What an ignored cell is made of: anything that has a meaning elsewhere in a list.
 table Piece     | text: Str {
   words         | "keep dry"

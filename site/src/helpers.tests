@@ -1,5 +1,5 @@
 import ./covers { Covers }
-import ./manifest { Manifest }
+import ./manifest { Manifest, Reason }
 import ./plan { Plan }
 import ./slot { Slot }
 import ./stow { Container, Stow }
@@ -53,3 +53,25 @@ pub fn plan_of(lines: [Str]) -> Plan {
 }
 
 pub fn list_of(lines: [Str]) -> Text { "Ports: Singapore, Colombo, Jeddah\n{lines.join("\n")}" }
+
+pub const ports_line = "Ports: Singapore, Port Klang, Colombo\n"
+pub const with_remarks = "Container,Length,Slot,POD,Remarks\n"
+
+// Each container's number, length, slot and call.
+pub fn summary(text: Str) -> List<Text> {
+  Manifest.read(text).containers.map(box => "{box.number} {box.feet} {box.slot.code()} {box.call}")
+}
+
+pub fn ports_of(text: Str) -> Text {
+  Manifest.read(text).route.ports.map(stop => stop.name).join("|")
+}
+
+// Why any of these lines are left out, when they follow `ports_line`.
+pub fn reasons(lines: Str) -> List<Reason> {
+  Manifest.read(ports_line + lines).skipped.map(skipped => skipped.reason)
+}
+
+// The numbers of those lines, where `ports_line` is the first.
+pub fn reported(lines: Str) -> List<Size> {
+  Manifest.read(ports_line + lines).skipped.map(bad => bad.line)
+}

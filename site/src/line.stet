@@ -1,13 +1,11 @@
 // What each line of a list is.
 import unicode
-import ./cells {
-  after_label, are_like_cargo, cells_of, has_colon_label, is_like_a_length, is_like_a_slot, labeled,
-  lines_of, port_order_cells, read_feet,
-}
+import ./cells { are_like_cargo, cells_of, is_like_a_length, is_like_a_slot, lines_of, read_feet }
 import ./covers { CoverLine }
-import ./entry { Columns, Entry, is_like_column_names, named_columns }
+import ./entry { Columns, Entry, named_columns }
 import ./floors { Floor }
-import ./route { is_locode }
+import ./label { after_label, has_colon_label, labeled }
+import ./port_order { port_names }
 import ./slot { Bay, Row, Tier, all_rows, lowest_deck_tier }
 
 pub type Line =
@@ -250,32 +248,4 @@ fn read_rows(words: [Text]) -> Set<Row>? {
   var rows = Set<Row>()
   for word in words { rows.add(try Row.of(try word.parse_digits(10))) }
   if rows.is_empty() { none } else { rows }
-}
-
-// The ports on a line that has no label, if it's plainly a list of names.
-pub fn unlabeled_ports(content: Str) -> List<Text>? {
-  claim if result is some(names) {
-    names.size >= 2 and not has_length_and_slot(cells_of(content))
-  }
-
-  cells = cells_of(content)
-  has_digits = cells.any(cell => cell.bytes.any(byte => byte.is_digit()))
-  if has_digits or content.has(':') or is_like_column_names(cells) { return none }
-
-  names = port_names(content)
-  if names.size < 2 { none } else { names }
-}
-
-// A lone cell is the whole port order, so it's split whatever its quotes. If that still leaves one
-// name, and it's all UN/LOCODEs, spaces separate them.
-fn port_names(listed: Str) -> List<Text> {
-  cells = port_order_cells(listed)
-  [whole] = cells else return cells
-  names = port_order_cells(whole)
-  [name] = names else return names
-  if name.words().all(word => is_locode(word)) {
-    name.words().map(code => Text(code))
-  } else {
-    names
-  }
 }

@@ -6,8 +6,8 @@ import ./entry { Columns, is_like_column_names }
 import ./floors { Floor, Floors }
 import ./line {
   Line, box_on, columns_before, gives_box, has_length_and_slot, is_remark, read_lines,
-  unlabeled_ports,
 }
+import ./port_order { unlabeled_ports }
 import ./route { Route, is_same_port, is_singapore, key_for, means_singapore }
 import ./slot { Slot, SlotError, Tier }
 import ./stow { Container }
@@ -67,7 +67,7 @@ data PortOrder { at: Size, names: List<Text> }
 pub fn Manifest.read(text: Str) -> Manifest {
   spec contents = lines_of(text)
   spec lines = read_lines(text)
-  spec order = port_order(contents, lines)
+  spec order = port_order_in(contents, lines)
   claim fails == (order is none)
   claim if succeeds and order is some(listed) {
     result.is_singapore_added
@@ -135,7 +135,7 @@ pub fn Manifest.read(text: Str) -> Manifest {
   claim if succeeds { are_covers_of(result.covers, lines) }
 
   kinds = read_lines(text)
-  found = port_order(lines_of(text), kinds) else fail NoPortOrder {}
+  found = port_order_in(lines_of(text), kinds) else fail NoPortOrder {}
   var manifest = Manifest {
     ship: ship_name(kinds),
     route: Route(found.names),
@@ -232,11 +232,11 @@ fn Manifest.add_lines(edit self, lines: [Line], order_at: Size) {
 
 // The names in a list's port order, if it has one.
 pub fn listed_ports(text: Str) -> List<Text> {
-  port_order(lines_of(text), read_lines(text))?.names else []
+  port_order_in(lines_of(text), read_lines(text))?.names else []
 }
 
 // The port order needs no label if it comes before the column names and the containers.
-fn port_order(contents: [Text], lines: [Line]) -> PortOrder? {
+fn port_order_in(contents: [Text], lines: [Line]) -> PortOrder? {
   require contents.size == lines.size
   claim if result is some(order) {
     order.at < lines.size and not order.names.is_empty() and match lines[order.at] {

@@ -1,16 +1,4 @@
-const heading = "Ports: Singapore, Port Klang, Colombo\n"
-
-fn summary(text: Str) -> List<Text> {
-  Manifest.read(text).containers.map(box => "{box.number} {box.feet} {box.slot.code()} {box.call}")
-}
-
-fn ports_of(text: Str) -> Text {
-  Manifest.read(text).route.ports.map(stop => stop.name).join("|")
-}
-
-fn reasons(lines: Str) -> List<Reason> {
-  Manifest.read(heading + lines).skipped.map(skipped => skipped.reason)
-}
+import ./helpers { ports_line, ports_of, reasons, reported, summary, with_remarks }
 
 test "a list gives its ship, its ports and its containers" {
   text = """
@@ -38,62 +26,7 @@ test "cells may be separated by commas, semicolons, tabs or spaces" {
     `A, 40", 020182, Port Klang`,
     "A,40,020182,Port Klang,fragile; keep dry",
   )
-  expect summary(heading + line) == ["A 40 020182 1"]
-}
-
-test "the port order may be written in several ways" {
-  line = each(
-    "Ports: SGSIN, LKCMB",
-    "Port order: SGSIN > LKCMB",
-    "ROTATION: SGSIN LKCMB",
-    "Ports,SGSIN,LKCMB,",
-    "ports:\tSGSIN\tLKCMB",
-    "SGSIN -> LKCMB",
-    "SGSIN;LKCMB",
-    `"Ports: SGSIN → LKCMB",,,`,
-    "\u{feff}Ports: SGSIN, LKCMB",
-  )
-  expect ports_of(line) == "SGSIN|LKCMB"
-}
-
-expect ports_of("Ports: Singapore > Port Klang > Nhava Sheva > Le Havre")
-  == "Singapore|Port Klang|Nhava Sheva|Le Havre"
-
-expect ports_of("Ports: SINGAPORE, NHAVA SHEVA, JEDDAH") == "SINGAPORE|NHAVA SHEVA|JEDDAH"
-expect ports_of("Ports: SGSIN LKCMB, NLRTM") == "SGSIN LKCMB|NLRTM"
-
-// A port with no name would take the boxes that have no destination.
-expect ports_of("Ports: Singapore >\u{a0}> Colombo") == "Singapore|Colombo"
-
-expect ports_of(`"Ports: Singapore, Colombo",,,`) == "Singapore|Colombo"
-
-// A sheet's separators come after a port order that was typed into one cell.
-expect ports_of("Ports: Busan, Ningbo, Shekou, Singapore;;;") == "Singapore|Busan|Ningbo|Shekou"
-expect ports_of("Ports: Singapore; Colombo; Jeddah,,,") == "Singapore|Colombo|Jeddah"
-
-// Nor are its quotes part of a port's name.
-expect ports_of(`"Singapore, Colombo",,,`) == "Singapore|Colombo"
-expect ports_of(`"Singapore","Colombo"`) == "Singapore|Colombo"
-
-// A sheet's empty cells separate nothing, and a whole port order may be in one cell's quotes.
-expect ports_of("Ports: SGSIN LKCMB NLRTM,,,") == "SGSIN|LKCMB|NLRTM"
-expect ports_of(`Ports:,"Singapore, Colombo",,`) == "Singapore|Colombo"
-
-expect ports_of("Ports: SGSIN, NHAVA SHEVA") == "SGSIN|NHAVA SHEVA"
-expect ports_of(`Ports: Singapore, "Portland, OR"`) == "Singapore|Portland, OR"
-
-expect ports_of(`"Ports: Portland, OR",Colombo`) == "Portland, OR|Colombo"
-expect ports_of(`"Ports: SGSIN, NHAVA SHEVA",,`) == "SGSIN|NHAVA SHEVA"
-expect ports_of(`Ports,"SGSIN LKCMB",,`) == "SGSIN|LKCMB"
-
-test "quotes that aren't round one of several cells hold nothing together" {
-  line = each(
-    `Ports: Singapore, "Colombo, Jeddah`,
-    `Ports: Singapore", Colombo", Jeddah`,
-    `Ports: Singapore, "Colombo, "Jeddah"`,
-    `"Ports: Singapore, ""Colombo, Jeddah""",,,`,
-  )
-  expect ports_of(line) == "Singapore|Colombo|Jeddah"
+  expect summary(ports_line + line) == ["A 40 020182 1"]
 }
 
 test "a remark's punctuation isn't taken for the line's separator" {
@@ -102,7 +35,7 @@ test "a remark's punctuation isn't taken for the line's separator" {
     `A,40,020182,Colombo,"a;b;c;d;e;f"`,
     "A,\t40,\t020182,\tColombo",
   )
-  expect summary(heading + line) == ["A 40 020182 2"]
+  expect summary(ports_line + line) == ["A 40 020182 2"]
 }
 
 test "a cell's quotes aren't part of it" {
@@ -113,7 +46,7 @@ test "a cell's quotes aren't part of it" {
     `"A","40","020182","Port Klang","A remark that goes on`,
     `A 40 020182 "Port Klang"`,
   )
-  expect summary(heading + line) == ["A 40 020182 1"]
+  expect summary(ports_line + line) == ["A 40 020182 1"]
 }
 
 test "a comment is still one after a spreadsheet has put it in quotes" {
@@ -127,19 +60,14 @@ test "a comment is still one after a spreadsheet has put it in quotes" {
 }
 
 // A container's line is no comment, whatever its first cell starts with.
-expect summary(heading + `"# 1","40","020182","Colombo"`) == ["# 1 40 020182 2"]
-
-test "a list without a port order is refused" {
-  text = each("", "Ports:", "A,40,020182,Colombo", "Container,Length,Slot,Port", "Stowage list")
-  expect Manifest.read(text) fails NoPortOrder {}
-}
+expect summary(ports_line + `"# 1","40","020182","Colombo"`) == ["# 1 40 020182 2"]
 
 test "a line of column names may put the columns in any order" {
-  expect summary(heading + "Port,POD,Weight,Slot,Size,Container\nBusan,Colombo,9,020182,45,A")
+  expect summary(ports_line + "Port,POD,Weight,Slot,Size,Container\nBusan,Colombo,9,020182,45,A")
     == ["A 45 020182 2"]
 }
 
-expect summary(heading + "Slot Length Destination Container\n020182 40 Port Klang A")
+expect summary(ports_line + "Slot Length Destination Container\n020182 40 Port Klang A")
   == ["A 40 020182 1"]
 
 test "the four columns may be in any order, with any separator and any port" (
@@ -165,7 +93,7 @@ test "a box comes off at its port of discharge, wherever it's bound after that" 
     "Container,Size,Slot,Port,Port of discharge",
     "Container No.,Size,Slot,POL,POD",
   )
-  expect summary(heading + "{names}\nA,40,020182,Colombo,Singapore") == ["A 40 020182 0"]
+  expect summary(ports_line + "{names}\nA,40,020182,Colombo,Singapore") == ["A 40 020182 0"]
 }
 
 // The columns of a terminal's list, and what one box has in each.
@@ -187,12 +115,12 @@ test "whatever other columns there are, and in any order, a box has its port of 
   columns =
     first + [Heading.number, Heading.size, Heading.slot, each(Heading.pod, Heading.discharge)]
   names = columns.map(column => column.text).join(",")
-  text = "{heading}{names}\n{columns.map(column => column.cell).join(",")}"
+  text = "{ports_line}{names}\n{columns.map(column => column.cell).join(",")}"
   expect summary(text) == ["A 40 020182 0"] and Manifest.read(text).skipped == []
 }
 
 test "a column of line numbers isn't taken for comments" {
-  expect summary(heading + "#,Container,Length,Slot,Port\n#1,A,40,020182,Colombo")
+  expect summary(ports_line + "#,Container,Length,Slot,Port\n#1,A,40,020182,Colombo")
     == ["A 40 020182 2"]
 }
 
@@ -203,13 +131,14 @@ test "lines may end in LF, CR LF or CR" {
 }
 
 test "a slot that lost its leading zero in a spreadsheet gets it back" {
-  text = heading + "A,40,20182,Colombo\nB,40,100182,Colombo"
+  text = ports_line + "A,40,20182,Colombo\nB,40,100182,Colombo"
   expect summary(text) == ["A 40 020182 2", "B 40 100182 2"]
   expect Manifest.read(text).padded_count == 1
 }
 
 test "a container for an unknown port stays aboard past the last one" {
-  expect summary(heading + "A,40,020182,Busan\nB,40,020184,") == ["A 40 020182 3", "B 40 020184 3"]
+  expect summary(ports_line + "A,40,020182,Busan\nB,40,020184,")
+    == ["A 40 020182 3", "B 40 020184 3"]
 }
 
 test "when Singapore is put first, every other box keeps its own port" {
@@ -263,7 +192,7 @@ test "a container's line isn't taken for a heading, whatever its number" {
     ":",
   )
   line = "{number},40,020184,Colombo".replace(",", each(",", ";", "\t"))
-  text = each("Ship: Kota\n{heading}{line}", "{line}\nShip: Kota\n{heading}")
+  text = each("Ship: Kota\n{ports_line}{line}", "{line}\nShip: Kota\n{ports_line}")
   manifest = Manifest.read(text)
   expect summary(text) == ["{number} 40 020184 2"] and manifest.skipped == []
   expect manifest.ship == "Kota" and ports_of(text) == "Singapore|Port Klang|Colombo"
@@ -282,17 +211,18 @@ test "a ship's name may have a number in it" {
     ("Ship: Kota Test, 270108", "Kota Test, 270108"),
     ("Ship: Express 40", "Express 40"),
   )
-  manifest = Manifest.read("{line}\n{heading}")
+  manifest = Manifest.read("{line}\n{ports_line}")
   expect manifest.ship == name and manifest.skipped == []
 }
 
 test "a sheet's first column may be its vessel" {
-  text = heading + "Vessel,Container,Length,Slot,POD\nVessel,A,40,020182,Colombo"
+  text = ports_line + "Vessel,Container,Length,Slot,POD\nVessel,A,40,020182,Colombo"
   expect summary(text) == ["A 40 020182 2"] and Manifest.read(text).ship == ""
 }
 
 test "of two names the last counts, and of two deck tiers the first" {
-  manifest = Manifest.read("Ship: A\nDeck tier: 80\n{heading}Ship: B\nDeck tier: 72\nDeck tier: 9")
+  manifest =
+    Manifest.read("Ship: A\nDeck tier: 80\n{ports_line}Ship: B\nDeck tier: 72\nDeck tier: 9")
   expect manifest.ship == "B" and manifest.floors.deck_tier == 80
   expect manifest.skipped.map(skipped => skipped.reason) == [:second_deck_tier, :bad_deck_tier]
 }
@@ -349,17 +279,11 @@ test "a lower deck tier is only advised where it would make room for the box" {
   expect reasons("A,20,010178,Colombo\n{floor}") == [:below_floor(Slot.read("010178"), 80)]
 }
 
-test "an empty label may stand over the port order" {
-  text = "Ports:\nSingapore, Colombo\nA,40,020182,Colombo\nJeddah, Busan"
-  expect ports_of(text) == "Singapore|Colombo"
-  expect Manifest.read(text).skipped == [Skipped { line: 4, reason: :too_few_cells }]
-}
-
 test "no container's line is lost: it's read as written, a repeat, or reported" (
   boxes: List<(Slot, Bool)>,
 ) {
   lines = boxes.map(((slot, is_long)) => "A,{if is_long { 40 } else { 20 }},{slot.code()},Colombo")
-  manifest = Manifest.read(heading + lines.join("\n"))
+  manifest = Manifest.read(ports_line + lines.join("\n"))
   expect manifest.containers.size + manifest.repeats.size + manifest.skipped.size == boxes.size
   for box in manifest.containers { expect (box.slot, box.feet == 40) == boxes[box.line - 2] }
   for line in manifest.repeats { expect boxes[..line - 2].has(boxes[line - 2]) }
@@ -369,7 +293,7 @@ test "no container's line is lost: it's read as written, a repeat, or reported" 
 test "a repeat may be spelled differently, and adds to no count" {
   again =
     each("ä1,40,020182,Singapore", "Ä1;40HC;20182;SGSIN", "POD,Slot,Size,Box\nsin,020182,40',Ä1")
-  text = "{heading}Ä1,40,020182,Singapore\n{again}"
+  text = "{ports_line}Ä1,40,020182,Singapore\n{again}"
   manifest = Manifest.read(text)
   expect summary(text) == ["Ä1 40 020182 0"] and manifest.repeats == [text.lines().size]
   expect manifest.skipped == [] and manifest.padded_count == 0
@@ -377,13 +301,13 @@ test "a repeat may be spelled differently, and adds to no count" {
 
 test "a line that differs in its number, length, slot or port is another box" {
   other = each("B,40,020182,Oslo", "A,45,020182,Oslo", "A,40,020184,Oslo", "A,40,020182,Busan")
-  manifest = Manifest.read("{heading}A,40,020182,Oslo\n{other}")
+  manifest = Manifest.read("{ports_line}A,40,020182,Oslo\n{other}")
   expect manifest.containers.size == 2 and manifest.repeats == []
 }
 
 test "repeats don't fill a slot, and a full slot's boxes can still be repeated" {
   lines = List.filled_by(11, number => "A{number},40,020182,Colombo\n".repeat(2))
-  manifest = Manifest.read(heading + lines.join(""))
+  manifest = Manifest.read(ports_line + lines.join(""))
   expect manifest.containers.map(box => box.line) == List.filled_by(10, index => 2 * index + 2)
   expect manifest.repeats == List.filled_by(10, index => 2 * index + 3)
 
@@ -419,7 +343,7 @@ table Sample  | text: Str                      | fate: Fate {
 
 test "each line has its own fate, whatever is around it" (samples: List<Sample>) {
   ending = each("\n", "\r\n", "\r")
-  manifest = Manifest.read(heading + samples.map(sample => sample.text).join(ending))
+  manifest = Manifest.read(ports_line + samples.map(sample => sample.text).join(ending))
   var boxes = List<Size>(), repeats = List<Size>(), reported = List<Size>()
   for index, sample in samples {
     match sample.fate {
@@ -435,12 +359,10 @@ test "each line has its own fate, whatever is around it" (samples: List<Sample>)
 }
 
 test "no text makes the reader panic" (text: Text) {
-  _ = Manifest.read(heading + text)
+  _ = Manifest.read(ports_line + text)
   _ = Manifest.read(text) catch _ { return }
   _ = Manifest.read("Ports: Singapore, {text}")
 }
-
-const with_remarks = "Container,Length,Slot,POD,Remarks\n"
 
 test "a row with a mistake is reported for it, whatever its remark could be taken for" {
   remark = each("DG; 20 drums; 18500", "was; 40; 020186; x", "x;Box;Size;Slot;POD;y;z")
@@ -455,11 +377,7 @@ test "a typed line is read under column names that have another separator" {
     (with_remarks.replace(",", "\t"), "A,40,020182,Colombo\t\t\t\t"),
     ("Container Length Port Slot\n", "A, 40, Colombo, 020182"),
   )
-  expect summary(heading + names + line) == ["A 40 020182 2"]
-}
-
-fn reported(lines: Str) -> List<Size> {
-  Manifest.read(heading + lines).skipped.map(bad => bad.line)
+  expect summary(ports_line + names + line) == ["A 40 020182 2"]
 }
 
 test "a quoted cell may have line breaks wherever it is, with or without column names" {
@@ -471,7 +389,7 @@ test "a quoted cell may have line breaks wherever it is, with or without column 
     "\"Container\nnumber\"\tLength\tSlot\tPOD\nA\t40\t020182\tPort Klang",
     "\"# Checked, and\nsigned\";;;\nA,40,020182,Port Klang",
   )
-  expect summary(heading + lines) == ["A 40 020182 1"] and reported(lines) == []
+  expect summary(ports_line + lines) == ["A 40 020182 1"] and reported(lines) == []
 }
 
 test "a box that a quote takes in is reported, whatever its separator" {
@@ -482,7 +400,7 @@ test "a box that a quote takes in is reported, whatever its separator" {
     "X 40 020186 Colombo",
   )
   lines = "{each("\n", with_remarks)}A,40,020182,Colombo,\"was\n{box}\nB,40,020184,Colombo,12\""
-  expect summary(heading + lines) == ["A 40 020182 2"] and reported(lines) == [4, 5]
+  expect summary(ports_line + lines) == ["A 40 020182 2"] and reported(lines) == [4, 5]
 }
 
 // So is one under a line that has a mistake and an inch mark.
@@ -497,16 +415,13 @@ expect reported("Box,POD,Size,Slot\nShip: A,Colombo,40,\"020182\nx\"") == [3]
 test "a quote that's in a comment, in the middle of a cell or already closed takes nothing in" {
   first = each(`# sizes,"see below`, `Ship: Kota "Test`, `Vessel,"Kota;"`)
   lines = "{first}\nA,40,020182,Colombo,12\""
-  expect summary(heading + lines) == ["A 40 020182 2"] and reported(lines) == []
+  expect summary(ports_line + lines) == ["A 40 020182 2"] and reported(lines) == []
 }
-
-// Its later lines would be lost, so a port order with no label has to be on one line.
-expect Manifest.read("Singapore,\"Port\nKlang\",Colombo") fails NoPortOrder {}
 
 test "thousands of lines that each close a quote and open another are read at once" {
   set_time_limit(120s)
   line = each(`a","b;;`, `A;40;020182;Colombo;12","b`, `A,40,020182,Colombo,12";"b`)
-  manifest = Manifest.read(heading + each("", with_remarks) + "{line}\n".repeat(20_000))
+  manifest = Manifest.read(ports_line + each("", with_remarks) + "{line}\n".repeat(20_000))
   listed = manifest.containers.size + manifest.repeats.size + manifest.skipped.size
   expect listed == if line.starts_with("A") { 20_000 } else { 1 }
 }

@@ -171,19 +171,6 @@ test "the alert names five ports, and says how many more there are" {
   expect tab.is_visible("1 box has an unknown port, and is taken to stay aboard.")
 }
 
-test "a port's name isn't cut at its spaces, or at a comma inside its quotes" {
-  (order, first, destination, second) = each(
-    ("Ports: SGSIN, NHAVA SHEVA", "SGSIN", "Nhava Sheva", "NHAVA SHEVA"),
-    (`Ports: Singapore, "Portland, OR"`, "Singapore", `"Portland, OR"`, "Portland, OR"),
-  )
-  tab = open_whole_list([order, "A,40,020182,{first}", "B,40,020184,{destination}"])
-  expect ports(tab) == [first, second]
-    and notices(tab) == []
-    and table_column(tab, "Problem", of: "Problems") == []
-  tab.click("At {second}")
-  expect table_column(tab, "Container", of: "Coming off") == ["B"]
-}
-
 fn open_with_deck_tiers(second: Int) -> BrowserTab {
   open_whole_list([
     two_ports,
