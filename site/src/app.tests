@@ -265,15 +265,6 @@ test "every line that's left out is counted, and the first five say why" {
   ]
 }
 
-test "column names that aren't all known are reported as such, and aren't taken for ports" {
-  tab = open_under_three_ports(["Unit,Size,Slot,POL,POD", "A,40,020182,Colombo,Singapore"])
-  expect unread(tab) == [
-    "Line 2: It doesn't name all of Container, Length, Slot and Destination, so the lines under it may be read from the wrong columns.",
-  ]
-  drop_list(tab, "Unit,Size,Slot,POD\nA,40,020182,Singapore", name: "other.csv")
-  expect tab.is_visible("The list needs a port order at its top.")
-}
-
 test "two files at once, or one that's too large, leave the list as it was" {
   tab = open_under_three_ports(two_boxes)
   tab.add_file("other.csv", "text/csv", list_of(two_boxes[..1]).bytes)

@@ -1,19 +1,9 @@
 // An entry is what a spreadsheet saves as one row. The column names above it say how it's split.
 import csv
 import ./cells {
-  are_like_cargo, cells_of, is_chain, is_like_a_length, likeliest_separator, read_feet, run_length,
-  separators, slot_in, split_at,
+  are_like_cargo, cells_of, is_chain, likeliest_separator, run_length, separators, split_at,
 }
-
-// Where each field is among an entry's cells, what separates the names, and how many there are.
-pub data Columns {
-  number: Size = 0,
-  length: Size = 1,
-  slot: Size = 2,
-  destination: Size = 3,
-  separator: csv.Separator? = none,
-  count: Size = 4,
-}
+import ./columns { Columns, named_columns }
 
 // `content` has a space for each line break. There's no separator if it's split as a typed line is.
 pub data Entry { content: Text, line_count: Size, separator: csv.Separator?, cells: List<Text> }
@@ -38,7 +28,7 @@ pub fn Entry.read(lines: [Text], columns: Columns) -> Entry {
   if columns.separator is some(separator) {
     entry = split_by(lines, separator)
     if columns.box_in(entry.cells) is not none
-        or columns.is_full_row(entry.cells)
+        or is_full_row(entry.cells, columns)
         or is_chain(lines[..entry.line_count]) {
       return entry
     }
@@ -72,74 +62,11 @@ fn split_by(lines: [Text], separator: csv.Separator) -> Entry {
   Entry { content, line_count, separator, cells: split_at(content, separator) }
 }
 
-// The number, the length, the slot and the destination, if they make a box.
-pub fn Columns.box_in(self, cells: [Text]) -> List<Text>? {
-  claim (result is not none)
-    == (cells.get(@number) is some(number)
-      and not number.is_empty()
-      and cells.get(@length) is some(length)
-      and read_feet(length) is not none
-      and cells.get(@slot) is some(code)
-      and slot_in(code) is not none
-      and cells.get(@destination) is not none)
-  claim if result is some(box) {
-    box == [cells[@number], cells[@length], cells[@slot], cells[@destination]]
-  }
-
-  (number, length) = (try cells.get(@number), try cells.get(@length))
-  (code, destination) = (try cells.get(@slot), try cells.get(@destination))
-  if number.is_empty() or not is_like_a_length(length) or slot_in(code) is none { return none }
-  [number, length, code, destination]
-}
-
 // Whether there's a cell for each name, and no typed line in the four that count. If such a row has
 // a mistake, another separator could only make a box of its ignored cells.
-fn Columns.is_full_row(self, cells: [Text]) -> Bool {
-  cells.size == @count
-    and not [@number, @length, @slot, @destination].any(
+fn is_full_row(cells: [Text], columns: Columns) -> Bool {
+  cells.size == columns.count
+    and not [columns.number, columns.length, columns.slot, columns.destination].any(
       column => are_like_cargo(cells_of(cells[column]))
     )
-}
-
-// What each column may be called, with the best name first. A box leaves this ship at its port of
-// discharge, even if a sheet gives it a destination beyond that.
-const number_names: List<Text> = [
-  "container", "container number", "container no", "number", "box", "id",
-]
-
-const length_names: List<Text> = ["length", "size", "feet", "ft"]
-const slot_names: List<Text> = ["slot", "position", "stowage", "cell"]
-
-const port_column_names: List<Text> = [
-  "pod", "discharge port", "port of discharge", "destination", "port",
-]
-
-// Gives none unless the entry names all four columns.
-pub fn named_columns(entry: Entry) -> Columns? {
-  // Spaces set names apart in the same way whichever columns came before.
-  cells = if entry.separator is none { cells_of(entry.content) } else { entry.cells }
-  Columns {
-    number: try column_named(cells, number_names),
-    length: try column_named(cells, length_names),
-    slot: try column_named(cells, slot_names),
-    destination: try column_named(cells, port_column_names),
-    separator: entry.separator,
-    count: cells.size,
-  }
-}
-
-// Whether the line is plainly meant to name the columns, even if it doesn't name all four.
-pub fn is_like_column_names(cells: [Text]) -> Bool {
-  [number_names, length_names, slot_names, port_column_names].count(
-    names => column_named(cells, names) is not none
-  ) >= 2
-}
-
-fn column_named(cells: [Text], names: [Text]) -> Size? {
-  for name in names {
-    column = cells.find_where(cell => (cell.strip_suffix(".") else cell).equals_no_case_ascii(name))
-    if column is not none { return column }
-  }
-
-  none
 }

@@ -1,8 +1,9 @@
 // What each line of a list is.
 import unicode
 import ./cells { are_like_cargo, cells_of, is_like_a_length, is_like_a_slot, lines_of, read_feet }
+import ./columns { Columns, named_columns }
 import ./covers { CoverLine }
-import ./entry { Columns, Entry, named_columns }
+import ./entry { Entry }
 import ./floors { Floor }
 import ./label { after_label, has_colon_label, labeled }
 import ./port_order { port_names }

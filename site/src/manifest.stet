@@ -1,8 +1,8 @@
 // Reads a stowage list: a few heading lines, and then a line for each container.
 import unicode
 import ./cells { cells_of, lines_of, read_feet, read_slot, slot_in }
+import ./columns { Columns, is_like_column_names }
 import ./covers { Covers }
-import ./entry { Columns, is_like_column_names }
 import ./floors { Floor, Floors }
 import ./line {
   Line, box_on, columns_before, gives_box, has_length_and_slot, is_remark, read_lines,

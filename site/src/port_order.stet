@@ -1,7 +1,7 @@
 // Reads the ports' names from the line that gives their order.
 import unicode
 import ./cells { cells_of, undoubled }
-import ./entry { is_like_column_names }
+import ./columns { is_like_column_names }
 import ./line { has_length_and_slot }
 import ./route { is_locode }
 
