@@ -1,7 +1,7 @@
 // Splits a list into lines and cells, whether it came from a spreadsheet or was typed.
 import csv
 import unicode
-import ./slot { Slot, SlotError, is_slot_code }
+import ./listed_box { are_like_cargo }
 
 // Some spreadsheets end their lines with a bare CR.
 pub fn lines_of(text: Str) -> List<Text> {
@@ -100,41 +100,4 @@ fn spaced_cells(line: Str, port_column: Size) -> List<Text> {
   start = min(port_column, 3)
   end = start + words.size - 3
   words[..start] + [words[start..end].join(" ")] + words[end..]
-}
-
-pub fn are_like_cargo(cells: [Text]) -> Bool {
-  cells.any(cell => is_like_a_length(cell)) and cells.any(cell => is_like_a_slot(cell))
-}
-
-pub fn is_like_a_slot(cell: Str) -> Bool {
-  cell.size is 5 | 6 and cell.bytes.all(byte => byte.is_digit())
-}
-
-pub fn is_like_a_length(cell: Str) -> Bool { read_feet(cell) is not none }
-
-// Reads 20, 40', 40 ft or 40HC. A 45-footer stands in a forty-foot slot.
-pub fn read_feet(length: Str) -> Int? {
-  claim every feet in [20, 40, 45] {
-    (result == feet)
-      == (length.starts_with("{feet}") and not length.bytes[2..].any(byte => byte is '0'..='9'))
-  }
-
-  claim result is none | some(20 | 40 | 45)
-
-  if length.size < 2 or length.bytes[2..].any(byte => byte.is_digit()) { return none }
-  [20, 40, 45].first_where(feet => length.starts_with("{feet}"))
-}
-
-// A spreadsheet drops the leading zero of a slot in the first nine bays.
-pub fn read_slot(code: Str) -> Slot fails SlotError {
-  spec whole = if code.size == 5 { "0".bytes + code.bytes } else { code.bytes }
-  claim succeeds == is_slot_code(whole)
-  claim if succeeds { result.has_code(whole) }
-
-  if code.size != 5 { return Slot.read(code) }
-  Slot.read("0{code}") catch _ { fail SlotError.not_six_digits }
-}
-
-pub fn slot_in(code: Str) -> Slot? {
-  read_slot(code) catch _ { return none }
 }

@@ -1,6 +1,6 @@
 // The column names, which say where a box's four cells are in each entry under them.
 import csv
-import ./cells { cells_of, is_like_a_length, read_feet, slot_in }
+import ./cells { cells_of }
 import ./entry { Entry }
 
 // Where each field is among an entry's cells, what separates the names, and how many there are.
@@ -54,24 +54,4 @@ fn column_named(cells: [Text], names: [Text]) -> Size? {
   }
 
   none
-}
-
-// The number, the length, the slot and the destination, if they make a box.
-pub fn Columns.box_in(self, cells: [Text]) -> List<Text>? {
-  claim (result is not none)
-    == (cells.get(@number) is some(number)
-      and not number.is_empty()
-      and cells.get(@length) is some(length)
-      and read_feet(length) is not none
-      and cells.get(@slot) is some(code)
-      and slot_in(code) is not none
-      and cells.get(@destination) is not none)
-  claim if result is some(box) {
-    box == [cells[@number], cells[@length], cells[@slot], cells[@destination]]
-  }
-
-  (number, length) = (try cells.get(@number), try cells.get(@length))
-  (code, destination) = (try cells.get(@slot), try cells.get(@destination))
-  if number.is_empty() or not is_like_a_length(length) or slot_in(code) is none { return none }
-  [number, length, code, destination]
 }

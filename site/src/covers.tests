@@ -1,5 +1,5 @@
 import ./helpers { SmallBay, SmallRow, at, plan_of }
-import ./manifest { Reason }
+import ./skipped { Reason }
 
 // The bay of each cover, and why any line was left out.
 fn read(lines: [Str]) -> (List<Bay>, List<Reason>) {

@@ -5,8 +5,9 @@ import widgets/dialog
 import ./cells { lines_of }
 import ./desk
 import ./intake
-import ./manifest { Manifest, Skipped }
+import ./manifest { Manifest }
 import ./plan { sample_list }
+import ./skipped { Skipped }
 import ./unknown_ports { UnknownPort, unknown_ports }
 import ./wording { skip_reason }
 

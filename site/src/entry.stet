@@ -1,9 +1,8 @@
 // An entry is what a spreadsheet saves as one row. The column names above it say how it's split.
 import csv
-import ./cells {
-  are_like_cargo, cells_of, is_chain, likeliest_separator, run_length, separators, split_at,
-}
+import ./cells { cells_of, is_chain, likeliest_separator, run_length, separators, split_at }
 import ./columns { Columns, named_columns }
+import ./listed_box { are_like_cargo, box_in }
 
 // `content` has a space for each line break. There's no separator if it's split as a typed line is.
 pub data Entry { content: Text, line_count: Size, separator: csv.Separator?, cells: List<Text> }
@@ -27,7 +26,7 @@ pub fn Entry.read(lines: [Text], columns: Columns) -> Entry {
   // again, and a long one would freeze the page.
   if columns.separator is some(separator) {
     entry = split_by(lines, separator)
-    if columns.box_in(entry.cells) is not none
+    if box_in(entry.cells, columns) is not none
         or is_full_row(entry.cells, columns)
         or is_chain(lines[..entry.line_count]) {
       return entry

@@ -1,6 +1,7 @@
 import ./covers { Covers }
-import ./manifest { Manifest, Reason }
+import ./manifest { Manifest }
 import ./plan { Plan }
+import ./skipped { Reason }
 import ./slot { Slot }
 import ./stow { Container, Stow }
 

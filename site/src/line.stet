@@ -1,11 +1,14 @@
 // What each line of a list is.
 import unicode
-import ./cells { are_like_cargo, cells_of, is_like_a_length, is_like_a_slot, lines_of, read_feet }
+import ./cells { cells_of, lines_of }
 import ./columns { Columns, named_columns }
 import ./covers { CoverLine }
 import ./entry { Entry }
 import ./floors { Floor }
 import ./label { after_label, has_colon_label, labeled }
+import ./listed_box {
+  ListedBox, are_like_cargo, box_in, is_like_a_length, is_like_a_slot, read_feet,
+}
 import ./port_order { port_names }
 import ./slot { Bay, Row, Tier, all_rows, lowest_deck_tier }
 
@@ -36,7 +39,7 @@ pub fn read_lines(text: Str) -> List<Line> {
     entry = Entry.read(contents[start..], columns)
     line = Line.read(contents[start], entry)
     if line is :columns(named) { columns = named }
-    own_box = if line is :cargo(_) { columns.box_in(entry.cells) } else { none }
+    own_box = if line is :cargo(_) { box_in(entry.cells, columns) } else { none }
     lines.push(line)
     lines.append(taken_in(contents[start + 1..start + entry.line_count], start, own_box, columns))
     prove every index in 0..=start {
@@ -55,7 +58,7 @@ pub fn read_lines(text: Str) -> List<Line> {
 
 // The lines that a quote takes in. The last may well give the entry's own box, if the quoted cell
 // is in the first column.
-fn taken_in(contents: [Text], start: Size, own_box: List<Text>?, columns: Columns) -> List<Line> {
+fn taken_in(contents: [Text], start: Size, own_box: ListedBox?, columns: Columns) -> List<Line> {
   claim result.size == contents.size
   claim every at, line in result {
     line is :taken_in(from, hides_box)
@@ -76,8 +79,8 @@ fn taken_in(contents: [Text], start: Size, own_box: List<Text>?, columns: Column
 }
 
 // The box that a line would be by itself.
-pub fn box_on(content: Text, columns: Columns) -> List<Text>? {
-  if is_passed_over(content) { none } else { columns.box_in(Entry.read([content], columns).cells) }
+pub fn box_on(content: Text, columns: Columns) -> ListedBox? {
+  if is_passed_over(content) { none } else { box_in(Entry.read([content], columns).cells, columns) }
 }
 
 // A line starts an entry or is inside one. If it's inside, and would by itself be a box, then it's
@@ -94,11 +97,10 @@ pub spec fn is_reading_at(lines: [Line], contents: [Text], index: Int) -> Bool {
   }
 }
 
-pub spec fn gives_box(lines: [Line], index: Int, box: [Text]) -> Bool {
+pub spec fn gives_box(lines: [Line], index: Int, box: ListedBox) -> Bool {
   lines[index] is :cargo(entry)
     and entry.line_count > 1
-    and columns_before(lines, index).box_in(entry.cells) is some(given)
-    and given == box
+    and box_in(entry.cells, columns_before(lines, index)) == box
 }
 
 proof fn later_lines_change_no_columns(before: [Line], after: [Line], index: Int) {

@@ -1,15 +1,17 @@
 // Reads a stowage list: a few heading lines, and then a line for each container.
 import unicode
-import ./cells { cells_of, lines_of, read_feet, read_slot, slot_in }
+import ./cells { cells_of, lines_of }
 import ./columns { Columns, is_like_column_names }
 import ./covers { Covers }
 import ./floors { Floor, Floors }
 import ./line {
   Line, box_on, columns_before, gives_box, has_length_and_slot, is_remark, read_lines,
 }
+import ./listed_box { ListedBox, padded_slot, read_feet }
 import ./port_order { unlabeled_ports }
 import ./route { Route, is_same_port, is_singapore, key_for, means_singapore }
-import ./slot { Slot, SlotError, Tier }
+import ./skipped { Reason, Skipped }
+import ./slot { Slot, Tier }
 import ./stow { Container }
 
 const usual_deck_tier = 82
@@ -39,25 +41,6 @@ pub type Manifest {
   claim every later in 0..@containers.size {
     every earlier in 0..later { not is_same_box(@containers[earlier], @containers[later]) }
   }
-
-pub data Skipped { line: Size, reason: Reason }
-
-pub type Reason =
-  | too_few_cells
-  | no_number
-  | bad_length(Text)
-  | bad_slot(Text, SlotError)
-  | below_deck_tier(Tier, deck_tier: Tier)
-  | below_floor(Slot, floor: Tier)
-  | crowded(Slot)
-  | unclear_columns
-  | bad_deck_tier
-  | second_deck_tier
-  | bad_floor
-  | bad_cover
-  | overlapping_covers
-  | second_port_order
-  | in_quotes(of_line: Size)
 
 pub type NoPortOrder {}
 
@@ -333,13 +316,7 @@ fn Manifest.add(
       and @containers == old @containers + [added]
   }
 
-  number = cells.get(columns.number) else fail Reason.too_few_cells
-  length = cells.get(columns.length) else fail Reason.too_few_cells
-  code = cells.get(columns.slot) else fail Reason.too_few_cells
-  destination = cells.get(columns.destination) else fail Reason.too_few_cells
-  if number.is_empty() { fail Reason.no_number }
-  feet = read_feet(length) else fail Reason.bad_length(length)
-  slot = read_slot(code) catch error { fail Reason.bad_slot(code, error) }
+  ListedBox { number, code, destination, feet, slot, .. } = ListedBox.read(cells, columns)
   floor = @floors.under(slot)
   if slot.tier < floor {
     if @floors.is_given_above(slot) { fail Reason.below_floor(slot, floor) }
@@ -428,7 +405,7 @@ spec fn is_as_written(container: Container, cells: [Text], columns: Columns) -> 
     and cells.get(columns.length) is some(length)
     and read_feet(length) == container.feet
     and cells.get(columns.slot) is some(code)
-    and slot_in(code) == container.slot
+    and padded_slot(code) == container.slot
 }
 
 // The line gives a container that was read further up.
@@ -448,7 +425,7 @@ spec fn is_box_in(cells: [Text], columns: Columns, container: Container) -> Bool
     and cells.get(columns.length) is some(length)
     and read_feet(length) == container.feet
     and cells.get(columns.slot) is some(code)
-    and slot_in(code) == container.slot
+    and padded_slot(code) == container.slot
 }
 
 // A line that has all that a container needs is only left out if its slot has ten other boxes.
@@ -465,7 +442,7 @@ spec fn slot_if_valid(cells: [Text], columns: Columns, floors: Floors) -> Slot? 
   }
 
   if read_feet(try cells.get(columns.length)) is none { return none }
-  slot = try slot_in(try cells.get(columns.slot))
+  slot = try padded_slot(try cells.get(columns.slot))
   if floors.is_below(slot) { none } else { slot }
 }
 

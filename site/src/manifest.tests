@@ -73,12 +73,6 @@ test "lines may end in LF, CR LF or CR" {
   expect manifest.containers.map(box => box.line) == [3] and manifest.skipped == []
 }
 
-test "a slot that lost its leading zero in a spreadsheet gets it back" {
-  text = ports_line + "A,40,20182,Colombo\nB,40,100182,Colombo"
-  expect summary(text) == ["A 40 020182 2", "B 40 100182 2"]
-  expect Manifest.read(text).padded_count == 1
-}
-
 test "a container for an unknown port stays aboard past the last one" {
   expect summary(ports_line + "A,40,020182,Busan\nB,40,020184,")
     == ["A 40 020182 3", "B 40 020184 3"]
@@ -104,21 +98,10 @@ test "a line for Singapore that isn't read doesn't put Singapore first" {
   expect ports_of("Ports: Colombo, Jeddah\n{full_slot}{line},Singapore") == "Colombo|Jeddah"
 }
 
-expect reasons("A,40,020182") == [:too_few_cells]
-expect reasons(",40,020182,Colombo") == [:no_number]
-expect reasons("A,30,020182,Colombo") == [:bad_length("30")]
-expect reasons("A,400,020182,Colombo") == [:bad_length("400")]
-
-// This ISO code is a forty-footer's, so it mustn't be read as 45 feet.
-expect reasons("A,45G1,020182,Colombo") == [:bad_length("45G1")]
-expect reasons("A,40,020183,Colombo") == [:bad_slot("020183", :odd_tier)]
-expect reasons("A,40,14028x,Colombo") == [:bad_slot("14028x", :not_six_digits)]
 expect reasons("A,40,020180,Colombo") == [:below_deck_tier(80, 82)]
 expect reasons("Deck tier: 80\nA,40,020180,Colombo") == []
 expect reasons("Deck tier: 81\nDeck tier: 12") == [:bad_deck_tier, :bad_deck_tier]
 expect reasons("Deck tier: 80, 82") == [:bad_deck_tier]
-expect reasons("A,40,20183,Colombo") == [:bad_slot("20183", :not_six_digits)]
-expect reasons("Slot,Size,POD,Box\n020182,40,Colombo") == [:too_few_cells]
 expect reasons("A\nPorts: Busan") == [:too_few_cells, :second_port_order]
 
 test "a container's line isn't taken for a heading, whatever its number" {

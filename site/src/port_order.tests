@@ -1,7 +1,8 @@
 // How a port order may be written, quotes and all. What the ship makes of it is in route.tests.
 import test_tabs
 import ./helpers { ports_of }
-import ./manifest { Manifest, NoPortOrder, Skipped }
+import ./manifest { Manifest, NoPortOrder }
+import ./skipped { Skipped }
 import ./steps { notices, open_whole_list, ports, table_column }
 
 test "the port order may be written in several ways" {

@@ -14,7 +14,7 @@ pub fn matches_for(stow: Stow, typed: Str) -> List<Match> {
   wanted = squeezed(typed)
   var matches = List<Match>()
   if wanted.is_empty() { return matches }
-  if slot_in(wanted) is some(slot) { matches.push(:code(slot)) }
+  if six_digit_slot(wanted) is some(slot) { matches.push(:code(slot)) }
   exact = stow.containers.find_where(container => squeezed(container.number) == wanted)
   if exact is some(id) { matches.push(:container(id)) }
   for id, container in stow.containers {
@@ -38,7 +38,8 @@ pub fn why_no_match(typed: Str) -> Text {
   "No container has that in its number."
 }
 
-fn slot_in(code: Str) -> Slot? {
+// Unlike a list's, a typed code gets no leading zero, since five digits may be the start of six.
+fn six_digit_slot(code: Str) -> Slot? {
   Slot.read(code) catch _ { return none }
 }
 

@@ -3,9 +3,10 @@ import ./covers { Cover }
 import ./faults { Fault }
 import ./floors { Floors }
 import ./lifts { Dig }
-import ./manifest { Reason, most_in_one_slot }
+import ./manifest { most_in_one_slot }
 import ./plan { Call, Plan }
 import ./reports { Totals }
+import ./skipped { Reason }
 import ./slot { Bay, Row, Slot, SlotError, Tier, all_rows, lowest_deck_tier }
 import ./support { Support }
 
