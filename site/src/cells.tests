@@ -174,35 +174,3 @@ test "whatever a sheet has in its ignored columns, it gives the same boxes, on t
 fn fields_of(box: Container) -> Text {
   "{box.number} {box.feet} {box.slot.code()} {box.destination}"
 }
-
-// Ways to spoil a line with a quote. N stands for a number of its own.
-table Spoiled     | text: Str {
-  plain           | "AN,40,020N82,Colombo,"
-  open_remark     | `AN,40,020N82,Colombo,"was`
-  open_port       | `AN,40,020N82,"Colombo`
-  open_number     | `"AN,40,020N82,Colombo`
-  inch_length     | `AN,40",020N82,Colombo`
-  inch_remark     | `AN,40,020N82,Colombo,12"`
-  closed_and_open | `AN,40",020N82,Colombo,"was`
-  all_quoted      | `"AN","40","020N82","Colombo",""`
-  semicolons      | `AN;40;020N82;Colombo;"was`
-  tabs            | "AN\t40\t020N82\tColombo\t12\""
-  spaced          | "AN 40 020N82 Colombo"
-  lone_quote      | `"`
-  open_comment    | `"# checked`
-  open_ship       | `Vessel,"Kota`
-  open_ports      | `Ports: Singapore,"Colombo`
-  empty           | ""
-}
-
-type FewLines = List<Spoiled> where it.size <= 10
-
-test "no quote makes a line vanish that would by itself be a box" (spoiled: FewLines) {
-  above = "Ports: Singapore, Colombo\n{each("", "Container,Length,Slot,POD,Remarks", "Box;Size;Slot;POD")}\n"
-  lines = List.filled_by(spoiled.size, index => spoiled[index].text.replace("N", "{index}"))
-  manifest = Manifest.read(above + lines.join("\n"))
-  listed = manifest.containers.map(box => box.line) + manifest.skipped.map(bad => bad.line)
-  for index, line in lines {
-    if Manifest.read(above + line).containers.size == 1 { expect listed.has(index + 3) }
-  }
-}

@@ -1,8 +1,9 @@
 // An entry is what a spreadsheet saves as one row. The column names above it say how it's split.
 import csv
-import ./cells { cells_of, is_chain, likeliest_separator, run_length, separators, split_at }
+import ./cells { cells_of, likeliest_separator, separators, split_at }
 import ./columns { Columns, named_columns }
 import ./listed_box { are_like_cargo, box_in }
+import ./quotes { is_chain, run_length }
 
 // `content` has a space for each line break. There's no separator if it's split as a typed line is.
 pub data Entry { content: Text, line_count: Size, separator: csv.Separator?, cells: List<Text> }

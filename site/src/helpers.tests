@@ -48,6 +48,9 @@ pub fn small_stow(boxes: [SmallBox], cover_lines: Str = "") -> Stow {
 
 pub const two_ports = "Ports: Singapore, Colombo"
 
+// The top of a sheet whose last column is ignored, down to its first box.
+pub const sheet_top = "Container,Length,Slot,Destination,Remarks\nA,40,020182,Singapore,"
+
 // A plan for these lines, on a ship that calls at Singapore, Colombo and Jeddah.
 pub fn plan_of(lines: [Str]) -> Plan {
   Plan(Manifest.read(list_of(lines)) catch _ { panic("the list has its ports") })

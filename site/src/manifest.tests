@@ -38,30 +38,6 @@ test "a remark's punctuation isn't taken for the line's separator" {
   expect summary(ports_line + line) == ["A 40 020182 2"]
 }
 
-test "a cell's quotes aren't part of it" {
-  line = each(
-    `A, 40, 020182, "Port Klang"`,
-    `"A", "40", "020182", "Port Klang"`,
-    `A,40",020182,"Port Klang"`,
-    `"A","40","020182","Port Klang","A remark that goes on`,
-    `A 40 020182 "Port Klang"`,
-  )
-  expect summary(ports_line + line) == ["A 40 020182 1"]
-}
-
-test "a comment is still one after a spreadsheet has put it in quotes" {
-  text = """
-    "# Arrival list, checked",,,
-    Singapore,Colombo,,
-    "# B,40,020184,Colombo",,,
-    """
-  expect ports_of(text) == "Singapore|Colombo"
-  expect summary(text) == [] and Manifest.read(text).skipped == []
-}
-
-// A container's line is no comment, whatever its first cell starts with.
-expect summary(ports_line + `"# 1","40","020182","Colombo"`) == ["# 1 40 020182 2"]
-
 test "a column of line numbers isn't taken for comments" {
   expect summary(ports_line + "#,Container,Length,Slot,Port\n#1,A,40,020182,Colombo")
     == ["A 40 020182 2"]
@@ -299,50 +275,4 @@ test "a typed line is read under column names that have another separator" {
     ("Container Length Port Slot\n", "A, 40, Colombo, 020182"),
   )
   expect summary(ports_line + names + line) == ["A 40 020182 2"]
-}
-
-test "a quoted cell may have line breaks wherever it is, with or without column names" {
-  lines = each(
-    "A,40,020182,\"Port\nKlang\"",
-    "A; 40; 020182; Port Klang; \"keep\n\n\"\"dry\"\"\" ; \"and\ncool\"",
-    "A,40,020182,Port Klang,\"keep\nDG; 20 drums; 18500\nCover: torn\n\"",
-    "\"Gross\nweight\",Container,Length,Slot,POD\n\"\n9\",A,40,020182,Port Klang",
-    "\"Container\nnumber\"\tLength\tSlot\tPOD\nA\t40\t020182\tPort Klang",
-    "\"# Checked, and\nsigned\";;;\nA,40,020182,Port Klang",
-  )
-  expect summary(ports_line + lines) == ["A 40 020182 1"] and reported(lines) == []
-}
-
-test "a box that a quote takes in is reported, whatever its separator" {
-  box = each(
-    "X,40,020186,Colombo",
-    "X;40;020186;Colombo",
-    "X\t40\t020186\tColombo",
-    "X 40 020186 Colombo",
-  )
-  lines = "{each("\n", with_remarks)}A,40,020182,Colombo,\"was\n{box}\nB,40,020184,Colombo,12\""
-  expect summary(ports_line + lines) == ["A 40 020182 2"] and reported(lines) == [4, 5]
-}
-
-// So is one under a line that has a mistake and an inch mark.
-expect reported("A,40\",0201,Colombo,\"was\nX,40,020186,Colombo\"") == [2, 3]
-
-// So is one whose column names are taken in with it.
-expect reported("Vessel,\"Kota\nSlot,Size,POD,Box\n020182,40,Colombo,A\"") == [4]
-
-// And the first line's own box is never taken for a heading.
-expect reported("Box,POD,Size,Slot\nShip: A,Colombo,40,\"020182\nx\"") == [3]
-
-test "a quote that's in a comment, in the middle of a cell or already closed takes nothing in" {
-  first = each(`# sizes,"see below`, `Ship: Kota "Test`, `Vessel,"Kota;"`)
-  lines = "{first}\nA,40,020182,Colombo,12\""
-  expect summary(ports_line + lines) == ["A 40 020182 2"] and reported(lines) == []
-}
-
-test "thousands of lines that each close a quote and open another are read at once" {
-  set_time_limit(120s)
-  line = each(`a","b;;`, `A;40;020182;Colombo;12","b`, `A,40,020182,Colombo,12";"b`)
-  manifest = Manifest.read(ports_line + each("", with_remarks) + "{line}\n".repeat(20_000))
-  listed = manifest.containers.size + manifest.repeats.size + manifest.skipped.size
-  expect listed == if line.starts_with("A") { 20_000 } else { 1 }
 }

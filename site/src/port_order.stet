@@ -1,8 +1,9 @@
 // Reads the ports' names from the line that gives their order.
 import unicode
-import ./cells { cells_of, undoubled }
+import ./cells { cells_of }
 import ./columns { is_like_column_names }
 import ./line { has_length_and_slot }
+import ./quotes { undoubled }
 import ./route { is_locode }
 
 const port_separators: List<Text> = [",", ";", "\t", "->", "→", ">"]

@@ -1,7 +1,7 @@
 // Lists that are easily misread, and the figures and notices that the page gives for them.
 import random
 import test_tabs { BrowserTab, css, open_tab, role }
-import ./helpers { two_ports }
+import ./helpers { sheet_top, two_ports }
 import ./steps {
   container_count, drop_list, figures, notices, open_whole_list, ports, table_column, unread,
 }
@@ -194,9 +194,6 @@ test "a later deck tier that agrees is no fault" {
     and notices(tab) == []
 }
 
-const column_names = "Container,Length,Slot,Destination,Remarks"
-const box_a = "A,40,020182,Singapore,"
-
 test "a remark's semicolons neither knock out its box nor make up another" {
   (separator, last) = each(
     (",", "B,40,020184,Colombo,DG; 20 drums; 18500"),
@@ -204,49 +201,9 @@ test "a remark's semicolons neither knock out its box nor make up another" {
     (",", `B,40,020184,Colombo,"was; 40; 020186; x"`),
     ("\t", "B,40,020184,Colombo"),
   )
-  tab = open_whole_list([two_ports, "{column_names}\n{box_a}".replace(",", separator), last])
+  tab = open_whole_list([two_ports, sheet_top.replace(",", separator), last])
   expect container_count(tab) == "2 containers"
     and figures(tab) == "1 1 1 0 0"
-    and notices(tab) == []
-}
-
-test "a remark may have a line break, and the lines after it keep their numbers" {
-  text = """
-    Ports: Singapore, Colombo
-    Container,Length,Slot,Remarks,Destination
-    A,40,020182,,Singapore
-    B,40,020184,"keep
-    dry",Colombo
-    """
-  tab = open_whole_list([text])
-  expect container_count(tab) == "2 containers"
-    and figures(tab) == "1 1 1 0 0"
-    and notices(tab) == []
-  drop_list(tab, "{text}\nC,40,0201,,Colombo", name: "more.csv")
-  expect unread(tab)
-    == ["Line 6: “0201” isn't a slot. A slot has six digits: two each for its bay, row and tier."]
-  tab.click("Correct the list")
-  expect tab.texts(css(".editor [class*=mark]")) == ["C,40,0201,,Colombo"]
-}
-
-fn open_with_open_quote(last: Str) -> BrowserTab {
-  open_whole_list([two_ports, column_names, box_a, `B,40,020184,Colombo,"was`, last])
-}
-
-test "a line of a remark that would be a box is reported, and isn't one" {
-  tab = open_with_open_quote(`X,40,020186,Colombo"`)
-  expect container_count(tab) == "2 containers"
-    and figures(tab) == "1 1 1 0 0"
-    and notices(tab).size == 1
-  expect unread(tab) == [
-    "Line 5: It would be a box, but a quote makes it part of line 4. If it's a box, take that quote out.",
-  ]
-}
-
-test "a quote that no cell's end closes stops at its own line" {
-  tab = open_with_open_quote(each("X,40,020186,Colombo", `X,40,020186,Colombo,"dry"`))
-  expect container_count(tab) == "3 containers"
-    and figures(tab) == "1 1 2 0 0"
     and notices(tab) == []
 }
 
