@@ -1,7 +1,6 @@
 // The column names, which say where a box's four cells are in each entry under them.
 import csv
-import ./cells { cells_of }
-import ./entry { Entry }
+import ./entry { Entry, typed_cells }
 
 // Where each field is among an entry's cells, what separates the names, and how many there are.
 pub data Columns {
@@ -29,7 +28,7 @@ const port_column_names: List<Text> = [
 // Gives none unless the entry names all four columns.
 pub fn named_columns(entry: Entry) -> Columns? {
   // Spaces set names apart in the same way whichever columns came before.
-  cells = if entry.separator is none { cells_of(entry.content) } else { entry.cells }
+  cells = if entry.separator is none { typed_cells(entry.text) } else { entry.cells }
   Columns {
     number: try column_named(cells, number_names),
     length: try column_named(cells, length_names),

@@ -1,11 +1,11 @@
 // The label that a heading starts with, such as "Ship:", and what follows it.
 import unicode
-import ./cells { likeliest_separator }
+
+const label_ends = ascii_set(":,;\t")
 
 // Whether the line's first cell has a colon, as in "Ship: Kota Test".
 pub fn has_colon_label(line: Str) -> Bool {
-  (label, rest) = line.cut(':')
-  rest is not none and likeliest_separator(label) is none
+  line.bytes.find_in(label_ends) is some(end) and line[end] == ':'
 }
 
 // A line such as "Ship: Kota Test, 012E" is a label, given in lower case, and its values. They
@@ -17,8 +17,6 @@ pub fn labeled(line: Str) -> (Text, List<Text>) {
   values = "{rest else ""},{others else ""}".split(',').map(value => Text(unicode.trim(value)))
   (unicode.name_key(label), values.filter(value => not value.is_empty()))
 }
-
-const label_ends = ascii_set(":,;\t")
 
 // The rest of a line. If the label is inside a cell's quotes, they're opened again.
 pub fn after_label(line: Str) -> Text {

@@ -1,9 +1,9 @@
 // What each line of a list is.
 import unicode
-import ./cells { cells_of, lines_of }
+import ./cells { lines_of }
 import ./columns { Columns, named_columns }
 import ./covers { CoverLine }
-import ./entry { Entry }
+import ./entry { Entry, typed_cells }
 import ./floors { Floor }
 import ./label { after_label, has_colon_label, labeled }
 import ./listed_box {
@@ -130,13 +130,13 @@ pub spec fn columns_before(lines: [Line], index: Int) -> Columns {
 // Only a comment or an empty line is a remark, and only a line that says so is a heading. Finding
 // the cells and the label, and reading a heading's values, are only tested.
 pub spec fn is_reading_of(line: Line, first: Str, entry: Entry) -> Bool {
-  if has_length_and_slot(cells_of(first)) and not is_remark(first) {
+  if has_length_and_slot(typed_cells(first)) and not is_remark(first) {
     return line is :cargo(kept) and kept == entry
   }
 
-  content = entry.content
+  content = entry.text
   if is_remark(content) { return line is :remark }
-  if has_length_and_slot(cells_of(content)) and line is not :cargo(_) { return false }
+  if has_length_and_slot(typed_cells(content)) and line is not :cargo(_) { return false }
   match line {
     :remark | :taken_in(_, _) => false
     :cargo(kept) => kept == entry
@@ -165,19 +165,19 @@ pub spec fn has_length_and_slot(cells: [Text]) -> Bool {
 
 // Reads the line that an entry starts on.
 fn Line.read(first: Str, entry: Entry) -> Line {
-  proved require if entry.line_count <= 1 { entry.content == first }
+  proved require if entry.line_count <= 1 { entry.text == first }
   claim is_reading_of(result, first, entry)
 
   // No quote turns a container's line into a heading.
-  if entry.line_count > 1 and are_like_cargo(cells_of(first)) and not is_passed_over(first) {
+  if entry.line_count > 1 and are_like_cargo(typed_cells(first)) and not is_passed_over(first) {
     return :cargo(entry)
   }
 
-  content = entry.content
+  content = entry.text
   if is_passed_over(content) { return :remark }
 
   // A container's number may be any word, even one of the labels below.
-  cells = cells_of(content)
+  cells = typed_cells(content)
   has_length = cells.any(cell => is_like_a_length(cell))
   has_slot = cells.any(cell => is_like_a_slot(cell))
   if has_length and has_slot { return :cargo(entry) }

@@ -1,8 +1,9 @@
 // Reads a stowage list: a few heading lines, and then a line for each container.
 import unicode
-import ./cells { cells_of, lines_of }
+import ./cells { lines_of }
 import ./columns { Columns, is_like_column_names }
 import ./covers { Covers }
+import ./entry { typed_cells }
 import ./floors { Floor, Floors }
 import ./line {
   Line, box_on, columns_before, gives_box, has_length_and_slot, is_remark, read_lines,
@@ -83,7 +84,7 @@ pub fn Manifest.read(text: Str) -> Manifest {
   // No box goes without notice: a line with a length and a slot is never taken for a heading.
   claim if succeeds {
     every index, content in contents {
-      if has_length_and_slot(cells_of(content)) and not is_remark(content) {
+      if has_length_and_slot(typed_cells(content)) and not is_remark(content) {
         result.times_listed(index + 1) == 1 or lines[index] is :taken_in(_, _)
       }
     }
@@ -225,7 +226,7 @@ fn port_order_in(contents: [Text], lines: [Line]) -> PortOrder? {
     order.at < lines.size and not order.names.is_empty() and match lines[order.at] {
       :ports(names) => names == order.names
       :cargo(entry) =>
-        entry.line_count <= 1 and not has_length_and_slot(cells_of(contents[order.at]))
+        entry.line_count <= 1 and not has_length_and_slot(typed_cells(contents[order.at]))
       else => false
     }
   }

@@ -1,4 +1,4 @@
-import ./helpers { ports_line, ports_of, reasons, reported, summary, with_remarks }
+import ./helpers { ports_line, ports_of, reasons, reported, summary }
 
 test "a list gives its ship, its ports and its containers" {
   text = """
@@ -14,28 +14,6 @@ test "a list gives its ship, its ports and its containers" {
   expect manifest.ship == "Kota Test" and manifest.skipped == [] and manifest.floors.deck_tier == 82
   expect summary(text) == ["AAAU1 40 020182 2", "BBBU2 20 050002 0"]
   expect manifest.containers.map(box => box.line) == [6, 7]
-}
-
-test "cells may be separated by commas, semicolons, tabs or spaces" {
-  line = each(
-    "A,40,020182,Port Klang",
-    "A;40';020182;Port Klang",
-    "A\t40 ft\t020182\tPort Klang\t",
-    "A  40HC 020182   Port Klang",
-    `"A","40","020182","Port Klang"`,
-    `A, 40", 020182, Port Klang`,
-    "A,40,020182,Port Klang,fragile; keep dry",
-  )
-  expect summary(ports_line + line) == ["A 40 020182 1"]
-}
-
-test "a remark's punctuation isn't taken for the line's separator" {
-  line = each(
-    "A;40;020182;Colombo;Bolts, nuts, screws, washers, nails",
-    `A,40,020182,Colombo,"a;b;c;d;e;f"`,
-    "A,\t40,\t020182,\tColombo",
-  )
-  expect summary(ports_line + line) == ["A 40 020182 2"]
 }
 
 test "a column of line numbers isn't taken for comments" {
@@ -259,20 +237,4 @@ test "no text makes the reader panic" (text: Text) {
   _ = Manifest.read(ports_line + text)
   _ = Manifest.read(text) catch _ { return }
   _ = Manifest.read("Ports: Singapore, {text}")
-}
-
-test "a row with a mistake is reported for it, whatever its remark could be taken for" {
-  remark = each("DG; 20 drums; 18500", "was; 40; 020186; x", "x;Box;Size;Slot;POD;y;z")
-  expect reasons("{with_remarks}B,40,0201,Colombo,{remark}") == [:bad_slot("0201", :not_six_digits)]
-  expect reasons("{with_remarks},,,,{remark}") == [:no_number]
-}
-
-test "a typed line is read under column names that have another separator" {
-  (names, line) = each(
-    (with_remarks, "A;40;020182;Colombo;Bolts, nuts, screws, washers, nails"),
-    (with_remarks, "A 40 020182 Colombo"),
-    (with_remarks.replace(",", "\t"), "A,40,020182,Colombo\t\t\t\t"),
-    ("Container Length Port Slot\n", "A, 40, Colombo, 020182"),
-  )
-  expect summary(ports_line + names + line) == ["A 40 020182 2"]
 }

@@ -1,7 +1,7 @@
 // Reads the ports' names from the line that gives their order.
 import unicode
-import ./cells { cells_of }
 import ./columns { is_like_column_names }
+import ./entry { typed_cells }
 import ./line { has_length_and_slot }
 import ./quotes { undoubled }
 import ./route { is_locode }
@@ -25,10 +25,10 @@ pub fn port_names(listed: Str) -> List<Text> {
 // The ports on a line that has no label, if it's plainly a list of names.
 pub fn unlabeled_ports(content: Str) -> List<Text>? {
   claim if result is some(names) {
-    names.size >= 2 and not has_length_and_slot(cells_of(content))
+    names.size >= 2 and not has_length_and_slot(typed_cells(content))
   }
 
-  cells = cells_of(content)
+  cells = typed_cells(content)
   has_digits = cells.any(cell => cell.bytes.any(byte => byte.is_digit()))
   if has_digits or content.has(':') or is_like_column_names(cells) { return none }
 

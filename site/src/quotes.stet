@@ -2,32 +2,31 @@
 import csv
 import unicode
 
-// How many lines the first one takes up. A cell that starts with a quote runs on over line breaks,
-// if its closing quote ends a cell. A comment has no cells.
-pub fn run_length(lines: [Text], separator: csv.Separator) -> Size {
+// How many lines the first one takes up, and how many of its cells have a line break in them.
+pub data Run { line_count: Size = 1, multiline_cell_count: Size = 0 }
+
+// A cell that starts with a quote runs on over line breaks, if its closing quote ends a cell. A
+// comment has no cells.
+pub fn Run.read(lines: [Text], separator: csv.Separator) -> Run {
   require not lines.is_empty()
-  claim 1 <= result <= lines.size
-  claim if result > 1 { lines[0].has('"') }
+  claim 1 <= result.line_count <= lines.size
+  claim if result.line_count > 1 { lines[0].has('"') }
 
   first = lines[0]
-  if not first.has('"') or first.starts_with("# ") { return 1 }
-  if not ends_in_quotes(undoubled(first), separator) { return 1 }
-  var length: Size = 1
+  var run = Run {}
+  if not first.has('"') or first.starts_with("# ") { return run }
+  if not ends_in_quotes(undoubled(first), separator) { return run }
   for at in 1..lines.size {
     line = undoubled(lines[at])
     after_quote = line.cut('"').1 else continue
     (stray, rest) = after_quote.cut(separator)
     if not stray.is_blank() { break }
-    length = at + 1
+    run.line_count = at + 1
+    run.multiline_cell_count += 1
     if not ends_in_quotes(rest else "", separator) { break }
   }
 
-  length
-}
-
-// Whether these lines, which one run takes up, have more than one cell with a line break.
-pub fn is_chain(run: [Text]) -> Bool {
-  run is [_, _, ..] and run[1..run.size - 1].any(line => undoubled(line).has('"'))
+  run
 }
 
 // Whether the last of these cells starts with a quote that isn't closed.

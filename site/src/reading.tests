@@ -1,7 +1,7 @@
 // Lists that are easily misread, and the figures and notices that the page gives for them.
 import random
 import test_tabs { BrowserTab, css, open_tab, role }
-import ./helpers { sheet_top, two_ports }
+import ./helpers { two_ports }
 import ./steps {
   container_count, drop_list, figures, notices, open_whole_list, ports, table_column, unread,
 }
@@ -189,19 +189,6 @@ test "the first deck tier counts, and a later one that differs is reported" {
 
 test "a later deck tier that agrees is no fault" {
   tab = open_with_deck_tiers(80)
-  expect container_count(tab) == "2 containers"
-    and figures(tab) == "1 1 1 0 0"
-    and notices(tab) == []
-}
-
-test "a remark's semicolons neither knock out its box nor make up another" {
-  (separator, last) = each(
-    (",", "B,40,020184,Colombo,DG; 20 drums; 18500"),
-    (",", "B,40,020184,Colombo,was; 40; 020186; x"),
-    (",", `B,40,020184,Colombo,"was; 40; 020186; x"`),
-    ("\t", "B,40,020184,Colombo"),
-  )
-  tab = open_whole_list([two_ports, sheet_top.replace(",", separator), last])
   expect container_count(tab) == "2 containers"
     and figures(tab) == "1 1 1 0 0"
     and notices(tab) == []

@@ -21,15 +21,15 @@ table Phrase | text: Str {
 }
 
 // How the port order is entered: in one cell, or with a cell for each port.
-type Entry = with_commas | with_semicolons | with_arrows | across
+type OrderStyle = with_commas | with_semicolons | with_arrows | across
 
 // Someone who types a list leaves an inch mark as it is.
 type Quoting = by_hand | where_needed | always
 
 const ports: List<Text> = ["Jeddah", "Port Klang", "Busan", "Colombo", "Le Havre", "Singapore"]
 
-fn port_cells(entry: Entry, label: Str) -> List<Text> {
-  match entry {
+fn port_cells(style: OrderStyle, label: Str) -> List<Text> {
+  match style {
     :with_commas => ["{label}{ports.join(", ")}"]
     :with_semicolons => ["{label}{ports.join("; ")}"]
     :with_arrows => ["{label}{ports.join(" > ")}"]
@@ -59,12 +59,12 @@ fn written(cell: Str, separator: Separator, quoting: Quoting) -> Text {
   if is_quoted { "\"{cell.replace("\"", "\"\"")}\"" } else { cell }
 }
 
-test "a sheet gives back what was entered in it" (entry: Entry, remarks: List<List<Phrase>>) {
+test "a sheet gives back what was entered in it" (style: OrderStyle, remarks: List<List<Phrase>>) {
   var rows: List<List<Text>> = [
     ["# Arrival list; checked, and signed"],
     ["Ship: Kota Test"],
     ["Deck tier", "80"],
-    port_cells(entry, each("Ports: ", "")),
+    port_cells(style, each("Ports: ", "")),
     ["Remark", "Container", "Length", "Slot", "Destination"],
   ]
   var entered = List<Text>()
