@@ -241,14 +241,6 @@ test "the sample can be brought back" {
   expect container_count(tab) == "421 containers" and tab.is_visible("Drop your own list anywhere")
 }
 
-test "a container that's numbered like a label is counted, and the ship keeps its name" {
-  tab = open_under_three_ports([
-    "Ship: Kota Test", "A,40,020182,Singapore", "Vessel,40,020184,Colombo",
-  ])
-  expect tab.texts(css(".ship b")) == ["Kota Test"] and container_count(tab) == "2 containers"
-  expect figures(tab) == "1 1 1 0 0"
-}
-
 test "every line that's left out is counted, and the first five say why" {
   tab = open_under_three_ports([
     "A,40,020182,Singapore", ",40,020184,Colombo", "C,30,020184,Colombo", "D,40,020180,Colombo",

@@ -84,3 +84,9 @@ pub fn read_padded_slot(code: Str) -> Slot fails SlotError {
 pub fn padded_slot(code: Str) -> Slot? {
   read_padded_slot(code) catch _ { return none }
 }
+
+// Every container's line has these, whichever columns they're in.
+pub spec fn has_length_and_slot(cells: [Text]) -> Bool {
+  cells.any(cell => read_feet(cell) is not none)
+    and cells.any(cell => 5 <= cell.size <= 6 and cell.bytes.all(byte => byte is '0'..='9'))
+}

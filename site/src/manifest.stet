@@ -5,10 +5,8 @@ import ./columns { Columns, is_like_column_names }
 import ./covers { Covers }
 import ./entry { typed_cells }
 import ./floors { Floor, Floors }
-import ./line {
-  Line, box_on, columns_before, gives_box, has_length_and_slot, is_remark, read_lines,
-}
-import ./listed_box { ListedBox, padded_slot, read_feet }
+import ./line { LineKind, box_on, columns_before, gives_box, is_remark, kinds_of }
+import ./listed_box { ListedBox, has_length_and_slot, padded_slot, read_feet }
 import ./port_order { unlabeled_ports }
 import ./route { Route, is_same_port, is_singapore, key_for, means_singapore }
 import ./skipped { Reason, Skipped }
@@ -49,9 +47,9 @@ pub type NoPortOrder {}
 data PortOrder { at: Size, names: List<Text> }
 
 pub fn Manifest.read(text: Str) -> Manifest {
-  spec contents = lines_of(text)
-  spec lines = read_lines(text)
-  spec order = port_order_in(contents, lines)
+  spec lines = lines_of(text)
+  spec kinds = kinds_of(lines)
+  spec order = port_order_in(kinds)
   claim fails == (order is none)
   claim if succeeds and order is some(listed) {
     result.is_singapore_added
@@ -75,17 +73,17 @@ pub fn Manifest.read(text: Str) -> Manifest {
 
   // Each line is one container, one repeat or is reported once, unless it's a remark or a heading.
   claim if succeeds and order is some(listed) {
-    every index in 0..lines.size {
+    every index in 0..kinds.size {
       result.times_listed(index + 1)
-        == Int(not result.is_remark_or_heading(lines, index, listed.at))
+        == Int(not result.is_remark_or_heading(kinds, index, listed.at))
     }
   }
 
   // No box goes without notice: a line with a length and a slot is never taken for a heading.
   claim if succeeds {
-    every index, content in contents {
-      if has_length_and_slot(typed_cells(content)) and not is_remark(content) {
-        result.times_listed(index + 1) == 1 or lines[index] is :taken_in(_, _)
+    every index, line in lines {
+      if has_length_and_slot(typed_cells(line)) and not is_remark(line) {
+        result.times_listed(index + 1) == 1 or kinds[index] is :taken_in(_, _)
       }
     }
   }
@@ -93,36 +91,39 @@ pub fn Manifest.read(text: Str) -> Manifest {
   // Nor does a quote hide one. A line that it takes in, and that would by itself be a box, is
   // reported, unless the line where its entry starts stands for that very box.
   claim if succeeds {
-    every index, content in contents {
-      if lines[index] is :taken_in(start, _)
-          and box_on(content, columns_before(lines, index)) is some(box) {
+    every index, line in lines {
+      if kinds[index] is :taken_in(start, _)
+          and box_on(line, columns_before(kinds, index)) is some(box) {
         result.times_listed(index + 1) == 1
-          or (gives_box(lines, start, box) and result.times_listed(start + 1) == 1)
+          or (gives_box(kinds, start, box) and result.times_listed(start + 1) == 1)
       }
     }
   }
 
   // Each container is as its line has it, and no line is taken for a repeat or turned away
   // without cause.
-  claim if succeeds { result.is_true_to(lines) }
+  claim if succeeds { result.is_true_to(kinds) }
 
   // The deck starts where the first line about it says, or else at tier 82.
-  claim if succeeds { result.floors.deck_tier == stated_deck_tier(lines) }
+  claim if succeeds { result.floors.deck_tier == stated_deck_tier(kinds) }
 
   // No deck tier is overruled without notice.
-  claim if succeeds { result.reports_other_deck_tiers(lines) }
+  claim if succeeds { result.reports_other_deck_tiers(kinds) }
 
   // The floors are those of every line that gives one, wherever it is.
-  claim if succeeds { identical(result.floors.given, floors_in(lines)) }
+  claim if succeeds { identical(result.floors.given, floors_in(kinds)) }
 
   // Each cover is from a line that counts in full, and no line is overruled without an overlap.
-  claim if succeeds { are_covers_of(result.covers, lines) }
+  claim if succeeds { are_covers_of(result.covers, kinds) }
 
-  kinds = read_lines(text)
-  found = port_order_in(lines_of(text), kinds) else fail NoPortOrder {}
+  manifest_of(kinds_of(lines_of(text)))
+}
+
+fn manifest_of(kinds: [LineKind]) -> Manifest {
+  order = port_order_in(kinds) else fail NoPortOrder {}
   var manifest = Manifest {
     ship: ship_name(kinds),
-    route: Route(found.names),
+    route: Route(order.names),
     is_singapore_added: false,
     floors: Floors(deck_tier_in(kinds), floors_in(kinds)),
     covers: covers_in(kinds),
@@ -132,10 +133,10 @@ pub fn Manifest.read(text: Str) -> Manifest {
     padded_count: 0,
   }
 
-  manifest.add_lines(kinds, found.at)
+  manifest.add_lines(kinds, order.at)
   if not manifest.route.starts_at_singapore()
       and manifest.containers.any(container => is_singapore(container.destination)) {
-    prove not found.names.any(name => means_singapore(name))
+    prove not order.names.any(name => means_singapore(name))
     prove manifest.route.passed.is_empty()
     spec before = manifest
     manifest.put_singapore_first()
@@ -163,30 +164,30 @@ fn Manifest.put_singapore_first(edit self) {
   }
 }
 
-fn Manifest.add_lines(edit self, lines: [Line], order_at: Size) {
+fn Manifest.add_lines(edit self, kinds: [LineKind], order_at: Size) {
   proved require @containers.is_empty() and @skipped.is_empty() and @repeats.is_empty()
   claim identical(@route, old @route) and @has_shape_of(old self)
-  claim every index in 0..lines.size {
-    @times_listed(index + 1) == Int(not @is_remark_or_heading(lines, index, order_at))
+  claim every index in 0..kinds.size {
+    @times_listed(index + 1) == Int(not @is_remark_or_heading(kinds, index, order_at))
   }
 
-  claim @is_true_to(lines) and @reports_other_deck_tiers(lines)
+  claim @is_true_to(kinds) and @reports_other_deck_tiers(kinds)
 
   var columns = Columns {}, listed_in = Map<Slot, List<Container>>()
-  for index, kind in lines {
-    invariant columns == columns_before(lines, index) and is_tally_of(listed_in, @containers)
+  for index, kind in kinds {
+    invariant columns == columns_before(kinds, index) and is_tally_of(listed_in, @containers)
 
     // Each line so far has met the fate that it should, and no later line can change that.
-    invariant every container in @containers { is_from_its_line(container, lines) }
-    invariant every repeat in @repeats { @is_repeat(lines, repeat - 1) }
+    invariant every container in @containers { is_from_its_line(container, kinds) }
+    invariant every repeat in @repeats { @is_repeat(kinds, repeat - 1) }
     invariant every bad in @skipped {
-      bad.line <= index and @has_cause_to_skip(lines, bad.line - 1)
+      bad.line <= index and @has_cause_to_skip(kinds, bad.line - 1)
     }
 
     invariant every container in @containers { container.line <= index }
-    invariant every other in 0..lines.size {
+    invariant every other in 0..kinds.size {
       @times_listed(other + 1)
-        == Int(other < index and not @is_remark_or_heading(lines, other, order_at))
+        == Int(other < index and not @is_remark_or_heading(kinds, other, order_at))
     }
 
     line = index + 1
@@ -194,7 +195,7 @@ fn Manifest.add_lines(edit self, lines: [Line], order_at: Size) {
       :cargo(entry) if index != order_at => {
         cells = entry.cells
         @add(line, cells, columns, edit listed_in) catch error {
-          prove @has_cause_to_skip(lines, index)
+          prove @has_cause_to_skip(kinds, index)
           reason = if is_like_column_names(cells) { Reason.unclear_columns } else { error }
           @skipped.push(Skipped { line, reason })
         }
@@ -216,76 +217,74 @@ fn Manifest.add_lines(edit self, lines: [Line], order_at: Size) {
 
 // The names in a list's port order, if it has one.
 pub fn listed_ports(text: Str) -> List<Text> {
-  port_order_in(lines_of(text), read_lines(text))?.names else []
+  port_order_in(kinds_of(lines_of(text)))?.names else []
 }
 
 // The port order needs no label if it comes before the column names and the containers.
-fn port_order_in(contents: [Text], lines: [Line]) -> PortOrder? {
-  require contents.size == lines.size
+fn port_order_in(kinds: [LineKind]) -> PortOrder? {
   claim if result is some(order) {
-    order.at < lines.size and not order.names.is_empty() and match lines[order.at] {
+    order.at < kinds.size and not order.names.is_empty() and match kinds[order.at] {
       :ports(names) => names == order.names
-      :cargo(entry) =>
-        entry.line_count <= 1 and not has_length_and_slot(typed_cells(contents[order.at]))
+      :cargo(entry) => entry.line_count <= 1 and not has_length_and_slot(typed_cells(entry.text))
       else => false
     }
   }
 
   // No other line's ports are passed over for it.
-  claim every at, line in lines {
-    if line is :ports(names) and not names.is_empty() {
-      result is some(order) and order.at <= at and lines[order.at] is :ports(_)
+  claim every at, kind in kinds {
+    if kind is :ports(names) and not names.is_empty() {
+      result is some(order) and order.at <= at and kinds[order.at] is :ports(_)
     }
   }
 
-  for at, line in lines {
-    if line is :ports(names) and not names.is_empty() { return PortOrder { at, names } }
+  for at, kind in kinds {
+    if kind is :ports(names) and not names.is_empty() { return PortOrder { at, names } }
   }
 
-  at = try lines.find_where(line => line is :cargo(_) | :columns(_))
-  :cargo(entry) = lines[at] else return none
+  at = try kinds.find_where(kind => kind is :cargo(_) | :columns(_))
+  :cargo(entry) = kinds[at] else return none
   if entry.line_count > 1 { return none }
-  PortOrder { at, names: try unlabeled_ports(contents[at]) }
+  PortOrder { at, names: try unlabeled_ports(entry.text) }
 }
 
-fn ship_name(lines: [Line]) -> Text {
-  for line in reverse lines {
-    if line is :ship(name) { return name }
+fn ship_name(kinds: [LineKind]) -> Text {
+  for kind in reverse kinds {
+    if kind is :ship(name) { return name }
   }
 
   ""
 }
 
-fn deck_tier_in(lines: [Line]) -> Tier {
-  claim result == stated_deck_tier(lines)
+fn deck_tier_in(kinds: [LineKind]) -> Tier {
+  claim result == stated_deck_tier(kinds)
 
-  for line in lines {
-    if line is :deck_tier(some(tier)) { return tier }
+  for kind in kinds {
+    if kind is :deck_tier(some(tier)) { return tier }
   }
 
   usual_deck_tier
 }
 
-fn floors_in(lines: [Line]) -> List<Floor> {
-  claim every line in lines {
-    if line is :floor(some(floor)) { result.has(floor) }
+fn floors_in(kinds: [LineKind]) -> List<Floor> {
+  claim every kind in kinds {
+    if kind is :floor(some(floor)) { result.has(floor) }
   }
 
   claim every floor in result {
-    any line in lines { line is :floor(some(given)) and given == floor }
+    any kind in kinds { kind is :floor(some(given)) and given == floor }
   }
 
-  lines.filter_map(line => if line is :floor(floor) { floor } else { none })
+  kinds.filter_map(kind => if kind is :floor(floor) { floor } else { none })
 }
 
-fn covers_in(lines: [Line]) -> Covers {
-  claim are_covers_of(result, lines)
+fn covers_in(kinds: [LineKind]) -> Covers {
+  claim are_covers_of(result, kinds)
 
   var covers = Covers()
-  for at, line in lines {
-    invariant are_covers_of(covers, lines[..at])
+  for at, kind in kinds {
+    invariant are_covers_of(covers, kinds[..at])
 
-    if line is :covers(some(given)) { covers.add(given) }
+    if kind is :covers(some(given)) { covers.add(given) }
   }
 
   covers
@@ -359,8 +358,8 @@ spec fn Manifest.times_listed(self, line: Int) -> Int {
     + @skipped.count(bad => bad.line == line)
 }
 
-spec fn Manifest.is_remark_or_heading(self, lines: [Line], index: Int, order_at: Int) -> Bool {
-  0 <= index < lines.size and match lines[index] {
+spec fn Manifest.is_remark_or_heading(self, kinds: [LineKind], index: Int, order_at: Int) -> Bool {
+  0 <= index < kinds.size and match kinds[index] {
     :remark | :ship(_) | :columns(_) => true
     :ports(_) => index <= order_at
     :deck_tier(tier) => tier == @floors.deck_tier
@@ -371,22 +370,22 @@ spec fn Manifest.is_remark_or_heading(self, lines: [Line], index: Int, order_at:
   }
 }
 
-spec fn Manifest.is_true_to(self, lines: [Line]) -> Bool {
-  (every container in @containers { is_from_its_line(container, lines) })
-    and (every line in @repeats { @is_repeat(lines, line - 1) })
-    and every bad in @skipped { @has_cause_to_skip(lines, bad.line - 1) }
+spec fn Manifest.is_true_to(self, kinds: [LineKind]) -> Bool {
+  (every container in @containers { is_from_its_line(container, kinds) })
+    and (every line in @repeats { @is_repeat(kinds, line - 1) })
+    and every bad in @skipped { @has_cause_to_skip(kinds, bad.line - 1) }
 }
 
 // How a line was read doesn't depend on the calls, which change when Singapore is put first.
-proof fn calls_change_no_reading(before: Manifest, after: Manifest, lines: [Line]) {
-  require before.is_true_to(lines) and identical(after.floors, before.floors)
+proof fn calls_change_no_reading(before: Manifest, after: Manifest, kinds: [LineKind]) {
+  require before.is_true_to(kinds) and identical(after.floors, before.floors)
   require after.repeats == before.repeats and after.skipped == before.skipped
   require after.containers.size == before.containers.size
   require every id, container in after.containers {
     container == Container { ..before.containers[id], call: container.call }
   }
 
-  claim after.is_true_to(lines)
+  claim after.is_true_to(kinds)
 
   prove every slot: Slot {
     after.containers.count(box => box.slot == slot)
@@ -394,9 +393,9 @@ proof fn calls_change_no_reading(before: Manifest, after: Manifest, lines: [Line
   }
 }
 
-spec fn is_from_its_line(container: Container, lines: [Line]) -> Bool {
-  columns = columns_before(lines, container.line - 1)
-  lines.get(container.line - 1) is some(:cargo(entry))
+spec fn is_from_its_line(container: Container, kinds: [LineKind]) -> Bool {
+  columns = columns_before(kinds, container.line - 1)
+  kinds.get(container.line - 1) is some(:cargo(entry))
     and is_as_written(container, entry.cells, columns)
 }
 
@@ -410,9 +409,9 @@ spec fn is_as_written(container: Container, cells: [Text], columns: Columns) -> 
 }
 
 // The line gives a container that was read further up.
-spec fn Manifest.is_repeat(self, lines: [Line], index: Int) -> Bool {
-  columns = columns_before(lines, index)
-  lines.get(index) is some(:cargo(entry)) and any container in @containers {
+spec fn Manifest.is_repeat(self, kinds: [LineKind], index: Int) -> Bool {
+  columns = columns_before(kinds, index)
+  kinds.get(index) is some(:cargo(entry)) and any container in @containers {
     container.line <= index and is_box_in(entry.cells, columns, container)
   }
 }
@@ -430,11 +429,11 @@ spec fn is_box_in(cells: [Text], columns: Columns, container: Container) -> Bool
 }
 
 // A line that has all that a container needs is only left out if its slot has ten other boxes.
-spec fn Manifest.has_cause_to_skip(self, lines: [Line], index: Int) -> Bool {
-  if not (0 <= index < lines.size) { return false }
-  :cargo(entry) = lines[index] else return true
-  slot = slot_if_valid(entry.cells, columns_before(lines, index), @floors) else return true
-  @containers.count(container => container.slot == slot) >= 10 and not @is_repeat(lines, index)
+spec fn Manifest.has_cause_to_skip(self, kinds: [LineKind], index: Int) -> Bool {
+  if not (0 <= index < kinds.size) { return false }
+  :cargo(entry) = kinds[index] else return true
+  slot = slot_if_valid(entry.cells, columns_before(kinds, index), @floors) else return true
+  @containers.count(container => container.slot == slot) >= 10 and not @is_repeat(kinds, index)
 }
 
 spec fn slot_if_valid(cells: [Text], columns: Columns, floors: Floors) -> Slot? {
@@ -447,14 +446,14 @@ spec fn slot_if_valid(cells: [Text], columns: Columns, floors: Floors) -> Slot? 
   if floors.is_below(slot) { none } else { slot }
 }
 
-spec fn stated_deck_tier(lines: [Line]) -> Tier {
-  first = lines.first() else return 82
-  if first is :deck_tier(some(tier)) { tier } else { stated_deck_tier(lines[1..]) }
+spec fn stated_deck_tier(kinds: [LineKind]) -> Tier {
+  first = kinds.first() else return 82
+  if first is :deck_tier(some(tier)) { tier } else { stated_deck_tier(kinds[1..]) }
 }
 
-spec fn Manifest.reports_other_deck_tiers(self, lines: [Line]) -> Bool {
-  every index, line in lines {
-    if line is :deck_tier(tier) and tier != @floors.deck_tier {
+spec fn Manifest.reports_other_deck_tiers(self, kinds: [LineKind]) -> Bool {
+  every index, kind in kinds {
+    if kind is :deck_tier(tier) and tier != @floors.deck_tier {
       @skipped.any(bad => bad.line == index + 1)
     }
   }
@@ -464,14 +463,14 @@ spec fn Manifest.has_shape_of(self, other: Manifest) -> Bool {
   identical(@floors, other.floors) and identical(@covers, other.covers)
 }
 
-spec fn are_covers_of(covers: Covers, lines: [Line]) -> Bool {
+spec fn are_covers_of(covers: Covers, kinds: [LineKind]) -> Bool {
   (every cover in covers.all {
-    any line in lines {
-      line is :covers(some(given)) and given.gives(cover) and covers.has_all(given)
+    any kind in kinds {
+      kind is :covers(some(given)) and given.gives(cover) and covers.has_all(given)
     }
   })
-    and every line in lines {
-      if line is :covers(some(given)) { covers.has_all(given) or covers.clashes_with(given) }
+    and every kind in kinds {
+      if kind is :covers(some(given)) { covers.has_all(given) or covers.clashes_with(given) }
     }
 }
 

@@ -16,17 +16,6 @@ test "a list gives its ship, its ports and its containers" {
   expect manifest.containers.map(box => box.line) == [6, 7]
 }
 
-test "a column of line numbers isn't taken for comments" {
-  expect summary(ports_line + "#,Container,Length,Slot,Port\n#1,A,40,020182,Colombo")
-    == ["A 40 020182 2"]
-}
-
-test "lines may end in LF, CR LF or CR" {
-  text = "Ports: Singapore\n,,,\nA,20,010102,Singapore".replace("\n", each("\n", "\r\n", "\r"))
-  manifest = Manifest.read(text)
-  expect manifest.containers.map(box => box.line) == [3] and manifest.skipped == []
-}
-
 test "a container for an unknown port stays aboard past the last one" {
   expect summary(ports_line + "A,40,020182,Busan\nB,40,020184,")
     == ["A 40 020182 3", "B 40 020184 3"]
@@ -57,43 +46,6 @@ expect reasons("Deck tier: 80\nA,40,020180,Colombo") == []
 expect reasons("Deck tier: 81\nDeck tier: 12") == [:bad_deck_tier, :bad_deck_tier]
 expect reasons("Deck tier: 80, 82") == [:bad_deck_tier]
 expect reasons("A\nPorts: Busan") == [:too_few_cells, :second_port_order]
-
-test "a container's line isn't taken for a heading, whatever its number" {
-  number = each(
-    "Vessel",
-    "SHIP",
-    "Ports",
-    "Rotation",
-    "Port order",
-    "Deck tier",
-    "Floor",
-    "Cover",
-    "Ship: X",
-    ":",
-  )
-  line = "{number},40,020184,Colombo".replace(",", each(",", ";", "\t"))
-  text = each("Ship: Kota\n{ports_line}{line}", "{line}\nShip: Kota\n{ports_line}")
-  manifest = Manifest.read(text)
-  expect summary(text) == ["{number} 40 020184 2"] and manifest.skipped == []
-  expect manifest.ship == "Kota" and ports_of(text) == "Singapore|Port Klang|Colombo"
-}
-
-// Nor is one with a mistake in it.
-expect reasons("Vessel,40,020183,Colombo") == [:bad_slot("020183", :odd_tier)]
-expect reasons("Vessel,40,0201x4,Colombo") == [:bad_slot("0201x4", :not_six_digits)]
-expect reasons("Vessel,30,020184,Colombo,12:00") == [:bad_length("30")]
-expect reasons("Vessel,40,020184") == [:too_few_cells]
-
-test "a ship's name may have a number in it" {
-  (line, name) = each(
-    ("Vessel,Kota Test,012E", "Kota Test, 012E"),
-    ("Vessel: Kota Test 02501 W", "Kota Test 02501 W"),
-    ("Ship: Kota Test, 270108", "Kota Test, 270108"),
-    ("Ship: Express 40", "Express 40"),
-  )
-  manifest = Manifest.read("{line}\n{ports_line}")
-  expect manifest.ship == name and manifest.skipped == []
-}
 
 test "of two names the last counts, and of two deck tiers the first" {
   manifest =

@@ -2,7 +2,7 @@
 import unicode
 import ./columns { is_like_column_names }
 import ./entry { typed_cells }
-import ./line { has_length_and_slot }
+import ./listed_box { has_length_and_slot }
 import ./quotes { undoubled }
 import ./route { is_locode }
 
@@ -23,16 +23,16 @@ pub fn port_names(listed: Str) -> List<Text> {
 }
 
 // The ports on a line that has no label, if it's plainly a list of names.
-pub fn unlabeled_ports(content: Str) -> List<Text>? {
+pub fn unlabeled_ports(line: Str) -> List<Text>? {
   claim if result is some(names) {
-    names.size >= 2 and not has_length_and_slot(typed_cells(content))
+    names.size >= 2 and not has_length_and_slot(typed_cells(line))
   }
 
-  cells = typed_cells(content)
+  cells = typed_cells(line)
   has_digits = cells.any(cell => cell.bytes.any(byte => byte.is_digit()))
-  if has_digits or content.has(':') or is_like_column_names(cells) { return none }
+  if has_digits or line.has(':') or is_like_column_names(cells) { return none }
 
-  names = port_names(content)
+  names = port_names(line)
   if names.size < 2 { none } else { names }
 }
 
