@@ -3,7 +3,8 @@ import widgets/dialog
 import widgets/toasts
 import ./cells { lines_of }
 import ./desk
-import ./manifest { Manifest, listed_ports }
+import ./headings { listed_ports }
+import ./manifest { Manifest }
 
 // That's several times the list of the largest ship afloat.
 const max_file_bytes = 4_000_000

@@ -4,16 +4,16 @@ import ./cells { lines_of }
 import ./columns { Columns, is_like_column_names }
 import ./covers { Covers }
 import ./entry { typed_cells }
-import ./floors { Floor, Floors }
+import ./floors { Floors }
+import ./headings {
+  are_covers_of, covers_in, deck_tier_in, floors_in, port_order_in, ship_name, stated_deck_tier,
+}
 import ./line { LineKind, box_on, columns_before, gives_box, is_remark, kinds_of }
 import ./listed_box { ListedBox, has_length_and_slot, padded_slot, read_feet }
-import ./port_order { unlabeled_ports }
 import ./route { Route, is_same_port, is_singapore, key_for, means_singapore }
 import ./skipped { Reason, Skipped }
-import ./slot { Slot, Tier }
+import ./slot { Slot }
 import ./stow { Container }
-
-const usual_deck_tier = 82
 
 // A slot that was filled down a whole spreadsheet would take minutes to check, box against box.
 pub const most_in_one_slot = 10
@@ -42,9 +42,6 @@ pub type Manifest {
   }
 
 pub type NoPortOrder {}
-
-// The ports as they're listed, and the index of the line that they're on.
-data PortOrder { at: Size, names: List<Text> }
 
 pub fn Manifest.read(text: Str) -> Manifest {
   spec lines = lines_of(text)
@@ -215,81 +212,6 @@ fn Manifest.add_lines(edit self, kinds: [LineKind], order_at: Size) {
   }
 }
 
-// The names in a list's port order, if it has one.
-pub fn listed_ports(text: Str) -> List<Text> {
-  port_order_in(kinds_of(lines_of(text)))?.names else []
-}
-
-// The port order needs no label if it comes before the column names and the containers.
-fn port_order_in(kinds: [LineKind]) -> PortOrder? {
-  claim if result is some(order) {
-    order.at < kinds.size and not order.names.is_empty() and match kinds[order.at] {
-      :ports(names) => names == order.names
-      :cargo(entry) => entry.line_count <= 1 and not has_length_and_slot(typed_cells(entry.text))
-      else => false
-    }
-  }
-
-  // No other line's ports are passed over for it.
-  claim every at, kind in kinds {
-    if kind is :ports(names) and not names.is_empty() {
-      result is some(order) and order.at <= at and kinds[order.at] is :ports(_)
-    }
-  }
-
-  for at, kind in kinds {
-    if kind is :ports(names) and not names.is_empty() { return PortOrder { at, names } }
-  }
-
-  at = try kinds.find_where(kind => kind is :cargo(_) | :columns(_))
-  :cargo(entry) = kinds[at] else return none
-  if entry.line_count > 1 { return none }
-  PortOrder { at, names: try unlabeled_ports(entry.text) }
-}
-
-fn ship_name(kinds: [LineKind]) -> Text {
-  for kind in reverse kinds {
-    if kind is :ship(name) { return name }
-  }
-
-  ""
-}
-
-fn deck_tier_in(kinds: [LineKind]) -> Tier {
-  claim result == stated_deck_tier(kinds)
-
-  for kind in kinds {
-    if kind is :deck_tier(some(tier)) { return tier }
-  }
-
-  usual_deck_tier
-}
-
-fn floors_in(kinds: [LineKind]) -> List<Floor> {
-  claim every kind in kinds {
-    if kind is :floor(some(floor)) { result.has(floor) }
-  }
-
-  claim every floor in result {
-    any kind in kinds { kind is :floor(some(given)) and given == floor }
-  }
-
-  kinds.filter_map(kind => if kind is :floor(floor) { floor } else { none })
-}
-
-fn covers_in(kinds: [LineKind]) -> Covers {
-  claim are_covers_of(result, kinds)
-
-  var covers = Covers()
-  for at, kind in kinds {
-    invariant are_covers_of(covers, kinds[..at])
-
-    if kind is :covers(some(given)) { covers.add(given) }
-  }
-
-  covers
-}
-
 // A container whose destination isn't on the route is given a call after the last one.
 fn Manifest.add(
   edit self,
@@ -446,11 +368,6 @@ spec fn slot_if_valid(cells: [Text], columns: Columns, floors: Floors) -> Slot? 
   if floors.is_below(slot) { none } else { slot }
 }
 
-spec fn stated_deck_tier(kinds: [LineKind]) -> Tier {
-  first = kinds.first() else return 82
-  if first is :deck_tier(some(tier)) { tier } else { stated_deck_tier(kinds[1..]) }
-}
-
 spec fn Manifest.reports_other_deck_tiers(self, kinds: [LineKind]) -> Bool {
   every index, kind in kinds {
     if kind is :deck_tier(tier) and tier != @floors.deck_tier {
@@ -461,17 +378,6 @@ spec fn Manifest.reports_other_deck_tiers(self, kinds: [LineKind]) -> Bool {
 
 spec fn Manifest.has_shape_of(self, other: Manifest) -> Bool {
   identical(@floors, other.floors) and identical(@covers, other.covers)
-}
-
-spec fn are_covers_of(covers: Covers, kinds: [LineKind]) -> Bool {
-  (every cover in covers.all {
-    any kind in kinds {
-      kind is :covers(some(given)) and given.gives(cover) and covers.has_all(given)
-    }
-  })
-    and every kind in kinds {
-      if kind is :covers(some(given)) { covers.has_all(given) or covers.clashes_with(given) }
-    }
 }
 
 spec fn is_tally_of(listed_in: Map<Slot, List<Container>>, containers: [Container]) -> Bool {

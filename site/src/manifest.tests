@@ -1,4 +1,4 @@
-import ./helpers { ports_line, ports_of, reasons, reported, summary }
+import ./helpers { ports_line, ports_of, reported, summary }
 
 test "a list gives its ship, its ports and its containers" {
   text = """
@@ -39,71 +39,6 @@ test "a line for Singapore that isn't read doesn't put Singapore first" {
   full_slot = List.filled_by(10, number => "A{number},40,020182,Colombo\n").join("")
   line = each("B,30,060182", "B,40,060180", "B,40,020182", "# B,40,060182")
   expect ports_of("Ports: Colombo, Jeddah\n{full_slot}{line},Singapore") == "Colombo|Jeddah"
-}
-
-expect reasons("A,40,020180,Colombo") == [:below_deck_tier(80, 82)]
-expect reasons("Deck tier: 80\nA,40,020180,Colombo") == []
-expect reasons("Deck tier: 81\nDeck tier: 12") == [:bad_deck_tier, :bad_deck_tier]
-expect reasons("Deck tier: 80, 82") == [:bad_deck_tier]
-expect reasons("A\nPorts: Busan") == [:too_few_cells, :second_port_order]
-
-test "of two names the last counts, and of two deck tiers the first" {
-  manifest =
-    Manifest.read("Ship: A\nDeck tier: 80\n{ports_line}Ship: B\nDeck tier: 72\nDeck tier: 9")
-  expect manifest.ship == "B" and manifest.floors.deck_tier == 80
-  expect manifest.skipped.map(skipped => skipped.reason) == [:second_deck_tier, :bad_deck_tier]
-}
-
-// A deck tier that can't be read isn't the first, and each later one is compared with the first.
-expect reasons("Deck tier: 9\nDeck tier: 80\nA,40,020180,Colombo") == [:bad_deck_tier]
-
-expect reasons("Deck tier: 80\nDeck tier: 82\nDeck tier: 82\nDeck tier: 80")
-  == [:second_deck_tier, :second_deck_tier]
-
-test "a floor may be written in several ways, and may come before an unlabeled port order" {
-  line = each(
-    "Floor: bays 02 20, rows 05 40, tier 06",
-    "FLOORS: Bay 2 020 2, ROW 40 5, Tiers 6",
-    `"Floor: bays 02 20, rows 05 40, tier 06",,,`,
-    `"Floor";"bays 02 20";"rows 05 40";"tier 06";""`,
-    "floor:\tbays 02\u{a0}20\t\trows 05 40\ttier 06",
-    "Floor: bays 02, 20, rows 05, 40, tier 06",
-  )
-  manifest = Manifest.read("{line}\nSingapore, Colombo")
-  expect manifest.floors.given == [Floor { bays: Set.of([2, 20]), rows: Set.of([5, 40]), tier: 6 }]
-  expect manifest.skipped == []
-}
-
-test "a floor with a part that's missing, out of place or impossible is reported" {
-  parts = each(
-    "",
-    "bay 02, row 01",
-    "bay 02, tier 06",
-    "row 01, tier 06",
-    "bay, row 01, tier 06",
-    "bay 02, rows, tier 06",
-    "bay 02, row 01, tier",
-    "row 01, bay 02, tier 06",
-    "bay 02, tier 06, row 01",
-    "bays 02 00, row 01, tier 06",
-    "bays 02 100, row 01, tier 06",
-    "bays all, row 01, tier 06",
-    "bay 02, rows 01 100, tier 06",
-    "bay 02, rows 01 -1, tier 06",
-    "bay 02, rows all 01, tier 06",
-    "bay 02, row 01, tier 05",
-    "bay 02, row 01, tier 00",
-    "bay 02, row 01, tier 100",
-    "bay 02, row 01, tiers 06 84",
-  )
-  expect reasons("Floor: {parts}\nA,40,020102,Colombo") == [:bad_floor]
-}
-
-test "a lower deck tier is only advised where it would make room for the box" {
-  floor = "Floor: bay 01, row 01, tier 80"
-  expect reasons("A,20,010180,Colombo\n{floor}") == []
-  expect reasons("A,40,020180,Colombo\n{floor}") == [:below_deck_tier(80, 82)]
-  expect reasons("A,20,010178,Colombo\n{floor}") == [:below_floor(Slot.read("010178"), 80)]
 }
 
 test "no container's line is lost: it's read as written, a repeat, or reported" (

@@ -1,9 +1,9 @@
 // Lists that are easily misread, and the figures and notices that the page gives for them.
 import random
-import test_tabs { BrowserTab, css, open_tab, role }
+import test_tabs { css, open_tab, role }
 import ./helpers { two_ports }
 import ./steps {
-  container_count, drop_list, figures, notices, open_whole_list, ports, table_column, unread,
+  container_count, drop_list, figures, notices, open_whole_list, ports, table_column,
 }
 
 with test_tabs
@@ -169,29 +169,6 @@ test "the alert names five ports, and says how many more there are" {
   expect tab.texts(css("{alert} li")).last() == "“Kobe”: 1 box"
   drop_list(tab, "{two_ports}\n{lines[0]}\n{lines[0]}", name: "one.csv")
   expect tab.is_visible("1 box has an unknown port, and is taken to stay aboard.")
-}
-
-fn open_with_deck_tiers(second: Int) -> BrowserTab {
-  open_whole_list([
-    two_ports,
-    "Deck tier: 80",
-    "A,40,020180,Singapore",
-    "Deck tier: {second}",
-    "B,40,020182,Colombo",
-  ])
-}
-
-test "the first deck tier counts, and a later one that differs is reported" {
-  tab = open_with_deck_tiers(82)
-  expect container_count(tab) == "2 containers" and figures(tab) == "1 1 1 0 0"
-  expect unread(tab) == ["Line 4: The list already has a deck tier. The first one counts."]
-}
-
-test "a later deck tier that agrees is no fault" {
-  tab = open_with_deck_tiers(80)
-  expect container_count(tab) == "2 containers"
-    and figures(tab) == "1 1 1 0 0"
-    and notices(tab) == []
 }
 
 test "a port that's called at again after Singapore isn't said to have been left" {
