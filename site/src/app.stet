@@ -4,9 +4,10 @@ import widgets/dialog
 import widgets/toasts
 import ./box_view { Patterns }
 import ./desk
-import ./editor_view { Editor, ReadingNotices }
+import ./editor_view { Editor }
 import ./inspector_view { Inspector }
 import ./intake
+import ./notices_view { ReadingNotices }
 import ./profile_view { Profile }
 import ./reports_view { Reports }
 import ./section_view { BayPanel }

@@ -1,13 +1,10 @@
 import test_tabs { BrowserTab, css, open_tab, role, wait }
-import ./helpers { list_of }
+import ./helpers { list_of, two_boxes }
 import ./steps {
   container_count, drop_list, figures, notices, open_under_three_ports, open_whole_list, totals,
-  unread,
 }
 
 with test_tabs
-
-const two_boxes = ["A,40,020182,Singapore", "B,40,020184,Colombo"]
 
 test "the example in README.md gives the figures that it says" {
   tab = open_whole_list([
@@ -106,17 +103,6 @@ test "a workbook is turned away, and the list stays" {
   expect container_count(tab) == "2 containers"
 }
 
-test "lines that can't be read are named until they're corrected" {
-  tab = open_under_three_ports(["A,40,020182,Singapore", "B,40,020183,Colombo"])
-  expect tab.is_visible("The drawings and counts leave out 1 line that couldn't be read.")
-  expect unread(tab)
-    == ["Line 3: “020183” isn't a slot. Tiers go up in twos, so they're always even."]
-  tab.click("Correct the list")
-  tab.type("List", list_of(two_boxes))
-  tab.click("Read this list")
-  expect notices(tab) == [] and container_count(tab) == "2 containers"
-}
-
 test "the editor asks before it throws changes away" {
   tab = open_under_three_ports(two_boxes)
   tab.click("Edit list")
@@ -197,18 +183,6 @@ test "whatever is done in the editor, its changes are read or kept unless they'r
   expect tab.value("List") == draft
 }
 
-test "the page says what it has assumed" {
-  tab = open_tab("/")
-  drop_list(tab, "Ports: Busan, Singapore\nA,40,20182,Busan")
-  expect notices(tab) == [
-    "A leading zero was added to 1 slot with only five digits, since spreadsheets drop it.",
-    "The ship has already left Busan. Any boxes for there stay aboard until it comes round again.",
-  ]
-  drop_list(tab, "Ports: Colombo, Jeddah\nA,40,020182,Jeddah", name: "other.csv")
-  expect notices(tab)
-    == ["Singapore isn't in the port order, so the ship is taken to be at Colombo."]
-}
-
 test "the page fits a phone" {
   tab = open_tab("/")
   tab.resize(390, 800)
@@ -239,22 +213,6 @@ test "the sample can be brought back" {
   tab.click("Fill in the sample")
   tab.click("Read this list")
   expect container_count(tab) == "421 containers" and tab.is_visible("Drop your own list anywhere")
-}
-
-test "every line that's left out is counted, and the first five say why" {
-  tab = open_under_three_ports([
-    "A,40,020182,Singapore", ",40,020184,Colombo", "C,30,020184,Colombo", "D,40,020180,Colombo",
-    "Deck tier: 9", "Ports: Busan", "E,40", "F,40",
-  ])
-  expect tab.is_visible("The drawings and counts leave out 7 lines that couldn't be read.")
-  expect unread(tab) == [
-    "Line 3: The container has no number.",
-    "Line 4: “30” isn't a length of 20, 40 or 45 feet.",
-    "Line 5: The deck starts at tier 82. If this ship's starts lower, add a line such as “Deck tier: 80”.",
-    "Line 6: The deck tier has to be an even number from 70 to 98.",
-    "Line 7: The list already has a port order.",
-    "And 2 more.",
-  ]
 }
 
 test "two files at once, or one that's too large, leave the list as it was" {

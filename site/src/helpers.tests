@@ -47,6 +47,7 @@ pub fn small_stow(boxes: [SmallBox], cover_lines: Str = "") -> Stow {
 }
 
 pub const two_ports = "Ports: Singapore, Colombo"
+pub const two_boxes = ["A,40,020182,Singapore", "B,40,020184,Colombo"]
 
 // The top of a sheet whose last column is ignored, down to its first box.
 pub const sheet_top = "Container,Length,Slot,Destination,Remarks\nA,40,020182,Singapore,"

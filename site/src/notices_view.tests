@@ -1,9 +1,9 @@
-// Lists that are easily misread, and the figures and notices that the page gives for them.
 import random
 import test_tabs { css, open_tab, role }
-import ./helpers { two_ports }
+import ./helpers { list_of, two_boxes, two_ports }
 import ./steps {
-  container_count, drop_list, figures, notices, open_whole_list, ports, table_column,
+  container_count, drop_list, figures, notices, open_under_three_ports, open_whole_list, ports,
+  table_column, unread,
 }
 
 with test_tabs
@@ -181,5 +181,44 @@ test "a port that's called at again after Singapore isn't said to have been left
   drop_list(tab, "{order}\n{boxes}", name: "other.csv")
   expect notices(tab) == [
     "The ship has already left Busan. Any boxes for there stay aboard until it comes round again.",
+  ]
+}
+
+test "the page says what it has assumed" {
+  tab = open_tab("/")
+  drop_list(tab, "Ports: Busan, Singapore\nA,40,20182,Busan")
+  expect notices(tab) == [
+    "A leading zero was added to 1 slot with only five digits, since spreadsheets drop it.",
+    "The ship has already left Busan. Any boxes for there stay aboard until it comes round again.",
+  ]
+  drop_list(tab, "Ports: Colombo, Jeddah\nA,40,020182,Jeddah", name: "other.csv")
+  expect notices(tab)
+    == ["Singapore isn't in the port order, so the ship is taken to be at Colombo."]
+}
+
+test "lines that can't be read are named until they're corrected" {
+  tab = open_under_three_ports(["A,40,020182,Singapore", "B,40,020183,Colombo"])
+  expect tab.is_visible("The drawings and counts leave out 1 line that couldn't be read.")
+  expect unread(tab)
+    == ["Line 3: “020183” isn't a slot. Tiers go up in twos, so they're always even."]
+  tab.click("Correct the list")
+  tab.type("List", list_of(two_boxes))
+  tab.click("Read this list")
+  expect notices(tab) == [] and container_count(tab) == "2 containers"
+}
+
+test "every line that's left out is counted, and the first five say why" {
+  tab = open_under_three_ports([
+    "A,40,020182,Singapore", ",40,020184,Colombo", "C,30,020184,Colombo", "D,40,020180,Colombo",
+    "Deck tier: 9", "Ports: Busan", "E,40", "F,40",
+  ])
+  expect tab.is_visible("The drawings and counts leave out 7 lines that couldn't be read.")
+  expect unread(tab) == [
+    "Line 3: The container has no number.",
+    "Line 4: “30” isn't a length of 20, 40 or 45 feet.",
+    "Line 5: The deck starts at tier 82. If this ship's starts lower, add a line such as “Deck tier: 80”.",
+    "Line 6: The deck tier has to be an even number from 70 to 98.",
+    "Line 7: The list already has a port order.",
+    "And 2 more.",
   ]
 }
