@@ -1,12 +1,97 @@
-// Files in the encodings that spreadsheets save.
 import codec
 import random
-import test_tabs { BrowserTab, css, open_tab }
+import test_tabs { BrowserTab, css, open_tab, wait }
+import ./helpers { list_of, two_boxes }
 import ./steps {
   container_count, drop_bytes, drop_list, figures, notices, open_under_three_ports, ports,
 }
 
 with test_tabs
+
+test "a dropped list takes the sample's place, and is still there after a reload" {
+  tab = open_tab("/")
+  expect container_count(tab) == "421 containers" and tab.is_visible("Drop your own list anywhere")
+  drop_list(tab, "Ship: Kota Test\n{list_of(two_boxes)}")
+  tab.reload()
+  expect container_count(tab) == "2 containers" and tab.is_visible("Kota Test")
+  expect not tab.is_visible("Drop your own list anywhere")
+}
+
+test "a file can be chosen with the button, even if its lines end in CR" {
+  tab = open_tab("/")
+  tab.add_file("old.csv", "text/csv", "Ports: Singapore\rA,40,020182,Singapore\rB".bytes)
+  tab.type(css("input[type=file]"), "old.csv")
+  expect container_count(tab) == "1 container"
+  tab.click("Correct the list")
+  expect tab.value("List") == "Ports: Singapore\nA,40,020182,Singapore\nB"
+}
+
+test "Undo brings back the list before the latest one" {
+  tab = open_under_three_ports(two_boxes)
+  drop_list(tab, list_of(two_boxes[..1]), name: "other.csv")
+  expect container_count(tab) == "1 container"
+  tab.click("Undo")
+  expect container_count(tab) == "2 containers"
+}
+
+test "Undo leaves alone a list that another tab has opened since" {
+  tab = open_under_three_ports(two_boxes)
+  other = open_tab("/")
+  drop_list(other, list_of(two_boxes[..1]), name: "other.csv")
+  tab.click("Undo")
+  expect container_count(tab) == "1 container" and container_count(other) == "1 container"
+}
+
+test "a file that's dropped twice can still be undone" {
+  tab = open_under_three_ports(two_boxes)
+  for _ in 0..2 { drop_list(tab, list_of(two_boxes[..1]), name: "other.csv") }
+  tab.click("Undo")
+  expect container_count(tab) == "2 containers"
+}
+
+fn bring_in(tab: BrowserTab, size: Int, is_pasted: Bool) {
+  list = list_of(two_boxes[..size])
+  if not is_pasted { return drop_list(tab, list, name: "{size}.csv") }
+  tab.click("Paste a list")
+  tab.type("List", list)
+  tab.click("Read this list")
+}
+
+test "however lists come in, Undo goes back to the last one that was different" {
+  set_time_limit(5m)
+
+  tab = open_tab("/")
+  ways = [(1, false), (1, true), (2, false), (2, true)]
+  for first in ways {
+    for second in ways {
+      // Each round starts from the sample, once the last one's toasts have gone.
+      wait(1m)
+      tab.store(:local, "stowage", none)
+      bring_in(tab, first.0, first.1)
+      bring_in(tab, second.0, second.1)
+      tab.click("Undo")
+      before = if first.0 == second.0 { 421 } else { first.0 }
+      expect container_count(tab) == before.with_noun("container", "containers")
+    }
+  }
+}
+
+test "a workbook is turned away, and the list stays" {
+  tab = open_under_three_ports(two_boxes)
+  drop_list(tab, "PK\u{3}\u{4}\u{0}\u{0}", name: "stow.xlsx")
+  expect tab.is_visible("stow.xlsx isn't a list in plain text. Save it as CSV, and try again.")
+  expect container_count(tab) == "2 containers"
+}
+
+test "two files at once, or one that's too large, leave the list as it was" {
+  tab = open_under_three_ports(two_boxes)
+  tab.add_file("other.csv", "text/csv", list_of(two_boxes[..1]).bytes)
+  tab.drop_files(css("main"), ["other.csv", "list.csv"])
+  expect tab.is_visible("Drop one list at a time.") and container_count(tab) == "2 containers"
+  drop_list(tab, list_of([two_boxes[0], "# {"x".repeat(4_000_000)}"]), name: "huge.csv")
+  expect tab.is_visible("huge.csv is too large to be a stowage list.")
+  expect container_count(tab) == "2 containers"
+}
 
 // Each name, with its bytes in an older encoding.
 table Foreign | text: Str | hex: Str {
