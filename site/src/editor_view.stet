@@ -4,16 +4,14 @@ import extra/code_view { CodeField, Mark }
 import widgets/dialog
 import ./cells { lines_of }
 import ./intake
-import ./manifest { Manifest }
 import ./notices_view { SkippedLines }
 import ./plan { sample_list }
 import ./skipped { Skipped }
 
 pub view Editor(initial: Text) {
   var draft = initial
-  live manifest = try_reading(@draft)
+  live manifest = intake.try_reading(@draft)
   live skipped = @manifest?.skipped else []
-  live count = @manifest?.containers.size else 0
 
   // router.ask_before_leaving would bring in the router, which takes over the page's scrolling.
   task ask_before_leaving {
@@ -49,7 +47,7 @@ pub view Editor(initial: Text) {
     <div class="verdict" role="status">
       if @manifest is some(manifest) {
         <p>
-          "{@count.with_noun("container", "containers")} and {manifest.route.ports.size.with_noun("port", "ports")}"
+          "{manifest.containers.size.with_noun("container", "containers")} and {manifest.route.ports.size.with_noun("port", "ports")}"
         </p>
         <SkippedLines skipped={@skipped}/>
       } else {
@@ -59,7 +57,11 @@ pub view Editor(initial: Text) {
     <footer>
       <button class="ghost" on.click={await fill_in_sample()}>"Fill in the sample"</button>
       <button on.click={intake.abandon_draft(@draft)}>"Cancel"</button>
-      <button class="primary" disabled={@count == 0} on.click={intake.save_draft(@draft)}>
+      <button
+        class="primary"
+        disabled={not intake.can_open(@manifest)}
+        on.click={intake.save_draft(@draft)}
+      >
         "Read this list"
       </button>
     </footer>
@@ -73,10 +75,6 @@ fn leave_tab_to_browser(around_field: HTMLElement) {
     press => if press.key == "Tab" { press.stop_propagation() },
     capture: true,
   )
-}
-
-fn try_reading(text: Str) -> Manifest? {
-  Manifest.read(text) catch _ { return none }
 }
 
 fn marks_for(text: Str, skipped: [Skipped]) -> List<Mark> {

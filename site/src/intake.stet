@@ -33,7 +33,7 @@ pub action open_files(files: List<File>, draft: Text? = none) {
   }
 
   if draft is some(typed) and not await may_discard(typed) { return }
-  if is_usable(text) {
+  if can_open(try_reading(text)) {
     @editing = none
     open_list(text, "Opened {name}.")
   } else {
@@ -60,7 +60,8 @@ const invalid_mark = "\u{fffd}"
 fn has_invalid_port(bytes: [u8]) -> Bool {
   if bytes.utf8() is not none { return false }
 
-  // A mark that's written in the file is valid UTF-8.
+  // The file may have this mark in it already, as valid UTF-8. Those are swapped for "?" first, so
+  // that any mark in a port's name has to come from an invalid byte.
   marked = bytes.replace(invalid_mark, "?").utf8_lossy()
   listed_ports(marked).any(name => name.contains(invalid_mark))
 }
@@ -72,9 +73,13 @@ fn refusal(name: Str, reason: Unreadable) -> Text {
   }
 }
 
-fn is_usable(text: Str) -> Bool {
-  manifest = Manifest.read(text) catch _ { return false }
-  not manifest.containers.is_empty()
+pub fn try_reading(text: Str) -> Manifest? {
+  Manifest.read(text) catch _ { return none }
+}
+
+// A list needs a port order, without which there's no manifest, and at least one container.
+pub fn can_open(manifest: Manifest?) -> Bool {
+  manifest is some(found) and not found.containers.is_empty()
 }
 
 // The same list again mustn't take away the offer to undo the first time.
@@ -100,7 +105,7 @@ action replace_list(text: Text, news: Text) {
 pub fn open_editor(text: Str) { @editing = Text(text) }
 
 pub fn save_draft(draft: Str) {
-  if not is_usable(draft) { return }
+  if not can_open(try_reading(draft)) { return }
   @editing = none
   open_list(draft, "The list has been updated.")
 }
