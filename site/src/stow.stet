@@ -14,20 +14,20 @@ pub data Container {
   line: Size = 0,
 }
 
-// An odd bay and a row.
-type Stack = (Int, Int)
+// Where a stack stands. Its bay is odd.
+type BayAndRow = (Int, Int)
 
 pub type Stow {
   pub readonly containers: List<Container>,
   pub readonly covers: Covers,
-  stacks: Map<Stack, Set<Size>>,
+  stacks: Map<BayAndRow, Set<Size>>,
 }
   claim every _, members in @stacks {
     every id in members { id < @containers.size }
   }
   claim every id, container in @containers { is_filed(@stacks, id, container.slot) }
 
-spec fn is_filed(stacks: Map<Stack, Set<Size>>, id: Size, slot: Slot) -> Bool {
+spec fn is_filed(stacks: Map<BayAndRow, Set<Size>>, id: Size, slot: Slot) -> Bool {
   stacks.get((slot.fore_bay(), slot.row)) is some(fore)
     and fore.has(id)
     and stacks.get((slot.aft_bay(), slot.row)) is some(aft)
@@ -37,7 +37,7 @@ spec fn is_filed(stacks: Map<Stack, Set<Size>>, id: Size, slot: Slot) -> Bool {
 pub fn Stow.new(take containers: List<Container>, take covers: Covers) -> Stow {
   claim result.containers == containers and identical(result.covers, covers)
 
-  var stacks = Map<Stack, Set<Size>>()
+  var stacks = Map<BayAndRow, Set<Size>>()
   for id, container in containers {
     slot = container.slot
     stacks.get_or_insert((slot.fore_bay(), slot.row), Set()).add(id)

@@ -1,12 +1,14 @@
 // The small pieces by which a container is named wherever it's mentioned.
 import ./desk
-import ./look { color_of, stage_at }
+import ./look { Stage, color_of, stage_at }
 
 pub view PortTag(id: Size) {
   call = desk.plan.stow.call(id)
-  stage = if call == desk.call.index { "leaving" } else { "staying" }
 
-  <span class="port-tag" data-color={color_of(desk.plan, call)} data-stage={stage}>
+  // A box that has gone is drawn faintly, but its tag still has to be readable.
+  stage = if stage_at(call, desk.call.index) is :leaving { Stage.leaving } else { Stage.staying }
+
+  <span class="port-tag" data-color={color_of(desk.plan, call)} data-stage={stage.name}>
     {desk.plan.destination(id)}
   </span>
 }
