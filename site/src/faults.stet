@@ -1,5 +1,4 @@
 // What's wrong with each container's place in the list.
-import ./floors { Floors }
 import ./manifest { Manifest }
 import ./stow { Stow }
 import ./support { Support, is_unsupported, support_of }
@@ -87,24 +86,14 @@ fn faults_of(manifest: Manifest, stow: Stow, id: Size, first_with_number: Size) 
   proved require is_first_with_number(stow, first_with_number, id)
   claim are_faults_of(result, manifest, stow, id)
 
-  var faults = placing_faults(stow, id, manifest.floors)
-  if stow.call(id) >= manifest.route.ports.size { faults.push(:unknown_port) }
-  if first_with_number != id { faults.push(:repeated_number(first_with_number)) }
-  faults
-}
-
-fn placing_faults(stow: Stow, id: Size, floors: Floors) -> List<Fault> {
-  require id < stow.size()
-  claim result.any(fault => fault is :double_booked(_, _))
-    == any other in 0..stow.size() { other != id and stow.slot(other).overlaps(stow.slot(id)) }
-  claim result.any(fault => fault is :unsupported(_)) == (support_of(stow, id, floors) != :firm)
-
   var faults = List<Fault>()
   others = stow.clashes(id).into_list()
   if others.min() is some(other) { faults.push(:double_booked(other, others.size)) }
-  support = support_of(stow, id, floors)
+  support = support_of(stow, id, manifest.floors)
   if support != :firm { faults.push(:unsupported(support)) }
   container = stow.containers[id]
   if (container.feet > 20) != container.slot.is_forty_foot() { faults.push(:wrong_bay) }
+  if container.call >= manifest.route.ports.size { faults.push(:unknown_port) }
+  if first_with_number != id { faults.push(:repeated_number(first_with_number)) }
   faults
 }

@@ -66,11 +66,7 @@ pub fn Route.new(names: [Text]) -> Route {
     is_among(name, result.passed) or is_among(name, names[start..])
   }
 
-  claim every later in 0..result.passed.size {
-    every earlier in 0..later {
-      not is_same_port(result.passed[earlier], result.passed[later])
-    }
-  }
+  claim are_different_ports(result.passed)
 
   here = names.find_where(name => is_singapore(name)) else 0
   var route = Route { ports: [], passed: [], keys: [] }
