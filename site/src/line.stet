@@ -25,6 +25,9 @@ pub type LineKind =
 pub fn kinds_of(lines: [Text]) -> List<LineKind> {
   claim result.size == lines.size
   claim every index in 0..result.size { is_reading_at(result, lines, index) }
+  claim every index, kind in result {
+    if kind is :cargo(entry) and entry.line_count <= 1 { entry.text == lines[index] }
+  }
 
   var kinds = List<LineKind>(), columns = Columns {}
   while kinds.size < lines.size {

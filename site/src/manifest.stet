@@ -116,6 +116,8 @@ pub fn Manifest.read(text: Str) -> Manifest {
 }
 
 fn manifest_of(kinds: [LineKind]) -> Manifest {
+  claim if succeeds { result.is_true_to(kinds) }
+
   order = port_order_in(kinds) else fail NoPortOrder {}
   var manifest = Manifest {
     ship: ship_name(kinds),

@@ -29,6 +29,8 @@ spec fn Manifest.is_remark_or_heading(self, kinds: [LineKind], index: Int, order
 }
 
 spec fn Manifest.is_true_to(self, kinds: [LineKind]) -> Bool {
+  opaque
+
   (every container in @containers { is_from_its_line(container, kinds) })
     and (every line in @repeats { @is_repeat(kinds, line - 1) })
     and every bad in @skipped { @has_cause_to_skip(kinds, bad.line - 1) }
