@@ -60,8 +60,8 @@ pub fn kinds_of(lines: [Text]) -> List<LineKind> {
 // is in the first column.
 fn taken_in(lines: [Text], start: Size, own_box: ListedBox?, columns: Columns) -> List<LineKind> {
   claim result.size == lines.size
-  claim every at, line in result {
-    line is :taken_in(from, hides_box)
+  claim every at, kind in result {
+    kind is :taken_in(from, hides_box)
       and from == start
       and if box_on(lines[at], columns) is some(box) { hides_box or box == own_box }
   }

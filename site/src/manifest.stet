@@ -115,6 +115,7 @@ pub fn Manifest.read(text: Str) -> Manifest {
   manifest_of(kinds_of(lines_of(text)))
 }
 
+// The headings are found first, since a floor may come after the boxes that stand on it.
 fn manifest_of(kinds: [LineKind]) -> Manifest {
   claim if succeeds { result.is_true_to(kinds) }
 

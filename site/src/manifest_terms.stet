@@ -22,7 +22,7 @@ spec fn Manifest.is_remark_or_heading(self, kinds: [LineKind], index: Int, order
     :ports(_) => index <= order_at
     :deck_tier(tier) => tier == @floors.deck_tier
     :floor(floor) => floor is not none
-    :covers(line) => line is some(given) and @covers.has_all(given)
+    :covers(covers) => covers is some(given) and @covers.has_all(given)
     :taken_in(_, hides_box) => not hides_box
     :cargo(_) => index == order_at
   }

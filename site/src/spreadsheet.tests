@@ -162,9 +162,9 @@ test "whatever a sheet has in its ignored columns, it gives the same boxes, on t
   expect reported.filter(line => starts.has(line)) == mistakes and manifest.repeats == []
 
   // A remark's later line is reported just if it would by itself be a box that wasn't entered.
-  for index, content in text.lines() {
+  for index, line in text.lines() {
     if index < above.lines().size or starts.has(index + 1) { continue }
-    alone = Manifest.read(above + content).containers.first()
+    alone = Manifest.read(above + line).containers.first()
     is_another =
       alone is some(box) and not boxes.any(entered => entered.ends_with(" {fields_of(box)}"))
     expect reported.has(index + 1) == is_another
