@@ -102,7 +102,7 @@ A container's line has these four cells, in this order. A line of column names m
 - Commas, semicolons, tabs and arrows separate ports. Spaces do only where nothing else does, and then only if every word is five capitals, like a UN/LOCODE. A spreadsheet's empty cells separate nothing. So `SGSIN, NHAVA SHEVA` is two ports, and `SGSIN LKCMB NLRTM,,,` is three.
 - Where the port order has two or more cells that aren't empty, apart from its label, a quoted one is one port, as in `Singapore, "Portland, OR"`. A whole port order inside one pair of quotes is split as if it had none.
 - Two names are the same port if they differ only in case or in the spaces around them. SGSIN, SG SIN and SIN are Singapore too, but no other code is matched to a name.
-- The ship is at Singapore, and calls once at each port. Those listed before Singapore come round again at the end, and a notice names them, once each, unless they're also listed after it.
+- The ship is at Singapore, and a port that's listed twice counts at its first call from there. Ports listed before Singapore come round again at the end, and a notice names them, once each, unless they're also listed after it.
 - If the port order leaves Singapore out but a box that was read is for it, Singapore is put first. With no such box, the ship is at its first port. A notice says which.
 - A port's code in the drawings is its first three letters. A name of five capitals is taken for a UN/LOCODE, and gives its last three, so `BUSAN` is drawn as SAN.
 
@@ -114,7 +114,7 @@ The hold's floor is at tier 02, the deck starts at tier 82, and there are no hat
     Floor: bays 02 06, rows 05 07, tier 06
     Cover: bays 02 06 10, rows 04 02 01 03
 
-The parts come in that order. Case, a plural's s and leading zeros don't matter, and the numbers may have a cell each, as in `Cover: bays 02, 06, rows 01, 03`. An even bay means both its odd neighbors, and `rows all` means every row. A line with a part missing or left over, or an impossible bay, row or tier, is reported, and none of it counts.
+The parts of a floor or a cover come in that order. Case, a plural's s and leading zeros don't matter, and the numbers may have a cell each, as in `Cover: bays 02, 06, rows 01, 03`. An even bay means both its odd neighbors, and `rows all` means every row. A line with a part missing or left over, or an impossible bay, row or tier, is reported, and none of it counts.
 
 - A **floor** below tier 70 is the hold's in those bays and rows, and one from 70 up is where the deck starts there. Of two lines for one place's hold, or its deck, the higher counts.
 - A box with either half below its floor or deck is reported and left out. A slot's tier is counted from the higher of its halves' floors.

@@ -1,20 +1,22 @@
 import test_tabs { css, open_tab, role }
 import ./helpers { list_of, two_boxes }
-import ./steps {
-  container_count, drop_list, figures, notices, open_under_three_ports, open_whole_list, totals,
-}
+import ./steps { container_count, drop_list, figures, notices, open_under_three_ports, totals }
 
 with test_tabs
 
 test "the example in README.md gives the figures that it says" {
-  tab = open_whole_list([
-    "Ship: Merlion Star",
-    "Ports: Singapore, Port Klang, Colombo",
-    "Container, Length, Slot, Destination",
-    "KTAU9355541, 20, 130202, Singapore",
-    "PDRU3689735, 20, 150202, Singapore",
-    "KTAU5126315, 40, 140204, Colombo",
-  ])
+  example = """
+    Ship: Merlion Star
+    Ports: Singapore, Port Klang, Colombo
+    Container, Length, Slot, Destination
+    KTAU9355541, 20, 130202, Singapore
+    PDRU3689735, 20, 150202, Singapore
+    KTAU5126315, 40, 140204, Colombo
+    """
+  tab = open_tab("/")
+  tab.click("Paste a list")
+  tab.paste("List", example)
+  tab.click("Read this list")
   expect container_count(tab) == "3 containers" and figures(tab) == "2 2 1 0 0"
   expect totals(tab) == "2 containers, 2 buried, 1 extra move" and notices(tab) == []
 }
